@@ -1,0 +1,100 @@
+// Months, and runs of months. A résumé is never more exact than a month, so nothing here has days.
+import unicode
+
+pub const first_year = 1950
+pub const last_year = 2099
+
+// The last month of a span that's still going on. It's later than any month that can be typed.
+pub const open_end = (last_year + 1 - first_year) * 12
+
+// Months are numbered from 0, which is January of `first_year`.
+pub type Month = Int where 0 <= it <= open_end
+
+const month_names: List<Text> = [
+  "January", "February", "March", "April", "May", "June",
+  "July", "August", "September", "October", "November", "December",
+]
+
+// `number` is 1 for January. The answer is none outside the calendar.
+pub fn month_of(year: Int, number: Int) -> Month? {
+  if not (first_year <= year <= last_year and 1 <= number <= 12) { return none }
+  (year - first_year) * 12 + number - 1
+}
+
+pub fn year_of(month: Month) -> Int { first_year + month / 12 }
+
+// Writes a month as in "Mar 2019".
+pub fn month_text(month: Month) -> Text {
+  if month == open_end { return "Present" }
+  "{month_names[month % 12].first_bytes(3)} {year_of(month)}"
+}
+
+// Reads "Mar 2019", "march 2019", "3/2019", "2019-03" or "present". A year by itself is refused,
+// since guessing its month could add experience that nobody had.
+pub fn read_month(typed: Str) -> Month? {
+  var text = unicode.lower(unicode.trim(typed))
+  for mark in ["/", "-", ".", ","] { text = text.replace(mark, " ") }
+
+  match text.words().list() {
+    ["present" | "now" | "today"] => open_end
+    [year, name] if year.size == 4 and year.parse_digits(10) is some(number) =>
+      month_of(number, try month_number(name))
+    [name, year] => month_of(try year.parse_digits(10), try month_number(name))
+    else => none
+  }
+}
+
+fn month_number(word: Str) -> Int? {
+  if word.parse_digits(10) is some(number) { return number }
+  if word.size < 3 { return none }
+  (try month_names.find_where(name => name.lower_ascii().starts_with(word))) + 1
+}
+
+// A span includes both its first month and its last.
+pub data Span { first: Month, last: Month } where first <= last and first < open_end
+
+pub fn Span.has(self, month: Int) -> Bool { @first <= month <= @last }
+pub fn Span.contains(self, other: Span) -> Bool { @first <= other.first and other.last <= @last }
+pub fn Span.is_ongoing(self) -> Bool { @last == open_end }
+pub fn Span.months(self) -> Int { @last - @first + 1 }
+
+// The months that are in both spans.
+pub fn Span.overlap(self, other: Span) -> Span? {
+  claim every month: Month {
+    (result is some(both) and both.has(month)) == (@has(month) and other.has(month))
+  }
+
+  (first, last) = (max(@first, other.first), min(@last, other.last))
+  if first > last { return none }
+  Span { first, last }
+}
+
+// The shortest span that contains both.
+pub fn Span.joined(self, other: Span) -> Span {
+  Span { first: min(@first, other.first), last: max(@last, other.last) }
+}
+
+// From January of the first year to December of the last.
+pub fn Span.whole_years(self) -> Span {
+  claim result.contains(self)
+
+  Span { first: @first / 12 * 12, last: min(@last / 12 * 12 + 11, open_end) }
+}
+
+pub fn Span.text(self) -> Text {
+  if @first == @last { month_text(@first) } else { "{month_text(@first)} – {month_text(@last)}" }
+}
+
+pub fn Span.years_text(self) -> Text {
+  (from, to) = (year_of(@first), year_of(@last))
+  if @is_ongoing() { "{from} – Present" } else if from == to { "{from}" } else { "{from} – {to}" }
+}
+
+// Writes a number of months as in "2 yr 11 mo".
+pub fn length_text(months: Int) -> Text {
+  match (months / 12, months % 12) {
+    (0, rest) => "{rest} mo"
+    (years, 0) => "{years} yr"
+    (years, rest) => "{years} yr {rest} mo"
+  }
+}
