@@ -1,0 +1,51 @@
+// An entry is one job, course or piece of side work, with the skills that were used in it.
+import json { Json }
+import ./calendar { Span }
+
+pub type Id = Text
+
+pub const full_time = 100
+
+// How much of a working week an entry took, in percent.
+pub type Load = Int where 1 <= it <= full_time
+
+pub table Kind | label: Str     | is_paid: Bool {
+  job          | "Job"          | true
+  contract     | "Contract"     | true
+  study        | "Study"        | false
+  side_project | "Side project" | false
+  volunteering | "Volunteering" | false
+}
+
+// The part of an entry in which one skill was used.
+pub data Stretch { skill: Text, span: Span }
+
+// A skill is never marked outside the dates of its entry.
+pub data Entry {
+  key id: Id,
+  title: Text,
+  place: Text,
+  kind: Kind,
+  load: Load,
+  span: Span,
+  stretches: List<Stretch>,
+} where stretches.all(stretch => span.contains(stretch.span)), "has a skill outside its dates"
+
+pub Entry is Json
+
+// Whether any of these skills was used in this month. With no skills, any month of the entry
+// counts.
+pub fn Entry.uses(self, skills: [Text], month: Int) -> Bool {
+  claim if skills.is_empty() { result == @span.has(month) }
+  claim if not skills.is_empty() {
+    result == any stretch in @stretches { skills.has(stretch.skill) and stretch.span.has(month) }
+  }
+
+  if not @span.has(month) { return false }
+  skills.is_empty() or @stretches.any(it => it.span.has(month) and skills.has(it.skill))
+}
+
+// The title, with the place if there is one.
+pub fn Entry.name(self) -> Text {
+  if @place.is_empty() { @title } else { "{@title}, {@place}" }
+}

@@ -1,0 +1,57 @@
+// Short ways to write a history in a test.
+import ./calendar { Month, Span, read_month }
+import ./entry { Entry, Kind, Load, Stretch }
+
+pub fn month(text: Str) -> Month { read_month(text) else panic("not a month") }
+
+// Reads a span such as "Jan 2020 to Jun 2020".
+pub fn span(text: Str) -> Span {
+  (first, last) = text.cut_text(" to ")
+  Span { first: month(first), last: month(last else first) }
+}
+
+// An entry whose id is its title, and whose skills were used throughout.
+pub fn job(
+  title: Str,
+  dates: Str,
+  load: Load = 100,
+  skills: List<Text> = [],
+  kind: Kind = :job,
+) -> Entry {
+  stretches = skills.map(skill => Stretch { skill, span: span(dates) })
+  Entry { id: title, title, place: "", kind, load, span: span(dates), stretches }
+}
+
+// Generated entries all fall in the calendar's first four years, so that they often overlap.
+pub type Early = Int where 0 <= it < 48
+pub type Skill = sql | python | excel
+
+pub data Sketch {
+  kind: Kind,
+  load: Load,
+  from: Early,
+  to: Early,
+  uses: List<(Skill, Early, Early)>,
+}
+
+fn between(a: Early, b: Early) -> Span { Span { first: min(a, b), last: max(a, b) } }
+
+pub fn entries_from(sketches: [Sketch]) -> List<Entry> {
+  List.filled_by(sketches.size, index => {
+    sketch = sketches[index]
+    dates = between(sketch.from, sketch.to)
+    stretches = sketch.uses.filter_map(((skill, from, to)) => {
+      Stretch { skill: skill.name, span: try between(from, to).overlap(dates) }
+    })
+
+    Entry {
+      id: "{index}",
+      title: "Entry {index}",
+      place: "",
+      kind: sketch.kind,
+      load: sketch.load,
+      span: dates,
+      stretches,
+    }
+  })
+}

@@ -1,0 +1,60 @@
+// Adds up experience. Each total goes through the calendar, and not through the entries, so
+// overlapping entries have no way to count a month twice.
+import ./calendar { Month, length_text }
+import ./entry { Entry, full_time }
+
+// `worked` is in hundredths of a full-time month, so that nothing is rounded along the way.
+pub type Total { pub readonly months: Month = 0, pub readonly worked: Int = 0 }
+  // Part-time equivalents never come to more than the calendar months that they took.
+  claim 0 <= @worked <= @months * full_time
+
+// Only whole months are credited.
+pub fn Total.full_time_months(self) -> Month {
+  claim result * 100 <= @worked < (result + 1) * 100
+
+  @worked / full_time
+}
+
+pub fn Total.full_time_text(self) -> Text {
+  if 0 < @worked < full_time { "under 1 mo" } else { length_text(@full_time_months()) }
+}
+
+// The loads of the entries that used any of these skills in a month. It may be over full time.
+pub fn stacked_load(entries: [Entry], skills: [Text], month: Int) -> Int {
+  entries.sum(entry => if entry.uses(skills, month) { entry.load } else { 0 })
+}
+
+// The experience in any of these skills, or in anything at all if there are none. A month counts
+// once it's over, so `now` and whatever is planned after it are left out.
+pub fn total(entries: [Entry], skills: [Text], now: Month) -> Total {
+  claim result.months
+    == range_list(0, now).count(month => entries.any(entry => entry.uses(skills, month)))
+  claim result.worked
+    == range_list(0, now).sum(month => min(100, stacked_load(entries, skills, month)))
+
+  var months = 0, worked = 0
+  for month in 0..now {
+    load = stacked_load(entries, skills, month)
+    if load > 0 { months += 1 }
+    worked += min(load, full_time)
+  }
+
+  Total { months, worked }
+}
+
+// Taking an entry away, as a draft does when it hides one, never raises a total.
+pub proof fn fewer_entries_never_count_for_more(
+  entries: [Entry],
+  is_kept: fn(Entry) -> Bool,
+  skills: [Text],
+  now: Month,
+) {
+  claim total(entries.filter(is_kept), skills, now).months <= total(entries, skills, now).months
+  claim total(entries.filter(is_kept), skills, now).worked <= total(entries, skills, now).worked
+
+  prove every month in 0..now {
+    stacked_load(entries.filter(is_kept), skills, month) <= stacked_load(entries, skills, month)
+  } by {
+    filter_sum(entries, is_kept, entry => if entry.uses(skills, month) { entry.load } else { 0 })
+  }
+}
