@@ -1,0 +1,137 @@
+// Everything that the page saves: one history, its drafts, and the postings to compare them with.
+import json { Json }
+import unicode
+import ./draft { Change, Draft }
+import ./entry { Entry, Id }
+import ./posting { Posting }
+
+pub type Workbook {
+  pub readonly entries: List<Entry>,
+  pub readonly drafts: List<Draft>,
+  pub readonly postings: List<Posting>,
+  pub readonly is_example: Bool = false,
+}
+  // There's always a draft to look at.
+  claim not @drafts.is_empty()
+
+pub Workbook is Json
+
+// Every change to a workbook is one of these. A `put` adds something, or replaces what has its id.
+pub type Edit =
+  | put_entry(Entry)
+  | remove_entry(Id)
+  | rename_skill(from: Text, to: Text)
+  | add_draft(Draft)
+  | change_draft(id: Id, change: Change)
+  | remove_draft(Id)
+  | put_posting(Posting)
+  | remove_posting(Id)
+
+pub fn Workbook.new(is_example: Bool = false) -> Workbook {
+  drafts: List<Draft> = [Draft { id: "first", name: "Everything" }]
+  Workbook { entries: [], drafts, postings: [], is_example }
+}
+
+// Reads what was saved or backed up. It may have been changed by hand, so it's checked.
+pub fn read_workbook(text: Str) -> Workbook? {
+  var workbook = try json.try_decode<Workbook>(text)
+  if not workbook.has_distinct_ids() { return none }
+  workbook.unify_spellings([])
+  workbook
+}
+
+fn Workbook.has_distinct_ids(self) -> Bool {
+  are_distinct(@drafts.map(draft => draft.id) + @postings.map(posting => posting.id))
+    and @drafts.all(draft => {
+      are_distinct(@entries.map(entry => entry.id) + draft.groups.map(group => group.id))
+    })
+}
+
+fn are_distinct(ids: [Id]) -> Bool { Set.of(ids).size == ids.size }
+
+pub fn Workbook.entry(self, id: Str) -> read Entry? {
+  @entries.first_where(entry => entry.id == id)
+}
+
+// The skills in the history, in the order that they were first entered.
+pub fn Workbook.skills(self) -> List<Text> {
+  var found = List<Text>()
+  for entry in @entries {
+    for stretch in entry.stretches {
+      if not found.has(stretch.skill) { found.push(stretch.skill) }
+    }
+  }
+
+  found
+}
+
+pub fn Workbook.apply(edit self, wanted: Edit) {
+  // Nothing that's done to a draft changes an entry in any way.
+  claim if wanted is :add_draft(_) | :change_draft(_, _) | :remove_draft(_) {
+    identical(@entries, old @entries)
+  }
+
+  match wanted {
+    :put_entry(entry) => @put_entry(entry)
+    :remove_entry(id) => {
+      @entries.retain(entry => entry.id != id)
+      for edit draft in @drafts { draft.forget(id) }
+    }
+    :rename_skill(from, to) => {
+      @respell(skill => if skill == from { to } else { skill })
+      @unify_spellings([to])
+    }
+    :add_draft(draft) => @drafts.push(draft)
+    :change_draft(id, change) => {
+      if edit @drafts.first_where(draft => draft.id == id) is some(draft) { draft.apply(change) }
+    }
+    :remove_draft(id) => {
+      others = @drafts.filter(draft => draft.id != id)
+      if not others.is_empty() { @drafts = others }
+    }
+    :put_posting(posting) => @put_posting(posting)
+    :remove_posting(id) => @postings.retain(posting => posting.id != id)
+  }
+}
+
+fn Workbook.put_entry(edit self, entry: Entry) {
+  known = @skills()
+  match @entries.find_where(other => other.id == entry.id) {
+    some(index) => @entries[index] = entry
+    none => @entries.push(entry)
+  }
+
+  @unify_spellings(known)
+}
+
+fn Workbook.put_posting(edit self, posting: Posting) {
+  match @postings.find_where(other => other.id == posting.id) {
+    some(index) => @postings[index] = posting
+    none => @postings.push(posting)
+  }
+
+  @unify_spellings([])
+}
+
+// "sql" and "SQL" are one skill, so they're given one spelling, and can then be compared as they
+// are. A preferred spelling wins, and then the history's wins over a posting's.
+fn Workbook.unify_spellings(edit self, preferred: [Text]) {
+  var spellings = Map.of(preferred, skill => (unicode.name_key(skill), skill))
+  @respell(skill => spellings.get_or_insert(unicode.name_key(skill), skill))
+}
+
+fn Workbook.respell(edit self, spelling_of: fn(Text) -> Text) {
+  for edit entry in @entries {
+    for edit stretch in entry.stretches { stretch.skill = spelling_of(stretch.skill) }
+  }
+
+  for edit posting in @postings {
+    for edit wanted in posting.requirements {
+      spelled = wanted.skills.map(spelling_of)
+      wanted.skills = []
+      for skill in spelled {
+        if not wanted.skills.has(skill) { wanted.skills.push(skill) }
+      }
+    }
+  }
+}
