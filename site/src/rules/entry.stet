@@ -49,3 +49,25 @@ pub fn Entry.uses(self, skills: [Text], month: Int) -> Bool {
 pub fn Entry.name(self) -> Text {
   if @place.is_empty() { @title } else { "{@title}, {@place}" }
 }
+
+pub fn Entry.subtitle(self) -> Text {
+  if @place.is_empty() { @kind.label } else { "{@kind.label} · {@place}" }
+}
+
+pub fn Entry.dates_and_load(self) -> Text {
+  if @load == full_time { @span.text() } else { "{@span.text()} · {@load}%" }
+}
+
+// Each skill once, in the order that they were marked.
+pub fn Entry.skills(self) -> List<Text> {
+  without_repeats(@stretches.map(stretch => stretch.skill))
+}
+
+pub fn without_repeats(skills: [Text]) -> List<Text> {
+  var found = List<Text>()
+  for skill in skills {
+    if not found.has(skill) { found.push(skill) }
+  }
+
+  found
+}

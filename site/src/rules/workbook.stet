@@ -2,7 +2,7 @@
 import json { Json }
 import unicode
 import ./draft { Change, Draft }
-import ./entry { Entry, Id }
+import ./entry { Entry, Id, without_repeats }
 import ./posting { Posting }
 
 pub type Workbook {
@@ -55,14 +55,7 @@ pub fn Workbook.entry(self, id: Str) -> read Entry? {
 
 // The skills in the history, in the order that they were first entered.
 pub fn Workbook.skills(self) -> List<Text> {
-  var found = List<Text>()
-  for entry in @entries {
-    for stretch in entry.stretches {
-      if not found.has(stretch.skill) { found.push(stretch.skill) }
-    }
-  }
-
-  found
+  without_repeats(@entries.flat_map(entry => entry.skills()))
 }
 
 pub fn Workbook.apply(edit self, wanted: Edit) {
@@ -127,11 +120,7 @@ fn Workbook.respell(edit self, spelling_of: fn(Text) -> Text) {
 
   for edit posting in @postings {
     for edit wanted in posting.requirements {
-      spelled = wanted.skills.map(spelling_of)
-      wanted.skills = []
-      for skill in spelled {
-        if not wanted.skills.has(skill) { wanted.skills.push(skill) }
-      }
+      wanted.skills = without_repeats(wanted.skills.map(spelling_of))
     }
   }
 }

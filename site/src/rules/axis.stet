@@ -1,0 +1,35 @@
+// Where months fall along the timeline. Positions are percentages of its width.
+import ./calendar { Month, Span, year_of }
+import ./entry { Entry }
+
+const least_years = 8
+
+pub data Axis { span: Span, now: Month }
+
+// Whole years, with room for every entry and for this month, and `extra_years` more before them.
+pub fn axis_for(entries: [Entry], now: Month, extra_years: Int = 0) -> Axis {
+  var first: Int = now - (least_years - 1) * 12, last = now
+  for entry in entries {
+    first = min(first, entry.span.first)
+    last = max(last, last_drawn(entry.span, now))
+  }
+
+  span = Span { first: (first - extra_years * 12).clamp(0, now), last }
+  Axis { span: span.whole_years(), now }
+}
+
+// An ongoing span is drawn as far as this month.
+pub fn last_drawn(span: Span, now: Month) -> Month {
+  if span.is_ongoing() { max(span.first, now) } else { span.last }
+}
+
+pub fn Axis.years(self) -> List<Int> {
+  List.filled_by(@span.months() / 12, index => year_of(@span.first) + index)
+}
+
+// Where a month begins.
+pub fn Axis.at(self, month: Int) -> F64 { F64(month - @span.first) * 100.0 / F64(@span.months()) }
+
+pub fn Axis.left(self, span: Span) -> F64 { @at(span.first) }
+pub fn Axis.right(self, span: Span) -> F64 { @at(last_drawn(span, @now) + 1) }
+pub fn Axis.width(self, span: Span) -> F64 { @right(span) - @left(span) }

@@ -1,0 +1,31 @@
+// One entry on the timeline: its bar, and under that a stripe for each skill.
+import /site/src/rules/entry { Entry }
+import /site/src/state/current
+import ./parts { Caption, Placed }
+
+pub view EntryRow(entry: Entry) {
+  <li class="entry kind-{entry.kind.name}" data-entry={entry.title}>
+    <div class="lane">
+      <div class="label">
+        <div class="name"><b>{entry.title}</b><small>{entry.subtitle()}</small></div>
+      </div>
+      <div class="track">
+        <Caption span={entry.span}>{entry.dates_and_load()}</Caption>
+        <Placed span={entry.span} class="bar">
+          <div class="load" style.height="{entry.load}%"></div>
+        </Placed>
+        <Stripes entry={entry}/>
+      </div>
+    </div>
+  </li>
+}
+
+view Stripes(entry: Entry) {
+  for skill in entry.skills() {
+    <div class="stripes skill-{current.color_of(skill)}">
+      for index, stretch in entry.stretches if stretch.skill == skill key index {
+        <Placed span={stretch.span} class="stripe" data-tip="{skill}, {stretch.span.text()}"/>
+      }
+    </div>
+  }
+}

@@ -1,0 +1,69 @@
+// The history, drawn across the years.
+import /site/src/rules/calendar { Span, length_text }
+import /site/src/rules/outline { outline }
+import /site/src/state/current
+import /site/src/state/today
+import ./entry_row { EntryRow }
+import ./parts { Placed }
+
+pub view Timeline() {
+  live items = outline(current.entries, current.draft)
+
+  <section class="timeline" aria-label="Timeline">
+    <div class="scroller">
+      <div class="chart" style.--years={current.axis.years().size}>
+        <Backdrop/>
+        <Years/>
+        <ReaderLane/>
+        <ol class="rows">
+          for item in @items {
+            for entry in item.entries { <EntryRow entry={entry}/> }
+          }
+        </ol>
+      </div>
+    </div>
+  </section>
+}
+
+// What's behind the rows: a band for each gap, and a shade over the months that don't count yet.
+view Backdrop() {
+  <div class="backdrop" aria-hidden="true">
+    for gap in current.reading.gaps key gap.first { <Placed span={gap} class="gap-band"/> }
+    <Placed span={Span { first: today.month, last: current.axis.span.last }} class="future"/>
+  </div>
+}
+
+view Years() {
+  <div class="lane years" aria-hidden="true">
+    <div class="label"></div>
+    <div class="track">
+      for year in current.axis.years() { <span>"{year}"</span> }
+    </div>
+  </div>
+}
+
+// The whole draft in one line, as someone who skims its dates would take it.
+view ReaderLane() {
+  live first = current.shown.map(entry => entry.span.first).min()
+
+  <div class="lane reader">
+    <div class="label"><b>"A reader sees"</b></div>
+    <div class="track">
+      if @first is some(first) and first < today.month {
+        <Placed span={Span { first, last: today.month - 1 }} class="filled"/>
+      }
+      for span in current.reading.masked key span.first {
+        <Idle span={span} what="Looks filled" class="masked"/>
+      }
+      for gap in current.reading.gaps key gap.first { <Idle span={gap} what="Gap" class="gap"/> }
+    </div>
+  </div>
+}
+
+view Idle(span: Span, what: Str, ...Placed) {
+  live description = "{what}: {span.text()}, {length_text(span.months())}"
+
+  <Placed span={span} role="img" aria-label={@description} data-tip={@description} ...>
+    <span>{length_text(span.months())}</span>
+  </Placed>
+}
