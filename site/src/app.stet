@@ -1,16 +1,63 @@
 // A career timeline that turns overlapping jobs, courses and side work into honest totals.
 import icons { Icon }
+import widgets/dialog
+import widgets/shortcuts
+import widgets/toasts
 import widgets/tooltips
+import ./dialogs/dialogs { Dialogs }
+import ./icon_button { IconButton }
+import ./state/modal
+import ./state/saved
 import ./timeline/timeline { Timeline }
 
+type Command = undo | redo | add_entry
+
+const commands = [
+  shortcuts.Command { id: Command.add_entry, label: "Add an entry", keys: "n" },
+  shortcuts.Command { id: Command.undo, label: "Undo", keys: "mod+z" },
+  shortcuts.Command { id: Command.redo, label: "Redo", keys: "mod+shift+z" },
+]
+
+fn run(command: Command) {
+  match command {
+    :undo => saved.step_back()
+    :redo => saved.step_forward()
+    :add_entry => modal.add_entry()
+  }
+}
+
 view Page() {
-  <div class="app">
-    <header class="masthead">
-      <h1><Icon name={icons.chart_gantt}/>"Years of Experience"</h1>
-    </header>
+  var listener = shortcuts.Listener()
+
+  <div
+    class="app"
+    on.keydown={if @listener.press(event, commands) is some(command) { run(command) }}
+  >
+    <Masthead/>
     <main>
       <div class="workspace"><Timeline/></div>
     </main>
+    <Dialogs/>
+    <dialog.ConfirmDialog/>
+    <toasts.ToastList/>
     <tooltips.Tooltips/>
   </div>
+}
+
+view Masthead() {
+  <header class="masthead">
+    <h1><Icon name={icons.chart_gantt}/>"Years of Experience"</h1>
+    <IconButton
+      icon={icons.undo_2}
+      label="Undo"
+      disabled={not saved.can_undo}
+      on.click={run(:undo)}
+    />
+    <IconButton
+      icon={icons.redo_2}
+      label="Redo"
+      disabled={not saved.can_redo}
+      on.click={run(:redo)}
+    />
+  </header>
 }

@@ -1,5 +1,5 @@
 /* The page around the timeline. */
-body { background: var(--desk) }
+html, body { background: var(--desk) }
 
 .app { max-width: 110rem; margin-inline: auto; padding: 0 1.5rem 2rem }
 
@@ -9,7 +9,9 @@ body { background: var(--desk) }
 
 .workspace { display: grid; grid-template-columns: minmax(0, 1fr) 26rem; gap: 1rem; align-items: start }
 
-.timeline, .panel { background: var(--sheet); border: 1px solid var(--rule); border-radius: .75rem }
+.timeline, .panel { background: var(--sheet); border: 1px solid var(--rule); border-radius: .75rem; overflow: clip }
+
+.toolbar { display: flex; flex-wrap: wrap; align-items: center; gap: .3rem; padding: .6rem .9rem; border-bottom: 1px solid var(--rule) }
 
 @media (max-width: 68rem) {
   .workspace { grid-template-columns: minmax(0, 1fr) }

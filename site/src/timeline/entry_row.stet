@@ -1,6 +1,9 @@
 // One entry on the timeline: its bar, and under that a stripe for each skill.
+import icons
+import /site/src/icon_button { IconButton }
 import /site/src/rules/entry { Entry }
 import /site/src/state/current
+import /site/src/state/modal
 import ./parts { Caption, Placed }
 
 pub view EntryRow(entry: Entry) {
@@ -8,6 +11,11 @@ pub view EntryRow(entry: Entry) {
     <div class="lane">
       <div class="label">
         <div class="name"><b>{entry.title}</b><small>{entry.subtitle()}</small></div>
+        <IconButton
+          icon={icons.pencil}
+          label="Edit {entry.title}"
+          on.click={modal.edit_entry(entry)}
+        />
       </div>
       <div class="track">
         <Caption span={entry.span}>{entry.dates_and_load()}</Caption>

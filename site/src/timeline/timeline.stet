@@ -1,7 +1,9 @@
 // The history, drawn across the years.
+import icons { Icon }
 import /site/src/rules/calendar { Span, length_text }
 import /site/src/rules/outline { outline }
 import /site/src/state/current
+import /site/src/state/modal
 import /site/src/state/today
 import ./entry_row { EntryRow }
 import ./parts { Placed }
@@ -10,6 +12,7 @@ pub view Timeline() {
   live items = outline(current.entries, current.draft)
 
   <section class="timeline" aria-label="Timeline">
+    <Toolbar/>
     <div class="scroller">
       <div class="chart" style.--years={current.axis.years().size}>
         <Backdrop/>
@@ -23,6 +26,14 @@ pub view Timeline() {
       </div>
     </div>
   </section>
+}
+
+view Toolbar() {
+  <div class="toolbar">
+    <button class="primary small" on.click={modal.add_entry()}>
+      <Icon name={icons.plus}/>"Add entry"
+    </button>
+  </div>
 }
 
 // What's behind the rows: a band for each gap, and a shade over the months that don't count yet.

@@ -1,0 +1,152 @@
+// The form that adds or changes an entry.
+import icons { Icon }
+import widgets/dialog
+import widgets/toasts
+import /site/src/rules/entry { Kind }
+import /site/src/rules/entry_form { EntryForm, Problem, StretchForm }
+import /site/src/state/modal
+import /site/src/state/saved
+import /site/src/state/today
+import ./skill_field { SkillField }
+
+pub view EntryDialog(initial: EntryForm) {
+  var form = initial
+  var problem: Problem? = none
+  live is_new = saved.workbook.entry(initial.id) is none
+  live heading = if @is_new { "Add an entry" } else { "Edit entry" }
+
+  fn save() {
+    entry = @form.read(today.month) catch found {
+      Window.focus("field-{found.field}")
+      @problem = found
+      return
+    }
+
+    saved.apply(:put_entry(entry))
+    modal.close()
+  }
+
+  fn delete() {
+    saved.apply(:remove_entry(initial.id))
+    toasts.show("Deleted “{initial.title}”. Undo brings it back.")
+    modal.close()
+  }
+
+  action leave() {
+    skip if running
+
+    if @form == initial
+        or await dialog.confirm(
+          "Discard what you've typed?",
+          accept: "Discard",
+          decline: "Keep editing",
+        ) {
+      modal.close()
+    }
+  }
+
+  <dialog.Dialog aria-label={@heading} class="wide-dialog" on.close={leave()}>
+    <form on.submit={save()} on.input={@problem = none}>
+      <h2>{@heading}</h2>
+      <Details form={edit @form} wrong={@problem?.field}/>
+      <Stretches stretches={edit @form.stretches} wrong={@problem?.field}/>
+      if @problem is some(problem) { <p class="alert danger" role="alert">{problem.message}</p> }
+      <footer>
+        if not @is_new {
+          <button type="button" class="ghost danger apart" on.click={delete()}>
+            "Delete entry"
+          </button>
+        }
+        <button type="button" on.click={modal.close()}>"Cancel"</button>
+        <button class="primary">"Save"</button>
+      </footer>
+    </form>
+  </dialog.Dialog>
+}
+
+view Details(edit form: EntryForm, wrong: Text?) {
+  <div class="fields">
+    <label class="half">
+      "Title"
+      <Field field="title" wrong={wrong} text={edit @form.title} autofocus/>
+    </label>
+    <label class="half">"Employer or school" <input value={edit @form.place}/></label>
+    <label>
+      "From"
+      <Field field="from" wrong={wrong} text={edit @form.from} placeholder="Mar 2019"/>
+    </label>
+    <label>
+      "To"
+      <Field field="to" wrong={wrong} text={edit @form.to} placeholder="Or “present”"/>
+    </label>
+    <label>
+      "Kind"
+      <select value={edit @form.kind}>
+        for kind in Kind.all { <option value={kind.name}>{kind.label}</option> }
+      </select>
+    </label>
+    <label>
+      "% of full time"
+      <Field field="load" wrong={wrong} text={edit @form.load} inputmode="numeric"/>
+    </label>
+  </div>
+}
+
+view Stretches(edit stretches: List<StretchForm>, wrong: Text?) {
+  fn add_row() {
+    @stretches.push(StretchForm {})
+    Window.focus("field-skill-{@stretches.size - 1}")
+  }
+
+  <fieldset class="stretch-fields">
+    <legend>"Skills that you used"</legend>
+    <small>"Leave the dates blank for a skill that you used throughout."</small>
+    for index, _ in @stretches key index {
+      number = index + 1
+      <div>
+        <SkillField
+          id="field-skill-{index}"
+          aria-label="Skill {number}"
+          placeholder="Skill"
+          aria-invalid={wrong == "skill-{index}"}
+          name={edit @stretches[index].skill}
+        />
+        <Field
+          field="from-{index}"
+          wrong={wrong}
+          aria-label="Skill {number} from"
+          placeholder="The start"
+          text={edit @stretches[index].from}
+        />
+        <Field
+          field="to-{index}"
+          wrong={wrong}
+          aria-label="Skill {number} to"
+          placeholder="The end"
+          text={edit @stretches[index].to}
+        />
+        <button
+          type="button"
+          class="ghost icon"
+          aria-label="Remove skill {number}"
+          on.click={_ = @stretches.remove(index)}
+        >
+          <Icon name={icons.x}/>
+        </button>
+      </div>
+    }
+    <button type="button" class="ghost small" on.click={add_row()}>
+      <Icon name={icons.plus}/>"Add a skill"
+    </button>
+  </fieldset>
+}
+
+view Field(field: Str, wrong: Text?, edit text: Text, ...input) {
+  <input
+    id="field-{field}"
+    autocomplete="off"
+    aria-invalid={wrong == field}
+    value={edit @text}
+    ...
+  />
+}

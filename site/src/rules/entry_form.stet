@@ -1,0 +1,103 @@
+// An entry as it's typed into its form, and what can be wrong with that.
+import unicode
+import ./calendar { Month, Span, first_year, last_year, month_text, open_end, read_month }
+import ./entry { Entry, Id, Kind, Load, Stretch }
+
+// A blank `from` or `to` stands for the entry's own start or end.
+pub data StretchForm { skill: Text = "", from: Text = "", to: Text = "" }
+
+pub data EntryForm {
+  id: Id,
+  title: Text = "",
+  place: Text = "",
+  kind: Kind = :job,
+  load: Text = "100",
+  from: Text = "",
+  to: Text = "",
+  stretches: List<StretchForm> = [StretchForm {}],
+}
+
+// `field` names the field to correct, such as "title", or "from-0" for the first stretch's start.
+pub data Problem { field: Text, message: Text }
+
+pub fn form_for(entry: Entry) -> EntryForm {
+  EntryForm {
+    id: entry.id,
+    title: entry.title,
+    place: entry.place,
+    kind: entry.kind,
+    load: "{entry.load}",
+    from: month_text(entry.span.first),
+    to: month_text(entry.span.last),
+    stretches: entry.stretches.map(stretch => StretchForm {
+      skill: stretch.skill,
+      from: text_unless(stretch.span.first, entry.span.first),
+      to: text_unless(stretch.span.last, entry.span.last),
+    }),
+  }
+}
+
+fn text_unless(month: Month, usual: Month) -> Text {
+  if month == usual { "" } else { month_text(month) }
+}
+
+pub fn EntryForm.read(self, now: Month) -> Entry {
+  title = unicode.trim(@title)
+  if title.is_empty() {
+    fail Problem { field: "title", message: "Give the entry a title." }
+  }
+
+  span = span_from(month_in("from", @from), month_in("to", @to), now, "")
+  load = read_load(@load) else fail Problem {
+    field: "load",
+    message: "The share of full time has to be a whole number from 1 to 100.",
+  }
+
+  var stretches = List<Stretch>()
+  for index, stretch in @stretches {
+    if not stretch.is_blank() { stretches.push(stretch.read(span, now, "-{index}")) }
+  }
+
+  Entry { id: @id, title, place: unicode.trim(@place), kind: @kind, load, span, stretches }
+}
+
+fn read_load(typed: Str) -> Load? { Load.of(try typed.replace("%", "").trim().to_int()) }
+
+fn StretchForm.is_blank(self) -> Bool { @skill.is_blank() and @from.is_blank() and @to.is_blank() }
+
+fn StretchForm.read(self, within: Span, now: Month, row: Str) -> Stretch {
+  skill = unicode.trim(@skill)
+  if skill.is_empty() {
+    fail Problem { field: "skill{row}", message: "Name the skill." }
+  }
+
+  first = if @from.is_blank() { within.first } else { month_in("from{row}", @from) }
+  last = if @to.is_blank() { within.last } else { month_in("to{row}", @to) }
+  outside = "{skill} has to fall within this entry's dates, {within.text()}."
+  if not within.has(first) { fail Problem { field: "from{row}", message: outside } }
+  if not within.has(last) { fail Problem { field: "to{row}", message: outside } }
+  Stretch { skill, span: span_from(first, last, now, row) }
+}
+
+fn month_in(field: Str, typed: Str) -> Month {
+  read_month(typed) else fail Problem {
+    field,
+    message: "Write a month and a year from {first_year} to {last_year}, such as Mar 2019.",
+  }
+}
+
+fn span_from(first: Month, last: Month, now: Month, row: Str) -> Span {
+  if first == open_end {
+    fail Problem { field: "from{row}", message: "Write the month that it began." }
+  }
+
+  if last < first {
+    fail Problem { field: "to{row}", message: "It can't end before it begins." }
+  }
+
+  if last == open_end and first > now {
+    fail Problem { field: "to{row}", message: "It hasn't begun yet, so write its planned end." }
+  }
+
+  Span { first, last }
+}

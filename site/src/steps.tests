@@ -1,0 +1,26 @@
+// Steps and questions that the page tests share. The page's clock starts in March 2027.
+import json
+import test_tabs { BrowserTab, css, open_blank_tab }
+import ./rules/entry { Entry }
+import ./rules/workbook { Workbook, read_workbook }
+
+// Opens the page as someone who has already entered this history.
+pub fn open_with(entries: [Entry]) -> BrowserTab {
+  var workbook = Workbook()
+  for entry in entries { workbook.apply(:put_entry(entry)) }
+  tab = open_blank_tab()
+  tab.store(:local, "workbook", json.encode(workbook))
+  tab.visit("/")
+  tab
+}
+
+pub fn stored(tab: BrowserTab) -> Workbook {
+  text = tab.stored(:local, "workbook") else panic("nothing is saved")
+  read_workbook(text) else panic("what's saved can't be read")
+}
+
+pub fn captions(tab: BrowserTab) -> List<Text> { tab.texts(css(".entry .caption")) }
+
+pub fn fill_in(tab: BrowserTab, fields: [(Str, Str)]) {
+  for (label, text) in fields { tab.type(label, text) }
+}

@@ -1,0 +1,18 @@
+/* The forms that open over the page. */
+dialog h2 { margin: 0 }
+.wide-dialog { width: min(40rem, 100vw - 1.5rem); max-width: none }
+dialog footer .apart { margin-inline-end: auto }
+
+.fields { display: grid; grid-template-columns: repeat(4, minmax(0, 1fr)); gap: .8rem .6rem }
+.fields .half { grid-column: span 2 }
+.fields :is(input, select), .stretch-fields input { width: 100%; min-width: 0 }
+
+.stretch-fields { display: grid; gap: .45rem; min-width: 0 }
+.stretch-fields > div { display: grid; grid-template-columns: 1.6fr 1fr 1fr auto; gap: .4rem }
+.stretch-fields > button { justify-self: start }
+.stretch-fields small { color: var(--muted-foreground) }
+
+@media (max-width: 40rem) {
+  .fields { grid-template-columns: repeat(2, minmax(0, 1fr)) }
+  .stretch-fields > div { grid-template-columns: 1fr 1fr 1fr auto; gap: .2rem }
+}
