@@ -2,9 +2,11 @@
 import icons { Icon }
 import widgets/dialog
 import widgets/shortcuts
+import widgets/tabs
 import widgets/toasts
 import widgets/tooltips
 import ./dialogs/dialogs { Dialogs }
+import ./draft_bar { DraftBar }
 import ./icon_button { IconButton }
 import ./state/modal
 import ./state/saved
@@ -35,7 +37,8 @@ view Page() {
   >
     <Masthead/>
     <main>
-      <div class="workspace"><Timeline/></div>
+      <DraftBar/>
+      <tabs.Panel id="drafts" class="workspace"><Timeline/></tabs.Panel>
     </main>
     <Dialogs/>
     <dialog.ConfirmDialog/>

@@ -1,6 +1,6 @@
 import test_tabs { css, open_tab }
 import ./rules/samples { job }
-import ./steps { captions, fill_in, open_with, stored }
+import ./steps { captions, drawn_gaps, fill_in, group, open_with, pick, stored }
 
 with test_tabs
 
@@ -84,4 +84,64 @@ test "two tabs with forms open keep each other's work, and Undo can't erase it" 
   second.click("Save")
   for tab in [first, second] { expect captions(tab) == ["May 2022", "Jan 2020 – Mar 2021"] }
   expect first.is_disabled("Undo")
+}
+
+const temping = [
+  job("Archive", "Jan 2018 to Dec 2019", skills: ["Excel"]),
+  job("Bakery", "Jan 2020 to Mar 2020", load: 50, skills: ["Excel"]),
+  job("Clinic", "Sep 2020 to Dec 2020", skills: ["SQL"]),
+  job("Depot", "Jan 2021 to present", load: 50, skills: ["SQL"]),
+]
+
+test "hiding an entry opens a gap in that draft alone" {
+  tab = open_with(temping)
+  tab.click("New draft")
+  tab.type("Name", "Short")
+  tab.press("enter")
+  tab.click("Hide Clinic")
+  tab.reload()
+  expect drawn_gaps(tab) == ["Gap: Apr 2020 – Dec 2020, 9 mo"]
+  tab.click(css("[role=tab] b", text: "Everything"))
+  expect drawn_gaps(tab) == ["Gap: Apr 2020 – Aug 2020, 5 mo"]
+  expect stored(tab).entries == temping
+}
+
+test "a group masks a gap, takes no dates from a hidden member, and can be taken apart" {
+  tab = open_with(temping)
+  group(tab, "Temping", ["Bakery", "Clinic"])
+  expect tab.texts(css(".group > .lane .caption")) == ["Jan 2020 – Dec 2020"]
+  expect drawn_gaps(tab) == ["Looks filled: Apr 2020 – Aug 2020, 5 mo"]
+  tab.click("Hide Bakery")
+  expect tab.texts(css(".group > .lane .caption")) == ["Sep 2020 – Dec 2020"]
+  tab.click("Show Bakery")
+  tab.click("Edit group Temping")
+  tab.click("Ungroup")
+  expect drawn_gaps(tab) == ["Gap: Apr 2020 – Aug 2020, 5 mo"]
+  expect stored(tab).entries == temping
+}
+
+test "a group needs a heading and two entries" {
+  tab = open_with(temping)
+  tab.click("Group")
+  for title in ["Bakery", "Clinic"] { tab.click("Include {title}") }
+  expect tab.is_disabled("Save")
+  tab.type("Heading", "Temping")
+  expect tab.is_enabled("Save")
+  tab.click("Include Clinic")
+  expect tab.is_disabled("Save")
+}
+
+test "a draft can be copied, renamed and deleted, but not the last" {
+  tab = open_with(temping)
+  tab.click("Hide Depot")
+  pick(tab, "This draft", "Duplicate…")
+  tab.click("Save")
+  pick(tab, "This draft", "Rename…")
+  tab.type("Name", " Second ")
+  tab.click("Save")
+  expect tab.texts(css(".draft-bar [role=tab] > *")) == ["Everything", "2 gaps", "Second", "2 gaps"]
+  pick(tab, "This draft", "Delete draft")
+  expect stored(tab).drafts.map(draft => draft.name) == ["Everything"]
+  tab.click("This draft")
+  expect tab.is_disabled("Delete draft")
 }

@@ -24,3 +24,21 @@ pub fn captions(tab: BrowserTab) -> List<Text> { tab.texts(css(".entry .caption"
 pub fn fill_in(tab: BrowserTab, fields: [(Str, Str)]) {
   for (label, text) in fields { tab.type(label, text) }
 }
+
+pub fn pick(tab: BrowserTab, menu: Str, item: Str) {
+  tab.click(menu)
+  tab.click(item)
+}
+
+pub fn group(tab: BrowserTab, heading: Str, titles: [Str]) {
+  tab.click("Group")
+  tab.type("Heading", heading)
+  for title in titles { tab.click("Include {title}") }
+  tab.click("Save")
+}
+
+// What the "A reader sees" lane marks, which is the masked months and then the gaps.
+pub fn drawn_gaps(tab: BrowserTab) -> List<Text> {
+  count = tab.count(css(".reader [role=img]"))
+  List.filled_by(count, index => tab.name_of(css(".reader .track > :nth-child({index + 2})")))
+}

@@ -12,6 +12,9 @@ dialog footer .apart { margin-inline-end: auto }
 .stretch-fields > button { justify-self: start }
 .stretch-fields small { color: var(--muted-foreground) }
 
+.members { display: grid; gap: .4rem; max-height: 45vh; overflow-y: auto }
+.members small { margin-inline-start: .5rem; color: var(--muted-foreground) }
+
 @media (max-width: 40rem) {
   .fields { grid-template-columns: repeat(2, minmax(0, 1fr)) }
   .stretch-fields > div { grid-template-columns: 1fr 1fr 1fr auto; gap: .2rem }

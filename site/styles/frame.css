@@ -7,6 +7,29 @@ html, body { background: var(--desk) }
 .masthead h1 { display: flex; align-items: center; gap: .55rem; margin: 0 auto 0 0; font-size: 1.4rem }
 .masthead h1 svg { color: var(--primary-text) }
 
+.draft-bar { display: flex; align-items: center; gap: .4rem; margin-bottom: .8rem }
+.draft-bar > button { flex: none }
+.draft-bar [role=tablist] { gap: .4rem; min-width: 0; margin: 0; border: 0; box-shadow: none }
+
+.draft-bar [role=tab] {
+  display: grid;
+  flex: none;
+  gap: 0;
+  justify-items: start;
+  height: auto;
+  min-width: 8rem;
+  margin: 0;
+  padding: .45rem .9rem;
+  border: 1px solid var(--rule);
+  border-radius: .6rem;
+  box-shadow: none;
+  line-height: 1.35;
+}
+
+.draft-bar [role=tab] b { max-width: 14rem; overflow: hidden; font-weight: 600; text-overflow: ellipsis }
+.draft-bar [role=tab] small { color: var(--muted-foreground); font-weight: 400 }
+.draft-bar [role=tab][aria-selected=true] { border-color: var(--primary-text); background: var(--sheet) }
+
 .workspace { display: grid; grid-template-columns: minmax(0, 1fr) 26rem; gap: 1rem; align-items: start }
 
 .timeline, .panel { background: var(--sheet); border: 1px solid var(--rule); border-radius: .75rem; overflow: clip }

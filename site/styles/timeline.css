@@ -89,6 +89,28 @@
 .stripes { position: relative; height: 5px }
 .stripe { position: absolute; top: 1px; height: 3.5px; border-radius: 2px; background: var(--skill) }
 
+.label > button { flex: none; color: var(--muted-foreground) }
+
+.left-out .name b { color: var(--muted-foreground); font-weight: 400; text-decoration: line-through }
+.left-out .bar { background: none; outline: 1px dashed var(--kind); outline-offset: -1px }
+.left-out :is(.load, .stripe) { opacity: .15 }
+
+.group { position: relative; border-top: 1px solid var(--rule) }
+.group > .lane .track { height: 2.1rem }
+.group > .lane .name { color: var(--primary-text) }
+.group .label { box-shadow: inset 3px 0 var(--primary-text) }
+.group .entry { border-top: 0 }
+.group .entry .label { padding-inline-start: 1.5rem }
+
+.bracket {
+  position: absolute;
+  top: 1.4rem;
+  height: .5rem;
+  border: 2px solid var(--primary-text);
+  border-bottom: 0;
+  border-radius: 3px 3px 0 0;
+}
+
 @media (max-width: 40rem) {
   .chart { --label-width: 10rem }
 }

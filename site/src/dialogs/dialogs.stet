@@ -1,10 +1,14 @@
 // Draws whichever dialog is open.
 import /site/src/state/modal
 import ./entry_dialog { EntryDialog }
+import ./group_dialog { GroupDialog }
+import ./name_dialog { DraftNameDialog }
 
 pub view Dialogs() {
   match modal.showing {
     some(:entry(form)) => <EntryDialog key={form.id} initial={form}/>
+    some(:draft_name(draft)) => <DraftNameDialog key={draft.id} draft={draft}/>
+    some(:group(draft, group)) => <GroupDialog key={group.id} draft={draft} initial={group}/>
     none => {}
   }
 }

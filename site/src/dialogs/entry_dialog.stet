@@ -7,6 +7,7 @@ import /site/src/rules/entry_form { EntryForm, Problem, StretchForm }
 import /site/src/state/modal
 import /site/src/state/saved
 import /site/src/state/today
+import ./buttons { Buttons }
 import ./skill_field { SkillField }
 
 pub view EntryDialog(initial: EntryForm) {
@@ -51,15 +52,11 @@ pub view EntryDialog(initial: EntryForm) {
       <Details form={edit @form} wrong={@problem?.field}/>
       <Stretches stretches={edit @form.stretches} wrong={@problem?.field}/>
       if @problem is some(problem) { <p class="alert danger" role="alert">{problem.message}</p> }
-      <footer>
+      <Buttons>
         if not @is_new {
-          <button type="button" class="ghost danger apart" on.click={delete()}>
-            "Delete entry"
-          </button>
+          <button type="button" class="ghost danger" on.click={delete()}>"Delete entry"</button>
         }
-        <button type="button" on.click={modal.close()}>"Cancel"</button>
-        <button class="primary">"Save"</button>
-      </footer>
+      </Buttons>
     </form>
   </dialog.Dialog>
 }

@@ -53,6 +53,10 @@ pub fn Workbook.entry(self, id: Str) -> read Entry? {
   @entries.first_where(entry => entry.id == id)
 }
 
+pub fn Workbook.draft(self, id: Str) -> read Draft? { @drafts.first_where(draft => draft.id == id) }
+
+pub fn Workbook.latest_draft(self) -> read Draft { @drafts[@drafts.size - 1] }
+
 // The skills in the history, in the order that they were first entered.
 pub fn Workbook.skills(self) -> List<Text> {
   without_repeats(@entries.flat_map(entry => entry.skills()))

@@ -1,15 +1,25 @@
 // What the person is looking at, and the figures that follow from it.
+import storage
 import /site/src/rules/axis { axis_for }
+import /site/src/rules/draft { Change }
 import /site/src/rules/gaps
+import /site/src/rules/outline as outlines
 import ./saved
 import ./today
 
-pub live draft = saved.workbook.drafts[0]
+// Each browser tab has its own choice, so that two drafts can be put side by side.
+live draft_id = storage.slot<Text>("draft", "", area: :session)
+
+pub live draft = saved.workbook.draft(@draft_id.value) else saved.workbook.latest_draft()
 pub live entries = saved.workbook.entries
 pub live shown = @draft.shown(@entries)
+pub live outline = outlines.outline(@shown, @draft)
 pub live reading = gaps.read(@entries, @draft, today.month)
 pub live skills = saved.workbook.skills()
 pub live axis = axis_for(saved.workbook.entries, today.month)
+
+pub fn choose_draft(id: Text) { @draft_id.set(id) }
+pub fn change_draft(change: Change) { saved.apply(:change_draft(@draft.id, change)) }
 
 const color_count = 8
 

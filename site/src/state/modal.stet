@@ -1,9 +1,10 @@
 // Which dialog is open.
 import page
+import /site/src/rules/draft { Draft, Group }
 import /site/src/rules/entry { Entry }
 import /site/src/rules/entry_form { EntryForm, form_for }
 
-pub type Modal = entry(EntryForm)
+pub type Modal = entry(EntryForm) | draft_name(Draft) | group(Draft, Group)
 
 pub var showing: Modal? = none
 

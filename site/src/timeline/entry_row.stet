@@ -7,7 +7,9 @@ import /site/src/state/modal
 import ./parts { Caption, Placed }
 
 pub view EntryRow(entry: Entry) {
-  <li class="entry kind-{entry.kind.name}" data-entry={entry.title}>
+  live is_hidden = current.draft.hides(entry.id)
+
+  <li class="entry kind-{entry.kind.name}" class.left-out={@is_hidden} data-entry={entry.title}>
     <div class="lane">
       <div class="label">
         <div class="name"><b>{entry.title}</b><small>{entry.subtitle()}</small></div>
@@ -15,6 +17,13 @@ pub view EntryRow(entry: Entry) {
           icon={icons.pencil}
           label="Edit {entry.title}"
           on.click={modal.edit_entry(entry)}
+        />
+        <IconButton
+          icon={if @is_hidden { icons.eye_off } else { icons.eye }}
+          label={if @is_hidden { "Show {entry.title}" } else { "Hide {entry.title}" }}
+          on.click={current.change_draft(
+            if @is_hidden { :show(entry.id) } else { :hide(entry.id) }
+          )}
         />
       </div>
       <div class="track">

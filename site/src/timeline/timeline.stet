@@ -1,11 +1,14 @@
 // The history, drawn across the years.
 import icons { Icon }
+import page
 import /site/src/rules/calendar { Span, length_text }
+import /site/src/rules/draft { Group }
 import /site/src/rules/outline { outline }
 import /site/src/state/current
 import /site/src/state/modal
 import /site/src/state/today
 import ./entry_row { EntryRow }
+import ./group_row { GroupRow }
 import ./parts { Placed }
 
 pub view Timeline() {
@@ -20,7 +23,10 @@ pub view Timeline() {
         <ReaderLane/>
         <ol class="rows">
           for item in @items {
-            for entry in item.entries { <EntryRow entry={entry}/> }
+            match item.group {
+              some(group) => <GroupRow group={group} members={item.entries}/>
+              none => <EntryRow entry={item.entries[0]}/>
+            }
           }
         </ol>
       </div>
@@ -29,9 +35,16 @@ pub view Timeline() {
 }
 
 view Toolbar() {
+  fn start_group() {
+    modal.open(:group(current.draft, Group { id: page.uuid(), title: "", members: [] }))
+  }
+
   <div class="toolbar">
     <button class="primary small" on.click={modal.add_entry()}>
       <Icon name={icons.plus}/>"Add entry"
+    </button>
+    <button class="ghost small" disabled={current.entries.size < 2} on.click={start_group()}>
+      <Icon name={icons.group}/>"Group"
     </button>
   </div>
 }

@@ -1,0 +1,74 @@
+// The form that puts several entries under one heading.
+import unicode
+import widgets/dialog
+import /site/src/rules/draft { Draft, Group }
+import /site/src/rules/entry { Entry, Id }
+import /site/src/state/current
+import /site/src/state/modal
+import /site/src/state/saved
+import ./buttons { Buttons }
+
+pub view GroupDialog(draft: Draft, initial: Group) {
+  var group = initial
+  live is_new = not draft.groups.has(initial)
+  live heading = if @is_new { "Group entries" } else { "Edit group" }
+  live title: Text = unicode.trim(@group.title)
+
+  fn choose(id: Id, is_member: Bool) {
+    @group.members.retain(other => other != id)
+    if is_member { @group.members.push(id) }
+  }
+
+  fn save() {
+    saved.apply(:change_draft(draft.id, :put_group(Group { ..@group, title: @title })))
+    modal.close()
+  }
+
+  fn ungroup() {
+    saved.apply(:change_draft(draft.id, :ungroup(initial.id)))
+    modal.close()
+  }
+
+  <dialog.Dialog aria-label={@heading} on.close={modal.close()}>
+    <form on.submit={save()}>
+      <h2>{@heading}</h2>
+      <label>
+        "Heading"
+        <input autofocus autocomplete="off" placeholder="Freelance work" value={edit @group.title}/>
+      </label>
+      <fieldset class="members">
+        <legend>"Choose two or more entries"</legend>
+        for entry in current.entries.sorted_by(it => -it.span.first) {
+          <label>
+            <input
+              type="checkbox"
+              aria-label="Include {entry.title}"
+              checked={@group.members.has(entry.id)}
+              on.change={choose(entry.id, checked)}
+            />
+            <span>{entry.title} <small>{note_on(entry, draft, initial.id)}</small></span>
+          </label>
+        }
+      </fieldset>
+      <label>
+        <input type="checkbox" role="switch" checked={edit @group.lists_dates}/>
+        "List each entry's own dates"
+      </label>
+      <Buttons can_save={not @title.is_empty() and @group.members.size >= 2}>
+        if not @is_new {
+          <button type="button" class="ghost" on.click={ungroup()}>"Ungroup"</button>
+        }
+      </Buttons>
+    </form>
+  </dialog.Dialog>
+}
+
+fn note_on(entry: Entry, draft: Draft, group_id: Str) -> Text {
+  var note = entry.span.text()
+  if draft.hides(entry.id) { note.add(" · hidden") }
+  if draft.group_of(entry.id) is some(index) and draft.groups[index].id != group_id {
+    note.add(" · now in “{draft.groups[index].title}”")
+  }
+
+  note
+}

@@ -1,0 +1,47 @@
+// Dialogs that ask for nothing but a name.
+import unicode
+import widgets/dialog
+import /site/src/rules/draft { Draft }
+import /site/src/state/current
+import /site/src/state/modal
+import /site/src/state/saved
+import ./buttons { Buttons }
+
+pub view DraftNameDialog(draft: Draft) {
+  live is_new = saved.workbook.draft(draft.id) is none
+
+  fn save(name: Str) {
+    if @is_new {
+      saved.apply(:add_draft(Draft { ..draft, name }))
+      current.choose_draft(draft.id)
+    } else {
+      saved.apply(:change_draft(draft.id, :rename(name)))
+    }
+  }
+
+  <NameDialog
+    heading={if @is_new { "New draft" } else { "Rename draft" }}
+    hint="A draft hides or groups entries for one kind of application. All drafts share one history."
+    initial={draft.name}
+    on.save={save(value)}
+  />
+}
+
+view NameDialog(heading: Str, hint: Str, initial: Text, on.save: Text) {
+  var typed = initial
+  live name: Text = unicode.trim(@typed)
+
+  fn submit() {
+    on.save(@name)
+    modal.close()
+  }
+
+  <dialog.Dialog aria-label={heading} on.close={modal.close()}>
+    <form on.submit={submit()}>
+      <h2>{heading}</h2>
+      <label>"Name" <input autofocus autocomplete="off" value={edit @typed}/></label>
+      <p class="muted">{hint}</p>
+      <Buttons can_save={not @name.is_empty()}/>
+    </form>
+  </dialog.Dialog>
+}
