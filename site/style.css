@@ -1,6 +1,7 @@
 @import "stet/look";
 @import "./styles/frame.css";
 @import "./styles/timeline.css";
+@import "./styles/panels.css";
 @import "./styles/dialogs.css";
 
 @palette { color: #1f6460; gray: warm }

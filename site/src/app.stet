@@ -8,6 +8,7 @@ import widgets/tooltips
 import ./dialogs/dialogs { Dialogs }
 import ./draft_bar { DraftBar }
 import ./icon_button { IconButton }
+import ./panels/panels { Panels }
 import ./state/modal
 import ./state/saved
 import ./timeline/timeline { Timeline }
@@ -38,7 +39,7 @@ view Page() {
     <Masthead/>
     <main>
       <DraftBar/>
-      <tabs.Panel id="drafts" class="workspace"><Timeline/></tabs.Panel>
+      <tabs.Panel id="drafts" class="workspace"><Timeline/><Panels/></tabs.Panel>
     </main>
     <Dialogs/>
     <dialog.ConfirmDialog/>

@@ -42,3 +42,10 @@ pub fn drawn_gaps(tab: BrowserTab) -> List<Text> {
   count = tab.count(css(".reader [role=img]"))
   List.filled_by(count, index => tab.name_of(css(".reader .track > :nth-child({index + 2})")))
 }
+
+// Each row of the table of skills, as in "SQL: 2 yr, 1 yr 6 mo" for calendar and full-time totals.
+pub fn skill_rows(tab: BrowserTab) -> List<Text> {
+  names = tab.texts(css(".skill b"))
+  (calendar, full_time) = (tab.texts(css(".calendar")), tab.texts(css(".full-time")))
+  List.filled_by(names.size, at => "{names[at]}: {calendar[at]}, {full_time[at]}")
+}

@@ -15,6 +15,7 @@ html, body { background: var(--desk) }
   display: grid;
   flex: none;
   gap: 0;
+  justify-content: start;
   justify-items: start;
   height: auto;
   min-width: 8rem;

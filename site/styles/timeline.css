@@ -111,6 +111,22 @@
   border-radius: 3px 3px 0 0;
 }
 
+.faded { opacity: .15 }
+
+.trace { position: relative; border-top: 1px solid var(--rule) }
+.trace .track { height: 4.2rem }
+.ceiling { position: absolute; inset: 1.3rem 0 auto; border-top: 1px dotted var(--muted-foreground) }
+.ceiling span { position: absolute; bottom: 0; left: .3rem; color: var(--muted-foreground); font-size: .68rem }
+.level { position: absolute; inset-block: 1.3rem .4rem }
+.counted { position: absolute; inset: auto 0 0; background: var(--skill) }
+
+.excess {
+  position: absolute;
+  inset: auto 0 100%;
+  height: .8rem;
+  background: repeating-linear-gradient(135deg, var(--skill) 0 1px, transparent 0 4px);
+}
+
 @media (max-width: 40rem) {
   .chart { --label-width: 10rem }
 }

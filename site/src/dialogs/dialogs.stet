@@ -2,12 +2,13 @@
 import /site/src/state/modal
 import ./entry_dialog { EntryDialog }
 import ./group_dialog { GroupDialog }
-import ./name_dialog { DraftNameDialog }
+import ./name_dialog { DraftNameDialog, SkillNameDialog }
 
 pub view Dialogs() {
   match modal.showing {
     some(:entry(form)) => <EntryDialog key={form.id} initial={form}/>
     some(:draft_name(draft)) => <DraftNameDialog key={draft.id} draft={draft}/>
+    some(:skill_name(skill)) => <SkillNameDialog key={skill} skill={skill}/>
     some(:group(draft, group)) => <GroupDialog key={group.id} draft={draft} initial={group}/>
     none => {}
   }

@@ -45,3 +45,17 @@ view NameDialog(heading: Str, hint: Str, initial: Text, on.save: Text) {
     </form>
   </dialog.Dialog>
 }
+
+pub view SkillNameDialog(skill: Text) {
+  fn save(name: Text) {
+    saved.apply(:rename_skill(skill, name))
+    if name != skill { current.toggle_trace(name) }
+  }
+
+  <NameDialog
+    heading="Rename {skill}"
+    hint="It changes in every entry and posting. Give it another skill's name to merge the two."
+    initial={skill}
+    on.save={save(value)}
+  />
+}

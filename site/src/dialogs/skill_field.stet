@@ -7,13 +7,15 @@ pub view SkillField(edit name: Text, ...combobox.Combobox) {
   live matches =
     current.skills.filter(skill => skill != @name and text_search.contains(skill, @name))
 
-  <combobox.Combobox
-    text={@name}
-    options={@matches}
-    on.input={@name = value}
-    on.pick={@name = value}
-    ...
-  >
-    view row(skill) { {skill} }
-  </combobox.Combobox>
+  <div>
+    <combobox.Combobox
+      text={@name}
+      options={@matches}
+      on.input={@name = value}
+      on.pick={@name = value}
+      ...
+    >
+      view row(skill) { {skill} }
+    </combobox.Combobox>
+  </div>
 }

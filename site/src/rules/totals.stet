@@ -1,5 +1,6 @@
 // Adds up experience. Each total goes through the calendar, and not through the entries, so
 // overlapping entries have no way to count a month twice.
+import fields
 import ./calendar { Month, length_text }
 import ./entry { Entry, full_time }
 
@@ -7,6 +8,8 @@ import ./entry { Entry, full_time }
 pub type Total { pub readonly months: Month = 0, pub readonly worked: Int = 0 }
   // Part-time equivalents never come to more than the calendar months that they took.
   claim 0 <= @worked <= @months * full_time
+
+pub Total is fields.Fields
 
 // Only whole months are credited.
 pub fn Total.full_time_months(self) -> Month {

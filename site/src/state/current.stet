@@ -4,6 +4,7 @@ import /site/src/rules/axis { axis_for }
 import /site/src/rules/draft { Change }
 import /site/src/rules/gaps
 import /site/src/rules/outline as outlines
+import /site/src/rules/skills { skill_totals }
 import ./saved
 import ./today
 
@@ -16,10 +17,20 @@ pub live shown = @draft.shown(@entries)
 pub live outline = outlines.outline(@shown, @draft)
 pub live reading = gaps.read(@entries, @draft, today.month)
 pub live skills = saved.workbook.skills()
+pub live totals = skill_totals(@entries, @draft, @skills, today.month)
 pub live axis = axis_for(saved.workbook.entries, today.month)
 
 pub fn choose_draft(id: Text) { @draft_id.set(id) }
 pub fn change_draft(change: Change) { saved.apply(:change_draft(@draft.id, change)) }
+
+var chosen_skill: Text? = none
+
+// The skill that's picked out on the timeline, for as long as the history has it.
+pub live traced = @skills.first_where(skill => @chosen_skill == skill)
+
+pub fn toggle_trace(skill: Text) {
+  @chosen_skill = if @traced == skill { none } else { skill }
+}
 
 const color_count = 8
 

@@ -4,7 +4,7 @@ import /site/src/rules/draft { Draft, Group }
 import /site/src/rules/entry { Entry }
 import /site/src/rules/entry_form { EntryForm, form_for }
 
-pub type Modal = entry(EntryForm) | draft_name(Draft) | group(Draft, Group)
+pub type Modal = entry(EntryForm) | draft_name(Draft) | skill_name(Text) | group(Draft, Group)
 
 pub var showing: Modal? = none
 

@@ -39,7 +39,10 @@ pub view EntryRow(entry: Entry) {
 
 view Stripes(entry: Entry) {
   for skill in entry.skills() {
-    <div class="stripes skill-{current.color_of(skill)}">
+    <div
+      class="stripes skill-{current.color_of(skill)}"
+      class.faded={current.traced is some(other) and other != skill}
+    >
       for index, stretch in entry.stretches if stretch.skill == skill key index {
         <Placed span={stretch.span} class="stripe" data-tip="{skill}, {stretch.span.text()}"/>
       }

@@ -10,6 +10,7 @@ import /site/src/state/today
 import ./entry_row { EntryRow }
 import ./group_row { GroupRow }
 import ./parts { Placed }
+import ./trace_lane { TraceLane }
 
 pub view Timeline() {
   live items = outline(current.entries, current.draft)
@@ -21,6 +22,7 @@ pub view Timeline() {
         <Backdrop/>
         <Years/>
         <ReaderLane/>
+        if current.traced is some(skill) { <TraceLane skill={skill}/> }
         <ol class="rows">
           for item in @items {
             match item.group {

@@ -1,0 +1,31 @@
+// The panel beside the timeline, which says what the chosen draft comes to.
+import widgets/tabs
+import ./gaps_panel { GapsPanel }
+import ./skills_panel { SkillsPanel }
+
+table Topic | label: Str {
+  skills    | "Skills"
+  gaps      | "Gaps"
+}
+
+pub view Panels() {
+  var topic = Topic.skills
+
+  <section class="panel" aria-label="Results">
+    <tabs.Tabs
+      id="topics"
+      aria-label="Results"
+      items={Topic.all}
+      selected={@topic}
+      on.select={@topic = value}
+    >
+      view label(choice) { {choice.label} }
+    </tabs.Tabs>
+    <tabs.Panel id="topics" class="topic">
+      match @topic {
+        :skills => <SkillsPanel/>
+        :gaps => <GapsPanel/>
+      }
+    </tabs.Panel>
+  </section>
+}

@@ -1,0 +1,34 @@
+/* The panel of results beside the timeline. */
+.panel > [role=tablist] { margin: 0; padding: .35rem 1rem 0 }
+.topic { display: grid; grid-template-columns: minmax(0, 1fr); gap: .8rem; margin: 0; padding: 1rem }
+.topic > *, .topic p { margin: 0 }
+.topic h2 { font-size: 1.1rem }
+.note { color: var(--muted-foreground); font-size: .85rem }
+
+.meter { position: relative; display: block; height: .4rem; border-radius: 1rem; background: var(--desk) }
+.meter > span { position: absolute; inset: 0 auto 0 0; border-radius: inherit; background: var(--skill); transition: width .2s }
+.meter > .lost { opacity: .25 }
+
+.skills :is(td, th) { padding-inline: .35rem }
+.skills tr { --row-background: var(--sheet) }
+.skills tr:has([aria-pressed=true]) { --row-background: var(--desk) }
+.skills :is(td, th):first-child { width: 50%; min-width: 0 }
+.skills .calendar { color: var(--muted-foreground) }
+.skill { display: grid; grid-template-columns: minmax(0, 1fr); justify-items: stretch; gap: .25rem; width: 100%; text-align: start; overflow-wrap: anywhere }
+.skill b { font-weight: 600 }
+.skill small { color: var(--muted-foreground); font-size: .75rem }
+
+.findings { display: grid; gap: .6rem; padding: 0; outline: none; list-style: none }
+.findings:not(:has(li)) { display: none }
+.findings li { display: grid; gap: .3rem; margin: 0; padding: .6rem .75rem; border: 1px solid var(--rule); border-radius: .5rem }
+.findings header { display: flex; align-items: center; gap: .4rem }
+.findings header b { flex: 1; min-width: 0; font-weight: 600; overflow-wrap: anywhere }
+.findings strong { color: var(--tone); white-space: nowrap }
+.findings p { color: var(--muted-foreground); font-size: .85rem }
+.gaps { --tone: var(--gap-color) }
+.masks { --tone: var(--masked-color) }
+
+@media (min-width: 68.01rem) {
+  .panel { position: sticky; top: .75rem }
+  .topic { max-height: calc(100dvh - 5rem); overflow-y: auto }
+}
