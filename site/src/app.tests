@@ -205,3 +205,51 @@ test "a gap names the hidden entry that would shorten it" {
   expect tab.is_visible("This draft shows no gaps.")
   expect tab.texts(css(".masks strong")) == ["4 mo", "3 mo"]
 }
+
+test "the example's posting is judged on paid, full-time months" {
+  tab = open_tab("/")
+  tab.click("Posting")
+  expect tab.texts(css(".requirement strong")) == ["Met", "1 yr short", "3 mo short", "2 mo short"]
+  expect tab.texts(css(".credit")) == [
+    "5 yr 3 mo of the 5 yr asked for", "3 yr of the 4 yr asked for",
+    "1 yr 9 mo of the 2 yr asked for", "10 mo of the 1 yr asked for",
+  ]
+
+  // Python has 36.4 months, so it needs another 15 at 80%.
+  expect tab.texts(css(".prospect"))
+    == ["If you carry on as you are, it's met from Jun 2028.", "Your hidden entries would meet it."]
+  expect tab.texts(css(".draft-bar small")) == ["2 gaps · meets 2 of 4", "2 gaps · meets 1 of 4"]
+}
+
+test "a posting's terms change what counts" {
+  tab = open_tab("/")
+  tab.click("Posting")
+  tab.click("Count part-time months in full")
+  expect tab.texts(css(".requirement strong")) == ["Met", "4 mo short", "Met", "Met"]
+  expect tab.is_visible("It's met if study and unpaid work count.")
+  tab.click("Count study and unpaid work")
+  expect tab.texts(css(".requirement strong")) == ["Met", "Met", "Met", "Met"]
+}
+
+test "a typed posting is checked, compared and deleted" {
+  tab = open_with(temping)
+  tab.click("Posting")
+  tab.click("Add a posting")
+  fill_in(tab, [("Title", "Clerk"), ("Skills 1", "excel")])
+  tab.click("Save")
+  expect tab.is_visible("Write how long it asks for, such as 3 years or 18 months.")
+  tab.type("Length 1", "26 months")
+  tab.click("Add a requirement")
+  tab.type("Length 2", "5")
+  tab.click("Add a requirement")
+  fill_in(tab, [("Length 3", "1"), ("Skills 3", "Rust")])
+  tab.click("Save")
+
+  // Excel comes to 25.5 months, which mustn't pass for 26.
+  expect tab.texts(css(".requirement header > :not(svg)"))
+    == ["Excel", "1 mo short", "Any experience", "Met", "Rust", "1 yr short"]
+  expect tab.texts(css(".prospect")) == ["No entry has a skill by this name."]
+  tab.click("Edit posting")
+  tab.click("Delete posting")
+  expect tab.is_visible("Add a posting to see which of its requirements this draft supports.")
+}

@@ -36,7 +36,13 @@ view DraftLabel(draft: Draft) {
   live gap_count = gaps.read(current.entries, draft, today.month).gaps.size
 
   <b>{draft.name}</b>
-  <small>{@gap_count.with_noun("gap", "gaps")}</small>
+  <small>
+    {@gap_count.with_noun("gap", "gaps")}
+    if current.posting is some(posting) and not posting.requirements.is_empty() {
+      met = posting.count_met(draft.shown(current.entries), today.month)
+      " · meets {met} of {posting.requirements.size}"
+    }
+  </small>
 }
 
 view DraftMenu() {

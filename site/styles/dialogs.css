@@ -5,12 +5,14 @@ dialog footer .apart { margin-inline-end: auto }
 
 .fields { display: grid; grid-template-columns: repeat(4, minmax(0, 1fr)); gap: .8rem .6rem }
 .fields .half { grid-column: span 2 }
-.fields :is(input, select), .stretch-fields input { width: 100%; min-width: 0 }
+.fields :is(input, select), .row-fields input:not(.multi-select *) { width: 100%; min-width: 0 }
 
-.stretch-fields { display: grid; gap: .45rem; min-width: 0 }
-.stretch-fields > div { display: grid; grid-template-columns: 1.6fr 1fr 1fr auto; gap: .4rem }
-.stretch-fields > button { justify-self: start }
-.stretch-fields small { color: var(--muted-foreground) }
+.row-fields { display: grid; gap: .45rem; min-width: 0 }
+.row-fields > div { display: grid; align-items: center; gap: .4rem }
+.stretch-fields > div { grid-template-columns: 1.6fr 1fr 1fr auto }
+.requirement-fields > div { grid-template-columns: 7rem minmax(0, 1fr) auto }
+.row-fields > button { justify-self: start }
+.row-fields small { color: var(--muted-foreground) }
 
 .members { display: grid; gap: .4rem; max-height: 45vh; overflow-y: auto }
 .members small { margin-inline-start: .5rem; color: var(--muted-foreground) }

@@ -27,6 +27,14 @@
 .findings p { color: var(--muted-foreground); font-size: .85rem }
 .gaps { --tone: var(--gap-color) }
 .masks { --tone: var(--masked-color) }
+.met { --tone: var(--met-color) }
+.short { --tone: var(--gap-color) }
+.requirement { --skill: var(--tone) }
+.requirement svg { color: var(--tone) }
+.findings .credit { color: var(--foreground) }
+
+.chooser { display: flex; align-items: center; gap: .25rem }
+.chooser select { flex: 1; min-width: 0 }
 
 @media (min-width: 68.01rem) {
   .panel { position: sticky; top: .75rem }

@@ -3,6 +3,7 @@ import /site/src/state/modal
 import ./entry_dialog { EntryDialog }
 import ./group_dialog { GroupDialog }
 import ./name_dialog { DraftNameDialog, SkillNameDialog }
+import ./posting_dialog { PostingDialog }
 
 pub view Dialogs() {
   match modal.showing {
@@ -10,6 +11,7 @@ pub view Dialogs() {
     some(:draft_name(draft)) => <DraftNameDialog key={draft.id} draft={draft}/>
     some(:skill_name(skill)) => <SkillNameDialog key={skill} skill={skill}/>
     some(:group(draft, group)) => <GroupDialog key={group.id} draft={draft} initial={group}/>
+    some(:posting(posting)) => <PostingDialog key={posting.id} posting={posting}/>
     none => {}
   }
 }

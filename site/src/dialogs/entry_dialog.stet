@@ -2,12 +2,13 @@
 import icons { Icon }
 import widgets/dialog
 import widgets/toasts
+import /site/src/icon_button { IconButton }
 import /site/src/rules/entry { Kind }
 import /site/src/rules/entry_form { EntryForm, Problem, StretchForm }
 import /site/src/state/modal
 import /site/src/state/saved
 import /site/src/state/today
-import ./buttons { Buttons }
+import ./form_parts { Buttons, Field, Warning }
 import ./skill_field { SkillField }
 
 pub view EntryDialog(initial: EntryForm) {
@@ -33,25 +34,12 @@ pub view EntryDialog(initial: EntryForm) {
     modal.close()
   }
 
-  action leave() {
-    skip if running
-
-    if @form == initial
-        or await dialog.confirm(
-          "Discard what you've typed?",
-          accept: "Discard",
-          decline: "Keep editing",
-        ) {
-      modal.close()
-    }
-  }
-
-  <dialog.Dialog aria-label={@heading} class="wide-dialog" on.close={leave()}>
+  <dialog.Dialog aria-label={@heading} class="wide-dialog" on.close={modal.leave(@form != initial)}>
     <form on.submit={save()} on.input={@problem = none}>
       <h2>{@heading}</h2>
       <Details form={edit @form} wrong={@problem?.field}/>
       <Stretches stretches={edit @form.stretches} wrong={@problem?.field}/>
-      if @problem is some(problem) { <p class="alert danger" role="alert">{problem.message}</p> }
+      <Warning problem={@problem}/>
       <Buttons>
         if not @is_new {
           <button type="button" class="ghost danger" on.click={delete()}>"Delete entry"</button>
@@ -95,7 +83,7 @@ view Stretches(edit stretches: List<StretchForm>, wrong: Text?) {
     Window.focus("field-skill-{@stretches.size - 1}")
   }
 
-  <fieldset class="stretch-fields">
+  <fieldset class="row-fields stretch-fields">
     <legend>"Skills that you used"</legend>
     <small>"Leave the dates blank for a skill that you used throughout."</small>
     for index, _ in @stretches key index {
@@ -122,28 +110,15 @@ view Stretches(edit stretches: List<StretchForm>, wrong: Text?) {
           placeholder="The end"
           text={edit @stretches[index].to}
         />
-        <button
-          type="button"
-          class="ghost icon"
-          aria-label="Remove skill {number}"
+        <IconButton
+          icon={icons.x}
+          label="Remove skill {number}"
           on.click={_ = @stretches.remove(index)}
-        >
-          <Icon name={icons.x}/>
-        </button>
+        />
       </div>
     }
     <button type="button" class="ghost small" on.click={add_row()}>
       <Icon name={icons.plus}/>"Add a skill"
     </button>
   </fieldset>
-}
-
-view Field(field: Str, wrong: Text?, edit text: Text, ...input) {
-  <input
-    id="field-{field}"
-    autocomplete="off"
-    aria-invalid={wrong == field}
-    value={edit @text}
-    ...
-  />
 }

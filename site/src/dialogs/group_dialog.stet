@@ -6,7 +6,7 @@ import /site/src/rules/entry { Entry, Id }
 import /site/src/state/current
 import /site/src/state/modal
 import /site/src/state/saved
-import ./buttons { Buttons }
+import ./form_parts { Buttons }
 
 pub view GroupDialog(draft: Draft, initial: Group) {
   var group = initial

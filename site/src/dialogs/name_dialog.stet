@@ -5,7 +5,7 @@ import /site/src/rules/draft { Draft }
 import /site/src/state/current
 import /site/src/state/modal
 import /site/src/state/saved
-import ./buttons { Buttons }
+import ./form_parts { Buttons }
 
 pub view DraftNameDialog(draft: Draft) {
   live is_new = saved.workbook.draft(draft.id) is none

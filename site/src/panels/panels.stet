@@ -1,11 +1,13 @@
 // The panel beside the timeline, which says what the chosen draft comes to.
 import widgets/tabs
 import ./gaps_panel { GapsPanel }
+import ./posting_panel { PostingPanel }
 import ./skills_panel { SkillsPanel }
 
 table Topic | label: Str {
   skills    | "Skills"
   gaps      | "Gaps"
+  posting   | "Posting"
 }
 
 pub view Panels() {
@@ -25,6 +27,7 @@ pub view Panels() {
       match @topic {
         :skills => <SkillsPanel/>
         :gaps => <GapsPanel/>
+        :posting => <PostingPanel/>
       }
     </tabs.Panel>
   </section>

@@ -26,14 +26,6 @@ pub fn Requirement.subject(self) -> Text {
   if @skills.is_empty() { "Any experience" } else { @skills.join(" or ") }
 }
 
-// Adds a requirement, in place of any earlier one for the same skills.
-pub fn Posting.ask_for(edit self, wanted: Requirement) {
-  match @requirements.find_where(other => other.skills.sorted() == wanted.skills.sorted()) {
-    some(index) => @requirements[index] = wanted
-    none => @requirements.push(wanted)
-  }
-}
-
 pub type Verdict { pub readonly credited: Month, pub readonly missing: Month }
 
 pub fn Verdict.is_met(self) -> Bool { @missing == 0 }

@@ -35,11 +35,3 @@ test "an ongoing entry meets a requirement once its last needed month is over" {
   ended = [job("Mornings", "Jul 2026 to May 2028", load: 50, skills: ["SQL"])]
   expect posting.met_from(a_year, ended, now) is none
 }
-
-test "asking again for the same skills replaces the length" {
-  var changed = posting
-  changed.ask_for(Requirement { skills: ["SQL", "R"], months: 12 })
-  changed.ask_for(a_year)
-  changed.ask_for(Requirement { skills: ["R", "SQL"], months: 24 })
-  expect changed.requirements.map(wanted => wanted.months) == [24, 12]
-}

@@ -4,14 +4,20 @@ import /site/src/rules/axis { axis_for }
 import /site/src/rules/draft { Change }
 import /site/src/rules/gaps
 import /site/src/rules/outline as outlines
+import /site/src/rules/posting { Posting }
 import /site/src/rules/skills { skill_totals }
 import ./saved
 import ./today
 
 // Each browser tab has its own choice, so that two drafts can be put side by side.
 live draft_id = storage.slot<Text>("draft", "", area: :session)
+live posting_id = storage.slot<Text>("posting", "", area: :session)
 
 pub live draft = saved.workbook.draft(@draft_id.value) else saved.workbook.latest_draft()
+
+pub live posting: Posting? = saved.workbook.postings.first_where(it => it.id == @posting_id.value)
+  else saved.workbook.postings.last()
+
 pub live entries = saved.workbook.entries
 pub live shown = @draft.shown(@entries)
 pub live outline = outlines.outline(@shown, @draft)
@@ -21,6 +27,7 @@ pub live totals = skill_totals(@entries, @draft, @skills, today.month)
 pub live axis = axis_for(saved.workbook.entries, today.month)
 
 pub fn choose_draft(id: Text) { @draft_id.set(id) }
+pub fn choose_posting(id: Text) { @posting_id.set(id) }
 pub fn change_draft(change: Change) { saved.apply(:change_draft(@draft.id, change)) }
 
 var chosen_skill: Text? = none

@@ -1,10 +1,17 @@
 // Which dialog is open.
 import page
+import widgets/dialog
 import /site/src/rules/draft { Draft, Group }
 import /site/src/rules/entry { Entry }
 import /site/src/rules/entry_form { EntryForm, form_for }
+import /site/src/rules/posting { Posting }
 
-pub type Modal = entry(EntryForm) | draft_name(Draft) | skill_name(Text) | group(Draft, Group)
+pub type Modal =
+  | entry(EntryForm)
+  | draft_name(Draft)
+  | skill_name(Text)
+  | group(Draft, Group)
+  | posting(Posting)
 
 pub var showing: Modal? = none
 
@@ -13,3 +20,13 @@ pub fn close() { @showing = none }
 
 pub fn add_entry() { open(:entry(EntryForm { id: page.uuid() })) }
 pub fn edit_entry(entry: Entry) { open(:entry(form_for(entry))) }
+
+// Escape or a stray click outside shouldn't lose a long form.
+pub action leave(has_changes: Bool) {
+  skip if running
+
+  question = "Discard what you've typed?"
+  if not has_changes or await dialog.confirm(question, accept: "Discard", decline: "Keep editing") {
+    close()
+  }
+}

@@ -1,0 +1,27 @@
+// What the dialogs' forms have in common.
+import /site/src/rules/entry_form { Problem }
+import /site/src/state/modal
+
+// A text field that a Problem can name. `wrong` is the field that the current one names.
+pub view Field(field: Str, wrong: Text?, edit text: Text, ...input) {
+  <input
+    id="field-{field}"
+    autocomplete="off"
+    aria-invalid={wrong == field}
+    value={edit @text}
+    ...
+  />
+}
+
+pub view Warning(problem: Problem?) {
+  if problem is some(found) { <p class="alert danger" role="alert">{found.message}</p> }
+}
+
+// The foot of a form. Any children go at its other end.
+pub view Buttons(can_save: Bool = true, children: view() = view() {}) {
+  <footer>
+    <div class="apart">children()</div>
+    <button type="button" on.click={modal.close()}>"Cancel"</button>
+    <button class="primary" disabled={not can_save}>"Save"</button>
+  </footer>
+}

@@ -1,0 +1,120 @@
+// The form that adds or changes a posting.
+import icons { Icon }
+import text_search
+import widgets/combobox { MultiSelect, Option }
+import widgets/dialog
+import widgets/toasts
+import /site/src/icon_button { IconButton }
+import /site/src/rules/entry_form { Problem }
+import /site/src/rules/posting { Posting }
+import /site/src/rules/posting_form { RequirementForm, form_for }
+import /site/src/state/current
+import /site/src/state/modal
+import /site/src/state/saved
+import ./form_parts { Buttons, Field, Warning }
+
+pub view PostingDialog(posting: Posting) {
+  var form = form_for(posting)
+  var problem: Problem? = none
+  live is_new = not saved.workbook.postings.any(other => other.id == posting.id)
+  live heading = if @is_new { "Add a posting" } else { "Edit posting" }
+
+  fn save() {
+    changed = @form.read(posting) catch found {
+      Window.focus("field-{found.field}")
+      @problem = found
+      return
+    }
+
+    saved.apply(:put_posting(changed))
+    current.choose_posting(posting.id)
+    modal.close()
+  }
+
+  fn delete() {
+    saved.apply(:remove_posting(posting.id))
+    toasts.show("Deleted “{posting.title}”. Undo brings it back.")
+    modal.close()
+  }
+
+  <dialog.Dialog
+    aria-label={@heading}
+    class="wide-dialog"
+    on.close={modal.leave(@form != form_for(posting))}
+  >
+    <form on.submit={save()} on.input={@problem = none}>
+      <h2>{@heading}</h2>
+      <label>
+        "Title"
+        <Field
+          field="title"
+          wrong={@problem?.field}
+          text={edit @form.title}
+          placeholder="Role and employer"
+          autofocus
+        />
+      </label>
+      <Requirements rows={edit @form.requirements} wrong={@problem?.field}/>
+      <Warning problem={@problem}/>
+      <Buttons>
+        if not @is_new {
+          <button type="button" class="ghost danger" on.click={delete()}>"Delete posting"</button>
+        }
+      </Buttons>
+    </form>
+  </dialog.Dialog>
+}
+
+view Requirements(edit rows: List<RequirementForm>, wrong: Text?) {
+  fn add_row() {
+    @rows.push(RequirementForm {})
+    Window.focus("field-length-{@rows.size - 1}")
+  }
+
+  <fieldset class="row-fields requirement-fields">
+    <legend>"Requirements"</legend>
+    <small>
+      "Where a row has several skills, any of them will do. With none, any experience counts."
+    </small>
+    for index, _ in @rows key index {
+      number = index + 1
+      <div>
+        <Field
+          field="length-{index}"
+          wrong={wrong}
+          aria-label="Length {number}"
+          placeholder="3 years"
+          text={edit @rows[index].length}
+        />
+        <SkillsField label="Skills {number}" skills={edit @rows[index].skills}/>
+        <IconButton
+          icon={icons.x}
+          label="Remove requirement {number}"
+          on.click={_ = @rows.remove(index)}
+        />
+      </div>
+    }
+    <button type="button" class="ghost small" on.click={add_row()}>
+      <Icon name={icons.plus}/>"Add a requirement"
+    </button>
+  </fieldset>
+}
+
+view SkillsField(label: Str, edit skills: List<Text>) {
+  var typed = ""
+  live matches = current.skills.filter(skill => text_search.contains(skill, @typed))
+
+  <div>
+    <MultiSelect
+      aria-label={label}
+      placeholder={if @skills.is_empty() { "Any experience" } else { "or…" }}
+      allows_custom={true}
+      chosen={@skills.map(option_for)}
+      options={@matches.map(option_for)}
+      on.search={@typed = value}
+      on.change={@skills = value.map(option => option.value)}
+    />
+  </div>
+}
+
+fn option_for(skill: Text) -> Option { Option { value: skill, label: skill } }

@@ -1,0 +1,68 @@
+// A posting as it's typed into its form.
+import unicode
+import ./calendar { length_text }
+import ./entry_form { Problem }
+import ./posting { Length, Posting, Requirement }
+
+pub data RequirementForm { skills: List<Text> = [], length: Text = "" }
+pub data PostingForm { title: Text, requirements: List<RequirementForm> }
+
+pub fn form_for(posting: Posting) -> PostingForm {
+  rows = posting.requirements.map(row_for)
+  PostingForm {
+    title: posting.title,
+    requirements: if rows.is_empty() { [RequirementForm {}] } else { rows },
+  }
+}
+
+pub fn row_for(wanted: Requirement) -> RequirementForm {
+  RequirementForm { skills: wanted.skills, length: length_text(wanted.months) }
+}
+
+pub fn RequirementForm.is_blank(self) -> Bool { @skills.is_empty() and @length.is_blank() }
+
+// Returns the posting with what the form says in place of its title and its requirements.
+pub fn PostingForm.read(self, posting: Posting) -> Posting {
+  title = unicode.trim(@title)
+  if title.is_empty() {
+    fail Problem { field: "title", message: "Give the posting a title." }
+  }
+
+  var requirements = List<Requirement>()
+  for index, row in @requirements {
+    if row.is_blank() { continue }
+    months = read_length(row.length) else fail Problem {
+      field: "length-{index}",
+      message: "Write how long it asks for, such as 3 years or 18 months.",
+    }
+
+    requirements.push(Requirement { skills: row.skills, months })
+  }
+
+  Posting { ..posting, title, requirements }
+}
+
+// Reads "3+ years", "18 months", "2 yr 6 mo" or "2.5". A number by itself is years.
+pub fn read_length(typed: Str) -> Length? {
+  match typed.replace("+", " ").words().list() {
+    [years] => months_in(years, "years")
+    [amount, unit] => months_in(amount, unit)
+    [years, first_unit, months, second_unit] =>
+      Length.of(try months_in(years, first_unit) + try months_in(months, second_unit))
+    else => none
+  }
+}
+
+type Amount = Decimal(2)
+
+// Part of a month makes the requirement a month longer, since rounding it down would ease it.
+pub fn months_in(amount: Str, unit: Str) -> Length? {
+  hundredths = (try Amount.read(amount)).units
+  Length.of((try hundredths.checked_mul(try unit_months(unit.lower_ascii()))).ceil_div(100))
+}
+
+table unit_months(unit: Str) -> Int? {
+  "year" or "years" or "yr" or "yrs"   => 12
+  "month" or "months" or "mo" or "mos" => 1
+  else                                 => none
+}
