@@ -253,3 +253,17 @@ test "a typed posting is checked, compared and deleted" {
   tab.click("Delete posting")
   expect tab.is_visible("Add a posting to see which of its requirements this draft supports.")
 }
+
+test "a pasted posting fills in the form, once" {
+  tab = open_with(temping)
+  tab.click("Posting")
+  tab.click("Add a posting")
+  fill_in(tab, [("Title", "Clerk"), ("Text of the posting", "We're friendly.")])
+  tab.click("Find its requirements")
+  expect tab.is_visible("Found nothing like “3 years of SQL”. You can type them in below.")
+  tab.type("Text of the posting", "- 3+ years of SQL or Oracle\n- Excel (30 months)")
+  for _ in 0..2 { tab.click("Find its requirements") }
+  tab.click("Save")
+  expect tab.texts(css(".requirement header > :not(svg)"))
+    == ["SQL or Oracle", "Met", "Excel", "5 mo short"]
+}

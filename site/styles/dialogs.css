@@ -14,6 +14,12 @@ dialog footer .apart { margin-inline-end: auto }
 .row-fields > button { justify-self: start }
 .row-fields small { color: var(--muted-foreground) }
 
+.finder { display: grid; gap: .45rem }
+.finder textarea { max-height: 9rem }
+.finder > div { display: flex; align-items: center; gap: .6rem }
+.finder button { flex: none }
+.finder small { color: var(--muted-foreground) }
+
 .members { display: grid; gap: .4rem; max-height: 45vh; overflow-y: auto }
 .members small { margin-inline-start: .5rem; color: var(--muted-foreground) }
 

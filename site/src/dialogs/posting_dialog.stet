@@ -7,7 +7,8 @@ import widgets/toasts
 import /site/src/icon_button { IconButton }
 import /site/src/rules/entry_form { Problem }
 import /site/src/rules/posting { Posting }
-import /site/src/rules/posting_form { RequirementForm, form_for }
+import /site/src/rules/posting_form { RequirementForm, form_for, row_for }
+import /site/src/rules/posting_text { find_requirements }
 import /site/src/state/current
 import /site/src/state/modal
 import /site/src/state/saved
@@ -15,6 +16,7 @@ import ./form_parts { Buttons, Field, Warning }
 
 pub view PostingDialog(posting: Posting) {
   var form = form_for(posting)
+  var pasted = ""
   var problem: Problem? = none
   live is_new = not saved.workbook.postings.any(other => other.id == posting.id)
   live heading = if @is_new { "Add a posting" } else { "Edit posting" }
@@ -40,7 +42,7 @@ pub view PostingDialog(posting: Posting) {
   <dialog.Dialog
     aria-label={@heading}
     class="wide-dialog"
-    on.close={modal.leave(@form != form_for(posting))}
+    on.close={modal.leave(@form != form_for(posting) or not @pasted.is_blank())}
   >
     <form on.submit={save()} on.input={@problem = none}>
       <h2>{@heading}</h2>
@@ -54,6 +56,7 @@ pub view PostingDialog(posting: Posting) {
           autofocus
         />
       </label>
+      <Finder text={edit @pasted} rows={edit @form.requirements}/>
       <Requirements rows={edit @form.requirements} wrong={@problem?.field}/>
       <Warning problem={@problem}/>
       <Buttons>
@@ -63,6 +66,37 @@ pub view PostingDialog(posting: Posting) {
       </Buttons>
     </form>
   </dialog.Dialog>
+}
+
+view Finder(edit text: Text, edit rows: List<RequirementForm>) {
+  var outcome = ""
+
+  fn find() {
+    found = find_requirements(@text, current.skills).map(row_for)
+    if found.is_empty() {
+      @outcome = "Found nothing like “3 years of SQL”. You can type them in below."
+    } else {
+      @rows = @rows.filter(row => not row.is_blank() and not found.has(row)) + found
+      @outcome =
+        "Found {found.size}. Check them against the posting, since some may be wrong or missing."
+    }
+  }
+
+  <div class="finder">
+    <label>
+      "Text of the posting"
+      <textarea
+        placeholder="Paste it here, or type its requirements below."
+        value={edit @text}
+      ></textarea>
+    </label>
+    <div>
+      <button type="button" class="small" disabled={@text.is_blank()} on.click={find()}>
+        "Find its requirements"
+      </button>
+      <small role="status">{@outcome}</small>
+    </div>
+  </div>
 }
 
 view Requirements(edit rows: List<RequirementForm>, wrong: Text?) {
