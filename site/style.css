@@ -2,6 +2,7 @@
 @import "./styles/frame.css";
 @import "./styles/timeline.css";
 @import "./styles/panels.css";
+@import "./styles/paper.css";
 @import "./styles/dialogs.css";
 
 @palette { color: #1f6460; gray: warm }

@@ -2,12 +2,14 @@
 import widgets/tabs
 import ./gaps_panel { GapsPanel }
 import ./posting_panel { PostingPanel }
+import ./resume_panel { ResumePanel }
 import ./skills_panel { SkillsPanel }
 
 table Topic | label: Str {
   skills    | "Skills"
   gaps      | "Gaps"
   posting   | "Posting"
+  resume    | "Résumé"
 }
 
 pub view Panels() {
@@ -28,6 +30,7 @@ pub view Panels() {
         :skills => <SkillsPanel/>
         :gaps => <GapsPanel/>
         :posting => <PostingPanel/>
+        :resume => <ResumePanel/>
       }
     </tabs.Panel>
   </section>
