@@ -2,7 +2,16 @@
 import json
 import test_tabs { BrowserTab, css, open_blank_tab }
 import ./rules/entry { Entry }
+import ./rules/samples { job }
 import ./rules/workbook { Workbook, read_workbook }
+
+// A history with one gap, from April to August 2020.
+pub const temping = [
+  job("Archive", "Jan 2018 to Dec 2019", skills: ["Excel"]),
+  job("Bakery", "Jan 2020 to Mar 2020", load: 50, skills: ["Excel"]),
+  job("Clinic", "Sep 2020 to Dec 2020", skills: ["SQL"]),
+  job("Depot", "Jan 2021 to present", load: 50, skills: ["SQL"]),
+]
 
 // Opens the page as someone who has already entered this history.
 pub fn open_with(entries: [Entry]) -> BrowserTab {
@@ -30,7 +39,7 @@ pub fn pick(tab: BrowserTab, menu: Str, item: Str) {
   tab.click(item)
 }
 
-pub fn group(tab: BrowserTab, heading: Str, titles: [Str]) {
+pub fn make_group(tab: BrowserTab, heading: Str, titles: [Str]) {
   tab.click("Group")
   tab.type("Heading", heading)
   for title in titles { tab.click("Include {title}") }

@@ -1,0 +1,29 @@
+import test_tabs { css }
+import /site/src/steps { drawn_gaps, make_group, open_with, stored, temping }
+
+with test_tabs
+
+test "a group masks a gap, takes no dates from a hidden member, and can be taken apart" {
+  tab = open_with(temping)
+  make_group(tab, "Temping", ["Bakery", "Clinic"])
+  expect tab.texts(css(".group > .lane .caption")) == ["Jan 2020 – Dec 2020"]
+  expect drawn_gaps(tab) == ["Looks filled: Apr 2020 – Aug 2020, 5 mo"]
+  tab.click("Hide Bakery")
+  expect tab.texts(css(".group > .lane .caption")) == ["Sep 2020 – Dec 2020"]
+  tab.click("Show Bakery")
+  tab.click("Edit group Temping")
+  tab.click("Ungroup")
+  expect drawn_gaps(tab) == ["Gap: Apr 2020 – Aug 2020, 5 mo"]
+  expect stored(tab).entries == temping
+}
+
+test "a group needs a heading and two entries" {
+  tab = open_with(temping)
+  tab.click("Group")
+  for title in ["Bakery", "Clinic"] { tab.click("Include {title}") }
+  expect tab.is_disabled("Save")
+  tab.type("Heading", "Temping")
+  expect tab.is_enabled("Save")
+  tab.click("Include Clinic")
+  expect tab.is_disabled("Save")
+}

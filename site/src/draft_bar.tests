@@ -1,0 +1,32 @@
+import test_tabs { css }
+import ./steps { drawn_gaps, open_with, pick, stored, temping }
+
+with test_tabs
+
+test "hiding an entry opens a gap in that draft alone" {
+  tab = open_with(temping)
+  tab.click("New draft")
+  tab.type("Name", "Short")
+  tab.press("enter")
+  tab.click("Hide Clinic")
+  tab.reload()
+  expect drawn_gaps(tab) == ["Gap: Apr 2020 – Dec 2020, 9 mo"]
+  tab.click(css("[role=tab] b", text: "Everything"))
+  expect drawn_gaps(tab) == ["Gap: Apr 2020 – Aug 2020, 5 mo"]
+  expect stored(tab).entries == temping
+}
+
+test "a draft can be copied, renamed and deleted, but not the last" {
+  tab = open_with(temping)
+  tab.click("Hide Depot")
+  pick(tab, "This draft", "Duplicate…")
+  tab.click("Save")
+  pick(tab, "This draft", "Rename…")
+  tab.type("Name", " Second ")
+  tab.click("Save")
+  expect tab.texts(css(".draft-bar [role=tab] > *")) == ["Everything", "2 gaps", "Second", "2 gaps"]
+  pick(tab, "This draft", "Delete draft")
+  expect stored(tab).drafts.map(draft => draft.name) == ["Everything"]
+  tab.click("This draft")
+  expect tab.is_disabled("Delete draft")
+}

@@ -1,0 +1,28 @@
+import test_tabs { css, open_tab }
+
+with test_tabs
+
+test "the example's posting is judged on paid, full-time months" {
+  tab = open_tab("/")
+  tab.click("Posting")
+  expect tab.texts(css(".requirement strong")) == ["Met", "1 yr short", "3 mo short", "2 mo short"]
+  expect tab.texts(css(".credit")) == [
+    "5 yr 3 mo of the 5 yr asked for", "3 yr of the 4 yr asked for",
+    "1 yr 9 mo of the 2 yr asked for", "10 mo of the 1 yr asked for",
+  ]
+
+  // Python has 36.4 months, so it needs another 15 at 80%.
+  expect tab.texts(css(".prospect"))
+    == ["If you carry on as you are, it's met from Jun 2028.", "Your hidden entries would meet it."]
+  expect tab.texts(css(".draft-bar small")) == ["2 gaps · meets 2 of 4", "2 gaps · meets 1 of 4"]
+}
+
+test "a posting's terms change what counts" {
+  tab = open_tab("/")
+  tab.click("Posting")
+  tab.click("Count part-time months in full")
+  expect tab.texts(css(".requirement strong")) == ["Met", "4 mo short", "Met", "Met"]
+  expect tab.is_visible("It's met if study and unpaid work count.")
+  tab.click("Count study and unpaid work")
+  expect tab.texts(css(".requirement strong")) == ["Met", "Met", "Met", "Met"]
+}
