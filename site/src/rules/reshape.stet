@@ -1,0 +1,88 @@
+// What dragging does to dates, whether it's by the pointer or by the arrow keys.
+import ./axis { last_drawn }
+import ./calendar { Month, Span, open_end }
+import ./entry { Entry, Stretch }
+
+// The part of a bar that's held.
+pub type Grip = start | end | whole
+
+const whole_calendar = Span { first: 0, last: open_end }
+
+// Moves one end of a span, which stops at the other end and at the edge of `room`.
+fn resized(span: Span, grip: Grip, by: Int, room: Span, now: Month) -> Span {
+  shown_last = min(last_drawn(span, now), open_end - 1)
+  if grip != :end {
+    return Span { ..span, first: (span.first + by).clamp(room.first, shown_last) }
+  }
+
+  last = (shown_last + by).clamp(span.first, open_end - 1)
+
+  // An end that's pulled up to this month means "present". One that was planned stays a date.
+  is_ongoing = shown_last <= now <= last
+  Span { ..span, last: min(if is_ongoing { open_end } else { last }, room.last) }
+}
+
+// An ongoing span has no end to move, so holding all of it moves just its start.
+fn slides(span: Span, grip: Grip) -> Bool { grip == :whole and not span.is_ongoing() }
+
+fn shifted(span: Span, by: Int) -> Span { Span { first: span.first + by, last: span.last + by } }
+
+pub fn reshape_entry(entry: Entry, grip: Grip, by: Int, now: Month) -> Entry {
+  if by == 0 { return entry }
+  if not slides(entry.span, grip) {
+    return with_dates(entry, resized(entry.span, grip, by, whole_calendar, now))
+  }
+
+  months = by.clamp(-entry.span.first, open_end - 1 - entry.span.last)
+  Entry {
+    ..entry,
+    span: shifted(entry.span, months),
+    stretches: entry.stretches.map(it => Stretch { ..it, span: shifted(it.span, months) }),
+  }
+}
+
+fn with_dates(entry: Entry, span: Span) -> Entry {
+  // A longer entry doesn't make its skills longer, and a shorter one keeps all of them that fit.
+  claim every skill: Text {
+    every month: Month {
+      result.uses([skill], month) == (entry.uses([skill], month) and span.has(month))
+    }
+  }
+
+  stretches = entry.stretches.filter_map(it => Stretch { ..it, span: try it.span.overlap(span) })
+  Entry { ..entry, span, stretches }
+}
+
+pub fn reshape_stretch(entry: Entry, index: Size, grip: Grip, by: Int, now: Month) -> Entry {
+  claim result.span == entry.span
+
+  if by == 0 { return entry }
+  var stretches = entry.stretches
+  span = stretches[index].span
+  stretches[index].span = if slides(span, grip) {
+    latest = max(last_drawn(entry.span, now), span.last)
+    shifted(span, by.clamp(entry.span.first - span.first, latest - span.last))
+  } else {
+    resized(span, grip, by, entry.span, now)
+  }
+
+  Entry { ..entry, stretches }
+}
+
+// The span that's drawn between two months, in either order, as far as it lies in `room`.
+pub fn drawn(from: Int, to: Int, now: Month, room: Span = whole_calendar) -> Span? {
+  first = min(from, to).clamp(0, open_end - 1)
+  last = max(from, to).clamp(first, open_end - 1)
+  is_ongoing = room.is_ongoing() and first <= now <= last
+  Span { first, last: if is_ongoing { open_end } else { last } }.overlap(room)
+}
+
+// Marks a skill in as much of a span as falls within the entry.
+pub fn with_stretch(entry: Entry, skill: Text, span: Span) -> Entry {
+  within = span.overlap(entry.span) else return entry
+  Entry { ..entry, stretches: entry.stretches + [Stretch { skill, span: within }] }
+}
+
+pub fn without_stretch(entry: Entry, index: Size) -> Entry {
+  Entry { ..entry, stretches: entry.stretches[..index] + entry.stretches[index + 1..] }
+}

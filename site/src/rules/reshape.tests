@@ -1,0 +1,65 @@
+import ./samples { Early, Sketch, entries_from, job, month, span }
+
+const now = month("Jan 2027")
+
+const analyst =
+  with_stretch(job("Analyst", "Jan 2020 to Dec 2020"), "SQL", span("Mar 2020 to Jun 2020"))
+
+fn dates(entry: Entry) -> List<Text> {
+  [entry.span.text()] + entry.stretches.map(stretch => stretch.span.text())
+}
+
+test "a moved entry takes its skills along" {
+  expect dates(reshape_entry(analyst, :whole, 13, now))
+    == ["Feb 2021 – Jan 2022", "Apr 2021 – Jul 2021"]
+  expect dates(reshape_entry(analyst, :whole, -9999, now))[0] == "Jan 1950 – Dec 1950"
+}
+
+test "a shortened entry trims its skills, and its ends can't cross" {
+  expect dates(reshape_entry(analyst, :start, 4, now))
+    == ["May 2020 – Dec 2020", "May 2020 – Jun 2020"]
+  expect dates(reshape_entry(analyst, :end, -50, now)) == ["Jan 2020"]
+  expect dates(reshape_entry(analyst, :start, 50, now)) == ["Dec 2020"]
+}
+
+test "an end that reaches this month is 'present', and one that's pulled back isn't" {
+  expect dates(reshape_entry(analyst, :end, 72, now))[0] == "Jan 2020 – Dec 2026"
+  ongoing = reshape_entry(analyst, :end, 73, now)
+  expect dates(ongoing) == ["Jan 2020 – Present", "Mar 2020 – Jun 2020"]
+  expect dates(reshape_entry(ongoing, :end, -1, now))[0] == "Jan 2020 – Dec 2026"
+  expect dates(reshape_entry(ongoing, :whole, 999, now)) == ["Jan 2027 – Present"]
+  expect dates(reshape_entry(job("MSc", "Sep 2026 to Jun 2027"), :end, 2, now))
+    == ["Sep 2026 – Aug 2027"]
+}
+
+test "a stretch stops at its entry's edges" {
+  expect dates(reshape_stretch(analyst, 0, :whole, 99, now))[1] == "Sep 2020 – Dec 2020"
+  expect dates(reshape_stretch(analyst, 0, :start, -99, now))[1] == "Jan 2020 – Jun 2020"
+  expect dates(reshape_stretch(analyst, 0, :end, 99, now))[1] == "Mar 2020 – Dec 2020"
+}
+
+test "a span can be drawn backward, and is cut to its room" {
+  expect drawn(month("Mar 2021"), month("Oct 2020"), now, room: analyst.span)
+    == span("Oct 2020 to Dec 2020")
+  expect drawn(month("Mar 2021"), month("Oct 2021"), now, room: analyst.span) is none
+  expect drawn(month("Mar 2021"), now + 3, now) == span("Mar 2021 to present")
+}
+
+// Entry's `where` is checked as each one is built, so this fails if a drag breaks it.
+test "no run of drags puts a skill outside its entry" (
+  sketch: Sketch,
+  drags: List<(u8, Grip, i16)>,
+  today: Early,
+) {
+  var entry = entries_from([sketch])[0]
+  for (target, grip, by) in drags {
+    index = Int(target % 4)
+    if index < entry.stretches.size {
+      entry = reshape_stretch(entry, index, grip, by, today)
+    } else {
+      entry = reshape_entry(entry, grip, by, today)
+    }
+
+    expect entry.stretches.all(stretch => entry.span.contains(stretch.span))
+  }
+}
