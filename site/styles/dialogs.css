@@ -7,6 +7,8 @@ dialog footer .apart { margin-inline-end: auto }
 .fields .half { grid-column: span 2 }
 .fields :is(input, select), .row-fields input:not(.multi-select *) { width: 100%; min-width: 0 }
 
+dialog input[role=combobox]:not(.multi-select *) { width: 100% }
+
 .row-fields { display: grid; gap: .45rem; min-width: 0 }
 .row-fields > div { display: grid; align-items: center; gap: .4rem }
 .stretch-fields > div { grid-template-columns: 1.6fr 1fr 1fr auto }

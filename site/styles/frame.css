@@ -7,6 +7,8 @@ html, body { background: var(--desk) }
 .masthead h1 { display: flex; align-items: center; gap: .55rem; margin: 0 auto 0 0; font-size: 1.4rem }
 .masthead h1 svg { color: var(--primary-text) }
 
+.toolbar .end { margin-inline-start: auto }
+
 .draft-bar { display: flex; align-items: center; gap: .4rem; margin-bottom: .8rem }
 .draft-bar > button { flex: none }
 .draft-bar [role=tablist] { gap: .4rem; min-width: 0; margin: 0; border: 0; box-shadow: none }

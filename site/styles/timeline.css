@@ -6,6 +6,7 @@
   position: relative;
   width: calc(var(--label-width) + max(100cqw - var(--label-width), var(--years) * 2.4rem) * var(--zoom, 1));
   font-size: .85rem;
+  overflow-x: clip;
   user-select: none;
 }
 
@@ -26,7 +27,7 @@
   background: var(--sheet);
 }
 
-.name { display: grid; flex: 1; min-width: 0; line-height: 1.3; text-align: start }
+.name { display: grid; grid-template-columns: minmax(0, 1fr); gap: 0; flex: 1; min-width: 0; line-height: 1.3; text-align: start }
 .name > * { overflow: hidden; text-overflow: ellipsis; white-space: nowrap }
 .label b { font-weight: 600 }
 .name small { color: var(--muted-foreground); font-size: .75rem }
@@ -126,6 +127,71 @@
   height: .8rem;
   background: repeating-linear-gradient(135deg, var(--skill) 0 1px, transparent 0 4px);
 }
+
+/* A finger scrolls the page, unless it's on an opened entry or in a lane for drawing. */
+.bar, .stretch { cursor: grab }
+.opened :is(.bar, .stretch, .room) { touch-action: none }
+.blank { cursor: crosshair }
+.new-entry .blank { touch-action: pan-y }
+.ongoing { border-start-end-radius: 0; border-end-end-radius: 0 }
+
+.grip { position: absolute; inset-block: -3px; width: min(12px, 30% + 5px); cursor: ew-resize }
+.at-start { left: -5px }
+.at-end { right: -5px }
+
+.grip::after {
+  content: "";
+  position: absolute;
+  inset-block: 0;
+  width: 5px;
+  border: 1px solid var(--foreground);
+  border-radius: 3px;
+  background: var(--sheet);
+  opacity: 0;
+}
+
+.at-start::after { left: 2px }
+.at-end::after { right: 2px }
+:is(.bar, .stretch):is(:hover, :focus-visible) .grip::after, .opened .bar .grip::after { opacity: 1 }
+
+.opened { background: color-mix(in srgb, var(--primary-text) 6%, transparent) }
+.opened .label { background: color-mix(in srgb, var(--primary-text) 6%, var(--sheet)) }
+.stretch-lane .track { height: 2.1rem }
+.stretch-lane .caption { top: .05rem }
+.entry .stretch-lane .label { padding-inline-start: 1.5rem }
+.stretch-lane .name span { padding-inline-start: .5rem; border-inline-start: 3px solid var(--skill) }
+.stretch, .room, .sketch { position: absolute; bottom: .3rem; height: .7rem; border-radius: 3px }
+.stretch { background: var(--skill) }
+.room { border: 1px dashed var(--muted-foreground) }
+.sketch { background: var(--primary-text) }
+
+.new-entry { position: relative; border-top: 1px solid var(--rule) }
+.new-entry .track { height: 2.4rem }
+
+.new-entry p {
+  position: absolute;
+  inset: .4rem;
+  margin: 0;
+  padding-inline: .6rem;
+  overflow: hidden;
+  border: 1px dashed color-mix(in srgb, var(--primary-text) 55%, transparent);
+  border-radius: 4px;
+  background: color-mix(in srgb, var(--sheet) 80%, transparent);
+  color: var(--primary-text);
+  font-size: .78rem;
+  line-height: 1.45rem;
+  white-space: nowrap;
+  pointer-events: none;
+}
+
+.legend { padding: .6rem .9rem; border-top: 1px solid var(--rule); color: var(--muted-foreground); font-size: .78rem }
+.legend ul { display: flex; flex-wrap: wrap; gap: .15rem .9rem; margin: 0; padding: 0; list-style: none }
+.legend li { display: flex; align-items: center; gap: .35rem; margin: 0 }
+.legend i { width: 1rem; height: .7rem; border-radius: 2px }
+.legend .gap { background: var(--gap-color) }
+.legend .part-time { background: linear-gradient(var(--rule) 50%, var(--muted-foreground) 0) }
+.legend .hue { height: 4px; background: var(--skill) }
+.legend p { margin: .3rem 0 0 }
 
 @media (max-width: 40rem) {
   .chart { --label-width: 10rem }

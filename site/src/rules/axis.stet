@@ -30,6 +30,9 @@ pub fn Axis.years(self) -> List<Int> {
 // Where a month begins.
 pub fn Axis.at(self, month: Int) -> F64 { F64(month - @span.first) * 100.0 / F64(@span.months()) }
 
+// The month, with its fraction, that lies this share of the way along.
+pub fn Axis.month_at(self, share: F64) -> F64 { F64(@span.first) + share * F64(@span.months()) }
+
 pub fn Axis.left(self, span: Span) -> F64 { @at(span.first) }
 pub fn Axis.right(self, span: Span) -> F64 { @at(last_drawn(span, @now) + 1) }
 pub fn Axis.width(self, span: Span) -> F64 { @right(span) - @left(span) }

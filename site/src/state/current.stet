@@ -2,10 +2,12 @@
 import storage
 import /site/src/rules/axis { axis_for }
 import /site/src/rules/draft { Change }
+import /site/src/rules/entry { Id }
 import /site/src/rules/gaps
 import /site/src/rules/outline as outlines
 import /site/src/rules/posting { Posting }
 import /site/src/rules/skills { skill_totals }
+import ./dragging
 import ./saved
 import ./today
 
@@ -18,13 +20,30 @@ pub live draft = saved.workbook.draft(@draft_id.value) else saved.workbook.lates
 pub live posting: Posting? = saved.workbook.postings.first_where(it => it.id == @posting_id.value)
   else saved.workbook.postings.last()
 
-pub live entries = saved.workbook.entries
+// The history, with any entry that's being dragged where the pointer has it.
+pub live entries = saved.workbook.entries.map(entry => {
+  if dragging.preview is some(moved) and moved.id == entry.id { moved } else { entry }
+})
+
 pub live shown = @draft.shown(@entries)
 pub live outline = outlines.outline(@shown, @draft)
 pub live reading = gaps.read(@entries, @draft, today.month)
 pub live skills = saved.workbook.skills()
 pub live totals = skill_totals(@entries, @draft, @skills, today.month)
-pub live axis = axis_for(saved.workbook.entries, today.month)
+
+var extra_years = 0
+
+// The axis keeps still during a drag.
+pub live axis = axis_for(saved.workbook.entries, today.month, extra_years: @extra_years)
+
+pub fn show_earlier_years() { @extra_years += 5 }
+
+// The entry whose skills have lanes of their own.
+pub var opened: Id? = none
+
+pub fn toggle_open(id: Id) {
+  @opened = if @opened == id { none } else { id }
+}
 
 pub fn choose_draft(id: Text) { @draft_id.set(id) }
 pub fn choose_posting(id: Text) { @posting_id.set(id) }

@@ -1,13 +1,15 @@
 // Which dialog is open.
 import page
 import widgets/dialog
+import /site/src/rules/calendar { Span }
 import /site/src/rules/draft { Draft, Group }
-import /site/src/rules/entry { Entry }
+import /site/src/rules/entry { Entry, Id }
 import /site/src/rules/entry_form { EntryForm, form_for }
 import /site/src/rules/posting { Posting }
 
 pub type Modal =
   | entry(EntryForm)
+  | new_stretch(Id, Span)
   | draft_name(Draft)
   | skill_name(Text)
   | group(Draft, Group)

@@ -1,40 +1,63 @@
-// One entry on the timeline: its bar, and under that a stripe for each skill.
-import icons
+// One entry on the timeline. Its skills are thin stripes, which open into lanes of their own.
+import icons { Icon }
 import /site/src/icon_button { IconButton }
 import /site/src/rules/entry { Entry }
+import /site/src/rules/reshape { without_stretch }
 import /site/src/state/current
 import /site/src/state/modal
+import /site/src/state/saved
+import ./handles { Bar, Blank, Track }
 import ./parts { Caption, Placed }
 
-pub view EntryRow(entry: Entry) {
+// Rows are ordered by what's saved, so that they keep still, and are drawn as a drag has them.
+pub view EntryRow(saved_entry: Entry) {
+  live entry = current.entries.first_where(it => it.id == saved_entry.id) else saved_entry
+  live is_open = current.opened == saved_entry.id
+
+  <li
+    class="entry kind-{@entry.kind.name}"
+    class.left-out={current.draft.hides(@entry.id)}
+    class.opened={@is_open}
+    data-entry={@entry.title}
+  >
+    <div class="lane">
+      <Label entry={@entry} is_open={@is_open}/>
+      <Track>
+        <Caption span={@entry.span}>{@entry.dates_and_load()}</Caption>
+        <Bar entry_id={@entry.id} span={@entry.span} name={@entry.title} class="bar">
+          <div class="load" style.height="{@entry.load}%"></div>
+        </Bar>
+        if not @is_open { <Stripes entry={@entry}/> }
+      </Track>
+    </div>
+    if @is_open {
+      for index in 0..@entry.stretches.size { <StretchLane entry={@entry} index={index}/> }
+      <MarkingLane entry={@entry}/>
+    }
+  </li>
+}
+
+view Label(entry: Entry, is_open: Bool) {
   live is_hidden = current.draft.hides(entry.id)
 
-  <li class="entry kind-{entry.kind.name}" class.left-out={@is_hidden} data-entry={entry.title}>
-    <div class="lane">
-      <div class="label">
-        <div class="name"><b>{entry.title}</b><small>{entry.subtitle()}</small></div>
-        <IconButton
-          icon={icons.pencil}
-          label="Edit {entry.title}"
-          on.click={modal.edit_entry(entry)}
-        />
-        <IconButton
-          icon={if @is_hidden { icons.eye_off } else { icons.eye }}
-          label={if @is_hidden { "Show {entry.title}" } else { "Hide {entry.title}" }}
-          on.click={current.change_draft(
-            if @is_hidden { :show(entry.id) } else { :hide(entry.id) }
-          )}
-        />
-      </div>
-      <div class="track">
-        <Caption span={entry.span}>{entry.dates_and_load()}</Caption>
-        <Placed span={entry.span} class="bar">
-          <div class="load" style.height="{entry.load}%"></div>
-        </Placed>
-        <Stripes entry={entry}/>
-      </div>
-    </div>
-  </li>
+  <div class="label">
+    <button
+      class="plain name"
+      aria-label="Skills of {entry.title}"
+      aria-expanded={is_open}
+      title={entry.name()}
+      on.click={current.toggle_open(entry.id)}
+    >
+      <b>{entry.title}</b>
+      <small>{entry.subtitle()}</small>
+    </button>
+    <IconButton icon={icons.pencil} label="Edit {entry.title}" on.click={modal.edit_entry(entry)}/>
+    <IconButton
+      icon={if @is_hidden { icons.eye_off } else { icons.eye }}
+      label={if @is_hidden { "Show {entry.title}" } else { "Hide {entry.title}" }}
+      on.click={current.change_draft(if @is_hidden { :show(entry.id) } else { :hide(entry.id) })}
+    />
+  </div>
 }
 
 view Stripes(entry: Entry) {
@@ -48,4 +71,43 @@ view Stripes(entry: Entry) {
       }
     </div>
   }
+}
+
+view StretchLane(entry: Entry, index: Size) {
+  stretch = entry.stretches.get(index) else return
+
+  <div class="lane stretch-lane skill-{current.color_of(stretch.skill)}">
+    <div class="label">
+      <div class="name"><span>{stretch.skill}</span></div>
+      <IconButton
+        icon={icons.x}
+        label="Unmark {stretch.skill}"
+        on.click={saved.apply(:put_entry(without_stretch(entry, index)))}
+      />
+    </div>
+    <Track>
+      <Caption span={stretch.span}>{stretch.span.text()}</Caption>
+      <Bar
+        entry_id={entry.id}
+        stretch={index}
+        span={stretch.span}
+        name={stretch.skill}
+        class="stretch"
+      />
+    </Track>
+  </div>
+}
+
+view MarkingLane(entry: Entry) {
+  <div class="lane stretch-lane marking">
+    <div class="label">
+      <button class="ghost small" on.click={modal.open(:new_stretch(entry.id, entry.span))}>
+        <Icon name={icons.plus}/>"Mark a skill"
+      </button>
+    </div>
+    <Blank handle={:new_stretch(entry.id)}>
+      <Caption span={entry.span}>"Drag across the months that you used it"</Caption>
+      <Placed span={entry.span} class="room"/>
+    </Blank>
+  </div>
 }

@@ -30,7 +30,7 @@ pub view GroupRow(group: Group, members: [Entry]) {
       </div>
     </div>
     <ol>
-      for entry in members { <EntryRow entry={entry}/> }
+      for entry in members { <EntryRow saved_entry={entry}/> }
     </ol>
   </li>
 }

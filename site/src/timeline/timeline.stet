@@ -1,42 +1,55 @@
 // The history, drawn across the years.
 import icons { Icon }
 import page
+import /site/src/icon_button { IconButton }
 import /site/src/rules/calendar { Span, length_text }
 import /site/src/rules/draft { Group }
 import /site/src/rules/outline { outline }
 import /site/src/state/current
 import /site/src/state/modal
+import /site/src/state/saved
 import /site/src/state/today
 import ./entry_row { EntryRow }
 import ./group_row { GroupRow }
+import ./handles { Blank }
 import ./parts { Placed }
 import ./trace_lane { TraceLane }
 
+const most_zoom = 4
+
 pub view Timeline() {
-  live items = outline(current.entries, current.draft)
+  var zoom = 1
+  live items = outline(saved.workbook.entries, current.draft)
 
   <section class="timeline" aria-label="Timeline">
-    <Toolbar/>
+    <Toolbar zoom={edit @zoom}/>
     <div class="scroller">
-      <div class="chart" style.--years={current.axis.years().size}>
+      <div class="chart" style.--years={current.axis.years().size} style.--zoom={@zoom}>
         <Backdrop/>
         <Years/>
         <ReaderLane/>
         if current.traced is some(skill) { <TraceLane skill={skill}/> }
+        <div class="lane new-entry">
+          <div class="label"><span class="muted">"New entry"</span></div>
+          <Blank handle={:new_entry}>
+            <p>"Drag across the years to draw a job, a course or side work"</p>
+          </Blank>
+        </div>
         <ol class="rows">
           for item in @items {
             match item.group {
               some(group) => <GroupRow group={group} members={item.entries}/>
-              none => <EntryRow entry={item.entries[0]}/>
+              none => <EntryRow saved_entry={item.entries[0]}/>
             }
           }
         </ol>
       </div>
     </div>
+    <Legend/>
   </section>
 }
 
-view Toolbar() {
+view Toolbar(edit zoom: Int) {
   fn start_group() {
     modal.open(:group(current.draft, Group { id: page.uuid(), title: "", members: [] }))
   }
@@ -48,6 +61,20 @@ view Toolbar() {
     <button class="ghost small" disabled={current.entries.size < 2} on.click={start_group()}>
       <Icon name={icons.group}/>"Group"
     </button>
+    <button
+      class="ghost small end"
+      disabled={current.axis.span.first == 0}
+      on.click={current.show_earlier_years()}
+    >
+      "Earlier years"
+    </button>
+    <IconButton icon={icons.zoom_out} label="Zoom out" disabled={@zoom == 1} on.click={@zoom -= 1}/>
+    <IconButton
+      icon={icons.zoom_in}
+      label="Zoom in"
+      disabled={@zoom == most_zoom}
+      on.click={@zoom += 1}
+    />
   </div>
 }
 
@@ -92,4 +119,20 @@ view Idle(span: Span, what: Str, ...Placed) {
   <Placed span={span} role="img" aria-label={@description} data-tip={@description} ...>
     <span>{length_text(span.months())}</span>
   </Placed>
+}
+
+view Legend() {
+  <footer class="legend">
+    <ul>
+      <li><i class="gap"></i>"Gap"</li>
+      <li><i class="masked"></i>"Only looks filled"</li>
+      <li><i class="part-time"></i>"Part time"</li>
+      for skill in current.skills {
+        <li><i class="hue skill-{current.color_of(skill)}"></i>{skill}</li>
+      }
+    </ul>
+    <p id="bar-keys">
+      "Click an entry to mark its skills. Drag a bar or its ends, or move it with ← and →. With Shift they move its end, and with Alt its start."
+    </p>
+  </footer>
 }

@@ -1,0 +1,36 @@
+// Asks which skill was used in a stretch that has just been drawn.
+import unicode
+import widgets/dialog
+import /site/src/rules/calendar { Span }
+import /site/src/rules/entry { Entry, Id }
+import /site/src/rules/reshape { with_stretch }
+import /site/src/state/modal
+import /site/src/state/saved
+import ./form_parts { Buttons }
+import ./skill_field { SkillField }
+
+pub view StretchDialog(entry_id: Id, span: Span) {
+  var typed = ""
+  live skill: Text = unicode.trim(@typed)
+  live entry: Entry? = saved.workbook.entry(entry_id)
+
+  fn save() {
+    if @entry is some(entry) { saved.apply(:put_entry(with_stretch(entry, @skill, span))) }
+    modal.close()
+  }
+
+  <dialog.Dialog aria-label="Mark a skill" on.close={modal.close()}>
+    <form on.submit={save()}>
+      <h2>"Mark a skill"</h2>
+      <p class="muted">
+        if @entry is some(entry) {
+          "{entry.title}, {span.text()}"
+        } else {
+          "This entry was deleted in another tab."
+        }
+      </p>
+      <SkillField aria-label="Skill" placeholder="Which skill?" autofocus name={edit @typed}/>
+      <Buttons can_save={@entry is not none and not @skill.is_empty()}/>
+    </form>
+  </dialog.Dialog>
+}

@@ -1,0 +1,131 @@
+import test_tabs { BrowserTab, css, open_tab }
+import /site/src/rules/samples { job, month }
+import /site/src/steps { captions, drawn_gaps, open_with, skill_rows, stored }
+
+with test_tabs
+
+// With this history, the axis runs from January 2020 to December 2027.
+const analyst = [job("Analyst", "Jan 2021 to Dec 2022", skills: ["SQL"])]
+const entry_track = ".entry > .lane:first-child .track"
+
+// Points at a month in a track. `part` is how far through that month, from 0 to 1.
+fn point_at(tab: BrowserTab, track: Str, at: Str, part: F64 = 0.5) {
+  box = tab.bounding_box(css(track))
+  x = box.width * (F64(month(at) - month("Jan 2020")) + part) / 96.0
+  tab.point_at(css(track), x, if track == entry_track { 28.0 } else { box.height - 9.0 })
+}
+
+fn hold(tab: BrowserTab, track: Str, from: Str, to: Str, part: F64 = 0.5) {
+  point_at(tab, track, from, part: part)
+  tab.pointer_down()
+  point_at(tab, track, to, part: part)
+}
+
+fn drag(tab: BrowserTab, track: Str, from: Str, to: Str, part: F64 = 0.5) {
+  hold(tab, track, from, to, part: part)
+  tab.pointer_up()
+}
+
+fn open_wide() -> BrowserTab {
+  tab = open_with(analyst)
+  tab.resize(1440, 900)
+  tab
+}
+
+test "a bar and a gap are drawn under their own years" {
+  tab = open_wide()
+  year = tab.bounding_box(css(".years span", text: "2021"))
+  (bar, gap) = (tab.bounding_box(css(".bar")), tab.bounding_box(css(".reader .gap")))
+  expect (bar.x - year.x).abs() < 1.0 and (bar.width - year.width * 2.0).abs() < 1.0
+  expect (gap.x - bar.x - bar.width).abs() < 1.0
+  expect (gap.width - year.width * 50.0 / 12.0).abs() < 1.0
+}
+
+test "drawing in the empty lane starts an entry with those dates" {
+  tab = open_wide()
+  hold(tab, ".new-entry .track", "Aug 2024", "Mar 2023")
+  expect tab.texts(css(".new-entry .caption")) == ["Mar 2023 – Aug 2024"]
+  tab.pointer_up()
+  tab.type("Title", "Tutor")
+  tab.press("enter")
+  expect captions(tab) == ["Mar 2023 – Aug 2024", "Jan 2021 – Dec 2022"]
+}
+
+test "the figures follow a drag, which is saved as one step" {
+  tab = open_wide()
+  hold(tab, entry_track, "Dec 2022", "Mar 2022", part: 0.9)
+  point_at(tab, entry_track, "Jun 2022", part: 0.9)
+  expect skill_rows(tab) == ["SQL: 1 yr 6 mo, 1 yr 6 mo"]
+  expect drawn_gaps(tab) == ["Gap: Jul 2022 – Feb 2027, 4 yr 8 mo"]
+  expect stored(tab).entries == analyst
+  tab.pointer_up()
+  expect stored(tab).entries == [job("Analyst", "Jan 2021 to Jun 2022", skills: ["SQL"])]
+  tab.click("Undo")
+  expect stored(tab).entries == analyst and tab.is_disabled("Undo")
+}
+
+test "a bar moves by its middle, and a longer entry doesn't lengthen its skills" {
+  tab = open_wide()
+  drag(tab, entry_track, "Jan 2022", "Apr 2022")
+  expect stored(tab).entries == [job("Analyst", "Apr 2021 to Mar 2023", skills: ["SQL"])]
+  drag(tab, entry_track, "Apr 2021", "Oct 2020", part: 0.1)
+  drag(tab, entry_track, "Mar 2023", "Jun 2027", part: 0.9)
+  expect captions(tab) == ["Oct 2020 – Present"] and skill_rows(tab) == ["SQL: 2 yr, 2 yr"]
+}
+
+test "Escape gives up a drag" {
+  tab = open_wide()
+  hold(tab, entry_track, "Jan 2022", "Jan 2024")
+  expect captions(tab) == ["Jan 2023 – Dec 2024"]
+  tab.press("escape")
+  tab.pointer_up()
+  expect captions(tab) == ["Jan 2021 – Dec 2022"] and tab.is_disabled("Undo")
+}
+
+test "an interrupted touch changes nothing" {
+  tab = open_wide()
+  tab.click("Skills of Analyst")
+  tab.finger_down(css(".bar"), 60.0, 8.0)
+  tab.finger_move(css(entry_track), 400.0, 28.0)
+  expect captions(tab)[0] != "Jan 2021 – Dec 2022"
+  tab.cancel_touch()
+  expect captions(tab)[0] == "Jan 2021 – Dec 2022" and stored(tab).entries == analyst
+}
+
+test "a drag doesn't bring back an entry that another tab deleted" {
+  tab = open_wide()
+  other = open_tab("/")
+  hold(tab, entry_track, "Jan 2022", "Jan 2024")
+  other.click("Edit Analyst")
+  other.click("Delete entry")
+  tab.pointer_up()
+  expect captions(tab).is_empty() and stored(tab).entries.is_empty()
+}
+
+test "a skill is marked by drawing within an opened entry, and stays within it" {
+  tab = open_wide()
+  tab.click(css(".bar"))
+  tab.click("Unmark SQL")
+  drag(tab, ".marking .track", "Sep 2022", "Jun 2023")
+  expect tab.is_visible("Analyst, Sep 2022 – Dec 2022")
+  tab.type("Skill", "Python")
+  tab.click("Save")
+  drag(tab, ".track:has(.stretch)", "Sep 2022", "Feb 2020", part: 0.1)
+  expect stored(tab).entries == [job("Analyst", "Jan 2021 to Dec 2022", skills: ["Python"])]
+}
+
+test "the arrow keys move a bar or its ends, and the focus follows it past another row" {
+  tab = open_with(analyst + [job("Tutor", "Jan 2022 to Nov 2022")])
+  tab.focus(css("#bar-Tutor"))
+  for key in ["right", "shift+right", "shift+right", "alt+left"] { tab.press(key) }
+  expect captions(tab) == ["Jan 2022 – Feb 2023", "Jan 2021 – Dec 2022"]
+}
+
+test "the axis can reach further back, and be drawn wider" {
+  tab = open_wide()
+  tab.click("Earlier years")
+  expect tab.texts(css(".years span"))[0] == "2015"
+  narrow = tab.bounding_box(css(".bar")).width
+  tab.click("Zoom in")
+  expect (tab.bounding_box(css(".bar")).width - narrow * 2.0).abs() < 1.0
+}
