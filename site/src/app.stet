@@ -1,5 +1,4 @@
 // A career timeline that turns overlapping jobs, courses and side work into honest totals.
-import icons { Icon }
 import widgets/dialog
 import widgets/shortcuts
 import widgets/tabs
@@ -7,7 +6,7 @@ import widgets/toasts
 import widgets/tooltips
 import ./dialogs/dialogs { Dialogs }
 import ./draft_bar { DraftBar }
-import ./icon_button { IconButton }
+import ./masthead { Masthead, Notices }
 import ./panels/panels { Panels }
 import ./state/dragging
 import ./state/modal
@@ -51,6 +50,7 @@ view Page() {
   >
     <Masthead/>
     <main>
+      <Notices/>
       <DraftBar/>
       <tabs.Panel id="drafts" class="workspace"><Timeline/><Panels/></tabs.Panel>
     </main>
@@ -59,22 +59,4 @@ view Page() {
     <toasts.ToastList/>
     <tooltips.Tooltips/>
   </div>
-}
-
-view Masthead() {
-  <header class="masthead">
-    <h1><Icon name={icons.chart_gantt}/>"Years of Experience"</h1>
-    <IconButton
-      icon={icons.undo_2}
-      label="Undo"
-      disabled={not saved.can_undo}
-      on.click={run(:undo)}
-    />
-    <IconButton
-      icon={icons.redo_2}
-      label="Redo"
-      disabled={not saved.can_redo}
-      on.click={run(:redo)}
-    />
-  </header>
 }

@@ -9,6 +9,23 @@ html, body { background: var(--desk) }
 
 .toolbar .end { margin-inline-start: auto }
 
+main > .alert { margin: 0 0 .8rem }
+
+.welcome {
+  display: flex;
+  flex-wrap: wrap;
+  align-items: center;
+  gap: .5rem 1rem;
+  margin-bottom: .8rem;
+  padding: .55rem .6rem .55rem .9rem;
+  border-radius: .6rem;
+  background: color-mix(in srgb, var(--primary-text) 13%, var(--desk));
+  font-size: .92rem;
+}
+
+.welcome p { flex: 1 1 18rem; margin: 0 }
+.welcome button { background: var(--sheet) }
+
 .draft-bar { display: flex; align-items: center; gap: .4rem; margin-bottom: .8rem }
 .draft-bar > button { flex: none }
 .draft-bar [role=tablist] { gap: .4rem; min-width: 0; margin: 0; border: 0; box-shadow: none }

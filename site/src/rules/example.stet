@@ -6,11 +6,15 @@ import ./posting { Posting, Requirement }
 import ./workbook { Workbook }
 
 pub fn example() -> Workbook {
-  var workbook = Workbook(is_example: true)
+  var workbook = Workbook()
   for entry in history() { workbook.apply(:put_entry(entry)) }
   workbook.apply(:add_draft(analyst_draft()))
   workbook.apply(:put_posting(analyst_posting()))
   workbook
+}
+
+pub fn has_example_entries(workbook: Workbook) -> Bool {
+  history().any(entry => workbook.entry(entry.id)?.title == entry.title)
 }
 
 fn month(text: Str) -> Month { read_month(text) else panic("the example has a wrong month") }

@@ -9,7 +9,6 @@ pub type Workbook {
   pub readonly entries: List<Entry>,
   pub readonly drafts: List<Draft>,
   pub readonly postings: List<Posting>,
-  pub readonly is_example: Bool = false,
 }
   // There's always a draft to look at.
   claim not @drafts.is_empty()
@@ -27,9 +26,9 @@ pub type Edit =
   | put_posting(Posting)
   | remove_posting(Id)
 
-pub fn Workbook.new(is_example: Bool = false) -> Workbook {
+pub fn Workbook.new() -> Workbook {
   drafts: List<Draft> = [Draft { id: "first", name: "Everything" }]
-  Workbook { entries: [], drafts, postings: [], is_example }
+  Workbook { entries: [], drafts, postings: [] }
 }
 
 // Reads what was saved or backed up. It may have been changed by hand, so it's checked.

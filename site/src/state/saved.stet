@@ -11,6 +11,7 @@ live slot =
   storage.slot("workbook", example(), from_text: read_workbook, on.outside_change: @history.clear())
 
 pub live workbook = @slot.value
+pub live is_unreadable = @slot.is_unreadable
 pub live can_undo = @history.can_undo()
 pub live can_redo = @history.can_redo()
 
@@ -22,6 +23,11 @@ pub fn apply(wanted: Edit) {
   })
 
   if before != @workbook { @history.record(before) }
+}
+
+pub fn replace_all(replacement: Workbook) {
+  if replacement != @workbook { @history.record(@workbook) }
+  @slot.set(replacement)
 }
 
 pub fn step_back() {
