@@ -37,3 +37,13 @@ test "two tabs with forms open keep each other's work, and Undo can't erase it" 
   for tab in [first, second] { expect captions(tab) == ["May 2022", "Jan 2020 – Mar 2021"] }
   expect first.is_disabled("Undo")
 }
+
+test "the page and its table fit a phone" {
+  tab = open_tab("/")
+  tab.resize(360, 740)
+  expect not tab.overflows_horizontally(css(".skills"))
+  for topic in ["Skills", "Gaps", "Posting", "Résumé"] {
+    tab.click(topic)
+    expect not tab.overflows_horizontally(css("html"))
+  }
+}

@@ -63,4 +63,9 @@ main > .alert { margin: 0 0 .8rem }
 @media (max-width: 40rem) {
   .app { padding-inline: .6rem }
   .masthead h1 { font-size: 1.1rem }
+  .toolbar { gap: 0; padding-inline: .5rem }
+  .toolbar button { padding-inline: .45rem }
+  .draft-bar { flex-wrap: wrap }
+  .draft-bar [role=tablist] { flex-basis: 100% }
+  .draft-bar [role=tab] { padding-inline: .6rem; font-size: .85rem }
 }

@@ -1,10 +1,10 @@
 /* The timeline is a stack of lanes. Each has a label, and a track on which spans are placed. */
-.scroller { overflow-x: auto; container-type: inline-size }
+.scroller { overflow: auto; container-type: inline-size }
 
 .chart {
   --label-width: 15rem;
   position: relative;
-  width: calc(var(--label-width) + max(100cqw - var(--label-width), var(--years) * 2.4rem) * var(--zoom, 1));
+  width: calc(var(--label-width) + (100cqw - var(--label-width)) * var(--zoom));
   font-size: .85rem;
   overflow-x: clip;
   user-select: none;
@@ -47,7 +47,17 @@
 }
 
 .years .track { display: grid; grid-auto-columns: minmax(0, 1fr); grid-auto-flow: column; height: 1.9rem }
-.years span { padding: .45rem 0 0 .3rem; color: var(--muted-foreground); font-size: .72rem }
+.year { container-type: inline-size }
+.year span { display: block; padding: .45rem 0 0 .25rem; color: var(--muted-foreground); font-size: .72rem; white-space: nowrap; overflow-wrap: normal }
+
+/* Where years are narrow, only every second or every fifth is named. */
+@container (1.15rem <= width < 2.2rem) {
+  .year .odd { display: none }
+}
+
+@container (width < 1.15rem) {
+  .year span:not(.fifth) { display: none }
+}
 
 .reader .track { height: 2.5rem }
 .reader .track > div { position: absolute; inset-block: .55rem; container-type: inline-size }
@@ -56,7 +66,7 @@
 .reader span { display: block; font-size: .68rem; font-weight: 600; line-height: 1.4rem; text-align: center; white-space: nowrap }
 .reader .masked span { display: none }
 
-@container (max-width: 3.4rem) {
+@container (max-width: 2.1rem) {
   .reader span { display: none }
 }
 
@@ -69,12 +79,15 @@
 
 .caption {
   position: absolute;
-  top: .25rem;
+  inset: .25rem 0 auto;
+  display: flex;
   color: var(--muted-foreground);
   font-size: .7rem;
   white-space: nowrap;
   pointer-events: none;
 }
+
+.caption > :last-child { flex: none; padding-right: .25rem }
 
 /* A bar is filled as high as its share of a working week. */
 .bar {
@@ -90,11 +103,12 @@
 .stripes { position: relative; height: 5px }
 .stripe { position: absolute; top: 1px; height: 3.5px; border-radius: 2px; background: var(--skill) }
 
-.label > button { flex: none; color: var(--muted-foreground) }
+.label > .ghost { flex: none; color: var(--muted-foreground) }
 
 .left-out .name b { color: var(--muted-foreground); font-weight: 400; text-decoration: line-through }
 .left-out .bar { background: none; outline: 1px dashed var(--kind); outline-offset: -1px }
 .left-out :is(.load, .stripe) { opacity: .15 }
+.left-out .stretch { opacity: .45 }
 
 .group { position: relative; border-top: 1px solid var(--rule) }
 .group > .lane .track { height: 2.1rem }
@@ -190,9 +204,33 @@
 .legend i { width: 1rem; height: .7rem; border-radius: 2px }
 .legend .gap { background: var(--gap-color) }
 .legend .part-time { background: linear-gradient(var(--rule) 50%, var(--muted-foreground) 0) }
+.legend .future { width: .7rem }
 .legend .hue { height: 4px; background: var(--skill) }
 .legend p { margin: .3rem 0 0 }
 
+/* In a long history, the years and the reader's lane stay in sight. */
+@media screen and (min-width: 68.01rem) {
+  .scroller { max-height: max(24rem, 100dvh - 9rem) }
+
+  .heading {
+    position: sticky;
+    top: 0;
+    z-index: 4;
+    background: var(--sheet);
+    box-shadow: 0 1px var(--rule);
+  }
+
+  .year { border-left: 1px solid var(--rule) }
+}
+
+/* On a phone, each label goes above its track, so that the years get the whole width. */
 @media (max-width: 40rem) {
-  .chart { --label-width: 10rem }
+  .chart { --label-width: 0px }
+  .lane { grid-template-columns: minmax(0, 1fr) }
+  .label, .opened .label { width: 100cqw; padding-top: .3rem; background: none }
+  .years .label, .new-entry .label { display: none }
+  .label .name { display: flex; align-items: baseline; gap: .5rem }
+  .name small { flex: 1 }
+  .group .label { box-shadow: none }
+  .group { box-shadow: inset 3px 0 var(--primary-text) }
 }

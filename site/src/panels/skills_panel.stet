@@ -10,7 +10,7 @@ pub view SkillsPanel() {
     data_table.column("shown.months", "Calendar"),
     data_table.column("shown.worked", "Full-time"),
   ]
-  live table = data_table.table(current.totals, skill => skill.name, @columns, is_paged: false)
+  live table = data_table.table(current.totals, skill => skill.name, @columns)
 
   if current.totals.is_empty() {
     <p class="empty">"Mark the skills that you used in an entry, and their totals appear here."</p>
@@ -24,6 +24,7 @@ pub view SkillsPanel() {
         }
       }
     </data_table.Table>
+    if @table.page_count > 1 { <data_table.Footer table={@table}/> }
     <p class="note">
       <b>"Calendar"</b>
       " counts each finished month once, however many entries used the skill. "

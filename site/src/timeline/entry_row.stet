@@ -106,7 +106,7 @@ view MarkingLane(entry: Entry) {
       </button>
     </div>
     <Blank handle={:new_stretch(entry.id)}>
-      <Caption span={entry.span}>"Drag across the months that you used it"</Caption>
+      <Caption span={entry.span}>"Drag to mark a skill"</Caption>
       <Placed span={entry.span} class="room"/>
     </Blank>
   </div>

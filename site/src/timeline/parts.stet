@@ -13,14 +13,10 @@ pub view Placed(span: Span, children: view() = view() {}, ...div) {
   </div>
 }
 
-// Words that line up with a span. Toward the right edge they end where it does, so that they fit.
+// Words that begin where a span does. Their indent shrinks if they'd run off the edge.
 pub view Caption(span: Span, children: view()) {
-  live left = current.axis.left(span)
-  live right = current.axis.right(span)
-
-  if @left < 62.0 {
-    <span class="caption" style.left="{@left.round_to(3)}%">children()</span>
-  } else {
-    <span class="caption" style.right="{(100.0 - @right).round_to(3)}%">children()</span>
-  }
+  <div class="caption">
+    <span style.flex-basis="{current.axis.left(span).round_to(3)}%"></span>
+    <span>children()</span>
+  </div>
 }

@@ -15,7 +15,7 @@ import ./handles { Blank }
 import ./parts { Placed }
 import ./trace_lane { TraceLane }
 
-const most_zoom = 4
+const most_zoom = 8
 
 pub view Timeline() {
   var zoom = 1
@@ -26,13 +26,15 @@ pub view Timeline() {
     <div class="scroller">
       <div class="chart" style.--years={current.axis.years().size} style.--zoom={@zoom}>
         <Backdrop/>
-        <Years/>
-        <ReaderLane/>
-        if current.traced is some(skill) { <TraceLane skill={skill}/> }
+        <div class="heading">
+          <Years/>
+          <ReaderLane/>
+          if current.traced is some(skill) { <TraceLane skill={skill}/> }
+        </div>
         <div class="lane new-entry">
           <div class="label"><span class="muted">"New entry"</span></div>
           <Blank handle={:new_entry}>
-            <p>"Drag across the years to draw a job, a course or side work"</p>
+            <p>"Drag here to draw a job, a course or side work"</p>
           </Blank>
         </div>
         <ol class="rows">
@@ -68,12 +70,12 @@ view Toolbar(edit zoom: Int) {
     >
       "Earlier years"
     </button>
-    <IconButton icon={icons.zoom_out} label="Zoom out" disabled={@zoom == 1} on.click={@zoom -= 1}/>
+    <IconButton icon={icons.zoom_out} label="Zoom out" disabled={@zoom == 1} on.click={@zoom /= 2}/>
     <IconButton
       icon={icons.zoom_in}
       label="Zoom in"
       disabled={@zoom == most_zoom}
-      on.click={@zoom += 1}
+      on.click={@zoom *= 2}
     />
   </div>
 }
@@ -90,7 +92,11 @@ view Years() {
   <div class="lane years" aria-hidden="true">
     <div class="label"></div>
     <div class="track">
-      for year in current.axis.years() { <span>"{year}"</span> }
+      for year in current.axis.years() {
+        <div class="year">
+          <span class.odd={year % 2 == 1} class.fifth={year % 5 == 0}>"{year}"</span>
+        </div>
+      }
     </div>
   </div>
 }
@@ -117,7 +123,7 @@ view Idle(span: Span, what: Str, ...Placed) {
   live description = "{what}: {span.text()}, {length_text(span.months())}"
 
   <Placed span={span} role="img" aria-label={@description} data-tip={@description} ...>
-    <span>{length_text(span.months())}</span>
+    <span>"{span.months()} mo"</span>
   </Placed>
 }
 
@@ -127,6 +133,7 @@ view Legend() {
       <li><i class="gap"></i>"Gap"</li>
       <li><i class="masked"></i>"Only looks filled"</li>
       <li><i class="part-time"></i>"Part time"</li>
+      <li><i class="future"></i>"Not counted yet"</li>
       for skill in current.skills {
         <li><i class="hue skill-{current.color_of(skill)}"></i>{skill}</li>
       }

@@ -34,7 +34,7 @@ fn open_wide() -> BrowserTab {
 
 test "a bar and a gap are drawn under their own years" {
   tab = open_wide()
-  year = tab.bounding_box(css(".years span", text: "2021"))
+  year = tab.bounding_box(css(".year", text: "2021"))
   (bar, gap) = (tab.bounding_box(css(".bar")), tab.bounding_box(css(".reader .gap")))
   expect (bar.x - year.x).abs() < 1.0 and (bar.width - year.width * 2.0).abs() < 1.0
   expect (gap.x - bar.x - bar.width).abs() < 1.0
@@ -124,7 +124,7 @@ test "the arrow keys move a bar or its ends, and the focus follows it past anoth
 test "the axis can reach further back, and be drawn wider" {
   tab = open_wide()
   tab.click("Earlier years")
-  expect tab.texts(css(".years span"))[0] == "2015"
+  expect tab.texts(css(".year"))[0] == "2015"
   narrow = tab.bounding_box(css(".bar")).width
   tab.click("Zoom in")
   expect (tab.bounding_box(css(".bar")).width - narrow * 2.0).abs() < 1.0
