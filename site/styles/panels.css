@@ -5,6 +5,11 @@
 .topic h2 { font-size: 1.1rem }
 .note { color: var(--muted-foreground); font-size: .85rem }
 
+.overall { display: grid; grid-template-columns: 1fr 1fr; gap: .6rem; color: var(--muted-foreground); font-size: .8rem }
+.overall > div { display: grid; gap: 0; padding: .6rem .75rem; border-radius: .5rem; background: var(--desk) }
+.overall :is(dt, dd) { margin: 0; font-size: inherit }
+.overall .figure { color: var(--foreground); font: 700 1.55rem/1.3 var(--font-heading) }
+
 .meter { position: relative; display: block; height: .4rem; border-radius: 1rem; background: var(--desk) }
 .meter > span { position: absolute; inset: 0 auto 0 0; border-radius: inherit; background: var(--skill); transition: width .2s }
 .meter > .lost { opacity: .25 }

@@ -18,6 +18,7 @@
 .paper li li b { font-weight: 400 }
 .paper header { display: flex; justify-content: space-between; align-items: baseline; gap: .8rem }
 .paper header span { flex: none; max-width: 50%; font-size: .82rem; text-align: end }
+.paper small { color: var(--muted-foreground); font-size: .82rem; white-space: normal }
 .paper p { color: var(--muted-foreground); font-size: .85rem; font-style: italic }
 .paper .totals { grid-template-columns: 1fr 1fr; gap: .15rem 1rem }
 

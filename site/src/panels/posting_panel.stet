@@ -15,6 +15,7 @@ pub view PostingPanel() {
     if posting.requirements.is_empty() {
       <p class="note">"This posting has no requirements yet. Edit it to add some."</p>
     }
+    <p class="note terms">{terms_text(posting)}</p>
     <ul class="findings">
       for index, wanted in posting.requirements key index {
         <Result posting={posting} wanted={wanted}/>
@@ -30,6 +31,17 @@ pub view PostingPanel() {
 }
 
 fn add_posting() { modal.open(:posting(Posting { id: page.uuid(), title: "" })) }
+
+fn terms_text(posting: Posting) -> Text {
+  entries = if posting.counts_unpaid {
+    "all this draft's entries"
+  } else {
+    "this draft's paid work"
+  }
+
+  unit = if posting.basis == :calendar { "calendar months" } else { "full-time equivalents" }
+  "Counting {entries}, in {unit}."
+}
 
 view Chooser(posting: Posting) {
   <div class="chooser">
@@ -101,6 +113,6 @@ view Terms(posting: Posting) {
       checked={posting.basis == :calendar}
       on.change={put(Posting { ..posting, basis: if checked { :calendar } else { :full_time } })}
     />
-    "Count part-time months in full"
+    "Count calendar months, whatever the hours"
   </label>
 }

@@ -20,9 +20,11 @@ test "the example's posting is judged on paid, full-time months" {
 test "a posting's terms change what counts" {
   tab = open_tab("/")
   tab.click("Posting")
-  tab.click("Count part-time months in full")
+  expect tab.is_visible("Counting this draft's paid work, in full-time equivalents.")
+  tab.click("Count calendar months, whatever the hours")
   expect tab.texts(css(".requirement strong")) == ["Met", "4 mo short", "Met", "Met"]
   expect tab.is_visible("It's met if study and unpaid work count.")
   tab.click("Count study and unpaid work")
   expect tab.texts(css(".requirement strong")) == ["Met", "Met", "Met", "Met"]
+  expect tab.is_visible("Counting all this draft's entries, in calendar months.")
 }

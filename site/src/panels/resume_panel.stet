@@ -60,7 +60,7 @@ view Paper(resume: Resume) {
 view WrittenLine(line: Line) {
   <li>
     <header>
-      <b>{line.title}</b>
+      <div><b>{line.title}</b><small>{line.note}</small></div>
       if not line.dates.is_empty() { <span>{line.dates}</span> }
     </header>
     if not line.skills.is_empty() { <p>{line.skills_text()}</p> }

@@ -1,8 +1,11 @@
 // Each skill's totals in the chosen draft.
 import extra/data_table
 import /site/src/rules/calendar { length_text }
+import /site/src/rules/entry { Entry }
 import /site/src/rules/skills { SkillTotal }
+import /site/src/rules/totals { total }
 import /site/src/state/current
+import /site/src/state/today
 
 pub view SkillsPanel() {
   live columns = [
@@ -12,6 +15,10 @@ pub view SkillsPanel() {
   ]
   live table = data_table.table(current.totals, skill => skill.name, @columns)
 
+  <dl class="overall">
+    <Overall label="Paid work" entries={current.shown.filter(entry => entry.kind.is_paid)}/>
+    <Overall label="With study and unpaid" entries={current.shown}/>
+  </dl>
   if current.totals.is_empty() {
     <p class="empty">"Mark the skills that you used in an entry, and their totals appear here."</p>
   } else {
@@ -35,8 +42,19 @@ pub view SkillsPanel() {
   }
 }
 
+view Overall(label: Str, entries: [Entry]) {
+  live sum = total(entries, [], today.month)
+
+  <div>
+    <dt>{label}</dt>
+    <dd class="figure">{@sum.full_time_text()}</dd>
+    <dd>"full-time, within {length_text(@sum.months)}"</dd>
+  </div>
+}
+
 view SkillName(skill: SkillTotal) {
   live most = max(current.totals.map(it => it.in_history.worked).max() else 0, 1)
+  live lost = skill.in_history.full_time_months() - skill.shown.full_time_months()
 
   <button
     class="plain skill skill-{current.color_of(skill.name)}"
@@ -49,8 +67,6 @@ view SkillName(skill: SkillTotal) {
       <span class="lost" style.width="{skill.in_history.worked * 100 / @most}%"></span>
       <span style.width="{skill.shown.worked * 100 / @most}%"></span>
     </span>
-    if skill.in_history.worked > skill.shown.worked {
-      <small>"{skill.in_history.full_time_text()} with nothing hidden"</small>
-    }
+    if @lost > 0 { <small>"{length_text(@lost)} more is hidden"</small> }
   </button>
 }

@@ -1,4 +1,4 @@
-import test_tabs { css, open_tab }
+import test_tabs { css, open_tab, wait }
 import /site/src/rules/samples { job }
 import /site/src/steps { make_group, open_with, skill_rows, temping }
 
@@ -12,7 +12,27 @@ test "the example's totals are those worked out by hand" {
     "SQL: 6 yr 9 mo, 5 yr 3 mo", "Python: 4 yr 2 mo, 3 yr 10 mo", "Mapping: 4 yr 4 mo, 2 yr 8 mo",
     "Tableau: 2 yr 4 mo, 1 yr 9 mo", "Excel: 1 yr 6 mo, 10 mo",
   ]
-  expect tab.texts(css(".skill small")) == ["1 yr 6 mo with nothing hidden"]
+  expect tab.texts(css(".skill small")) == ["8 mo more is hidden"]
+}
+
+// Paid work is 18 months at 60%, 10 at 100%, 11 at 60%, 6 capped at 100% and 42 at 80%. The degree
+// adds 34 months, and the side project tops up 18 months by 20%.
+test "the overall figures keep paid work apart" {
+  tab = open_tab("/")
+  expect tab.texts(css(".overall dd"))
+    == ["5 yr 7 mo", "full-time, within 7 yr 3 mo", "8 yr 8 mo", "full-time, within 10 yr 1 mo"]
+}
+
+test "a skill's meter shows what's kept and what's hidden, against the largest total" {
+  tab = open_with(temping)
+  tab.click("Hide Archive")
+  wait(1s)
+  meter = ".skill[aria-label='Trace Excel'] .meter"
+  widths = tab.bounding_boxes(css("{meter}, {meter} > span")).map(box => box.width)
+
+  // Excel has 25.5 months, of which 1.5 are shown, and SQL has 41.
+  expect (widths[1] / widths[0] - 25.5 / 41.0).abs() < 0.01
+  expect (widths[2] / widths[0] - 1.5 / 41.0).abs() < 0.01
 }
 
 test "hiding takes an entry's months away, and grouping adds none" {

@@ -12,7 +12,14 @@ pub table Part | heading: Str {
 }
 
 // `dates` is empty for a member of a group that doesn't list them.
-pub data Line { title: Text, dates: Text, skills: List<Text> = [], members: List<Line> = [] }
+pub data Line {
+  title: Text,
+  note: Text = "",
+  dates: Text,
+  skills: List<Text> = [],
+  members: List<Line> = [],
+}
+
 pub data Section { key part: Part, lines: List<Line> }
 pub data Resume { sections: List<Section>, totals: List<Text> }
 
@@ -58,18 +65,19 @@ fn line_for(item: Item, style: DateStyle, now: Month) -> Line {
 fn entry_line(entry: Entry, style: DateStyle, now: Month) -> Line {
   begun = entry.stretches.filter(stretch => stretch.span.first <= now)
   Line {
-    title: titled(entry),
+    title: entry.name(),
+    note: note_on(entry),
     dates: dates_text(entry.span, style, now),
     skills: without_repeats(begun.map(stretch => stretch.skill)),
   }
 }
 
 // Anything but a full-time job says what it was, so that no heading can pass it off as one.
-fn titled(entry: Entry) -> Text {
+fn note_on(entry: Entry) -> Text {
   var notes = List<Text>()
   if entry.kind != :job { notes.push(entry.kind.label.lower_ascii()) }
   if entry.load < full_time { notes.push("part-time") }
-  if notes.is_empty() { entry.name() } else { "{entry.name()} ({notes.join(", ")})" }
+  if notes.is_empty() { "" } else { " ({notes.join(", ")})" }
 }
 
 fn dates_text(span: Span, style: DateStyle, now: Month) -> Text {
@@ -98,7 +106,11 @@ pub fn Resume.text(self) -> Text {
 
 fn Line.rows(self, indent: Str) -> List<Text> {
   var rows: List<Text> = [
-    if @dates.is_empty() { "{indent}{@title}" } else { "{indent}{@title} | {@dates}" },
+    if @dates.is_empty() {
+      "{indent}{@title}{@note}"
+    } else {
+      "{indent}{@title}{@note} | {@dates}"
+    },
   ]
   if not @skills.is_empty() { rows.push("{indent}  Skills: {@skills_text()}") }
   rows
