@@ -1,6 +1,7 @@
-import test_tabs { css, open_tab }
+import clock { FakeClock }
+import test_tabs { css, open_tab, wait }
 import ./rules/samples { job }
-import ./steps { captions, fill_in, open_with, stored }
+import ./steps { captions, fill_in, open_with, skill_rows, stored }
 
 with test_tabs
 
@@ -46,4 +47,19 @@ test "the page and its table fit a phone" {
     tab.click(topic)
     expect not tab.overflows_horizontally(css("html"))
   }
+}
+
+const half_an_hour_before_april = 1_806_535_800_000
+
+test "a month counts once it ends, even in an open tab"
+    with Clock = FakeClock { ms: half_an_hour_before_april } {
+  tab = open_with([job("Tutor", "Jan 2027 to present", skills: ["French"])])
+  expect skill_rows(tab) == ["French: 2 mo, 2 mo"]
+  wait(1h)
+  expect skill_rows(tab) == ["French: 3 mo, 3 mo"]
+}
+
+test "no run of clicks and keys breaks the page" {
+  set_time_limit(120s)
+  open_tab("/").run_random_steps(150)
 }

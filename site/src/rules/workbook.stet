@@ -91,7 +91,8 @@ pub fn Workbook.apply(edit self, wanted: Edit) {
 }
 
 fn Workbook.put_entry(edit self, entry: Entry) {
-  known = @skills()
+  // Only other entries bind its spellings, so a skill that's used just here can be corrected here.
+  known = @entries.filter(other => other.id != entry.id).flat_map(other => other.skills())
   match @entries.find_where(other => other.id == entry.id) {
     some(index) => @entries[index] = entry
     none => @entries.push(entry)

@@ -10,6 +10,15 @@ test "a skill keeps the spelling that it was first given" {
   expect workbook.entries.size == 2 and workbook.skills() == ["SQL", "Excel"]
 }
 
+test "a skill's only entry can correct its capitals" {
+  var workbook = Workbook()
+  for typed in ["sql", "SQL"] {
+    workbook.apply(:put_entry(job("First", "Jan 2020", skills: [typed])))
+  }
+
+  expect workbook.skills() == ["SQL"]
+}
+
 test "a posting takes the history's spelling, even if it came first" {
   var workbook = Workbook()
   requirements = [Requirement { skills: ["sql"], months: 12 }]
