@@ -45,6 +45,11 @@ pub fn Entry.uses(self, skills: [Text], month: Int) -> Bool {
   skills.is_empty() or @stretches.any(it => it.span.has(month) and skills.has(it.skill))
 }
 
+// Whether `uses` could be true of these skills in any month.
+pub fn Entry.mentions(self, skills: [Text]) -> Bool {
+  skills.is_empty() or @stretches.any(stretch => skills.has(stretch.skill))
+}
+
 // The title, with the place if there is one.
 pub fn Entry.name(self) -> Text {
   if @place.is_empty() { @title } else { "{@title}, {@place}" }

@@ -35,9 +35,21 @@ pub fn total(entries: [Entry], skills: [Text], now: Month) -> Total {
   claim result.worked
     == range_list(0, now).sum(month => min(100, stacked_load(entries, skills, month)))
 
+  // Most entries have nothing to do with a skill, and a drag asks for every total again.
+  relevant = entries.filter(entry => entry.mentions(skills))
   var months = 0, worked = 0
   for month in 0..now {
-    load = stacked_load(entries, skills, month)
+    invariant months
+      == range_list(0, month).count(past => entries.any(entry => entry.uses(skills, past)))
+
+    load = stacked_load(relevant, skills, month)
+    proof filter_sum(
+      entries,
+      entry => entry.mentions(skills),
+      entry => if entry.uses(skills, month) { entry.load } else { 0 },
+    )
+    prove load == stacked_load(entries, skills, month)
+    prove (load > 0) == entries.any(entry => entry.uses(skills, month))
     if load > 0 { months += 1 }
     worked += min(load, full_time)
   }
