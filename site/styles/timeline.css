@@ -220,7 +220,7 @@
     box-shadow: 0 1px var(--rule);
   }
 
-  .year { border-left: 1px solid var(--rule) }
+  .year span { height: 100%; border-left: 1px solid var(--rule) }
 }
 
 /* On a phone, each label goes above its track, so that the years get the whole width. */

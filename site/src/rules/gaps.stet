@@ -47,9 +47,21 @@ fn runs(now: Month, passes: pure fn(Int) -> Bool) -> List<Span> {
 
 // The time that a reader takes a heading to fill, going by the dates that are written for it.
 fn apparent_spans(item: Item, style: DateStyle) -> List<Span> {
+  claim every entry in item.entries {
+    any span in result { span.contains(entry.span) }
+  }
+
   lists_dates = item.group is some(group) and group.lists_dates
   spans = if lists_dates { item.entries.map(entry => entry.span) } else { [item.span] }
   if style == :years { spans.map(span => span.whole_years()) } else { spans }
+}
+
+fn written_spans(shown: [Entry], draft: Draft) -> List<Span> {
+  claim every entry in shown {
+    any span in result { span.contains(entry.span) }
+  }
+
+  outline(shown, draft).flat_map(item => apparent_spans(item, draft.date_style))
 }
 
 pub data Reading {
@@ -60,9 +72,36 @@ pub data Reading {
 }
 
 pub fn read(history: [Entry], draft: Draft, now: Month) -> Reading {
+  // A month in which a shown entry ran is never called a gap, or said to only look filled.
+  claim every entry in draft.shown(history) {
+    every month: Month {
+      if entry.span.has(month) {
+        not covers(result.gaps, month) and not covers(result.masked, month)
+      }
+    }
+  }
+
+  // No grouping or style of dates keeps an idle month from being reported, as one or the other.
+  claim every month in 0..now {
+    if is_gap(draft.shown(history).map(entry => entry.span), month) {
+      covers(result.gaps, month) != covers(result.masked, month)
+    }
+  }
+
   shown = draft.shown(history)
   actual = shown.map(entry => entry.span)
-  apparent = outline(shown, draft).flat_map(item => apparent_spans(item, draft.date_style))
+  apparent = written_spans(shown, draft)
+  prove every month: Month {
+    if covers(actual, month) { covers(apparent, month) }
+  }
+
+  prove every entry in shown { actual.has(entry.span) }
+  prove every month: Month {
+    if any span in actual { span.first < month } {
+      any span in apparent { span.first < month }
+    }
+  }
+
   Reading {
     gaps: gaps_in(apparent, now),
     masked: runs(now, month => is_gap(actual, month) and covers(apparent, month)),

@@ -36,7 +36,7 @@ fn Posting.counted(self, entries: [Entry]) -> List<Entry> {
 
 // What the entries add up to on this posting's terms, in hundredths of a month.
 spec fn Posting.earned(self, entries: [Entry], skills: [Text], now: Month) -> Int {
-  found = total(@counted(entries), skills, now)
+  found = total(entries.filter(entry => @counts_unpaid or entry.kind.is_paid), skills, now)
   if @basis == :calendar { found.months * 100 } else { found.worked }
 }
 

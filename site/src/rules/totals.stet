@@ -24,6 +24,8 @@ pub fn Total.full_time_text(self) -> Text {
 
 // The loads of the entries that used any of these skills in a month. It may be over full time.
 pub fn stacked_load(entries: [Entry], skills: [Text], month: Int) -> Int {
+  claim result == entries.filter(entry => entry.uses(skills, month)).sum(entry => entry.load)
+
   entries.sum(entry => if entry.uses(skills, month) { entry.load } else { 0 })
 }
 
