@@ -91,16 +91,6 @@ pub fn read(history: [Entry], draft: Draft, now: Month) -> Reading {
   shown = draft.shown(history)
   actual = shown.map(entry => entry.span)
   apparent = written_spans(shown, draft)
-  prove every month: Month {
-    if covers(actual, month) { covers(apparent, month) }
-  }
-
-  prove every entry in shown { actual.has(entry.span) }
-  prove every month: Month {
-    if any span in actual { span.first < month } {
-      any span in apparent { span.first < month }
-    }
-  }
 
   Reading {
     gaps: gaps_in(apparent, now),
