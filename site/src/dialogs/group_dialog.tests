@@ -27,3 +27,12 @@ test "a group needs a heading and two entries" {
   tab.click("Include Clinic")
   expect tab.is_disabled("Save")
 }
+
+test "a group that lists its entries' dates shows the gap between them" {
+  tab = open_with(temping)
+  make_group(tab, "Temping", ["Bakery", "Clinic"])
+  tab.click("Edit group Temping")
+  tab.click("List each entry's own dates")
+  tab.click("Save")
+  expect drawn_gaps(tab) == ["Gap: Apr 2020 – Aug 2020, 5 mo"]
+}

@@ -1,4 +1,5 @@
 import test_tabs { css, open_tab }
+import /site/src/steps { fill_in }
 
 with test_tabs
 
@@ -27,4 +28,25 @@ test "a posting's terms change what counts" {
   tab.click("Count study and unpaid work")
   expect tab.texts(css(".requirement strong")) == ["Met", "Met", "Met", "Met"]
   expect tab.is_visible("Counting all this draft's entries, in calendar months.")
+}
+
+test "a meter shows how much of a requirement is there, and stops when it's met" {
+  tab = open_tab("/")
+  tab.click("Posting")
+  full = tab.bounding_boxes(css(".meter"))[0].width
+  shares = tab.bounding_boxes(css(".meter > span")).map(box => box.width / full)
+  for index, expected in [1.0, 36.0 / 48.0, 21.0 / 24.0, 10.0 / 12.0] {
+    expect (shares[index] - expected).abs() < 0.01
+  }
+}
+
+test "each posting keeps its own requirements" {
+  tab = open_tab("/")
+  tab.click("Posting")
+  tab.click("Add a posting")
+  fill_in(tab, [("Title", "Clerk"), ("Length 1", "6")])
+  tab.click("Save")
+  expect tab.texts(css(".credit")) == ["5 yr 7 mo of the 6 yr asked for"]
+  tab.type("Posting to compare with", "Senior analyst, Tidewater")
+  expect tab.texts(css(".requirement b")) == ["SQL", "Python or R", "Tableau", "Excel"]
 }

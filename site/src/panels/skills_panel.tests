@@ -66,3 +66,13 @@ test "merged skills count their shared months once" {
   tab.click("Save")
   expect skill_rows(tab) == ["SQL: 1 yr, 6 mo"] and tab.is_visible("Rename SQL")
 }
+
+test "a trace is never drawn above full time, and leaves out what's hidden" {
+  tab = open_tab("/")
+  tab.click("Trace Tableau")
+  full = tab.bounding_boxes(css(".level"))[0].height
+  expect tab.bounding_boxes(css(".counted")).map(box => (box.height / full).round_to(1))
+    == [0.6, 1.0, 0.8]
+  tab.click("Hide Data analyst")
+  expect tab.name_of(css(".level")) == "Apr 2022 – Aug 2023: 60%"
+}

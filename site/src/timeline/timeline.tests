@@ -1,5 +1,6 @@
 import test_tabs { BrowserTab, css, open_tab }
-import /site/src/rules/samples { job, month }
+import /site/src/rules/reshape { with_stretch }
+import /site/src/rules/samples { job, month, span }
 import /site/src/steps { captions, drawn_gaps, open_with, skill_rows, stored }
 
 with test_tabs
@@ -128,4 +129,27 @@ test "the axis can reach further back, and be drawn wider" {
   narrow = tab.bounding_box(css(".bar")).width
   tab.click("Zoom in")
   expect (tab.bounding_box(css(".bar")).width - narrow * 2.0).abs() < 1.0
+}
+
+test "a bar is filled to its load, and a stripe covers just its stretch" {
+  tutor = job("Tutor", "Jan 2021 to Dec 2022", load: 40)
+  tab = open_with([with_stretch(tutor, "French", span("Jul 2021 to Jun 2022"))])
+  (bar, stripe) = (tab.bounding_box(css(".bar")), tab.bounding_box(css(".stripe")))
+  expect (tab.bounding_box(css(".load")).height / bar.height).round_to(1) == 0.4
+  expect ((stripe.x - bar.x) / bar.width).round_to(2) == 0.25
+  expect (stripe.width / bar.width).round_to(2) == 0.5
+}
+
+test "the reader's lane begins with the first entry that's shown" {
+  tab = open_with(analyst + [job("Tutor", "Jan 2020 to Jun 2020")])
+  tab.click("Hide Tutor")
+  expect (tab.bounding_box(css(".filled")).x - tab.bounding_box(css("#bar-Analyst")).x).abs() < 1.0
+}
+
+test "a skill that a drag cuts off is reported" {
+  tutor = job("Tutor", "Jan 2021 to Dec 2022")
+  tab = open_with([with_stretch(tutor, "French", span("Dec 2022"))])
+  tab.press_in(css(".bar"), "shift+left")
+  expect tab.has_text(css(".toast"), "Skills that fell outside the new dates were removed.")
+  expect stored(tab).skills().is_empty()
 }
