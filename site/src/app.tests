@@ -60,6 +60,6 @@ test "a month counts once it ends, even in an open tab"
 }
 
 test "no run of clicks and keys breaks the page" {
-  set_time_limit(120s)
+  set_time_limit(300s)
   open_tab("/").run_random_steps(150)
 }

@@ -11,7 +11,7 @@ test "hiding an entry opens a gap in that draft alone" {
   tab.click("Hide Clinic")
   tab.reload()
   expect drawn_gaps(tab) == ["Gap: Apr 2020 – Dec 2020, 9 mo"]
-  tab.click(css("[role=tab] b", text: "Everything"))
+  tab.click(css("[role=tab] b", text: "General"))
   expect drawn_gaps(tab) == ["Gap: Apr 2020 – Aug 2020, 5 mo"]
   expect stored(tab).entries == temping
 }
@@ -24,9 +24,9 @@ test "a draft can be copied, renamed and deleted, but not the last" {
   pick(tab, "This draft", "Rename…")
   tab.type("Name", " Second ")
   tab.click("Save")
-  expect tab.texts(css(".draft-bar [role=tab] > *")) == ["Everything", "2 gaps", "Second", "2 gaps"]
+  expect tab.texts(css(".draft-bar [role=tab] > *")) == ["General", "2 gaps", "Second", "2 gaps"]
   pick(tab, "This draft", "Delete draft")
-  expect stored(tab).drafts.map(draft => draft.name) == ["Everything"]
+  expect stored(tab).drafts.map(draft => draft.name) == ["General"]
   tab.click("This draft")
   expect tab.is_disabled("Delete draft")
 }

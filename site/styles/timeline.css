@@ -182,7 +182,13 @@
 .new-entry { position: relative; border-top: 1px solid var(--rule) }
 .new-entry .track { height: 2.4rem }
 
+/* With nothing drawn yet, the lane for drawing is the whole sheet. */
+.chart:not(:has(.entry)) .new-entry .track { height: 11rem }
+.new-entry .sketch { top: 1.35rem }
+
 .new-entry p {
+  display: grid;
+  place-content: center;
   position: absolute;
   inset: .4rem;
   margin: 0;

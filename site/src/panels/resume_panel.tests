@@ -21,7 +21,7 @@ test "the résumé that's shown is the one that's copied and downloaded" {
   tab.click("Download")
   file = tab.downloads()[0]
   text = file.text()
-  expect file.name == "Everything.txt" and tab.copied() == text
+  expect file.name == "General.txt" and tab.copied() == text
   expect text.contains("\nTemping | Jan 2020 – Dec 2020\n") and not text.contains("Archive")
 }
 

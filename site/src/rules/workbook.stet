@@ -27,7 +27,7 @@ pub type Edit =
   | remove_posting(Id)
 
 pub fn Workbook.new() -> Workbook {
-  drafts: List<Draft> = [Draft { id: "first", name: "Everything" }]
+  drafts: List<Draft> = [Draft { id: "first", name: "General" }]
   Workbook { entries: [], drafts, postings: [] }
 }
 

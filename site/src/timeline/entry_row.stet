@@ -18,7 +18,6 @@ pub view EntryRow(saved_entry: Entry) {
     class="entry kind-{@entry.kind.name}"
     class.left-out={current.draft.hides(@entry.id)}
     class.opened={@is_open}
-    data-entry={@entry.title}
   >
     <div class="lane">
       <Label entry={@entry} is_open={@is_open}/>
