@@ -1,4 +1,6 @@
 import test_tabs { css }
+import /site/src/rules/entry { Entry, Stretch }
+import /site/src/rules/samples { job, span }
 import /site/src/steps { fill_in, open_with, temping }
 
 with test_tabs
@@ -38,4 +40,44 @@ test "a pasted posting fills in the form, once" {
   tab.click("Save")
   expect tab.texts(css(".requirement header > :not(svg)"))
     == ["SQL or Oracle", "Met", "Excel", "5 mo short"]
+}
+
+// Four years of SQL, and one of Python.
+const analyst = Entry {
+  ..job("Analyst", "Jan 2020 to Dec 2023"),
+  stretches: [
+    Stretch { skill: "SQL", span: span("Jan 2020 to Dec 2023") },
+    Stretch { skill: "Python", span: span("Jan 2023 to Dec 2023") },
+  ],
+}
+
+// What the analyst is shown once she has pasted and saved a posting, a line for each requirement.
+fn verdicts_on(text: Str) -> List<Text> {
+  tab = open_with([analyst])
+  tab.click("Posting")
+  tab.click("Add a posting")
+  fill_in(tab, [("Title", "Clerk"), ("Text of the posting", text)])
+  tab.click("Find its requirements")
+  tab.click("Save")
+  subjects = tab.texts(css(".requirement b"))
+  (verdicts, credits) = (tab.texts(css(".requirement strong")), tab.texts(css(".credit")))
+  List.filled_by(subjects.size, at => "{subjects[at]}: {verdicts[at]}, {credits[at]}")
+}
+
+test "a length in brackets or after a colon goes with the skill before it" {
+  expect verdicts_on("Python (3+ years), SQL (5+ years), Tableau (1 year)") == [
+    "Python: 2 yr short, 1 yr of the 3 yr asked for",
+    "SQL: 1 yr short, 4 yr of the 5 yr asked for",
+    "Tableau: 1 yr short, 0 mo of the 1 yr asked for",
+  ]
+
+  expect verdicts_on("Python: 3 years, SQL: 5 years") == [
+    "Python: 2 yr short, 1 yr of the 3 yr asked for",
+    "SQL: 1 yr short, 4 yr of the 5 yr asked for",
+  ]
+}
+
+test "a heading's colon doesn't take a length from the skill after it" {
+  expect verdicts_on("Requirements: 3 years of SQL, 2 years of Python")
+    == ["SQL: Met, 4 yr of the 3 yr asked for", "Python: 1 yr short, 1 yr of the 2 yr asked for"]
 }
