@@ -1,3 +1,5 @@
+import ./entry { without_repeats }
+
 const known: List<Text> = ["SQL", "Python", "R", "C++", "Machine learning"]
 
 fn found_in(text: Str) -> List<Text> {
@@ -38,4 +40,87 @@ test "no order of words upsets it" (words: List<Word>, noise: Text) {
   text = words.map(word => Text(spellings[Int(word)])).join(" ")
   expect find_requirements(text, known).all(wanted => wanted.months == 36)
   _ = find_requirements("{noise} 3 years {noise}", known)
+}
+
+// The rest of this file writes postings in the forms that README.md lists, and reads them back.
+
+// What's written, and the requirements that it stands for. Only some of these skills are known.
+table Subject | written: Str       | asked: Str {
+  sql         | "SQL"              | "SQL"
+  python      | "Python"           | "Python"
+  symbols     | "C++"              | "C++"
+  phrase      | "Machine Learning" | "Machine learning"
+  unknown     | "Tableau"          | "Tableau"
+  number      | "Business One"     | "Business One"
+  slash       | "Python/R"         | "Python/R"
+  either      | "R or Julia"       | "R or Julia"
+  both        | "Go and SQL"       | "Go;SQL"
+}
+
+type Count = Int where 2 <= it <= 9
+type Wording = years | months | plus | at_least | or_more | hyphen | to
+type Layout = of_skill | bare | experience_with | brackets | colon | colon_experience | colon_remark
+
+data Item { subject: Subject, count: Count, wording: Wording, layout: Layout }
+
+// The length as it's written, and the months that it asks for.
+fn Item.length(self) -> (Text, Int) {
+  match @wording {
+    :years => ("{@count} years", @count * 12)
+    :months => ("{@count} months", @count)
+    :plus => ("{@count}+ yrs", @count * 12)
+    :at_least => ("At least {@count} years", @count * 12)
+    :or_more => ("{@count} years or more", @count * 12)
+    :hyphen => ("{@count}-{@count + 2} years", @count * 12)
+    :to => ("{@count} to {@count + 2} years", @count * 12)
+  }
+}
+
+fn Item.text(self) -> Text {
+  (skill, length) = (@subject.written, @length().0)
+  match @layout {
+    :of_skill => "{length} of {skill}"
+    :bare => "{length} {skill}"
+    :experience_with => "{length} of experience with {skill}"
+    :brackets => "{skill} ({length})"
+    :colon => "{skill}: {length}"
+    :colon_experience => "{skill}: {length} of experience"
+    :colon_remark => "{skill}: {length} (required)"
+  }
+}
+
+fn asked_by(items: [Item]) -> List<Text> {
+  without_repeats(items.flat_map(item => {
+    item.subject.asked.split(';').list().map(subject => "{item.length().1} {subject}")
+  }))
+}
+
+const openings: List<Text> = ["", "- ", "Requirements: ", "Our stack: "]
+const separators: List<Text> = [", ", ", and ", " • ", "; ", ". ", "\n"]
+
+test "each skill gets its own length, however the forms are mixed" (items: List<Item>) {
+  for opening in openings {
+    for separator in separators {
+      text = opening + items.map(item => item.text()).join(separator)
+      expect found_in(text) == asked_by(items)
+      expect found_in("{text}.") == asked_by(items)
+    }
+  }
+}
+
+test "a list of skills that each come before their length needs no commas" (items: List<Item>) {
+  listed = items.filter(item => item.layout is :brackets | :colon)
+  for separator in [" and ", " or "] {
+    expect found_in(listed.map(item => item.text()).join(separator)) == asked_by(listed)
+  }
+
+  for layout in [Layout.brackets, :colon] {
+    alike = items.map(item => Item { ..item, layout })
+    expect found_in(alike.map(item => item.text()).join(" ")) == asked_by(alike)
+  }
+}
+
+test "a long list keeps each length with its skill" {
+  text = List.filled_by(300, at => "Tool{at} ({at + 1} months)").join(", ")
+  expect found_in(text) == List.filled_by(300, at => "{at + 1} Tool{at}")
 }
