@@ -55,10 +55,12 @@ pub fn read_length(typed: Str) -> Length? {
 
 type Amount = Decimal(2)
 
+fn months_in(amount: Str, unit: Str) -> Length? { Length.of(try count_months(amount, unit)) }
+
 // Part of a month makes the requirement a month longer, since rounding it down would ease it.
-pub fn months_in(amount: Str, unit: Str) -> Length? {
+pub fn count_months(amount: Str, unit: Str) -> Int? {
   hundredths = (try Amount.read(amount)).units
-  Length.of((try hundredths.checked_mul(try unit_months(unit.lower_ascii()))).ceil_div(100))
+  (try hundredths.checked_mul(try unit_months(unit.lower_ascii()))).ceil_div(100)
 }
 
 table unit_months(unit: Str) -> Int? {

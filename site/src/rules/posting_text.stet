@@ -2,7 +2,7 @@
 // person checks in the form. A skill that she lacks is kept, so that it shows as falling short.
 import unicode
 import ./posting { Length, Requirement }
-import ./posting_form { months_in }
+import ./posting_form { count_months }
 
 const number_words = "one two three four five six seven eight nine ten".words().list()
 
@@ -15,6 +15,19 @@ const filler = """
   """.words()
   .list()
 
+// Words that introduce a length, as in "Requirements: 3 years", and aren't a skill by themselves.
+const headings = """
+  requirement requirements qualification qualifications skills essential desirable desired nice to
+  what about bring background expertise knowledge track record
+  """.words()
+  .list()
+
+// These show which skill a length belongs to, and are never part of its name.
+const marks: List<Text> = ["(", ")", ":"]
+
+fn is_filler(word: Str) -> Bool { filler.has(word.lower_ascii()) }
+fn is_separator(word: Str) -> Bool { word is "," | "and" | "&" | "or" }
+
 pub fn find_requirements(text: Str, known_skills: [Text]) -> List<Requirement> {
   var found = List<Requirement>()
   for clause in text.replace("e.g.", "").replace(". ", "\n").replace(";", "\n").lines() {
@@ -26,30 +39,34 @@ pub fn find_requirements(text: Str, known_skills: [Text]) -> List<Requirement> {
   found
 }
 
-// A comma is a word of its own. Other marks are dropped, except inside names such as C++ and .NET.
+// A comma or one of `marks` is a word of its own, and a bullet counts as a comma. Other marks are
+// dropped, except inside names such as C++ and .NET.
 fn words_of(clause: Str) -> List<Text> {
-  var spaced = clause.replace(",", " , ").replace("and/or", "or")
-  for mark in ["(", ")", ":", "•", "*", "\u{a0}", "’ ", "' ", "!"] {
-    spaced = spaced.replace(mark, " ")
-  }
+  var spaced = clause.replace("and/or", "or")
+  for comma in [",", "•", " | "] { spaced = spaced.replace(comma, " , ") }
+  for mark in marks { spaced = spaced.replace(mark, " {mark} ") }
+  for mark in ["*", "\u{a0}", "’ ", "' ", "!"] { spaced = spaced.replace(mark, " ") }
 
   spaced.words()
     .list()
     .map(word => Text(word.strip_suffix(".") else word))
-    .filter(word => word != "-")
+    .filter(word => word is not "" | "-")
 }
 
-// A length such as "3+ years", and where its words are.
-data Mention { months: Length, start: Size, end: Size }
+// A length such as "3+ years", and where its words are. It may be 0, as in "0-2 years".
+data Mention { months: Int, start: Size, end: Size }
 
 fn mentions_in(words: [Text]) -> List<Mention> {
+  // Marks are passed over, since a length may have some inside it, as "three (3) years" does.
+  places = List.filled_by(words.size, at => at).filter(at => not marks.has(words[at]))
+  plain = places.map(at => words[at])
   var found = List<Mention>()
-  for at in 1..words.size {
-    if words.get(at + 1) is some(next) and next is "ago" | "old" { continue }
-    start = amount_start(words, at)
-    if months_in(least_amount(words[start]), words[at]) is some(months) {
-      found.push(Mention { months, start, end: at + 1 })
-    }
+  for at in 1..plain.size {
+    if plain.get(at + 1) is some(next) and next is "ago" | "old" { continue }
+    start = amount_start(plain, at)
+    months = count_months(least_amount(plain[start]), plain[at]) else continue
+    last = if plain[at + 1..] is ["or", "more", ..] { at + 2 } else { at }
+    found.push(Mention { months, start: places[start], end: places[last] + 1 })
   }
 
   found
@@ -62,7 +79,9 @@ fn amount_start(words: [Text], unit_at: Size) -> Size {
   back = match words[..unit_at] {
     [.., _, "to" | "–", _] | [.., _, "or", "more"] => 3
     [.., _, "+"] => 2
-    [.., spelled, _] if number_words.has(spelled.lower_ascii()) => 2
+    [.., spelled, digits]
+      if number_words.has(spelled.lower_ascii())
+        and least_amount(spelled) == least_amount(digits) => 2
     else => 1
   }
 
@@ -75,28 +94,119 @@ fn least_amount(word: Str) -> Text {
   if number_words.find(least) is some(index) { "{index + 1}" } else { least }
 }
 
+// Each length takes the skills on one side of it, and no word goes to two lengths.
 fn requirements_in(words: [Text], known_skills: [Text]) -> List<Requirement> {
   mentions = mentions_in(words)
   var found = List<Requirement>()
-  for index, mention in mentions {
-    next_start = max(mentions.get(index + 1)?.start else words.size, mention.end)
-    var choices = choices_in(words[mention.end..next_start], known_skills)
 
-    // The skill may come first, as in "Python (3+ years)".
-    if choices.is_empty() and index == 0 {
-      choices = choices_in(words[..mention.start], known_skills)
+  // The words before this length that the last one left for it.
+  var before: [Text] = words[..(mentions.first()?.start else 0)]
+  for index, mention in mentions {
+    after = words_after(words, mentions, index)
+    var choices = List<List<Text>>()
+    if follows_its_skill(before, after, known_skills) {
+      choices = choices_in(label_in(before, is_in_list: mentions.size > 1), known_skills)
+      before = past_remark(after)
+    } else {
+      end = own_word_count(words, mentions, index, known_skills)
+      choices = choices_in(after[..end], known_skills)
+
+      // The first skill needs no mark before its length, as in "Python for 3 years".
+      if choices.is_empty() and index == 0 { choices = choices_in(before, known_skills) }
+      before = after[end..]
     }
 
+    months = Length.of(mention.months) else continue
     if choices.is_empty() { choices.push([]) }
-    for skills in choices { found.push(Requirement { skills, months: mention.months }) }
+    for skills in choices { found.push(Requirement { skills, months }) }
   }
 
   found
 }
 
+// The words between a length and the next one.
+fn words_after(words: [Text], mentions: [Mention], index: Size) -> [Text] {
+  start = mentions[index].end
+  words[start..max(mentions.get(index + 1)?.start else words.size, start)]
+}
+
+// True of "Python (3 years)" and "Python: 3 years", but not of "Backend: 3 years of Python".
+fn follows_its_skill(before: [Text], after: [Text], known_skills: [Text]) -> Bool {
+  opener_in(before) is not none
+    and not choices_in(label_in(before, is_in_list: true), known_skills).is_empty()
+    and skills_in(rest_of_item(after), known_skills).is_empty()
+}
+
+// Where the bracket or the colon is, if these words end as "Python (" or "Python: at least" do.
+fn opener_in(words: [Text]) -> Size? {
+  at = try words.find_last_where(word => not is_filler(word))
+  if words[at] is "(" | ":" { at } else { none }
+}
+
+// The skills that a bracket or a colon follows, without any heading before them. In a list of
+// lengths a comma starts a new item, unless it's within one such as "Python, R or Julia".
+fn label_in(before: [Text], is_in_list: Bool) -> [Text] {
+  last = before.find_last_where(word => not marks.has(word) and not is_filler(word)) else return []
+  label = after_last(before[..=last], ":")
+  item = after_last(label, ",")
+  if is_in_list and not item.any(is_separator) { item } else { label }
+}
+
+fn after_last(words: [Text], mark: Str) -> [Text] {
+  if words.find_last_where(word => word == mark) is some(at) { words[at + 1..] } else { words }
+}
+
+// The words after a length that are still about it.
+fn rest_of_item(after: [Text]) -> [Text] {
+  rest = past_experience(after)
+
+  // In "Python: 3 years SQL: 5 years", the next item begins at once.
+  ends_in_colon = opener_in(rest) is some(at) and rest[at] == ":"
+  if ends_in_colon and not rest.has(",") and not is_filler(rest[0]) { return [] }
+  rest[..(rest.find_where(word => is_separator(word) or marks.has(word)) else rest.size)]
+}
+
+// Skips a phrase such as "of relevant, hands-on experience", whose comma doesn't end an item.
+fn past_experience(words: [Text]) -> [Text] {
+  at = words.find_where(word => word.lower_ascii() == "experience") else return words
+  is_phrase = words[0].lower_ascii() == "of"
+    and words[..at].all(word => is_filler(word) or is_separator(word))
+  if is_phrase { words[at + 1..] } else { words }
+}
+
+// Skips what's said after a length and its skill, as in "Python (3 years) with Django, and SQL".
+fn past_remark(after: [Text]) -> [Text] {
+  first = after.first_where(word => word != ")") else return after
+  is_remark = first == "(" or is_filler(first)
+  if is_remark and after.find_where(is_separator) is some(at) { after[at..] } else { after }
+}
+
+// How many of the words after a length go with it. In "3 years of SQL, Python (2 years)", the last
+// of them go with the next length.
+fn own_word_count(words: [Text], mentions: [Mention], index: Size, known_skills: [Text]) -> Size {
+  after = words_after(words, mentions, index)
+  next = mentions.get(index + 1) else return after.size
+  opener = opener_in(after) else return after.size
+  after_next = words_after(words, mentions, index + 1)
+
+  // In "3 years of Python or R (5 years preferred)", the second length only raises the first.
+  is_raised = next.months > mentions[index].months
+    and (after[opener..] + rest_of_item(after_next)).any(is_preference)
+  if is_raised or not follows_its_skill(after, after_next, known_skills) { return after.size }
+
+  // The strongest break wins, so that "SQL, Python or R" is cut at its comma.
+  for divider in [",", ":", "and", "&", "including", "or", "("] {
+    if after[..opener].find_last_where(word => word == divider) is some(at) { return at }
+  }
+
+  after.size
+}
+
+fn is_preference(word: Str) -> Bool { word.lower_ascii() is "preferred" | "preferably" | "ideally" }
+
 // "SQL and Python or R" asks for two things, and either of two skills will do for the second.
 fn choices_in(words: [Text], known_skills: [Text]) -> List<List<Text>> {
-  split_at(words, ["and", "&"]).flat_map(part => {
+  split_at(words.filter(word => not marks.has(word)), ["and", "&"]).flat_map(part => {
     skills = split_at(part, [",", "or"]).flat_map(phrase => skills_in(phrase, known_skills))
     if part.has("or") and not skills.is_empty() { [skills] } else { skills.map(skill => [skill]) }
   })
@@ -117,6 +227,6 @@ fn skills_in(phrase: [Text], known_skills: [Text]) -> List<Text> {
   named = known_skills.filter(skill => spaced.contains(" {unicode.name_key(skill)} "))
   if not named.is_empty() { return named }
 
-  rest = phrase.filter(word => not filler.has(word.lower_ascii()))
-  if rest.is_empty() { [] } else { [rest.join(" ")] }
+  rest = phrase.filter(word => not is_filler(word))
+  if rest.all(word => headings.has(word.lower_ascii())) { [] } else { [rest.join(" ")] }
 }

@@ -29,14 +29,50 @@ test "each length takes the words that go with it" {
   expect found_in("Python (4+ years); R: 2 yrs") == ["48 Python", "24 R"]
 }
 
+test "a skill with no length doesn't borrow one from a list" {
+  expect found_in("Python (3 years), Excel, SQL (5 years)") == ["36 Python", "60 SQL"]
+  expect found_in("Python: 3 years, SQL is a plus") == ["36 Python"]
+  expect found_in("Python (0-2 years) and SQL (5 years)") == ["60 SQL"]
+  expect found_in("Python (3 years) with Django, and SQL (5 years)") == ["36 Python", "60 SQL"]
+}
+
+test "skills that are named together share the length that follows them" {
+  expect found_in("Python, SQL (3 years)") == ["36 Python", "36 SQL"]
+  expect found_in("SQL (1 year) | Python, R or Julia (3 years)")
+    == ["12 SQL", "36 Python or R or Julia"]
+  for text in ["R (1 year) Go and SQL (2 years)", "R: 1 year Go and SQL: 2 years"] {
+    expect found_in(text) == ["12 R", "24 Go", "24 SQL"]
+  }
+}
+
+test "a length that's followed by a skill of its own keeps it" {
+  text = each(
+    "Backend (3 years of Python)",
+    "Analyst: 3 years of relevant, hands-on experience with Python",
+    "Requirements: 3+ years' experience, preferably in Python",
+    "Strong background (3+ years) in Python",
+    "Python for 3 years",
+  )
+
+  expect found_in(text) == ["36 Python"]
+}
+
+test "a length that comes first leaves the next one its skill" {
+  divider = each(",", ":", " and", " including")
+  expect found_in("5 years of experience{divider} Python (2 years)")
+    == ["60 Any experience", "24 Python"]
+  expect found_in("3 years of Python or R (5 years preferred)")
+    == ["36 Python or R", "60 Any experience"]
+}
+
 test "other numbers are passed over" {
   expect found_in("Founded 20 years ago. 25 days of leave. You know SQL.").is_empty()
 }
 
-type Word = three | years | to | more | sql | comma | plus
+type Word = three | years | to | more | sql | comma | plus | open | close | colon | of | experience
 
 test "no order of words upsets it" (words: List<Word>, noise: Text) {
-  spellings = ["3", "years", "to", "or more", "SQL", ",", "+"]
+  spellings = ["3", "years", "to", "or more", "SQL", ",", "+", "(", ")", ":", "of", "experience"]
   text = words.map(word => Text(spellings[Int(word)])).join(" ")
   expect find_requirements(text, known).all(wanted => wanted.months == 36)
   _ = find_requirements("{noise} 3 years {noise}", known)
