@@ -81,3 +81,9 @@ test "a heading's colon doesn't take a length from the skill after it" {
   expect verdicts_on("Requirements: 3 years of SQL, 2 years of Python")
     == ["SQL: Met, 4 yr of the 3 yr asked for", "Python: 1 yr short, 1 yr of the 2 yr asked for"]
 }
+
+test "the full stop in 'yrs.' doesn't end a sentence that goes on in lower case" {
+  expect verdicts_on("3+ yrs. of Python") == ["Python: 2 yr short, 1 yr of the 3 yr asked for"]
+  expect verdicts_on("Python: 2 yrs. SQL is a plus.")
+    == ["Python: 1 yr short, 1 yr of the 2 yr asked for"]
+}
