@@ -78,7 +78,7 @@ test "no order of words upsets it" (words: List<Word>, noise: Text) {
   _ = find_requirements("{noise} 3 years {noise}", known)
 }
 
-// The rest of this file writes postings in the forms that README.md lists, and reads them back.
+// The tests below write postings in the forms that README.md lists, and read them back.
 
 // What's written, and the requirements that it stands for. Only some of these skills are known.
 table Subject | written: Str       | asked: Str {
@@ -159,4 +159,27 @@ test "a list of skills that each come before their length needs no commas" (item
 test "a long list keeps each length with its skill" {
   text = List.filled_by(300, at => "Tool{at} ({at + 1} months)").join(", ")
   expect found_in(text) == List.filled_by(300, at => "{at + 1} Tool{at}")
+}
+
+test "an abbreviation reads the same with a full stop, if the sentence goes on" {
+  unit = each("yr", "yrs", "mo", "mos", "Yrs", "MOS")
+  space = each(" ", "  ", "\t", "\u{a0}")
+  for rest in ["of SQL", "experience with Tableau", "or more in R", "required, SQL: 4 years"] {
+    for start in ["3", "R (1 year), Python: 2+"] {
+      expect found_in("{start} {unit}.{space}{rest}") == found_in("{start} {unit} {rest}")
+    }
+  }
+}
+
+test "any other full stop ends the sentence" {
+  space = each(" ", "  ", "\t", "\u{a0}", "\n")
+  for next in ["SQL is a plus", "Of course, SQL helps", "iOS helps", "4 months of SQL"] {
+    expect found_in("Python: 2 yrs.{space}{next}") == ["24 Python"] + found_in(next)
+  }
+
+  for first in ["2 years", "2 years of demos"] {
+    expect found_in("{first}.{space}with SQL") == found_in(first)
+  }
+
+  expect found_in("2 yrs.\nwith SQL") == ["24 Any experience"]
 }
