@@ -30,7 +30,7 @@ fn is_separator(word: Str) -> Bool { word is "," | "and" | "&" | "or" }
 
 pub fn find_requirements(text: Str, known_skills: [Text]) -> List<Requirement> {
   var found = List<Requirement>()
-  for clause in text.replace("e.g.", "").replace(". ", "\n").replace(";", "\n").lines() {
+  for clause in clauses_in(text) {
     for wanted in requirements_in(words_of(clause), known_skills) {
       if not found.has(wanted) { found.push(wanted) }
     }
@@ -39,13 +39,37 @@ pub fn find_requirements(text: Str, known_skills: [Text]) -> List<Requirement> {
   found
 }
 
+// A clause ends with its line, at a semicolon, or at a full stop that ends a sentence.
+fn clauses_in(text: Str) -> List<Text> {
+  var clauses = List<Text>()
+  for line in text.replace("e.g.", "").replace("\u{a0}", " ").replace(";", "\n").lines() {
+    words = line.words().list()
+    var start = 0
+    for at, word in words {
+      if words.get(at + 1) is some(next) and not ends_sentence(word, next) { continue }
+      clauses.push(words[start..=at].join(" "))
+      start = at + 1
+    }
+  }
+
+  clauses
+}
+
+fn ends_sentence(word: Str, next: Str) -> Bool {
+  if word.lower_ascii() is not "yr." | "yrs." | "mo." | "mos." { return word.ends_with(".") }
+
+  // A number has no case, so it isn't in lower case.
+  is_lower_case = next == unicode.lower(next) and next != unicode.upper(next)
+  not is_lower_case
+}
+
 // A comma or one of `marks` is a word of its own, and a bullet counts as a comma. Other marks are
 // dropped, except inside names such as C++ and .NET.
 fn words_of(clause: Str) -> List<Text> {
   var spaced = clause.replace("and/or", "or")
   for comma in [",", "•", " | "] { spaced = spaced.replace(comma, " , ") }
   for mark in marks { spaced = spaced.replace(mark, " {mark} ") }
-  for mark in ["*", "\u{a0}", "’ ", "' ", "!"] { spaced = spaced.replace(mark, " ") }
+  for mark in ["*", "’ ", "' ", "!"] { spaced = spaced.replace(mark, " ") }
 
   spaced.words()
     .list()
