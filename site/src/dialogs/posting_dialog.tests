@@ -87,3 +87,13 @@ test "the full stop in 'yrs.' doesn't end a sentence that goes on in lower case"
   expect verdicts_on("Python: 2 yrs. SQL is a plus.")
     == ["Python: 1 yr short, 1 yr of the 2 yr asked for"]
 }
+
+test "years that are followed at once by months are one length" {
+  expect verdicts_on(each("2 years and 6 months of Python", "2 years 6 months of Python"))
+    == ["Python: 1 yr 6 mo short, 1 yr of the 2 yr 6 mo asked for"]
+}
+
+test "years of one skill and months of another are two lengths" {
+  expect verdicts_on("2 years of SQL and 6 months of Python")
+    == ["SQL: Met, 4 yr of the 2 yr asked for", "Python: Met, 1 yr of the 6 mo asked for"]
+}
