@@ -1,3 +1,4 @@
+import ./calendar { length_text, open_end }
 import ./entry { without_repeats }
 
 const known: List<Text> = ["SQL", "Python", "R", "C++", "Machine learning"]
@@ -94,7 +95,7 @@ table Subject | written: Str       | asked: Str {
 }
 
 type Count = Int where 2 <= it <= 9
-type Wording = years | months | plus | at_least | or_more | hyphen | to
+type Wording = years | months | both | both_short | plus | at_least | or_more | hyphen | to
 type Layout = of_skill | bare | experience_with | brackets | colon | colon_experience | colon_remark
 
 data Item { subject: Subject, count: Count, wording: Wording, layout: Layout }
@@ -104,6 +105,8 @@ fn Item.length(self) -> (Text, Int) {
   match @wording {
     :years => ("{@count} years", @count * 12)
     :months => ("{@count} months", @count)
+    :both => ("{@count} years and {@count + 1} months", @count * 12 + @count + 1)
+    :both_short => ("{@count} yr 1 mo", @count * 12 + 1)
     :plus => ("{@count}+ yrs", @count * 12)
     :at_least => ("At least {@count} years", @count * 12)
     :or_more => ("{@count} years or more", @count * 12)
@@ -182,4 +185,10 @@ test "any other full stop ends the sentence" {
   }
 
   expect found_in("2 yrs.\nwith SQL") == ["24 Any experience"]
+}
+
+test "any length that the page writes can be pasted back" {
+  for months in 1..=open_end {
+    expect found_in("{length_text(months)} of SQL") == ["{months} SQL"]
+  }
 }
