@@ -63,7 +63,7 @@ pub fn count_months(amount: Str, unit: Str) -> Int? {
   (try hundredths.checked_mul(try unit_months(unit.lower_ascii()))).ceil_div(100)
 }
 
-table unit_months(unit: Str) -> Int? {
+pub table unit_months(unit: Str) -> Int? {
   "year" or "years" or "yr" or "yrs"   => 12
   "month" or "months" or "mo" or "mos" => 1
   else                                 => none

@@ -2,7 +2,7 @@
 // person checks in the form. A skill that she lacks is kept, so that it shows as falling short.
 import unicode
 import ./posting { Length, Requirement }
-import ./posting_form { count_months }
+import ./posting_form { count_months, unit_months }
 
 const number_words = "one two three four five six seven eight nine ten".words().list()
 
@@ -90,10 +90,23 @@ fn mentions_in(words: [Text]) -> List<Mention> {
     start = amount_start(plain, at)
     months = count_months(least_amount(plain[start]), plain[at]) else continue
     last = if plain[at + 1..] is ["or", "more", ..] { at + 2 } else { at }
-    found.push(Mention { months, start: places[start], end: places[last] + 1 })
+    mention = Mention { months, start: places[start], end: places[last] + 1 }
+    if edit found.last() is some(previous) and are_one_length(words, previous, mention) {
+      previous.months += mention.months
+      previous.end = mention.end
+    } else {
+      found.push(mention)
+    }
   }
 
   found
+}
+
+// True of "2 years and 6 months", but not of "2 years (24 months)".
+fn are_one_length(words: [Text], first: Mention, second: Mention) -> Bool {
+  unit_months(words[first.end - 1].lower_ascii()) == 12
+    and words[first.end..second.start] is [] | ["and" | "&"]
+    and words[second.start..second.end].any(word => unit_months(word.lower_ascii()) == 1)
 }
 
 // Steps back from a unit over the rest of "3 to 5", "3 or more", "3 +" or "three (3)".
@@ -150,8 +163,7 @@ fn requirements_in(words: [Text], known_skills: [Text]) -> List<Requirement> {
 
 // The words between a length and the next one.
 fn words_after(words: [Text], mentions: [Mention], index: Size) -> [Text] {
-  start = mentions[index].end
-  words[start..max(mentions.get(index + 1)?.start else words.size, start)]
+  words[mentions[index].end..(mentions.get(index + 1)?.start else words.size)]
 }
 
 // True of "Python (3 years)" and "Python: 3 years", but not of "Backend: 3 years of Python".

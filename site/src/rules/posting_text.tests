@@ -66,6 +66,15 @@ test "a length that comes first leaves the next one its skill" {
     == ["36 Python or R", "60 Any experience"]
 }
 
+test "only years and then months, with nothing else between them, are added up" {
+  expect found_in("SQL (2 years) and 6 months of R") == ["24 SQL", "6 R"]
+  expect found_in("SQL: 2 years, 6 months of R") == ["24 SQL", "6 R"]
+  expect found_in("SQL: 6 months and 2 years of R") == ["6 SQL", "24 R"]
+  expect found_in("SQL: 2 years and 3 years of R") == ["24 SQL", "36 R"]
+  expect found_in("SQL: 1 year 6 months and 3 months of R") == ["18 SQL", "3 R"]
+  expect found_in("2 yrs. and 6 mos. of R, SQL (0 years 6 months)") == ["30 R", "6 SQL"]
+}
+
 test "other numbers are passed over" {
   expect found_in("Founded 20 years ago. 25 days of leave. You know SQL.").is_empty()
 }
