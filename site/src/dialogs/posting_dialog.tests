@@ -97,3 +97,8 @@ test "years of one skill and months of another are two lengths" {
   expect verdicts_on("2 years of SQL and 6 months of Python")
     == ["SQL: Met, 4 yr of the 2 yr asked for", "Python: Met, 1 yr of the 6 mo asked for"]
 }
+
+test "a range asks for its lower end" {
+  expect verdicts_on(each("3 - 5 years of SQL", "between 3 and 5 years of SQL"))
+    == ["SQL: Met, 4 yr of the 3 yr asked for"]
+}
