@@ -104,7 +104,20 @@ table Subject | written: Str       | asked: Str {
 }
 
 type Count = Int where 2 <= it <= 9
-type Wording = years | months | both | both_short | plus | at_least | or_more | hyphen | to
+
+type Wording =
+  | years
+  | months
+  | both
+  | both_short
+  | plus
+  | at_least
+  | or_more
+  | hyphen
+  | spaced
+  | to
+  | between
+
 type Layout = of_skill | bare | experience_with | brackets | colon | colon_experience | colon_remark
 
 data Item { subject: Subject, count: Count, wording: Wording, layout: Layout }
@@ -120,6 +133,8 @@ fn Item.length(self) -> (Text, Int) {
     :at_least => ("At least {@count} years", @count * 12)
     :or_more => ("{@count} years or more", @count * 12)
     :hyphen => ("{@count}-{@count + 2} years", @count * 12)
+    :spaced => ("{@count} - {@count + 2} years", @count * 12)
+    :between => ("Between {@count} and {@count + 2} years", @count * 12)
     :to => ("{@count} to {@count + 2} years", @count * 12)
   }
 }
@@ -199,5 +214,16 @@ test "any other full stop ends the sentence" {
 test "any length that the page writes can be pasted back" {
   for months in 1..=open_end {
     expect found_in("{length_text(months)} of SQL") == ["{months} SQL"]
+  }
+}
+
+test "a range reads as its lower end alone does" {
+  (low, high) =
+    each(("3", "5"), ("9", "12"), ("1.5", "2"), ("two", "four"), ("3", "5+"), ("0", "2"))
+  unit = each("years", "months")
+  ranges = ["-", " - ", "- ", " -", "–", " – ", " to "].map(joint => "{low}{joint}{high}")
+  for range in ranges + ["between {low} and {high}", "between {low}-{high}"] {
+    expect found_in("{range} {unit} of SQL") == found_in("{low} {unit} of SQL")
+    expect found_in("R: 1 year, Go ({range} {unit})") == found_in("R: 1 year, Go ({low} {unit})")
   }
 }
