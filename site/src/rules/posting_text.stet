@@ -11,7 +11,7 @@ const filler = """
   a an the of in with using on as at least minimum min over more than plus you you'll your we have has must
   should need needs require requires required preferred experience experienced professional relevant
   commercial industry hands-on proven solid strong work working prior previous total overall is are
-  for such like either including ideally preferably
+  for such like either including ideally preferably between
   """.words()
   .list()
 
@@ -22,8 +22,8 @@ const headings = """
   """.words()
   .list()
 
-// These show which skill a length belongs to, and are never part of its name.
-const marks: List<Text> = ["(", ")", ":"]
+// These show which words belong together, and are never part of a skill's name.
+const marks: List<Text> = ["(", ")", ":", "-"]
 
 fn is_filler(word: Str) -> Bool { filler.has(word.lower_ascii()) }
 fn is_separator(word: Str) -> Bool { word is "," | "and" | "&" | "or" }
@@ -68,13 +68,14 @@ fn ends_sentence(word: Str, next: Str) -> Bool {
 fn words_of(clause: Str) -> List<Text> {
   var spaced = clause.replace("and/or", "or")
   for comma in [",", "•", " | "] { spaced = spaced.replace(comma, " , ") }
-  for mark in marks { spaced = spaced.replace(mark, " {mark} ") }
+  for mark in ["(", ")", ":"] { spaced = spaced.replace(mark, " {mark} ") }
+  for dash in [" -", "- "] { spaced = spaced.replace(dash, " - ") }
   for mark in ["*", "’ ", "' ", "!"] { spaced = spaced.replace(mark, " ") }
 
   spaced.words()
     .list()
     .map(word => Text(word.strip_suffix(".") else word))
-    .filter(word => word is not "" | "-")
+    .filter(word => not word.is_empty())
 }
 
 // A length such as "3+ years", and where its words are. It may be 0, as in "0-2 years".
@@ -87,10 +88,10 @@ fn mentions_in(words: [Text]) -> List<Mention> {
   var found = List<Mention>()
   for at in 1..plain.size {
     if plain.get(at + 1) is some(next) and next is "ago" | "old" { continue }
-    start = amount_start(plain, at)
-    months = count_months(least_amount(plain[start]), plain[at]) else continue
+    start = range_start(words, places[amount_start(plain, at)])
+    months = count_months(least_amount(words[start]), plain[at]) else continue
     last = if plain[at + 1..] is ["or", "more", ..] { at + 2 } else { at }
-    mention = Mention { months, start: places[start], end: places[last] + 1 }
+    mention = Mention { months, start, end: places[last] + 1 }
     if edit found.last() is some(previous) and are_one_length(words, previous, mention) {
       previous.months += mention.months
       previous.end = mention.end
@@ -123,6 +124,23 @@ fn amount_start(words: [Text], unit_at: Size) -> Size {
   }
 
   unit_at - back
+}
+
+// Steps back from the upper end of "3 - 5" or "between 3 and 5". "Java 8 - 3" isn't a range.
+fn range_start(words: [Text], amount_at: Size) -> Size {
+  is_range = match words[..=amount_at] {
+    [.., low, "-", high] => is_less(low, high)
+    [.., first, low, "and", high] => first.lower_ascii() == "between" and is_less(low, high)
+    else => false
+  }
+
+  if is_range { amount_at - 2 } else { amount_at }
+}
+
+fn is_less(low: Str, high: Str) -> Bool {
+  least_amount(low).to_float() is some(from)
+    and least_amount(high).to_float() is some(to)
+    and from < to
 }
 
 // "3-5", "3+" and "three" all ask for at least 3.
@@ -175,7 +193,7 @@ fn follows_its_skill(before: [Text], after: [Text], known_skills: [Text]) -> Boo
 
 // Where the bracket or the colon is, if these words end as "Python (" or "Python: at least" do.
 fn opener_in(words: [Text]) -> Size? {
-  at = try words.find_last_where(word => not is_filler(word))
+  at = try words.find_last_where(word => word != "-" and not is_filler(word))
   if words[at] is "(" | ":" { at } else { none }
 }
 

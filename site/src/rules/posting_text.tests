@@ -75,14 +75,20 @@ test "only years and then months, with nothing else between them, are added up" 
   expect found_in("2 yrs. and 6 mos. of R, SQL (0 years 6 months)") == ["30 R", "6 SQL"]
 }
 
+test "a number in a skill's name doesn't start a range" {
+  expect found_in("Java 8 - 3 years") == ["36 Java 8"]
+  expect found_in("Python - 3 years") == ["36 Python"]
+  expect found_in("2 years of Vue 3 and 5 years of SQL") == ["24 Vue 3", "60 SQL"]
+}
+
 test "other numbers are passed over" {
   expect found_in("Founded 20 years ago. 25 days of leave. You know SQL.").is_empty()
 }
 
-type Word = three | years | to | more | sql | comma | plus | open | close | colon | of | experience
+type Word = three | years | to | more | sql | comma | plus | open | close | colon | of | experience | dash | between | also
 
 test "no order of words upsets it" (words: List<Word>, noise: Text) {
-  spellings = ["3", "years", "to", "or more", "SQL", ",", "+", "(", ")", ":", "of", "experience"]
+  spellings = ["3", "years", "to", "or more", "SQL", ",", "+", "(", ")", ":", "of", "experience", "-", "between", "and"]
   text = words.map(word => Text(spellings[Int(word)])).join(" ")
   expect find_requirements(text, known).all(wanted => wanted.months == 36)
   _ = find_requirements("{noise} 3 years {noise}", known)
