@@ -102,3 +102,8 @@ test "a range asks for its lower end" {
   expect verdicts_on(each("3 - 5 years of SQL", "between 3 and 5 years of SQL"))
     == ["SQL: Met, 4 yr of the 3 yr asked for"]
 }
+
+test "'OR' in capitals offers a choice" {
+  expect verdicts_on("3+ years of Python OR SQL")
+    == ["Python or SQL: Met, 4 yr of the 3 yr asked for"]
+}
