@@ -85,10 +85,28 @@ test "other numbers are passed over" {
   expect found_in("Founded 20 years ago. 25 days of leave. You know SQL.").is_empty()
 }
 
-type Word = three | years | to | more | sql | comma | plus | open | close | colon | of | experience | dash | between | also
+type Word =
+  | three
+  | years
+  | to
+  | more
+  | sql
+  | comma
+  | plus
+  | open
+  | close
+  | colon
+  | of
+  | experience
+  | dash
+  | between
+  | also
 
 test "no order of words upsets it" (words: List<Word>, noise: Text) {
-  spellings = ["3", "years", "to", "or more", "SQL", ",", "+", "(", ")", ":", "of", "experience", "-", "between", "and"]
+  spellings = [
+    "3", "years", "to", "or more", "SQL", ",", "+", "(", ")", ":", "of", "experience", "-",
+    "between", "and",
+  ]
   text = words.map(word => Text(spellings[Int(word)])).join(" ")
   expect find_requirements(text, known).all(wanted => wanted.months == 36)
   _ = find_requirements("{noise} 3 years {noise}", known)
@@ -231,5 +249,18 @@ test "a range reads as its lower end alone does" {
   for range in ranges + ["between {low} and {high}", "between {low}-{high}"] {
     expect found_in("{range} {unit} of SQL") == found_in("{low} {unit} of SQL")
     expect found_in("R: 1 year, Go ({range} {unit})") == found_in("R: 1 year, Go ({low} {unit})")
+  }
+}
+
+fn capitalized(text: Str) -> Text {
+  text.words().list().map(word => word.first_bytes(1).upper_ascii() + word[1..]).join(" ")
+}
+
+test "capitals change nothing but how a new skill is spelled" (items: List<Item>) {
+  others = "2 or more years of R and/or Go, and 1 year of SQL; Founded 20 years ago"
+  text = (items.map(item => item.text()) + [others]).join(", ")
+  expected = found_in(text).map(wanted => wanted.lower_ascii())
+  for changed in [text.upper_ascii(), text.lower_ascii(), capitalized(text)] {
+    expect found_in(changed).map(wanted => wanted.lower_ascii()) == expected
   }
 }
