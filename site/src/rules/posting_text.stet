@@ -26,7 +26,7 @@ const headings = """
 const marks: List<Text> = ["(", ")", ":", "-"]
 
 fn is_filler(word: Str) -> Bool { filler.has(word.lower_ascii()) }
-fn is_separator(word: Str) -> Bool { word is "," | "and" | "&" | "or" }
+fn is_separator(word: Str) -> Bool { word is "," | "and" | "or" }
 
 pub fn find_requirements(text: Str, known_skills: [Text]) -> List<Requirement> {
   var found = List<Requirement>()
@@ -66,7 +66,7 @@ fn ends_sentence(word: Str, next: Str) -> Bool {
 // A comma or one of `marks` is a word of its own, and a bullet counts as a comma. Other marks are
 // dropped, except inside names such as C++ and .NET.
 fn words_of(clause: Str) -> List<Text> {
-  var spaced = clause.replace("and/or", "or")
+  var spaced = Text(clause)
   for comma in [",", "•", " | "] { spaced = spaced.replace(comma, " , ") }
   for mark in ["(", ")", ":"] { spaced = spaced.replace(mark, " {mark} ") }
   for dash in [" -", "- "] { spaced = spaced.replace(dash, " - ") }
@@ -74,8 +74,17 @@ fn words_of(clause: Str) -> List<Text> {
 
   spaced.words()
     .list()
-    .map(word => Text(word.strip_suffix(".") else word))
+    .map(word => usual_spelling(word.strip_suffix(".") else word))
     .filter(word => not word.is_empty())
+}
+
+// The words that join skills get one spelling here, so that they can be compared as they are.
+fn usual_spelling(word: Str) -> Text {
+  match word.lower_ascii() {
+    "and" | "&" => "and"
+    "or" | "and/or" => "or"
+    else => word
+  }
 }
 
 // A length such as "3+ years", and where its words are. It may be 0, as in "0-2 years".
@@ -84,7 +93,7 @@ data Mention { months: Int, start: Size, end: Size }
 fn mentions_in(words: [Text]) -> List<Mention> {
   // Marks are passed over, since a length may have some inside it, as "three (3) years" does.
   places = List.filled_by(words.size, at => at).filter(at => not marks.has(words[at]))
-  plain = places.map(at => words[at])
+  plain = places.map(at => words[at].lower_ascii())
   var found = List<Mention>()
   for at in 1..plain.size {
     if plain.get(at + 1) is some(next) and next is "ago" | "old" { continue }
@@ -106,7 +115,7 @@ fn mentions_in(words: [Text]) -> List<Mention> {
 // True of "2 years and 6 months", but not of "2 years (24 months)".
 fn are_one_length(words: [Text], first: Mention, second: Mention) -> Bool {
   unit_months(words[first.end - 1].lower_ascii()) == 12
-    and words[first.end..second.start] is [] | ["and" | "&"]
+    and words[first.end..second.start] is [] | ["and"]
     and words[second.start..second.end].any(word => unit_months(word.lower_ascii()) == 1)
 }
 
@@ -118,8 +127,7 @@ fn amount_start(words: [Text], unit_at: Size) -> Size {
     [.., _, "to" | "–", _] | [.., _, "or", "more"] => 3
     [.., _, "+"] => 2
     [.., spelled, digits]
-      if number_words.has(spelled.lower_ascii())
-        and least_amount(spelled) == least_amount(digits) => 2
+      if number_words.has(spelled) and least_amount(spelled) == least_amount(digits) => 2
     else => 1
   }
 
@@ -249,8 +257,10 @@ fn own_word_count(words: [Text], mentions: [Mention], index: Size, known_skills:
   if is_raised or not follows_its_skill(after, after_next, known_skills) { return after.size }
 
   // The strongest break wins, so that "SQL, Python or R" is cut at its comma.
-  for divider in [",", ":", "and", "&", "including", "or", "("] {
-    if after[..opener].find_last_where(word => word == divider) is some(at) { return at }
+  for divider in [",", ":", "and", "including", "or", "("] {
+    if after[..opener].find_last_where(word => word.lower_ascii() == divider) is some(at) {
+      return at
+    }
   }
 
   after.size
@@ -260,7 +270,7 @@ fn is_preference(word: Str) -> Bool { word.lower_ascii() is "preferred" | "prefe
 
 // "SQL and Python or R" asks for two things, and either of two skills will do for the second.
 fn choices_in(words: [Text], known_skills: [Text]) -> List<List<Text>> {
-  split_at(words.filter(word => not marks.has(word)), ["and", "&"]).flat_map(part => {
+  split_at(words.filter(word => not marks.has(word)), ["and"]).flat_map(part => {
     skills = split_at(part, [",", "or"]).flat_map(phrase => skills_in(phrase, known_skills))
     if part.has("or") and not skills.is_empty() { [skills] } else { skills.map(skill => [skill]) }
   })
