@@ -58,3 +58,8 @@ pub fn skill_rows(tab: BrowserTab) -> List<Text> {
   (calendar, full_time) = (tab.texts(css(".calendar")), tab.texts(css(".full-time")))
   List.filled_by(names.size, at => "{names[at]}: {calendar[at]}, {full_time[at]}")
 }
+
+// What each box that floats over the open dialog says.
+pub fn popups(tab: BrowserTab) -> List<Text> {
+  tab.texts(css("dialog [popover]")).filter(text => not text.is_empty())
+}

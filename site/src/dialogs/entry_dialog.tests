@@ -1,6 +1,6 @@
 import test_tabs { css }
 import /site/src/rules/samples { job }
-import /site/src/steps { captions, fill_in, open_with, stored }
+import /site/src/steps { captions, fill_in, open_with, popups, stored }
 
 with test_tabs
 
@@ -38,6 +38,21 @@ test "removing a skill's row keeps the others" {
   tab.type("Skill 2", "Welsh")
   tab.click("Save")
   expect stored(tab).skills() == ["Latin", "Welsh"]
+}
+
+test "a skill's field shows a box only when it has something to suggest" {
+  tab = open_with([])
+  tab.click("Add entry")
+  fill_in(tab, [("Title", "Analyst"), ("From", "Jan 2020"), ("To", "Dec 2023"), ("Skill 1", "SQL")])
+  expect popups(tab).is_empty()
+  tab.click("Add a skill")
+  expect tab.value("Skill 1") == "SQL" and tab.is_focused("Skill 2")
+  tab.click("Save")
+  tab.click("Add entry")
+  tab.type("Skill 1", "sq")
+  expect popups(tab) == ["SQL"]
+  tab.type("Skill 1", "SQL")
+  expect popups(tab).is_empty()
 }
 
 test "Escape asks before it loses a half-filled form" {

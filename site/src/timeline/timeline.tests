@@ -1,7 +1,7 @@
 import test_tabs { BrowserTab, css, open_tab }
 import /site/src/rules/reshape { with_stretch }
 import /site/src/rules/samples { job, month, span }
-import /site/src/steps { captions, drawn_gaps, open_with, skill_rows, stored }
+import /site/src/steps { captions, drawn_gaps, open_with, popups, skill_rows, stored }
 
 with test_tabs
 
@@ -113,6 +113,18 @@ test "a skill is marked by drawing within an opened entry, and stays within it" 
   tab.click("Save")
   drag(tab, ".track:has(.stretch)", "Sep 2022", "Feb 2020", part: 0.1)
   expect stored(tab).entries == [job("Analyst", "Jan 2021 to Dec 2022", skills: ["Python"])]
+}
+
+test "naming a drawn skill shows a box only when it has something to suggest" {
+  tab = open_wide()
+  tab.click(css(".bar"))
+  drag(tab, ".marking .track", "Mar 2022", "Jun 2022")
+  tab.type("Skill", "sq")
+  expect popups(tab) == ["SQL"]
+  for name in ["SQL", "Python"] {
+    tab.type("Skill", name)
+    expect popups(tab).is_empty()
+  }
 }
 
 test "the arrow keys move a bar or its ends, and the focus follows it past another row" {
