@@ -1,4 +1,5 @@
-// A field for a skill's name, which suggests those that are already in the history.
+// A field for a skill's name, which suggests those that are already in the history. Any name is
+// welcome, so it says nothing when it has none to suggest.
 import text_search
 import widgets/combobox
 import /site/src/state/current
@@ -11,6 +12,7 @@ pub view SkillField(edit name: Text, ...combobox.Combobox) {
     <combobox.Combobox
       text={@name}
       options={@matches}
+      no_options=""
       on.input={@name = value}
       on.pick={@name = value}
       ...
