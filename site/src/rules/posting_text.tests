@@ -81,6 +81,11 @@ test "a number in a skill's name doesn't start a range" {
   expect found_in("2 years of Vue 3 and 5 years of SQL") == ["24 Vue 3", "60 SQL"]
 }
 
+test "a skill doesn't take the length of a longer one that has its name in it" {
+  found = find_requirements("SQL Server (5 years), SQL (2 years)", ["SQL", "SQL Server"])
+  expect found.map(wanted => "{wanted.months} {wanted.subject()}") == ["60 SQL Server", "24 SQL"]
+}
+
 test "other numbers are passed over" {
   expect found_in("Founded 20 years ago. 25 days of leave. You know SQL.").is_empty()
 }
