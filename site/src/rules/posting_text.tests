@@ -1,7 +1,9 @@
 import ./calendar { length_text, open_end }
 import ./entry { without_repeats }
 
-const known: List<Text> = ["SQL", "Python", "R", "C++", "Machine learning"]
+const known: List<Text> = [
+  "SQL", "Python", "R", "C++", "Machine learning", "SQL Server", "Learning",
+]
 
 fn found_in(text: Str) -> List<Text> {
   find_requirements(text, known).map(wanted => "{wanted.months} {wanted.subject()}")
@@ -82,8 +84,8 @@ test "a number in a skill's name doesn't start a range" {
 }
 
 test "a skill doesn't take the length of a longer one that has its name in it" {
-  found = find_requirements("SQL Server (5 years), SQL (2 years)", ["SQL", "SQL Server"])
-  expect found.map(wanted => "{wanted.months} {wanted.subject()}") == ["60 SQL Server", "24 SQL"]
+  expect found_in("SQL Server (5 years), SQL (2 years)") == ["60 SQL Server", "24 SQL"]
+  expect found_in("1 year of SQL on SQL Server") == ["12 SQL", "12 SQL Server"]
 }
 
 test "other numbers are passed over" {
@@ -123,6 +125,8 @@ test "no order of words upsets it" (words: List<Word>, noise: Text) {
 table Subject | written: Str       | asked: Str {
   sql         | "SQL"              | "SQL"
   python      | "Python"           | "Python"
+  longer      | "SQL Server"       | "SQL Server"
+  shorter     | "Learning"         | "Learning"
   symbols     | "C++"              | "C++"
   phrase      | "Machine Learning" | "Machine learning"
   unknown     | "Tableau"          | "Tableau"
