@@ -287,10 +287,24 @@ fn split_at(words: [Text], separators: [Str]) -> List<List<Text>> {
 
 // The known skills that a phrase names, or else the phrase itself.
 fn skills_in(phrase: [Text], known_skills: [Text]) -> List<Text> {
-  spaced = " {unicode.name_key(phrase.join(" "))} "
-  named = known_skills.filter(skill => spaced.contains(" {unicode.name_key(skill)} "))
+  named = known_skills_in(phrase, known_skills)
   if not named.is_empty() { return named }
 
   rest = phrase.filter(word => not is_filler(word))
   if rest.all(word => headings.has(word.lower_ascii())) { [] } else { [rest.join(" ")] }
 }
+
+// A longer name uses up its words first, so that "SQL Server" doesn't name SQL as well.
+fn known_skills_in(phrase: [Text], known_skills: [Text]) -> List<Text> {
+  var left = spaced_key(phrase.join(" "))
+  var named = known_skills.filter(skill => left.contains(spaced_key(skill)))
+  for skill in named.sorted_by(name => -name.size) {
+    if not left.contains(spaced_key(skill)) { named.retain(other => other != skill) }
+    left = left.replace(spaced_key(skill), " , ")
+  }
+
+  named
+}
+
+// With a space at each end, a name matches only whole words.
+fn spaced_key(name: Str) -> Text { " {unicode.name_key(name)} " }
