@@ -209,13 +209,15 @@ fn opener_in(words: [Text]) -> Size? {
 // lengths a comma starts a new item, unless it's within one such as "Python, R or Julia".
 fn label_in(before: [Text], is_in_list: Bool) -> [Text] {
   last = before.find_last_where(word => not marks.has(word) and not is_filler(word)) else return []
-  label = after_last(before[..=last], ":")
-  item = after_last(label, ",")
-  if is_in_list and not item.any(is_separator) { item } else { label }
+  heading_end = end_of_last(before[..last], ":")
+  item_start = max(end_of_last(before[..last], ","), heading_end)
+  is_alone = is_in_list and not before[item_start..last].any(is_separator)
+  before[(if is_alone { item_start } else { heading_end })..]
 }
 
-fn after_last(words: [Text], mark: Str) -> [Text] {
-  if words.find_last_where(word => word == mark) is some(at) { words[at + 1..] } else { words }
+// Where the words after the last such mark begin, which is 0 if there's no such mark.
+fn end_of_last(words: [Text], mark: Str) -> Size {
+  if words.find_last_where(word => word == mark) is some(at) { at + 1 } else { 0 }
 }
 
 // The words after a length that are still about it.

@@ -2,7 +2,7 @@ import ./calendar { length_text, open_end }
 import ./entry { without_repeats }
 
 const known: List<Text> = [
-  "SQL", "Python", "R", "C++", "Machine learning", "SQL Server", "Learning",
+  "SQL", "Python", "R", "C++", "Machine learning", "SQL Server", "Learning", "Social work",
 ]
 
 fn found_in(text: Str) -> List<Text> {
@@ -127,6 +127,7 @@ table Subject | written: Str       | asked: Str {
   python      | "Python"           | "Python"
   longer      | "SQL Server"       | "SQL Server"
   shorter     | "Learning"         | "Learning"
+  ordinary    | "Social work"      | "Social work"
   symbols     | "C++"              | "C++"
   phrase      | "Machine Learning" | "Machine learning"
   unknown     | "Tableau"          | "Tableau"
