@@ -2,9 +2,8 @@
 // person checks in the form. A skill that she lacks is kept, so that it shows as falling short.
 import unicode
 import ./posting { Length, Requirement }
-import ./posting_form { count_months, unit_months }
-
-const number_words = "one two three four five six seven eight nine ten".words().list()
+import ./posting_lengths { Mention, mentions_in }
+import ./posting_words { clauses_in, marks, words_of }
 
 // Words that stand around a skill's name without being part of it.
 const filler = """
@@ -22,9 +21,6 @@ const headings = """
   """.words()
   .list()
 
-// These show which words belong together, and are never part of a skill's name.
-const marks: List<Text> = ["(", ")", ":", "-"]
-
 fn is_filler(word: Str) -> Bool { filler.has(word.lower_ascii()) }
 fn is_separator(word: Str) -> Bool { word is "," | "and" | "or" }
 
@@ -37,124 +33,6 @@ pub fn find_requirements(text: Str, known_skills: [Text]) -> List<Requirement> {
   }
 
   found
-}
-
-// A clause ends with its line, at a semicolon, or at a full stop that ends a sentence.
-fn clauses_in(text: Str) -> List<Text> {
-  var clauses = List<Text>()
-  for line in text.replace("e.g.", "").replace("\u{a0}", " ").replace(";", "\n").lines() {
-    words = line.words().list()
-    var start = 0
-    for at, word in words {
-      if words.get(at + 1) is some(next) and not ends_sentence(word, next) { continue }
-      clauses.push(words[start..=at].join(" "))
-      start = at + 1
-    }
-  }
-
-  clauses
-}
-
-fn ends_sentence(word: Str, next: Str) -> Bool {
-  if word.lower_ascii() is not "yr." | "yrs." | "mo." | "mos." { return word.ends_with(".") }
-
-  // A number has no case, so it isn't in lower case.
-  is_lower_case = next == unicode.lower(next) and next != unicode.upper(next)
-  not is_lower_case
-}
-
-// A comma or one of `marks` is a word of its own, and a bullet counts as a comma. Other marks are
-// dropped, except inside names such as C++ and .NET.
-fn words_of(clause: Str) -> List<Text> {
-  var spaced = Text(clause)
-  for comma in [",", "•", " | "] { spaced = spaced.replace(comma, " , ") }
-  for mark in ["(", ")", ":"] { spaced = spaced.replace(mark, " {mark} ") }
-  for dash in [" -", "- "] { spaced = spaced.replace(dash, " - ") }
-  for mark in ["*", "’ ", "' ", "!"] { spaced = spaced.replace(mark, " ") }
-
-  spaced.words()
-    .list()
-    .map(word => usual_spelling(word.strip_suffix(".") else word))
-    .filter(word => not word.is_empty())
-}
-
-// The words that join skills get one spelling here, so that they can be compared as they are.
-fn usual_spelling(word: Str) -> Text {
-  match word.lower_ascii() {
-    "and" | "&" => "and"
-    "or" | "and/or" => "or"
-    else => word
-  }
-}
-
-// A length such as "3+ years", and where its words are. It may be 0, as in "0-2 years".
-data Mention { months: Int, start: Size, end: Size }
-
-fn mentions_in(words: [Text]) -> List<Mention> {
-  // Marks are passed over, since a length may have some inside it, as "three (3) years" does.
-  places = List.filled_by(words.size, at => at).filter(at => not marks.has(words[at]))
-  plain = places.map(at => words[at].lower_ascii())
-  var found = List<Mention>()
-  for at in 1..plain.size {
-    if plain.get(at + 1) is some(next) and next is "ago" | "old" { continue }
-    start = range_start(words, places[amount_start(plain, at)])
-    months = count_months(least_amount(words[start]), plain[at]) else continue
-    last = if plain[at + 1..] is ["or", "more", ..] { at + 2 } else { at }
-    mention = Mention { months, start, end: places[last] + 1 }
-    if edit found.last() is some(previous) and are_one_length(words, previous, mention) {
-      previous.months += mention.months
-      previous.end = mention.end
-    } else {
-      found.push(mention)
-    }
-  }
-
-  found
-}
-
-// True of "2 years and 6 months", but not of "2 years (24 months)".
-fn are_one_length(words: [Text], first: Mention, second: Mention) -> Bool {
-  unit_months(words[first.end - 1].lower_ascii()) == 12
-    and words[first.end..second.start] is [] | ["and"]
-    and words[second.start..second.end].any(word => unit_months(word.lower_ascii()) == 1)
-}
-
-// Steps back from a unit over the rest of "3 to 5", "3 or more", "3 +" or "three (3)".
-fn amount_start(words: [Text], unit_at: Size) -> Size {
-  require 1 <= unit_at <= words.size
-
-  back = match words[..unit_at] {
-    [.., _, "to" | "–", _] | [.., _, "or", "more"] => 3
-    [.., _, "+"] => 2
-    [.., spelled, digits]
-      if number_words.has(spelled) and least_amount(spelled) == least_amount(digits) => 2
-    else => 1
-  }
-
-  unit_at - back
-}
-
-// Steps back from the upper end of "3 - 5" or "between 3 and 5". "Java 8 - 3" isn't a range.
-fn range_start(words: [Text], amount_at: Size) -> Size {
-  is_range = match words[..=amount_at] {
-    [.., low, "-", high] => is_less(low, high)
-    [.., first, low, "and", high] => first.lower_ascii() == "between" and is_less(low, high)
-    else => false
-  }
-
-  if is_range { amount_at - 2 } else { amount_at }
-}
-
-fn is_less(low: Str, high: Str) -> Bool {
-  least_amount(low).to_float() is some(from)
-    and least_amount(high).to_float() is some(to)
-    and from < to
-}
-
-// "3-5", "3+" and "three" all ask for at least 3.
-fn least_amount(word: Str) -> Text {
-  least = word.replace("–", "-").replace("+", "").cut('-').0.lower_ascii()
-  if number_words.find(least) is some(index) { "{index + 1}" } else { least }
 }
 
 // Each length takes the skills on one side of it, and no word goes to two lengths.

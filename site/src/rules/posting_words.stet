@@ -1,0 +1,53 @@
+// Cuts the text of a posting into clauses, and those into words.
+import unicode
+
+// These show which words belong together, and are never part of a skill's name.
+pub const marks: List<Text> = ["(", ")", ":", "-"]
+
+// A clause ends with its line, at a semicolon, or at a full stop that ends a sentence.
+pub fn clauses_in(text: Str) -> List<Text> {
+  var clauses = List<Text>()
+  for line in text.replace("e.g.", "").replace("\u{a0}", " ").replace(";", "\n").lines() {
+    words = line.words().list()
+    var start = 0
+    for at, word in words {
+      if words.get(at + 1) is some(next) and not ends_sentence(word, next) { continue }
+      clauses.push(words[start..=at].join(" "))
+      start = at + 1
+    }
+  }
+
+  clauses
+}
+
+fn ends_sentence(word: Str, next: Str) -> Bool {
+  if word.lower_ascii() is not "yr." | "yrs." | "mo." | "mos." { return word.ends_with(".") }
+
+  // A number has no case, so it isn't in lower case.
+  is_lower_case = next == unicode.lower(next) and next != unicode.upper(next)
+  not is_lower_case
+}
+
+// A comma or one of `marks` is a word of its own, and a bullet counts as a comma. Other marks are
+// dropped, except inside names such as C++ and .NET.
+pub fn words_of(clause: Str) -> List<Text> {
+  var spaced = Text(clause)
+  for comma in [",", "•", " | "] { spaced = spaced.replace(comma, " , ") }
+  for mark in ["(", ")", ":"] { spaced = spaced.replace(mark, " {mark} ") }
+  for dash in [" -", "- "] { spaced = spaced.replace(dash, " - ") }
+  for mark in ["*", "’ ", "' ", "!"] { spaced = spaced.replace(mark, " ") }
+
+  spaced.words()
+    .list()
+    .map(word => usual_spelling(word.strip_suffix(".") else word))
+    .filter(word => not word.is_empty())
+}
+
+// The words that join skills get one spelling here, so that they can be compared as they are.
+fn usual_spelling(word: Str) -> Text {
+  match word.lower_ascii() {
+    "and" | "&" => "and"
+    "or" | "and/or" => "or"
+    else => word
+  }
+}
