@@ -36,11 +36,41 @@ pub fn Draft.shown(self, entries: [Entry]) -> List<Entry> {
 }
 
 // Where an entry's group is in `groups`.
-pub fn Draft.group_of(self, id: Str) -> Size? { @groups.find_where(group => group.members.has(id)) }
+pub fn Draft.group_of(self, id: Str) -> Size? {
+  claim match result {
+    some(at) => at < @groups.size and @groups[at].members.has(id)
+    none => every group in @groups { not group.members.has(id) }
+  }
+
+  @groups.find_where(group => group.members.has(id))
+}
 
 pub fn Draft.apply(edit self, change: Change) {
   // Grouping and the style of dates have no say in what's shown, so they can't change a total.
   claim change is :hide(_) | :show(_) or @hidden == old @hidden
+
+  // Hiding or showing does that to the entry that it names, and to no other.
+  claim if change is :hide(hidden) {
+    every id: Id { @hidden.has(id) == (id == hidden or (old @hidden).has(id)) }
+  }
+
+  claim if change is :show(shown) {
+    every id: Id { @hidden.has(id) == (id != shown and (old @hidden).has(id)) }
+  }
+
+  // So an entry that's hidden and shown again is back in its group.
+  claim change is :put_group(_) | :ungroup(_) or @groups == old @groups
+
+  // A group that's saved is the only one to have its members, and one that's taken apart is gone.
+  claim if change is :put_group(saved) {
+    @groups.has(saved) and every group in @groups {
+      group == saved or every id in saved.members { not group.members.has(id) }
+    }
+  }
+
+  claim if change is :ungroup(id) { @groups == (old @groups).filter(group => group.id != id) }
+  claim @date_style == if change is :write_dates_in(style) { style } else { old @date_style }
+  claim @id == old @id
 
   match change {
     :hide(id) => if not @hides(id) { @hidden.push(id) }
@@ -57,6 +87,13 @@ pub fn Draft.apply(edit self, change: Change) {
 
 // Drops every mention of an entry that has been deleted.
 pub fn Draft.forget(edit self, id: Id) {
+  // Deleting one entry never brings back another that was hidden.
+  claim every other: Id {
+    @hidden.has(other) == (other != id and (old @hidden).has(other))
+  }
+
+  claim every group in @groups { not group.members.has(id) }
+
   @apply(:show(id))
   @groups = without(@groups, [id])
 }
