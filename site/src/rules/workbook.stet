@@ -61,10 +61,61 @@ pub fn Workbook.skills(self) -> List<Text> {
   without_repeats(@entries.flat_map(entry => entry.skills()))
 }
 
+spec fn Edit.replaces(self, id: Id) -> Bool {
+  match self {
+    :put_entry(entry) => entry.id == id
+    :remove_entry(removed) => removed == id
+    else => false
+  }
+}
+
+// Whether two entries differ in nothing but the names of their skills.
+spec fn counts_alike(a: Entry, b: Entry) -> Bool {
+  (a.id, a.title, a.place, a.kind, a.load, a.span)
+      == (b.id, b.title, b.place, b.kind, b.load, b.span)
+    and a.stretches.size == b.stretches.size
+    and every at, stretch in a.stretches { stretch.span == b.stretches[at].span }
+}
+
+fn changed(take draft: Draft, change: Change) -> Draft {
+  draft.apply(change)
+  draft
+}
+
 pub fn Workbook.apply(edit self, wanted: Edit) {
   // Nothing that's done to a draft changes an entry in any way.
   claim if wanted is :add_draft(_) | :change_draft(_, _) | :remove_draft(_) {
     identical(@entries, old @entries)
+  }
+
+  // Nor do its dates or its load change through anything else but an edit to that very entry.
+  claim every before in old @entries {
+    wanted.replaces(before.id) or any after in @entries { counts_alike(before, after) }
+  }
+
+  claim if wanted is :put_entry(entry) {
+    any after in @entries { counts_alike(entry, after) }
+  }
+
+  claim if wanted is :remove_entry(id) { @entries == (old @entries).filter(it => it.id != id) }
+
+  // A change to a draft is made to that draft, and to no other.
+  claim if wanted is :change_draft(id, change) {
+    @drafts == match (old @drafts).find_where(draft => draft.id == id) {
+      some(at) => (old @drafts).with_item_at(at, changed((old @drafts)[at], change))
+      none => old @drafts
+    }
+  }
+
+  // What a draft hides stays hidden while entries, skills and postings are edited.
+  claim if wanted is :put_entry(_) | :rename_skill(_, _) | :put_posting(_) | :remove_posting(_) {
+    @drafts == old @drafts
+  }
+
+  claim if wanted is :remove_entry(removed) {
+    @drafts.size == old @drafts.size and every at, draft in old @drafts {
+      every id in draft.hidden { id == removed or @drafts[at].hidden.has(id) }
+    }
   }
 
   match wanted {
