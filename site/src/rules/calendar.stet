@@ -90,8 +90,22 @@ pub fn Span.years_text(self) -> Text {
   if @is_ongoing() { "{from} – Present" } else if from == to { "{from}" } else { "{from} – {to}" }
 }
 
+// The months that a reader takes "2 yr 11 mo", "2 yr" or "11 mo" to mean.
+pub spec fn months_meant(text: [u8]) -> Int? {
+  (number, after) = text.cut(' ')
+  (amount, unit) = (try parsed_int(number), try after)
+  if unit == "mo" { return amount }
+  if unit == "yr" { return amount * 12 }
+  (more, last_unit) = (try unit.strip_prefix("yr ")).cut(' ')
+  if last_unit != some("mo".bytes) { return none }
+  amount * 12 + try parsed_int(more)
+}
+
 // Writes a number of months as in "2 yr 11 mo".
 pub fn length_text(months: Int) -> Text {
+  // What's written is the length itself, and is rounded neither up nor down.
+  claim months_meant(result) == months
+
   match (months / 12, months % 12) {
     (0, rest) => "{rest} mo"
     (years, 0) => "{years} yr"

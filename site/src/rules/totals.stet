@@ -1,7 +1,7 @@
 // Adds up experience. Each total goes through the calendar, and not through the entries, so
 // overlapping entries have no way to count a month twice.
 import fields
-import ./calendar { Month, length_text }
+import ./calendar { Month, length_text, months_meant }
 import ./entry { Entry, full_time }
 
 // `worked` is in hundredths of a full-time month, so that nothing is rounded along the way.
@@ -19,6 +19,12 @@ pub fn Total.full_time_months(self) -> Month {
 }
 
 pub fn Total.full_time_text(self) -> Text {
+  // The figure that's written is the whole months that were worked, and never a month more.
+  claim match months_meant(result) {
+    some(written) => written * 100 <= @worked < (written + 1) * 100
+    none => result == "under 1 mo" and 0 < @worked < 100
+  }
+
   if 0 < @worked < full_time { "under 1 mo" } else { length_text(@full_time_months()) }
 }
 
