@@ -38,11 +38,20 @@ pub fn Draft.shown(self, entries: [Entry]) -> List<Entry> {
 // Where an entry's group is in `groups`.
 pub fn Draft.group_of(self, id: Str) -> Size? {
   claim match result {
-    some(at) => at < @groups.size and @groups[at].members.has(id)
-    none => every group in @groups { not group.members.has(id) }
+    some(at) => at < @groups.size and @heading_of(id) == @groups[at]
+    none => @heading_of(id) is none
   }
 
   @groups.find_where(group => group.members.has(id))
+}
+
+// The group that an entry is written under. If a backup has it in several, that's the first.
+pub spec fn Draft.heading_of(self, id: Str) -> Group? {
+  @groups.first_where(group => group.members.has(id))
+}
+
+pub spec fn Draft.are_grouped(self, id: Str, other: Str) -> Bool {
+  @group_of(id) is not none and @group_of(id) == @group_of(other)
 }
 
 pub fn Draft.apply(edit self, change: Change) {

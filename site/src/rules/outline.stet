@@ -2,6 +2,7 @@
 import ./calendar { Span }
 import ./draft { Draft, Group }
 import ./entry { Entry, Id }
+import ./list_lemmas { each_is_in_a_piece, reordered_pieces }
 
 // One heading of a résumé, which is either an entry by itself or a group.
 pub type Item {
@@ -14,13 +15,21 @@ pub type Item {
   claim every entry in @entries { @span.contains(entry.span) }
   claim any entry in @entries { entry.span.first == @span.first }
   claim any entry in @entries { entry.span.last == @span.last }
+  // Without a group, it's drawn and written from its first entry alone.
+  claim @group is not none or @entries.size == 1
 
-fn single(entry: Entry) -> Item {
-  Item { id: entry.id, group: none, entries: [entry], span: entry.span }
+fn singles(entries: [Entry]) -> List<Item> {
+  claim result.flat_map(item => item.entries) == entries
+  claim every item in result { item.group is none and entries.has(item.entries[0]) }
+
+  entries.map(entry => Item { id: entry.id, group: none, entries: [entry], span: entry.span })
 }
 
 fn grouped(group: Group, members: [Entry]) -> Item? {
-  claim if result is some(item) { item.entries == members } else { members.is_empty() }
+  claim match result {
+    some(item) => item.entries == members and item.group == group
+    none => members.is_empty()
+  }
 
   first = try members.map(entry => entry.span.first).min()
   last = try members.map(entry => entry.span.last).max()
@@ -40,21 +49,48 @@ pub fn outline(entries: [Entry], draft: Draft) -> List<Item> {
     every entry in item.entries { entries.has(entry) }
   }
 
+  // No entry is there twice, even if a backup has put it in two groups.
+  claim is_permutation(result.flat_map(item => item.entries), entries)
+
+  claim every item in result { item.follows(draft, entries) }
+
   ordered = entries.sorted_by(entry => recency(entry.span))
-  var items = ordered.filter(entry => draft.group_of(entry.id) is none).map(single)
+  var items = arranged(ordered, draft)
+  spec unsorted = items
+  items.sort_by(item => recency(item.span))
+  proof reordered_pieces(items, unsorted, item => item.entries)
+  proof each_is_in_a_piece(items, item => item.entries, entries)
+  items
+}
+
+// An entry is under its group's heading, along with the rest of that group, or else by itself.
+pub spec fn Item.follows(self, draft: Draft, entries: [Entry]) -> Bool {
+  every entry in @entries {
+    entries.has(entry) and @group == draft.heading_of(entry.id) and every other in entries {
+      if draft.are_grouped(entry.id, other.id) { @entries.has(other) }
+    }
+  }
+}
+
+fn arranged(entries: [Entry], draft: Draft) -> List<Item> {
+  claim is_permutation(result.flat_map(item => item.entries), entries)
+  claim every item in result { item.follows(draft, entries) }
+
+  var items = singles(entries.filter(entry => draft.group_of(entry.id) is none))
   for index, group in draft.groups {
-    invariant every item in items {
-      every entry in item.entries { ordered.has(entry) }
+    invariant every item in items { item.follows(draft, entries) }
+    invariant every entry: Entry {
+      items.flat_map(item => item.entries).count_of(entry)
+        == if draft.group_of(entry.id) is some(at) and at >= index {
+          0
+        } else {
+          entries.count_of(entry)
+        }
     }
 
-    invariant every entry in ordered {
-      (draft.group_of(entry.id) is some(at) and at >= index)
-        or any item in items { item.entries.has(entry) }
-    }
-
-    members = ordered.filter(entry => draft.group_of(entry.id) == index)
+    members = entries.filter(entry => draft.group_of(entry.id) == index)
     if grouped(group, members) is some(item) { items.push(item) }
   }
 
-  items.sorted_by(item => recency(item.span))
+  items
 }
