@@ -63,12 +63,31 @@ pub fn Entry.dates_and_load(self) -> Text {
   if @load == full_time { @span.text() } else { "{@span.text()} · {@load}%" }
 }
 
+pub spec fn Entry.has_skill(self, skill: Text) -> Bool {
+  any stretch in @stretches { stretch.skill == skill }
+}
+
 // Each skill once, in the order that they were marked.
 pub fn Entry.skills(self) -> List<Text> {
+  claim every skill: Text { result.has(skill) == @has_skill(skill) }
+
   without_repeats(@stretches.map(stretch => stretch.skill))
 }
 
+pub fn skills_in(entries: [Entry]) -> List<Text> {
+  claim every skill: Text {
+    result.has(skill) == any entry in entries { entry.has_skill(skill) }
+  }
+
+  claim result.all_distinct(skill => skill)
+
+  without_repeats(entries.flat_map(entry => entry.skills()))
+}
+
 pub fn without_repeats(skills: [Text]) -> List<Text> {
+  claim every skill: Text { result.has(skill) == skills.has(skill) }
+  claim result.all_distinct(skill => skill)
+
   var found = List<Text>()
   for skill in skills {
     if not found.has(skill) { found.push(skill) }

@@ -1,10 +1,11 @@
 // Writes out a draft's dated entries, and the totals that they support.
 import ./calendar { Month, Span, open_end }
 import ./draft { DateStyle, Draft }
-import ./entry { Entry, full_time, without_repeats }
+import ./entry { Entry, full_time, skills_in, without_repeats }
 import ./list_lemmas { reordered_pieces }
 import ./outline { Item, outline }
 import ./skills { skill_totals }
+import ./totals { total }
 
 pub table Part | heading: Str {
   experience   | "Experience"
@@ -79,6 +80,8 @@ pub fn resume_for(history: [Entry], draft: Draft, now: Month) -> Resume {
     any item in outline(draft.shown(history), draft) { line.writes(item, draft, now) }
   }
 
+  claim are_totals_of(result.totals, draft.shown(history), now)
+
   shown = draft.shown(history)
   items = outline(shown, draft)
   proof permutation_map(
@@ -86,12 +89,41 @@ pub fn resume_for(history: [Entry], draft: Draft, now: Month) -> Resume {
     shown,
     entry => owed_to(entry, draft, now),
   )
-  names = without_repeats(shown.flat_map(entry => entry.skills()))
-  totals = skill_totals(history, draft, names, now).filter(skill => skill.shown.months > 0)
-  Resume {
-    sections: sections_for(items, draft, now),
-    totals: totals.map(skill => "{skill.name}: {skill.shown.full_time_text()}"),
+  Resume { sections: sections_for(items, draft, now), totals: totals_for(history, draft, now) }
+}
+
+// Whether these lines give the total of each skill that the entries have used, and nothing else.
+spec fn are_totals_of(lines: [Text], entries: [Entry], now: Month) -> Bool {
+  used = skills_in(entries).filter(skill => total(entries, [skill], now).months > 0)
+  is_permutation(lines.map(line => line.bytes), used.map(skill => total_owed(entries, skill, now)))
+}
+
+spec fn total_owed(entries: [Entry], skill: Text, now: Month) -> [u8] {
+  "{skill}: {total(entries, [skill], now).full_time_text()}"
+}
+
+fn totals_for(history: [Entry], draft: Draft, now: Month) -> List<Text> {
+  claim are_totals_of(result, draft.shown(history), now)
+
+  shown = draft.shown(history)
+  all = skill_totals(history, draft, skills_in(shown), now)
+  used = all.filter(skill => skill.shown.months > 0)
+  lines = used.map(skill => "{skill.name}: {skill.shown.full_time_text()}")
+  proof {
+    names = all.map(skill => skill.name)
+    permutation_filter(names, skills_in(shown), skill => total(shown, [skill], now).months > 0)
+    prove used.map(skill => skill.name)
+      == names.filter(skill => total(shown, [skill], now).months > 0)
+    permutation_map(
+      used.map(skill => skill.name),
+      skills_in(shown).filter(skill => total(shown, [skill], now).months > 0),
+      skill => total_owed(shown, skill, now),
+    )
+    prove lines.map(line => line.bytes)
+      == used.map(skill => skill.name).map(skill => total_owed(shown, skill, now))
   }
+
+  lines
 }
 
 spec fn said_in(lines: [Line]) -> List<Said> { lines.flat_map(line => line.entries_said()) }

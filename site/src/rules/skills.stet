@@ -11,9 +11,14 @@ pub SkillTotal is fields.Fields
 
 // The skill with the most behind it comes first.
 pub fn skill_totals(history: [Entry], draft: Draft, names: [Text], now: Month) -> List<SkillTotal> {
+  // No skill is left out or listed twice, even if all that supported it is hidden.
+  claim is_permutation(result.map(skill => skill.name), names)
   claim every skill in result {
     skill.shown == total(draft.shown(history), [skill.name], now)
   }
+
+  claim every skill in result { skill.in_history == total(history, [skill.name], now) }
+  claim every at in 1..result.size { result[at - 1].shown.worked >= result[at].shown.worked }
 
   shown = draft.shown(history)
   names
@@ -29,6 +34,19 @@ pub fn skill_totals(history: [Entry], draft: Draft, names: [Text], now: Month) -
 pub data Level { span: Span, load: Int }
 
 pub fn levels(entries: [Entry], skill: Text, now: Month) -> List<Level> {
+  // Each finished month that used the skill is drawn once, at its own load, and no other is drawn.
+  claim every level in result {
+    level.load > 0 and level.span.last < now and every month in level.span.first..=level.span.last {
+      stacked_load(entries, [skill], month) == level.load
+    }
+  }
+
+  claim every month in 0..now {
+    stacked_load(entries, [skill], month) == 0 or any level in result { level.span.has(month) }
+  }
+
+  claim every at in 1..result.size { result[at - 1].span.last < result[at].span.first }
+
   var found = List<Level>()
   for month in 0..now {
     load = stacked_load(entries, [skill], month)

@@ -2,7 +2,7 @@
 import json { Json }
 import unicode
 import ./draft { Change, Draft }
-import ./entry { Entry, Id, without_repeats }
+import ./entry { Entry, Id, skills_in, without_repeats }
 import ./posting { Posting }
 
 pub type Workbook {
@@ -58,7 +58,13 @@ pub fn Workbook.latest_draft(self) -> read Draft { @drafts[@drafts.size - 1] }
 
 // The skills in the history, in the order that they were first entered.
 pub fn Workbook.skills(self) -> List<Text> {
-  without_repeats(@entries.flat_map(entry => entry.skills()))
+  claim every skill: Text {
+    result.has(skill) == any entry in @entries { entry.has_skill(skill) }
+  }
+
+  claim result.all_distinct(skill => skill)
+
+  skills_in(@entries)
 }
 
 spec fn Edit.replaces(self, id: Id) -> Bool {
