@@ -39,7 +39,7 @@ view DraftLabel(draft: Draft) {
   <small>
     {@gap_count.with_noun("gap", "gaps")}
     if current.posting is some(posting) and not posting.requirements.is_empty() {
-      met = posting.count_met(draft.shown(current.entries), today.month)
+      met = posting.count_met(current.entries, draft, today.month)
       " · meets {met} of {posting.requirements.size}"
     }
   </small>

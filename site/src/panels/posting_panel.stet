@@ -58,7 +58,7 @@ view Chooser(posting: Posting) {
 }
 
 view Result(posting: Posting, wanted: Requirement) {
-  live verdict = posting.judge(wanted, current.shown, today.month)
+  live verdict = posting.judge(wanted, current.entries, current.draft, today.month)
 
   <li class={if @verdict.is_met() { "requirement met" } else { "requirement short" }}>
     <header>
@@ -78,18 +78,19 @@ view Result(posting: Posting, wanted: Requirement) {
   </li>
 }
 
-// The honest ways that a requirement which falls short could be met.
 view Prospects(posting: Posting, wanted: Requirement) {
+  live prospects = posting.prospects(wanted, current.entries, current.draft, today.month)
+
   if not wanted.skills.is_empty() and not wanted.skills.any(skill => current.skills.has(skill)) {
     <p class="prospect">"No entry has a skill by this name."</p>
   }
-  if posting.judge(wanted, current.entries, today.month).is_met() {
+  if @prospects.with_hidden {
     <p class="prospect">"Your hidden entries would meet it."</p>
   }
-  if Posting { ..posting, counts_unpaid: true }.judge(wanted, current.shown, today.month).is_met() {
+  if @prospects.with_unpaid {
     <p class="prospect">"It's met if study and unpaid work count."</p>
   }
-  if posting.met_from(wanted, current.shown, today.month) is some(month) {
+  if @prospects.met_from is some(month) {
     <p class="prospect">"If you carry on as you are, it's met from {month_text(month)}."</p>
   }
 }

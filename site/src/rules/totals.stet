@@ -81,3 +81,11 @@ pub proof fn fewer_entries_never_count_for_more(
     filter_sum(entries, is_kept, entry => if entry.uses(skills, month) { entry.load } else { 0 })
   }
 }
+
+pub proof fn totals_only_grow(entries: [Entry], skills: [Text], earlier: Month, later: Month) {
+  require earlier <= later
+  claim total(entries, skills, earlier).months <= total(entries, skills, later).months
+  claim total(entries, skills, earlier).worked <= total(entries, skills, later).worked
+
+  range_list_join(0, earlier, later)
+}
