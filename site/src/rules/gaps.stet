@@ -6,11 +6,13 @@ import ./outline { Item, outline }
 
 // The gaps between these spans, and from the last of them until now. The time before the first
 // isn't a gap, and nor is the month that's still under way.
-pub fn gaps_in(spans: [Span], now: Month) -> List<Span> {
+fn gaps_in(spans: [Span], now: Month) -> List<Span> {
   claim every month: Month {
     covers(result, month)
       == (month < now and not covers(spans, month) and any span in spans { span.first < month })
   }
+
+  claim are_apart(result)
 
   runs(now, month => is_gap(spans, month))
 }
@@ -21,12 +23,16 @@ fn is_gap(spans: [Span], month: Int) -> Bool {
   not covers(spans, month) and spans.any(span => span.first < month)
 }
 
+// They're in order, and one long run is never given as two short ones.
+spec fn are_apart(spans: [Span]) -> Bool {
+  every at in 1..spans.size { spans[at - 1].last + 1 < spans[at].first }
+}
+
 // The unbroken runs of months before `now` that pass a test.
 fn runs(now: Month, passes: pure fn(Int) -> Bool) -> List<Span> {
   claim every month: Month { covers(result, month) == (month < now and passes(month)) }
 
-  // One long gap is never reported as two short ones.
-  claim every at in 1..result.size { result[at - 1].last + 1 < result[at].first }
+  claim are_apart(result)
 
   var found = List<Span>(), first: Month = 0
   for month in 0..=now {
@@ -45,10 +51,42 @@ fn runs(now: Month, passes: pure fn(Int) -> Bool) -> List<Span> {
   found
 }
 
+// A finished month in which nothing ran, though something had before it.
+spec fn is_idle(shown: [Entry], month: Int, now: Month) -> Bool {
+  month < now
+    and (every entry in shown { not entry.span.has(month) })
+    and any entry in shown { entry.span.last < month }
+}
+
+// Whether a month lies between the start of one span and the end of another, as they're written.
+spec fn is_between(from: Span, to: Span, month: Int, style: DateStyle) -> Bool {
+  match style {
+    :months => from.first <= month <= to.last
+    :years => from.first / 12 <= month / 12 <= to.last / 12
+  }
+}
+
+// A month looks filled if it's within an entry's dates as they're written, or between two entries
+// whose group gives only one pair of dates.
+spec fn looks_filled(shown: [Entry], draft: Draft, month: Int) -> Bool {
+  any from in shown {
+    any to in shown {
+      is_between(from.span, to.span, month, draft.date_style)
+        and (from == to
+          or draft.are_grouped(from.id, to.id) and draft.heading_of(from.id)?.lists_dates == false)
+    }
+  }
+}
+
 // The time that a reader takes a heading to fill, going by the dates that are written for it.
 fn apparent_spans(item: Item, style: DateStyle) -> List<Span> {
   claim every entry in item.entries {
     any span in result { span.contains(entry.span) }
+  }
+
+  claim every month: Month { covers(result, month) == seems_to_fill(item, style, month) }
+  claim every span in result {
+    any entry in item.entries { span.contains(entry.span) }
   }
 
   lists_dates = item.group is some(group) and group.lists_dates
@@ -56,12 +94,69 @@ fn apparent_spans(item: Item, style: DateStyle) -> List<Span> {
   if style == :years { spans.map(span => span.whole_years()) } else { spans }
 }
 
+spec fn seems_to_fill(item: Item, style: DateStyle, month: Int) -> Bool {
+  if item.group?.lists_dates == true {
+    any entry in item.entries { is_between(entry.span, entry.span, month, style) }
+  } else {
+    is_between(item.span, item.span, month, style)
+  }
+}
+
 fn written_spans(shown: [Entry], draft: Draft) -> List<Span> {
   claim every entry in shown {
     any span in result { span.contains(entry.span) }
   }
 
-  outline(shown, draft).flat_map(item => apparent_spans(item, draft.date_style))
+  claim every span in result {
+    any entry in shown { span.contains(entry.span) }
+  }
+
+  claim every month: Month { covers(result, month) == looks_filled(shown, draft, month) }
+
+  items = outline(shown, draft)
+  prove every month: Month {
+    looks_filled(shown, draft, month)
+      == any item in items { seems_to_fill(item, draft.date_style, month) }
+  } by {
+    headings_fill_as_their_entries_do(items, shown, draft, month)
+  }
+
+  spans_of_headings(items, draft.date_style)
+}
+
+fn spans_of_headings(items: [Item], style: DateStyle) -> List<Span> {
+  claim every item in items {
+    every entry in item.entries {
+      any span in result { span.contains(entry.span) }
+    }
+  }
+
+  claim every span in result {
+    any item in items {
+      any entry in item.entries { span.contains(entry.span) }
+    }
+  }
+
+  claim every month: Month {
+    covers(result, month) == any item in items { seems_to_fill(item, style, month) }
+  }
+
+  items.flat_map(item => apparent_spans(item, style))
+}
+
+proof fn headings_fill_as_their_entries_do(
+  items: [Item],
+  shown: [Entry],
+  draft: Draft,
+  month: Int,
+) {
+  require every item in items { item.follows(draft, shown) }
+  require every entry in shown {
+    any item in items { item.entries.has(entry) }
+  }
+
+  claim looks_filled(shown, draft, month)
+    == any item in items { seems_to_fill(item, draft.date_style, month) }
 }
 
 pub data Reading {
@@ -88,6 +183,27 @@ pub fn read(history: [Entry], draft: Draft, now: Month) -> Reading {
     }
   }
 
+  // Which of the two it is depends on just what a reader can see. No other month is reported, so
+  // none before the first shown entry is, and none that isn't over.
+  claim every month: Month {
+    covers(result.gaps, month)
+      == (is_idle(draft.shown(history), month, now)
+        and not looks_filled(draft.shown(history), draft, month))
+  }
+
+  claim every month: Month {
+    covers(result.masked, month)
+      == (is_idle(draft.shown(history), month, now)
+        and looks_filled(draft.shown(history), draft, month))
+  }
+
+  // A draft that writes every entry's own months has nothing that only looks filled.
+  claim if draft.date_style == :months and every group in draft.groups { group.lists_dates } {
+    every month: Month { not covers(result.masked, month) }
+  }
+
+  claim are_apart(result.gaps) and are_apart(result.masked)
+
   shown = draft.shown(history)
   actual = shown.map(entry => entry.span)
   apparent = written_spans(shown, draft)
@@ -100,5 +216,13 @@ pub fn read(history: [Entry], draft: Draft, now: Month) -> Reading {
 
 // The hidden entries that ran during a gap, and so would shorten it if they were shown.
 pub fn hidden_during(gap: Span, history: [Entry], draft: Draft) -> List<Entry> {
+  claim every entry: Entry {
+    result.has(entry)
+      == (history.has(entry)
+        and draft.hidden.has(entry.id)
+        and entry.span.first <= gap.last
+        and gap.first <= entry.span.last)
+  }
+
   history.filter(entry => draft.hides(entry.id) and entry.span.overlap(gap) is not none)
 }
