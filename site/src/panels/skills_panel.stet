@@ -1,9 +1,8 @@
 // Each skill's totals in the chosen draft.
 import extra/data_table
 import /site/src/rules/calendar { length_text }
-import /site/src/rules/entry { Entry }
-import /site/src/rules/skills { SkillTotal }
-import /site/src/rules/totals { total }
+import /site/src/rules/skills { SkillTotal, overall }
+import /site/src/rules/totals { Total }
 import /site/src/state/current
 import /site/src/state/today
 
@@ -14,10 +13,11 @@ pub view SkillsPanel() {
     data_table.column("shown.worked", "Full-time"),
   ]
   live table = data_table.table(current.totals, skill => skill.name, @columns)
+  live sums = overall(current.entries, current.draft, today.month)
 
   <dl class="overall">
-    <Overall label="Paid work" entries={current.shown.filter(entry => entry.kind.is_paid)}/>
-    <Overall label="With study and unpaid" entries={current.shown}/>
+    <Overall label="Paid work" sum={@sums.paid}/>
+    <Overall label="With study and unpaid" sum={@sums.all}/>
   </dl>
   if current.totals.is_empty() {
     <p class="empty">"Mark the skills that you used in an entry, and their totals appear here."</p>
@@ -42,13 +42,11 @@ pub view SkillsPanel() {
   }
 }
 
-view Overall(label: Str, entries: [Entry]) {
-  live sum = total(entries, [], today.month)
-
+view Overall(label: Str, sum: Total) {
   <div>
     <dt>{label}</dt>
-    <dd class="figure">{@sum.full_time_text()}</dd>
-    <dd>"full-time, within {length_text(@sum.months)}"</dd>
+    <dd class="figure">{sum.full_time_text()}</dd>
+    <dd>"full-time, within {length_text(sum.months)}"</dd>
   </div>
 }
 

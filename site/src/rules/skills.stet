@@ -9,6 +9,21 @@ pub data SkillTotal { name: Text, shown: Total, in_history: Total }
 
 pub SkillTotal is fields.Fields
 
+// Experience of any kind, whatever the skills.
+pub data Overall { paid: Total, all: Total }
+
+pub fn overall(history: [Entry], draft: Draft, now: Month) -> Overall {
+  claim result.all == total(draft.shown(history), [], now)
+  claim result.paid
+    == total(draft.shown(history).filter(entry => entry.kind is :job | :contract), [], now)
+
+  shown = draft.shown(history)
+  Overall {
+    paid: total(shown.filter(entry => entry.kind.is_paid), [], now),
+    all: total(shown, [], now),
+  }
+}
+
 // The skill with the most behind it comes first.
 pub fn skill_totals(history: [Entry], draft: Draft, names: [Text], now: Month) -> List<SkillTotal> {
   // No skill is left out or listed twice, even if all that supported it is hidden.
@@ -33,23 +48,26 @@ pub fn skill_totals(history: [Entry], draft: Draft, names: [Text], now: Month) -
 // A run of months in which the entries that used a skill had the same load between them.
 pub data Level { span: Span, load: Int }
 
-pub fn levels(entries: [Entry], skill: Text, now: Month) -> List<Level> {
-  // Each finished month that used the skill is drawn once, at its own load, and no other is drawn.
+pub fn levels(history: [Entry], draft: Draft, skill: Text, now: Month) -> List<Level> {
+  // Each finished month in which a shown entry used the skill is there once, at its own load, and
+  // no other month is.
   claim every level in result {
     level.load > 0 and level.span.last < now and every month in level.span.first..=level.span.last {
-      stacked_load(entries, [skill], month) == level.load
+      stacked_load(draft.shown(history), [skill], month) == level.load
     }
   }
 
   claim every month in 0..now {
-    stacked_load(entries, [skill], month) == 0 or any level in result { level.span.has(month) }
+    stacked_load(draft.shown(history), [skill], month) == 0
+      or any level in result { level.span.has(month) }
   }
 
   claim every at in 1..result.size { result[at - 1].span.last < result[at].span.first }
 
+  shown = draft.shown(history)
   var found = List<Level>()
   for month in 0..now {
-    load = stacked_load(entries, [skill], month)
+    load = stacked_load(shown, [skill], month)
     if edit found.last() is some(level) and level.load == load and level.span.last == month - 1 {
       level.span.last = month
     } else if load > 0 {

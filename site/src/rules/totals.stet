@@ -1,5 +1,8 @@
 // Adds up experience. Each total goes through the calendar, and not through the entries, so
 // overlapping entries have no way to count a month twice.
+//
+// These count whatever entries they're given, so the page can't call them. It gives the history and
+// a draft to the rules in skills.stet, posting.stet and resume.stet, which are proved to choose.
 import fields
 import ./calendar { Month, length_text, months_meant }
 import ./entry { Entry, full_time }
@@ -29,7 +32,7 @@ pub fn Total.full_time_text(self) -> Text {
 }
 
 // The loads of the entries that used any of these skills in a month. It may be over full time.
-pub fn stacked_load(entries: [Entry], skills: [Text], month: Int) -> Int {
+internal fn stacked_load(entries: [Entry], skills: [Text], month: Int) -> Int {
   claim result == entries.filter(entry => entry.uses(skills, month)).sum(entry => entry.load)
 
   entries.sum(entry => if entry.uses(skills, month) { entry.load } else { 0 })
@@ -37,7 +40,7 @@ pub fn stacked_load(entries: [Entry], skills: [Text], month: Int) -> Int {
 
 // The experience in any of these skills, or in anything at all if there are none. A month counts
 // once it's over, so `now` and whatever is planned after it are left out.
-pub fn total(entries: [Entry], skills: [Text], now: Month) -> Total {
+internal fn total(entries: [Entry], skills: [Text], now: Month) -> Total {
   claim result.months
     == range_list(0, now).count(month => entries.any(entry => entry.uses(skills, month)))
   claim result.worked

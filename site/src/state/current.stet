@@ -25,6 +25,7 @@ pub live entries = saved.workbook.entries.map(entry => {
   if dragging.preview is some(moved) and moved.id == entry.id { moved } else { entry }
 })
 
+// This is only for drawing. Every figure comes from a rule that's given the entries and the draft.
 pub live shown = @draft.shown(@entries)
 pub live outline = outlines.outline(@shown, @draft)
 pub live reading = gaps.read(@entries, @draft, today.month)

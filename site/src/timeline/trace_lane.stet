@@ -21,7 +21,7 @@ pub view TraceLane(skill: Text) {
     </div>
     <div class="track">
       <div class="ceiling"><span>"Full time"</span></div>
-      for level in levels(current.shown, skill, today.month) key level.span.first {
+      for level in levels(current.entries, current.draft, skill, today.month) key level.span.first {
         <Placed
           span={level.span}
           class="level"
