@@ -1,0 +1,209 @@
+// No proof covers what the page passes to the rules, or what it does with their answers. So these
+// tests work its controls, and compare each figure that it shows with a model's.
+import json
+import random { Rng }
+import test_tabs { BrowserTab, css, open_blank_tab }
+import ./model { Heading, ModelDraft, now, rows_in }
+import ./rules/calendar { Span, open_end }
+import ./rules/draft { Draft }
+import ./rules/entry { Entry, Kind, Stretch }
+import ./rules/posting { Posting, Requirement }
+import ./rules/samples { job }
+import ./rules/workbook { Workbook }
+import ./steps { drawn_gaps, skill_rows, stored }
+
+with test_tabs
+
+type Which = Int where 0 <= it < 4
+
+type Step =
+  | hide_or_show(Which)
+  | group(Which, Which, lists_dates: Bool)
+  | switch_draft
+  | switch_years
+  | switch_unpaid
+  | switch_basis
+
+const first_posting = Posting {
+  id: "p",
+  title: "Analyst",
+  requirements: [
+    Requirement { skills: ["sql"], months: 1 },
+    Requirement { skills: ["sql"], months: 9 },
+    Requirement { skills: ["python", "excel"], months: 6 },
+    Requirement { skills: [], months: 18 },
+  ],
+}
+
+// What the page should be showing. The chosen draft is one of two.
+data Desk { history: List<Entry>, drafts: List<ModelDraft>, chosen: Int, posting: Posting }
+
+fn open_desk(history: [Entry]) -> (BrowserTab, Desk) {
+  var workbook = Workbook()
+  for entry in history { workbook.apply(:put_entry(entry)) }
+  workbook.apply(:add_draft(Draft { id: "second", name: "Second", hidden: [history[0].id] }))
+  workbook.apply(:put_posting(first_posting))
+  tab = open_blank_tab()
+  tab.store(:local, "workbook", json.encode(workbook))
+  tab.visit("/")
+  drafts: List<ModelDraft> = [
+    ModelDraft { name: "General" },
+    ModelDraft { name: "Second", hidden: Set.of([history[0].id]) },
+  ]
+
+  (tab, Desk { history, drafts, chosen: 1, posting: first_posting })
+}
+
+// Takes a step on the page, and in the model.
+fn Desk.follow(edit self, step: Step, tab: BrowserTab) {
+  match step {
+    :hide_or_show(which) => {
+      entry = @history[which]
+      edit hidden = @drafts[@chosen].hidden
+      tab.click(if hidden.has(entry.id) { "Show {entry.title}" } else { "Hide {entry.title}" })
+      if hidden.has(entry.id) { _ = hidden.swap_remove(entry.id) } else { _ = hidden.add(entry.id) }
+    }
+    :group(one, other, lists_dates) => {
+      members = [@history[one], @history[if other == one { (one + 1) % 4 } else { other }]]
+      edit headings = @drafts[@chosen].headings
+      heading = Heading {
+        title: "Group {headings.size}",
+        ids: members.map(it => it.id),
+        lists_dates,
+      }
+
+      tab.click("Group")
+      tab.type("Heading", heading.title)
+      for member in members { tab.click("Include {member.title}") }
+      if lists_dates { tab.click("List each entry's own dates") }
+      tab.click("Save")
+      for edit earlier in headings { earlier.ids.retain(id => not heading.ids.has(id)) }
+      headings.push(heading)
+    }
+    :switch_draft => {
+      @chosen = 1 - @chosen
+      tab.click(css("[role=tab] b", text: @drafts[@chosen].name))
+    }
+    :switch_years => {
+      tab.click("Gaps")
+      tab.click("Write this draft's dates as years only")
+      @drafts[@chosen].has_years_only = not @drafts[@chosen].has_years_only
+    }
+    :switch_unpaid => {
+      tab.click("Posting")
+      tab.click("Count study and unpaid work")
+      @posting.counts_unpaid = not @posting.counts_unpaid
+    }
+    :switch_basis => {
+      tab.click("Posting")
+      tab.click("Count calendar months, whatever the hours")
+      @posting.basis = if @posting.basis == :calendar { :full_time } else { :calendar }
+    }
+  }
+}
+
+// The panel gives the latest first, with its dates and its length apart.
+fn listed_runs(tab: BrowserTab, list: Str) -> List<Text> {
+  tab.texts(css("{list} header > *")).chunks(2).map(pair => pair.join(", ")).reversed()
+}
+
+fn Desk.compare_with(self, tab: BrowserTab) {
+  (history, draft) = (@history, @drafts[@chosen])
+  expect stored(tab).entries == history
+  expect tab.texts(css(".draft-bar small")) == @drafts.map(it => it.summary(history, @posting))
+
+  tab.click("Skills")
+  expect skill_rows(tab).sorted() == draft.skill_rows(history)
+  expect tab.texts(css(".overall dd")) == draft.overall(history)
+
+  tab.click("Gaps")
+  (gaps, masked) = (draft.idle_runs(history, false), draft.idle_runs(history, true))
+  expect listed_runs(tab, ".gaps") == gaps
+  expect listed_runs(tab, ".masks") == masked
+  expect drawn_gaps(tab) == masked.map(it => "Looks filled: {it}") + gaps.map(it => "Gap: {it}")
+
+  tab.click("Posting")
+  expect tab.texts(css(".requirement strong")) == draft.verdicts(history, @posting)
+  expect tab.texts(css(".credit")) == draft.credits(history, @posting)
+  expect tab.texts(css(".prospect")) == draft.prospects(history, @posting)
+
+  tab.click("Résumé")
+  rows = draft.resume_rows(history)
+  expect tab.texts(css(".paper .totals li")).sorted() == draft.resume_totals(history)
+  expect tab.texts(css(".paper header > *")).sorted()
+    == rows.flat_map(row => row.trim().split_text(" | ").list().map(part => "{part}")).sorted()
+  if rows.is_empty() { return }
+
+  tab.click("Copy")
+  expect rows_in(tab.copied() else panic("nothing was copied")) == draft.text_rows(history)
+}
+
+fn follow_and_compare(history: [Entry], steps: [Step]) {
+  var (tab, desk) = open_desk(history)
+  desk.compare_with(tab)
+  for step in steps {
+    desk.follow(step, tab)
+    desk.compare_with(tab)
+  }
+}
+
+test "hidden work and study are counted only where they should be" {
+  set_time_limit(120s)
+
+  // Each entry changes every figure that counts it, and each has a gap after it.
+  history = [
+    job("Archive", "Mar 2022 to Oct 2022", load: 70, skills: ["sql", "excel"]),
+    job("Degree", "Feb 2023 to Sep 2023", skills: ["sql", "python"], kind: :study),
+    job("Clinic", "Feb 2025 to May 2025", skills: ["sql", "excel"], kind: :contract),
+    job("Depot", "Nov 2026 to present", load: 40, skills: ["sql", "python"]),
+  ]
+
+  follow_and_compare(history, [
+    :switch_unpaid, :hide_or_show(1), :switch_basis, :switch_unpaid, :hide_or_show(1),
+    :group(0, 2, false), :hide_or_show(0), :switch_years, :group(2, 3, true), :hide_or_show(3),
+    :switch_draft, :group(1, 3, false), :hide_or_show(0), :hide_or_show(1), :hide_or_show(2),
+    :hide_or_show(3),
+  ])
+}
+
+// Some months from three years ago to a year from now. One in five is still going on.
+fn random_span(edit rng: Rng) -> Span {
+  first = now - 36 + rng.below(42)
+  Span {
+    first,
+    last: if first <= now and rng.chance(0.2) { open_end } else { first + rng.below(12) },
+  }
+}
+
+fn random_entry(edit rng: Rng, title: Str) -> Entry {
+  span = random_span(edit rng)
+  var stretches = List<Stretch>()
+  for skill in ["sql", "python", "excel"] {
+    first = min(span.first + rng.below(3), span.last)
+    if rng.chance(0.6) {
+      stretches.push(Stretch { skill, span: Span { ..span, first } })
+    }
+  }
+
+  kind = Kind.all[rng.below(Kind.all.size)]
+  Entry { id: title, title, place: "", kind, load: min(1 + rng.below(140), 100), span, stretches }
+}
+
+fn random_step(edit rng: Rng) -> Step {
+  match rng.below(8) {
+    0 => :switch_draft
+    1 => :switch_years
+    2 => :switch_unpaid
+    3 => :switch_basis
+    4 | 5 => :group(rng.below(4), rng.below(4), rng.chance(0.5))
+    else => :hide_or_show(rng.below(4))
+  }
+}
+
+// A run takes some seconds, so it has a few seeds and not the usual 200 generated inputs.
+test "every figure on the page is the model's, for random histories and drafts" {
+  set_time_limit(300s)
+  var rng = random.new(each(0..8))
+  history = List.filled_by(4, index => random_entry(edit rng, "Entry {index}"))
+  follow_and_compare(history, List.filled_by(7, _ => random_step(edit rng)))
+}
