@@ -1,5 +1,7 @@
+import /site/src/model
 import ./draft { Group }
-import ./samples { job, month }
+import ./entry { Stretch }
+import ./samples { Sketch, entries_from, job, month }
 
 const now = month("Jan 2027")
 
@@ -51,4 +53,60 @@ test "writing only years changes no total" {
   expect resume.sections.map(section => section.lines[0].dates)
     == ["2020", "2027 – 2028 (expected)", "2019"]
   expect resume.totals == ["Excel: 5 mo", "SQL: 4 mo"]
+}
+
+test "an entry that a backup has in two groups is written once, under the first" {
+  again = Group { id: "h", title: "Again", members: ["Clinic", "Clinic", "Deleted"] }
+  twice = Draft { ..tidied, groups: [temping, again] }
+  expect resume_for(history, twice, now) == resume_for(history, tidied, now)
+}
+
+test "two entries that read alike are both written, and hiding one leaves the other" {
+  twins = [history[0], Entry { ..history[0], id: "Secret" }]
+  everything = Draft { id: "d", name: "Draft" }
+  expect resume_for(twins, everything, now).sections[0].lines.size == 2
+  expect resume_for(twins, Draft { ..everything, hidden: ["Secret"] }, now).sections[0].lines.size
+    == 1
+}
+
+type Placing = alone | dated | undated
+
+// Moves a sketch's four years so that the last of them is still to come.
+fn lately(span: Span) -> Span {
+  Span { first: span.first + model.now - 36, last: span.last + model.now - 36 }
+}
+
+// The proofs end at the résumé's lines, so this goes on to the text that's made from them.
+test "the plain text has the model's rows and no others" (
+  plans: List<(Sketch, Placing, Bool)>,
+  date_style: DateStyle,
+) {
+  entries = entries_from(plans.map(plan => plan.0)).map(entry => Entry {
+    ..entry,
+    span: lately(entry.span),
+    stretches: entry.stretches.map(it => Stretch { ..it, span: lately(it.span) }),
+  })
+
+  var dated = Group { id: "dated", title: "Dated", members: [], lists_dates: true }
+  var undated = Group { id: "undated", title: "Undated", members: [] }
+  var hidden = List<Text>()
+  for at, (_, placing, is_hidden) in plans {
+    if placing == :dated { dated.members.push(entries[at].id) }
+    if placing == :undated { undated.members.push(entries[at].id) }
+    if is_hidden { hidden.push(entries[at].id) }
+  }
+
+  draft = Draft { id: "d", name: "Draft", hidden, groups: [dated, undated], date_style }
+  expected = model.ModelDraft {
+    name: draft.name,
+    hidden: Set.of(hidden),
+    headings: draft.groups.map(it => model.Heading {
+      title: it.title,
+      ids: it.members,
+      lists_dates: it.lists_dates,
+    }),
+    has_years_only: date_style == :years,
+  }
+
+  expect model.rows_in(resume_for(entries, draft, model.now).text()) == expected.text_rows(entries)
 }
