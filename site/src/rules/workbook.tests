@@ -1,3 +1,4 @@
+import ./draft { Group }
 import ./example { example }
 import ./posting { Requirement }
 import ./samples { job }
@@ -57,4 +58,66 @@ test "a backup reads back, unless it breaks a rule" {
   // This ends the degree a month before the skills that are marked in it.
   expect read_workbook(saved.replace(`{"first":788,"last":821}`, `{"first":788,"last":820}`))
     is none
+}
+
+type Few = a | b | c
+type Spelling = sql | sql_capitals | python | accented | accented_apart
+
+table spelled(spelling: Spelling) -> Str {
+  :sql            => "sql"
+  :sql_capitals   => "SQL"
+  :python         => "Python"
+  :accented       => "Caf\u{e9}"
+  :accented_apart => "CAFE\u{301}"
+}
+
+type Step =
+  | save_entry(Few, List<Spelling>)
+  | delete_entry(Few)
+  | rename_skill(Spelling, Spelling)
+  | copy_draft
+  | delete_draft
+  | hide(Few)
+  | group(Few, List<Few>)
+  | save_posting(Few, List<Spelling>)
+
+// Ids are as the page makes them: no two kinds of thing share one, and a new draft's is new.
+fn edit_for(step: Step, number: Int, draft: Draft) -> Edit {
+  match step {
+    :save_entry(id, skills) =>
+      :put_entry(job(id.name, "Jan 2020", skills: skills.map(it => "{spelled(it)}")))
+    :delete_entry(id) => :remove_entry(id.name)
+    :rename_skill(from, to) => :rename_skill(spelled(from), spelled(to))
+    :copy_draft => :add_draft(Draft { ..draft, id: "draft {number}" })
+    :delete_draft => :remove_draft(draft.id)
+    :hide(id) => :change_draft(draft.id, :hide(id.name))
+    :group(id, members) => {
+      group = Group {
+        id: "group {id.name}",
+        title: "Group",
+        members: members.map(it => "{it.name}"),
+      }
+
+      :change_draft(draft.id, :put_group(group))
+    }
+    :save_posting(id, skills) => {
+      requirements = [Requirement { skills: skills.map(it => "{spelled(it)}"), months: 12 }]
+      :put_posting(Posting { id: "posting {id.name}", title: "Posting", requirements })
+    }
+  }
+}
+
+// What can't be read back is replaced by the example at the next visit.
+test "after any run of edits, what's saved reads back, and each skill has one spelling" (
+  steps: List<Step>,
+) {
+  var workbook = Workbook()
+  for number, step in steps {
+    workbook.apply(edit_for(step, number, copy workbook.latest_draft()))
+    expect read_workbook(json.encode(workbook)) == workbook
+
+    asked = workbook.postings.flat_map(posting => posting.requirements[0].skills)
+    names = Set.of(workbook.skills() + asked)
+    expect names.size == Set.of((workbook.skills() + asked).map(it => unicode.name_key(it))).size
+  }
 }
