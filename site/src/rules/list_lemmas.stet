@@ -17,6 +17,7 @@ pub proof fn reordered_pieces<T: Exact, U: Exact>(a: [T], b: [T], piece: fn(T) -
   require is_permutation(a, b)
   claim is_permutation(a.flat_map(piece), b.flat_map(piece))
 
+  // An item's count is the sum of its counts in the pieces, and a sum ignores their order.
   prove every x in a.flat_map(piece) + b.flat_map(piece) {
     a.flat_map(piece).count_of(x) == b.flat_map(piece).count_of(x)
   } by {

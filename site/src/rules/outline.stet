@@ -78,7 +78,6 @@ fn arranged(entries: [Entry], draft: Draft) -> List<Item> {
 
   var items = singles(entries.filter(entry => draft.group_of(entry.id) is none))
   for index, group in draft.groups {
-    invariant every item in items { item.follows(draft, entries) }
     invariant every entry: Entry {
       items.flat_map(item => item.entries).count_of(entry)
         == if draft.group_of(entry.id) is some(at) and at >= index {

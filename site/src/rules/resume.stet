@@ -84,11 +84,6 @@ pub fn resume_for(history: [Entry], draft: Draft, now: Month) -> Resume {
 
   shown = draft.shown(history)
   items = outline(shown, draft)
-  proof permutation_map(
-    items.flat_map(item => item.entries),
-    shown,
-    entry => owed_to(entry, draft, now),
-  )
   Resume { sections: sections_for(items, draft, now), totals: totals_for(history, draft, now) }
 }
 
@@ -162,11 +157,6 @@ fn sections_for(items: [Item], draft: Draft, now: Month) -> List<Section> {
   }
 
   proof reordered_pieces(done, items, item => item.entries)
-  proof permutation_map(
-    done.flat_map(item => item.entries),
-    items.flat_map(item => item.entries),
-    entry => owed_to(entry, draft, now),
-  )
   sections
 }
 
