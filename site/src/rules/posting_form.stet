@@ -104,7 +104,7 @@ pub fn count_months(amount: Str, unit: Str) -> Int? {
     hundredths_asked(amount, unit) is some(asked) and (months - 1) * 100 < asked <= months * 100
   }
 
-  // Only a length that's too large to count is refused.
+  // A number with at most two decimals and a known unit is only refused if it's too large to count.
   claim if hundredths_asked(amount, unit) is some(asked) and 0 <= asked <= Int.max_value() {
     result is not none
   }

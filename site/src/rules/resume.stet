@@ -1,9 +1,13 @@
 // Writes out a draft's dated entries, and the totals that they support.
-import ./calendar { Month, Span, open_end }
+import ./calendar { Month, Span }
 import ./draft { DateStyle, Draft }
 import ./entry { Entry, full_time, skills_in, without_repeats }
 import ./list_lemmas { reordered_pieces }
 import ./outline { Item, outline }
+import ./resume_spec {
+  all_lines, are_totals_of, dates_owed, is_headed_by, owed_to, owed_under, said_in, total_owed,
+  writes,
+}
 import ./skills { skill_totals }
 import ./totals { total }
 
@@ -27,49 +31,10 @@ pub data Resume { sections: List<Section>, totals: List<Text> }
 
 pub const totals_heading = "Skills, in full-time equivalents"
 
-// What a line says about who did what, and when.
-spec data Said { title: List<u8>, dates: List<u8> }
-
-spec fn Line.said(self) -> Said { Said { title: @title, dates: @dates } }
-
-// A line stands for one entry, unless it's the heading over some.
-spec fn Line.entries_said(self) -> List<Said> {
-  if @members.is_empty() { [@said()] } else { @members.map(member => member.said()) }
-}
-
-spec fn all_lines(sections: [Section]) -> List<Line> { sections.flat_map(section => section.lines) }
-
-// What's to be said of an entry. It has its own dates, unless its group doesn't list any.
-spec fn owed_to(entry: Entry, draft: Draft, now: Month) -> Said {
-  is_dated = draft.heading_of(entry.id)?.lists_dates else true
-  Said {
-    title: if entry.place == "" { entry.title } else { "{entry.title}, {entry.place}" },
-    dates: if is_dated { dates_owed(entry.span, draft.date_style, now) } else { "" },
-  }
-}
-
-spec fn Line.writes(self, item: Item, draft: Draft, now: Month) -> Bool {
-  @entries_said() == item.entries.map(entry => owed_to(entry, draft, now)) and match item.group {
-    some(group) => not @members.is_empty()
-      and @title == group.title
-      and @dates == dates_owed(item.span, draft.date_style, now)
-    none => @members.is_empty()
-  }
-}
-
-spec fn dates_owed(span: Span, style: DateStyle, now: Month) -> List<u8> {
-  dates = match style {
-    :months => span.text()
-    :years => span.years_text()
-  }
-
-  if now < span.last < open_end { "{dates} (expected)" } else { dates }
-}
-
 pub fn resume_for(history: [Entry], draft: Draft, now: Month) -> Resume {
   // Each shown entry is written exactly once, with its own dates, and no other entry is written.
   claim is_permutation(
-    all_lines(result.sections).flat_map(line => line.entries_said()),
+    said_in(all_lines(result.sections)),
     history
       .filter(entry => not draft.hidden.has(entry.id))
       .map(entry => owed_to(entry, draft, now)),
@@ -77,24 +42,15 @@ pub fn resume_for(history: [Entry], draft: Draft, now: Month) -> Resume {
 
   // A group's heading is over its own entries, and is dated from their earliest to their latest.
   claim every line in all_lines(result.sections) {
-    any item in outline(draft.shown(history), draft) { line.writes(item, draft, now) }
+    any item in outline(draft.shown(history), draft) { writes(line, item, draft, now) }
   }
 
+  // Each skill that a shown entry has used has one total, which counts the shown entries alone.
   claim are_totals_of(result.totals, draft.shown(history), now)
 
   shown = draft.shown(history)
   items = outline(shown, draft)
   Resume { sections: sections_for(items, draft, now), totals: totals_for(history, draft, now) }
-}
-
-// Whether these lines give the total of each skill that the entries have used, and nothing else.
-spec fn are_totals_of(lines: [Text], entries: [Entry], now: Month) -> Bool {
-  used = skills_in(entries).filter(skill => total(entries, [skill], now).months > 0)
-  is_permutation(lines.map(line => line.bytes), used.map(skill => total_owed(entries, skill, now)))
-}
-
-spec fn total_owed(entries: [Entry], skill: Text, now: Month) -> [u8] {
-  "{skill}: {total(entries, [skill], now).full_time_text()}"
 }
 
 fn totals_for(history: [Entry], draft: Draft, now: Month) -> List<Text> {
@@ -121,21 +77,11 @@ fn totals_for(history: [Entry], draft: Draft, now: Month) -> List<Text> {
   lines
 }
 
-spec fn said_in(lines: [Line]) -> List<Said> { lines.flat_map(line => line.entries_said()) }
-
-spec fn owed_under(items: [Item], draft: Draft, now: Month) -> List<Said> {
-  items.flat_map(item => item.entries).map(entry => owed_to(entry, draft, now))
-}
-
-spec fn is_headed_by(item: Item, draft: Draft) -> Bool {
-  every entry in item.entries { item.group == draft.heading_of(entry.id) }
-}
-
 fn sections_for(items: [Item], draft: Draft, now: Month) -> List<Section> {
   proved require every item in items { is_headed_by(item, draft) }
   claim is_permutation(said_in(all_lines(result)), owed_under(items, draft, now))
   claim every line in all_lines(result) {
-    any item in items { line.writes(item, draft, now) }
+    any item in items { writes(line, item, draft, now) }
   }
 
   var sections = List<Section>()
@@ -147,7 +93,7 @@ fn sections_for(items: [Item], draft: Draft, now: Month) -> List<Section> {
     }
 
     invariant every line in all_lines(sections) {
-      any item in items { line.writes(item, draft, now) }
+      any item in items { writes(line, item, draft, now) }
     }
 
     chosen = items.filter(item => part_of(item) == part)
@@ -164,7 +110,7 @@ fn lines_for(items: [Item], draft: Draft, now: Month) -> List<Line> {
   proved require every item in items { is_headed_by(item, draft) }
   claim said_in(result) == owed_under(items, draft, now)
   claim every line in result {
-    any item in items { line.writes(item, draft, now) }
+    any item in items { writes(line, item, draft, now) }
   }
 
   items.map(item => line_for(item, draft, now))
@@ -177,7 +123,7 @@ fn part_of(item: Item) -> Part {
 
 fn line_for(item: Item, draft: Draft, now: Month) -> Line {
   proved require is_headed_by(item, draft)
-  claim result.writes(item, draft, now)
+  claim writes(result, item, draft, now)
 
   style = draft.date_style
   group = item.group else return entry_line(item.entries[0], style, now)

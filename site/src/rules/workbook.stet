@@ -83,6 +83,7 @@ spec fn counts_alike(a: Entry, b: Entry) -> Bool {
     and every at, stretch in a.stretches { stretch.span == b.stretches[at].span }
 }
 
+// A claim can't make a call that edits, so it calls this.
 fn changed(take draft: Draft, change: Change) -> Draft {
   draft.apply(change)
   draft

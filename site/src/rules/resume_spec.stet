@@ -1,0 +1,72 @@
+// What a résumé has to say, in the words that resume.stet's claims use. None of this is built, and
+// it's kept apart from that code so that one slip can't change both.
+import ./calendar { Month, Span, open_end }
+import ./draft { DateStyle, Draft }
+import ./entry { Entry, skills_in }
+import ./outline { Item }
+import ./resume { Line, Section }
+import ./totals { total }
+
+// What a line says about who did what, and when.
+pub spec data Said { title: List<u8>, dates: List<u8> }
+
+spec fn said(line: Line) -> Said { Said { title: line.title, dates: line.dates } }
+
+// A line stands for one entry, unless it's the heading over some.
+spec fn entries_said(line: Line) -> List<Said> {
+  if line.members.is_empty() { [said(line)] } else { line.members.map(member => said(member)) }
+}
+
+pub spec fn all_lines(sections: [Section]) -> List<Line> {
+  sections.flat_map(section => section.lines)
+}
+
+// What's to be said of an entry. It has its own dates, unless its group doesn't list any.
+pub spec fn owed_to(entry: Entry, draft: Draft, now: Month) -> Said {
+  is_dated = draft.heading_of(entry.id)?.lists_dates else true
+  Said {
+    title: if entry.place == "" { entry.title } else { "{entry.title}, {entry.place}" },
+    dates: if is_dated { dates_owed(entry.span, draft.date_style, now) } else { "" },
+  }
+}
+
+// Whether a line is an item's entry, or its group's heading with its entries below.
+pub spec fn writes(line: Line, item: Item, draft: Draft, now: Month) -> Bool {
+  is_headed = match item.group {
+    some(group) => not line.members.is_empty()
+      and line.title == group.title
+      and line.dates == dates_owed(item.span, draft.date_style, now)
+    none => line.members.is_empty()
+  }
+
+  is_headed and entries_said(line) == item.entries.map(entry => owed_to(entry, draft, now))
+}
+
+pub spec fn dates_owed(span: Span, style: DateStyle, now: Month) -> List<u8> {
+  dates = match style {
+    :months => span.text()
+    :years => span.years_text()
+  }
+
+  if now < span.last < open_end { "{dates} (expected)" } else { dates }
+}
+
+// Whether these lines give the total of each skill that the entries have used, and nothing else.
+pub spec fn are_totals_of(lines: [Text], entries: [Entry], now: Month) -> Bool {
+  used = skills_in(entries).filter(skill => total(entries, [skill], now).months > 0)
+  is_permutation(lines.map(line => line.bytes), used.map(skill => total_owed(entries, skill, now)))
+}
+
+pub spec fn total_owed(entries: [Entry], skill: Text, now: Month) -> [u8] {
+  "{skill}: {total(entries, [skill], now).full_time_text()}"
+}
+
+pub spec fn said_in(lines: [Line]) -> List<Said> { lines.flat_map(line => entries_said(line)) }
+
+pub spec fn owed_under(items: [Item], draft: Draft, now: Month) -> List<Said> {
+  items.flat_map(item => item.entries).map(entry => owed_to(entry, draft, now))
+}
+
+pub spec fn is_headed_by(item: Item, draft: Draft) -> Bool {
+  every entry in item.entries { item.group == draft.heading_of(entry.id) }
+}
