@@ -48,7 +48,9 @@ fn loads(entries: [Entry], skills: [Text], until: Int) -> Map<Int, Int> {
       for month in span.first..min(span.last + 1, until) { _ = used.add(month) }
     }
 
-    for month in used { found[month] = min((found.get(month) else 0) + entry.load, 100) }
+    for month in used {
+      found[month] = min((found.get(month) else 0) + entry.load, 100)
+    }
   }
 
   found
