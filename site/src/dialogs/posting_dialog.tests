@@ -1,4 +1,4 @@
-import test_tabs { css }
+import test_tabs { BrowserTab, css }
 import /site/src/rules/entry { Entry, Stretch }
 import /site/src/rules/samples { job, span }
 import /site/src/steps { fill_in, open_with, temping }
@@ -106,4 +106,20 @@ test "a range asks for its lower end" {
 test "'OR' in capitals offers a choice" {
   expect verdicts_on("3+ years of Python OR SQL")
     == ["Python or SQL: Met, 4 yr of the 3 yr asked for"]
+}
+
+fn new_requirement(skills: List<Text>) -> BrowserTab {
+  tab = open_with([job("Developer", "Jan 2020 to Dec 2023", skills: skills)])
+  tab.click("Posting")
+  tab.click("Add a posting")
+  fill_in(tab, [("Title", "Engineer"), ("Length 1", "3")])
+  tab
+}
+
+test "a posting that asks for Java isn't met by JavaScript" {
+  tab = new_requirement(["JavaScript"])
+  tab.type("Skills 1", "Java")
+  tab.press("enter")
+  tab.click("Save")
+  expect tab.texts(css(".requirement header > :not(svg)")) == ["Java", "3 yr short"]
 }
