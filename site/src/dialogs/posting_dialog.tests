@@ -123,3 +123,22 @@ test "a posting that asks for Java isn't met by JavaScript" {
   tab.click("Save")
   expect tab.texts(css(".requirement header > :not(svg)")) == ["Java", "3 yr short"]
 }
+
+const alike: List<Text> = ["JavaScript", "NoSQL", "SQL Server", "SQL", "Carpentry"]
+
+test "a requirement has the skill that was typed, however the field is left" {
+  typed = each("Java", "SQL", "R", "Server", "Carpentry")
+  tab = new_requirement(alike)
+  tab.type("Skills 1", typed)
+  tab.press(each("enter", "tab"))
+  tab.click("Save")
+  expect tab.texts(css(".requirement b")) == [typed]
+}
+
+test "a requirement's suggested skill can be picked" {
+  tab = new_requirement(alike)
+  tab.type("Skills 1", "carp")
+  for key in ["down", "enter"] { tab.press(key) }
+  tab.click("Save")
+  expect tab.texts(css(".requirement b")) == ["Carpentry"]
+}
