@@ -1,6 +1,7 @@
 // The form that adds or changes a posting.
 import icons { Icon }
 import text_search
+import unicode
 import widgets/combobox { MultiSelect, Option }
 import widgets/dialog
 import widgets/toasts
@@ -136,7 +137,7 @@ view Requirements(edit rows: List<RequirementForm>, wrong: Text?) {
 
 view SkillsField(label: Str, edit skills: List<Text>) {
   var typed = ""
-  live matches = current.skills.filter(skill => text_search.contains(skill, @typed))
+  live matches = suggestions(current.skills, unicode.trim(@typed))
 
   <div>
     <MultiSelect
@@ -149,6 +150,14 @@ view SkillsField(label: Str, edit skills: List<Text>) {
       on.change={@skills = value.map(option => option.value)}
     />
   </div>
+}
+
+// Enter picks the first of these, so that has to be the name that was typed.
+fn suggestions(skills: [Text], typed: Text) -> List<Text> {
+  matches = skills.filter(skill => text_search.contains(skill, typed))
+  if typed.is_empty() or matches.is_empty() { return matches }
+  first = matches.first_where(it => unicode.name_key(it) == unicode.name_key(typed)) else typed
+  [first] + matches.filter(skill => skill != first)
 }
 
 fn option_for(skill: Text) -> Option { Option { value: skill, label: skill } }
