@@ -63,3 +63,14 @@ test "no run of clicks and keys breaks the page" {
   set_time_limit(300s)
   open_tab("/").run_random_steps(150)
 }
+
+test "a form that was left open doesn't erase a skill that another tab has marked since" {
+  first = open_with([job("Tutor", "Jan 2020 to Dec 2020")])
+  second = open_tab("/")
+  first.click("Edit Tutor")
+  for target in ["Skills of Tutor", "Mark a skill"] { second.click(target) }
+  second.type("Skill", "French")
+  second.click("Save")
+  first.click("Save")
+  expect stored(first).skills() == ["French"]
+}
