@@ -1,0 +1,83 @@
+// What all the forms have in common. These tests open each on the example.
+import json
+import test_tabs { BrowserTab, css, open_tab }
+import /site/src/rules/draft { Group }
+import /site/src/rules/entry { Entry }
+import /site/src/rules/example { example }
+import /site/src/rules/posting { Posting }
+import /site/src/rules/workbook { Edit, Workbook }
+import /site/src/steps { pick, stored }
+
+with test_tabs
+
+type Form = entry | stretch | group | posting | draft_name | skill_name
+
+// Opens a form, and returns the label of its first field.
+fn open_form(tab: BrowserTab, form: Form) -> Text {
+  match form {
+    :entry => tab.click("Edit Data analyst")
+    :stretch => pick(tab, "Skills of Data analyst", "Mark a skill")
+    :group => tab.click("Edit group Freelance analyst")
+    :posting => pick(tab, "Posting", "Edit posting")
+    :draft_name => pick(tab, "This draft", "Rename…")
+    :skill_name => pick(tab, "Trace Mapping", "Rename Mapping")
+  }
+
+  match form {
+    :entry | :posting => "Title"
+    :stretch => "Skill"
+    :group => "Heading"
+    :draft_name | :skill_name => "Name"
+  }
+}
+
+// Saves an edit as another tab would.
+fn edit_elsewhere(tab: BrowserTab, wanted: Edit) -> Workbook {
+  var workbook = example()
+  workbook.apply(wanted)
+  tab.store(:local, "workbook", json.encode(workbook))
+  workbook
+}
+
+const analyst = example().entry("analyst") else panic("the example has no analyst")
+const freelance = example().latest_draft().groups[0]
+
+// Edits, each with the forms that it leaves out of date.
+const other_edits: List<(Edit, List<Form>)> = [
+  (:put_entry(Entry { ..analyst, load: 50 }), [:entry]),
+  (:remove_entry("analyst"), [:entry]),
+  (:remove_entry("survey"), [:group]),
+  (:rename_skill("Tableau", "Looker"), [:entry, :posting]),
+  (:put_posting(Posting { ..example().postings[0], counts_unpaid: true }), [:posting]),
+  (:change_draft("analyst-roles", :put_group(Group { ..freelance, lists_dates: true })), [:group]),
+  (:change_draft("analyst-roles", :rename("Second")), [:draft_name]),
+  (:change_draft("analyst-roles", :hide("analyst")), []),
+]
+
+test "a form asks before it's saved just when it would replace another tab's change" {
+  set_time_limit(120s)
+  form = Form.all[each(0..Form.all.size)]
+  (wanted, stale_forms) = other_edits[each(0..other_edits.size)]
+
+  // A skill can't be marked in an entry that's gone.
+  if form == :stretch and wanted == :remove_entry("analyst") { return }
+
+  tab = open_tab("/")
+  tab.type(open_form(tab, form), "Typed")
+  theirs = edit_elsewhere(tab, wanted)
+  tab.click("Save")
+  if stale_forms.has(form) {
+    expect stored(tab) == theirs
+    tab.click("Save anyway")
+    expect json.encode(stored(tab)).contains(`"Typed"`)
+  } else {
+    // Nothing is lost if it ends as it would have with the form opened afterward.
+    later = open_tab("/", browser: "later")
+    _ = edit_elsewhere(later, wanted)
+    later.type(open_form(later, form), "Typed")
+    later.click("Save")
+    expect stored(tab) == stored(later) and stored(tab) != theirs
+  }
+
+  expect tab.count(css("dialog")) == 0
+}
