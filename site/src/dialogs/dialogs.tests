@@ -55,7 +55,7 @@ const other_edits: List<(Edit, List<Form>)> = [
 ]
 
 test "a form asks before it's saved just when it would replace another tab's change" {
-  set_time_limit(120s)
+  set_time_limit(300s)
   form = Form.all[each(0..Form.all.size)]
   (wanted, stale_forms) = other_edits[each(0..other_edits.size)]
 

@@ -24,8 +24,7 @@ pub view EntryDialog(initial: EntryForm) {
       return
     }
 
-    saved.apply(:put_entry(entry))
-    modal.close()
+    modal.save(:put_entry(entry))
   }
 
   fn delete() {

@@ -20,8 +20,7 @@ pub view GroupDialog(draft: Draft, initial: Group) {
   }
 
   fn save() {
-    saved.apply(:change_draft(draft.id, :put_group(Group { ..@group, title: @title })))
-    modal.close()
+    modal.save(:change_draft(draft.id, :put_group(Group { ..@group, title: @title })))
   }
 
   fn ungroup() {

@@ -12,10 +12,10 @@ pub view DraftNameDialog(draft: Draft) {
 
   fn save(name: Str) {
     if @is_new {
-      saved.apply(:add_draft(Draft { ..draft, name }))
+      modal.save(:add_draft(Draft { ..draft, name }))
       current.choose_draft(draft.id)
     } else {
-      saved.apply(:change_draft(draft.id, :rename(name)))
+      modal.save(:change_draft(draft.id, :rename(name)))
     }
   }
 
@@ -31,13 +31,8 @@ view NameDialog(heading: Str, hint: Str, initial: Text, on.save: Text) {
   var typed = initial
   live name: Text = unicode.trim(@typed)
 
-  fn submit() {
-    on.save(@name)
-    modal.close()
-  }
-
   <dialog.Dialog aria-label={heading} on.close={modal.close()}>
-    <form on.submit={submit()}>
+    <form on.submit={on.save(@name)}>
       <h2>{heading}</h2>
       <label>"Name" <input autofocus autocomplete="off" value={edit @typed}/></label>
       <p class="muted">{hint}</p>
@@ -48,7 +43,7 @@ view NameDialog(heading: Str, hint: Str, initial: Text, on.save: Text) {
 
 pub view SkillNameDialog(skill: Text) {
   fn save(name: Text) {
-    saved.apply(:rename_skill(skill, name))
+    modal.save(:rename_skill(skill, name))
     if name != skill { current.toggle_trace(name) }
   }
 

@@ -19,7 +19,7 @@ pub view PostingDialog(posting: Posting) {
   var form = form_for(posting)
   var pasted = ""
   var problem: Problem? = none
-  live is_new = not saved.workbook.postings.any(other => other.id == posting.id)
+  live is_new = saved.workbook.posting(posting.id) is none
   live heading = if @is_new { "Add a posting" } else { "Edit posting" }
 
   fn save() {
@@ -29,9 +29,8 @@ pub view PostingDialog(posting: Posting) {
       return
     }
 
-    saved.apply(:put_posting(changed))
+    modal.save(:put_posting(changed))
     current.choose_posting(posting.id)
-    modal.close()
   }
 
   fn delete() {

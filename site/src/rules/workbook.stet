@@ -54,6 +54,10 @@ pub fn Workbook.entry(self, id: Str) -> read Entry? {
 
 pub fn Workbook.draft(self, id: Str) -> read Draft? { @drafts.first_where(draft => draft.id == id) }
 
+pub fn Workbook.posting(self, id: Str) -> read Posting? {
+  @postings.first_where(posting => posting.id == id)
+}
+
 pub fn Workbook.latest_draft(self) -> read Draft { @drafts[@drafts.size - 1] }
 
 // The skills in the history, in the order that they were first entered.
@@ -65,6 +69,18 @@ pub fn Workbook.skills(self) -> List<Text> {
   claim result.all_distinct(skill => skill)
 
   skills_in(@entries)
+}
+
+// Whether a form's edit would replace something that has changed since the form was filled from
+// `seen`. The other edits are made to whatever is there now.
+pub fn Workbook.has_outdated(self, wanted: Edit, seen: Workbook) -> Bool {
+  match wanted {
+    :put_entry(entry) => @entry(entry.id) != seen.entry(entry.id)
+    :put_posting(posting) => @posting(posting.id) != seen.posting(posting.id)
+    :change_draft(id, :put_group(_)) => @draft(id)?.groups != seen.draft(id)?.groups
+    :change_draft(id, :rename(_)) => @draft(id)?.name != seen.draft(id)?.name
+    else => false
+  }
 }
 
 spec fn Edit.replaces(self, id: Id) -> Bool {

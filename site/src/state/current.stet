@@ -17,7 +17,7 @@ live posting_id = storage.slot<Text>("posting", "", area: :session)
 
 pub live draft = saved.workbook.draft(@draft_id.value) else saved.workbook.latest_draft()
 
-pub live posting: Posting? = saved.workbook.postings.first_where(it => it.id == @posting_id.value)
+pub live posting: Posting? = saved.workbook.posting(@posting_id.value)
   else saved.workbook.postings.last()
 
 // The history, with any entry that's being dragged where the pointer has it.
