@@ -1,4 +1,4 @@
-import test_tabs { css }
+import test_tabs { css, open_tab }
 import ./steps { drawn_gaps, open_with, pick, stored, temping }
 
 with test_tabs
@@ -29,4 +29,16 @@ test "a draft can be copied, renamed and deleted, but not the last" {
   expect stored(tab).drafts.map(draft => draft.name) == ["General"]
   tab.click("This draft")
   expect tab.is_disabled("Delete draft")
+}
+
+test "a draft that's added in another tab doesn't take over this one's résumé" {
+  tab = open_with(temping)
+  for target in ["Hide Clinic", "Résumé"] { tab.click(target) }
+  other = open_tab("/")
+  other.click("New draft")
+  other.type("Name", "Everything")
+  other.click("Save")
+  tab.click("Copy")
+  copied = tab.copied() else panic("nothing was copied")
+  expect copied.contains("Depot") and not copied.contains("Clinic")
 }
