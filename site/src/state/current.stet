@@ -17,8 +17,8 @@ live posting_id = storage.slot<Text>("posting", "", area: :session)
 
 pub live draft = saved.workbook.draft(@draft_id.value) else saved.workbook.latest_draft()
 
-pub live posting: Posting? = saved.workbook.posting(@posting_id.value)
-  else saved.workbook.postings.last()
+pub live posting: Posting? =
+  saved.workbook.posting(@posting_id.value) else saved.workbook.postings.last()
 
 // The history, with any entry that's being dragged where the pointer has it.
 pub live entries = saved.workbook.entries.map(entry => {
