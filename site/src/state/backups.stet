@@ -5,6 +5,7 @@ import widgets/dialog
 import widgets/toasts
 import /site/src/rules/example { example }
 import /site/src/rules/workbook { Workbook, read_workbook }
+import ./current
 import ./saved
 
 pub fn download() {
@@ -25,7 +26,9 @@ pub action switch_to(workbook: Workbook) {
   skip if running
 
   has_own_work = saved.workbook != example() and saved.workbook != Workbook()
-  if not has_own_work or await confirm_loss() { saved.replace_all(workbook) }
+  if has_own_work and not await confirm_loss() { return }
+  saved.replace_all(workbook)
+  current.choose_draft(workbook.latest_draft().id)
 }
 
 fn confirm_loss() -> Bool {

@@ -20,6 +20,15 @@ pub live draft = saved.workbook.draft(@draft_id.value) else saved.workbook.lates
 pub live posting: Posting? =
   saved.workbook.posting(@posting_id.value) else saved.workbook.postings.last()
 
+// Whatever stands in for a missing choice becomes the choice, so that a newer one can't displace
+// it.
+task keep_to_what_is_showing {
+  restart on @draft.id, @posting?.id
+
+  choose_draft(@draft.id)
+  if @posting is some(posting) { choose_posting(posting.id) }
+}
+
 // The history, with any entry that's being dragged where the pointer has it.
 pub live entries = saved.workbook.entries.map(entry => {
   if dragging.preview is some(moved) and moved.id == entry.id { moved } else { entry }
