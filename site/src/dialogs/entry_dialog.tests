@@ -66,3 +66,11 @@ test "Escape asks before it loses a half-filled form" {
   tab.click("Discard")
   expect tab.count(css("dialog")) == 0 and captions(tab).is_empty()
 }
+
+test "a reload asks before it loses a half-filled form" {
+  tab = open_with([])
+  tab.click("Add entry")
+  tab.type("Title", "Tutor")
+  tab.reload()
+  expect tab.browser_messages() == ["Leave site?"]
+}

@@ -36,3 +36,13 @@ test "a group that lists its entries' dates shows the gap between them" {
   tab.click("Save")
   expect drawn_gaps(tab) == ["Gap: Apr 2020 – Aug 2020, 5 mo"]
 }
+
+test "Escape doesn't lose a group that's half made" {
+  tab = open_with(temping)
+  tab.click("Group")
+  tab.type("Heading", "Temping")
+  for title in ["Bakery", "Clinic"] { tab.click("Include {title}") }
+  tab.press("escape")
+  tab.click("Keep editing")
+  expect tab.value("Heading") == "Temping" and tab.is_checked("Include Clinic")
+}
