@@ -81,3 +81,28 @@ test "a form asks before it's saved just when it would replace another tab's cha
 
   expect tab.count(css("dialog")) == 0
 }
+
+test "leaving a form asks first, just when something has been typed in it" {
+  set_time_limit(120s)
+  form = Form.all[each(0..Form.all.size)]
+  tab = open_tab("/")
+  field = open_form(tab, form)
+  has_typed = each(true, false)
+  if has_typed { tab.type(field, "Typed") }
+  if each("escape", "reload") == "reload" {
+    tab.reload()
+    expect tab.browser_messages().has("Leave site?") == has_typed
+  } else {
+    tab.press("escape")
+    if has_typed {
+      tab.click("Keep editing")
+      expect tab.value(field) == "Typed"
+      tab.click("Save")
+    }
+
+    // Once the form is closed, there's nothing to lose.
+    expect tab.count(css("dialog")) == 0
+    tab.reload()
+    expect tab.browser_messages().is_empty()
+  }
+}
