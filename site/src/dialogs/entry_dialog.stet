@@ -1,6 +1,5 @@
 // The form that adds or changes an entry.
 import icons { Icon }
-import widgets/dialog
 import widgets/toasts
 import /site/src/icon_button { IconButton }
 import /site/src/rules/entry { Kind }
@@ -8,7 +7,7 @@ import /site/src/rules/entry_form { EntryForm, Problem, StretchForm }
 import /site/src/state/modal
 import /site/src/state/saved
 import /site/src/state/today
-import ./form_parts { Buttons, Field, Warning }
+import ./form_parts { Buttons, Field, FormDialog, Warning }
 import ./skill_field { SkillField }
 
 pub view EntryDialog(initial: EntryForm) {
@@ -33,7 +32,7 @@ pub view EntryDialog(initial: EntryForm) {
     modal.close()
   }
 
-  <dialog.Dialog aria-label={@heading} class="wide-dialog" on.close={modal.leave(@form != initial)}>
+  <FormDialog aria-label={@heading} class="wide-dialog" has_changes={@form != initial}>
     <form on.submit={save()} on.input={@problem = none}>
       <h2>{@heading}</h2>
       <Details form={edit @form} wrong={@problem?.field}/>
@@ -45,7 +44,7 @@ pub view EntryDialog(initial: EntryForm) {
         }
       </Buttons>
     </form>
-  </dialog.Dialog>
+  </FormDialog>
 }
 
 view Details(edit form: EntryForm, wrong: Text?) {

@@ -1,6 +1,19 @@
 // What the dialogs' forms have in common.
+import router
+import widgets/dialog
 import /site/src/rules/entry_form { Problem }
 import /site/src/state/modal
+
+// The dialog around a form. While the form has changes, only Cancel drops them without asking.
+pub view FormDialog(has_changes: Bool, children: view(), ...dialog.Dialog) {
+  task ask_before_a_reload {
+    run while has_changes
+
+    await router.ask_before_leaving(modal.discard_question)
+  }
+
+  <dialog.Dialog on.close={modal.leave(has_changes)} ...>children()</dialog.Dialog>
+}
 
 // A text field that a Problem can name. `wrong` is the field that the current one names.
 pub view Field(field: Str, wrong: Text?, edit text: Text, ...input) {

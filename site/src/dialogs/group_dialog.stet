@@ -1,12 +1,11 @@
 // The form that puts several entries under one heading.
 import unicode
-import widgets/dialog
 import /site/src/rules/draft { Draft, Group }
 import /site/src/rules/entry { Entry, Id }
 import /site/src/state/current
 import /site/src/state/modal
 import /site/src/state/saved
-import ./form_parts { Buttons }
+import ./form_parts { Buttons, FormDialog }
 
 pub view GroupDialog(draft: Draft, initial: Group) {
   var group = initial
@@ -28,7 +27,7 @@ pub view GroupDialog(draft: Draft, initial: Group) {
     modal.close()
   }
 
-  <dialog.Dialog aria-label={@heading} on.close={modal.close()}>
+  <FormDialog aria-label={@heading} has_changes={@group != initial}>
     <form on.submit={save()}>
       <h2>{@heading}</h2>
       <label>
@@ -59,7 +58,7 @@ pub view GroupDialog(draft: Draft, initial: Group) {
         }
       </Buttons>
     </form>
-  </dialog.Dialog>
+  </FormDialog>
 }
 
 fn note_on(entry: Entry, draft: Draft, group_id: Str) -> Text {

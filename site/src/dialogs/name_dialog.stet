@@ -1,11 +1,10 @@
 // Dialogs that ask for nothing but a name.
 import unicode
-import widgets/dialog
 import /site/src/rules/draft { Draft }
 import /site/src/state/current
 import /site/src/state/modal
 import /site/src/state/saved
-import ./form_parts { Buttons }
+import ./form_parts { Buttons, FormDialog }
 
 pub view DraftNameDialog(draft: Draft) {
   live is_new = saved.workbook.draft(draft.id) is none
@@ -31,14 +30,14 @@ view NameDialog(heading: Str, hint: Str, initial: Text, on.save: Text) {
   var typed = initial
   live name: Text = unicode.trim(@typed)
 
-  <dialog.Dialog aria-label={heading} on.close={modal.close()}>
+  <FormDialog aria-label={heading} has_changes={@typed != initial}>
     <form on.submit={on.save(@name)}>
       <h2>{heading}</h2>
       <label>"Name" <input autofocus autocomplete="off" value={edit @typed}/></label>
       <p class="muted">{hint}</p>
       <Buttons can_save={not @name.is_empty()}/>
     </form>
-  </dialog.Dialog>
+  </FormDialog>
 }
 
 pub view SkillNameDialog(skill: Text) {

@@ -3,7 +3,6 @@ import icons { Icon }
 import text_search
 import unicode
 import widgets/combobox { MultiSelect, Option }
-import widgets/dialog
 import widgets/toasts
 import /site/src/icon_button { IconButton }
 import /site/src/rules/entry_form { Problem }
@@ -13,7 +12,7 @@ import /site/src/rules/posting_text { find_requirements }
 import /site/src/state/current
 import /site/src/state/modal
 import /site/src/state/saved
-import ./form_parts { Buttons, Field, Warning }
+import ./form_parts { Buttons, Field, FormDialog, Warning }
 
 pub view PostingDialog(posting: Posting) {
   var form = form_for(posting)
@@ -39,10 +38,10 @@ pub view PostingDialog(posting: Posting) {
     modal.close()
   }
 
-  <dialog.Dialog
+  <FormDialog
     aria-label={@heading}
     class="wide-dialog"
-    on.close={modal.leave(@form != form_for(posting) or not @pasted.is_blank())}
+    has_changes={@form != form_for(posting) or not @pasted.is_blank()}
   >
     <form on.submit={save()} on.input={@problem = none}>
       <h2>{@heading}</h2>
@@ -65,7 +64,7 @@ pub view PostingDialog(posting: Posting) {
         }
       </Buttons>
     </form>
-  </dialog.Dialog>
+  </FormDialog>
 }
 
 view Finder(edit text: Text, edit rows: List<RequirementForm>) {

@@ -1,12 +1,11 @@
 // Asks which skill was used in a stretch that has just been drawn.
 import unicode
-import widgets/dialog
 import /site/src/rules/calendar { Span }
 import /site/src/rules/entry { Entry, Id }
 import /site/src/rules/reshape { with_stretch }
 import /site/src/state/modal
 import /site/src/state/saved
-import ./form_parts { Buttons }
+import ./form_parts { Buttons, FormDialog }
 import ./skill_field { SkillField }
 
 pub view StretchDialog(entry_id: Id, span: Span) {
@@ -19,7 +18,7 @@ pub view StretchDialog(entry_id: Id, span: Span) {
     modal.close()
   }
 
-  <dialog.Dialog aria-label="Mark a skill" on.close={modal.close()}>
+  <FormDialog aria-label="Mark a skill" has_changes={not @skill.is_empty()}>
     <form on.submit={save()}>
       <h2>"Mark a skill"</h2>
       <p class="muted">
@@ -32,5 +31,5 @@ pub view StretchDialog(entry_id: Id, span: Span) {
       <SkillField aria-label="Skill" placeholder="Which skill?" autofocus name={edit @typed}/>
       <Buttons can_save={@entry is not none and not @skill.is_empty()}/>
     </form>
-  </dialog.Dialog>
+  </FormDialog>
 }

@@ -51,12 +51,15 @@ fn confirm_replacing() -> Bool {
   )
 }
 
-// Escape or a stray click outside shouldn't lose a long form.
+pub const discard_question = "Discard what you've typed?"
+
+// Escape or a stray click outside shouldn't lose a form.
 pub action leave(has_changes: Bool) {
   skip if running
 
-  question = "Discard what you've typed?"
-  if not has_changes or await dialog.confirm(question, accept: "Discard", decline: "Keep editing") {
-    close()
-  }
+  if not has_changes or await confirm_discarding() { close() }
+}
+
+fn confirm_discarding() -> Bool {
+  await dialog.confirm(discard_question, accept: "Discard", decline: "Keep editing")
 }
