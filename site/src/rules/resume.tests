@@ -48,6 +48,12 @@ test "a group can list its entries' dates" {
     == ["Sep 2020 – Dec 2020", "Jan 2020 – Mar 2020"]
 }
 
+test "a group that lists no dates doesn't pass off a planned degree as one that she has" {
+  career = Group { id: "g", title: "Career", members: ["Secret", "MSc"] }
+  rows = resume_for(history, Draft { id: "d", name: "Draft", groups: [career] }, now).text().lines()
+  expect rows.has("Career | Jan 2021 – Present") and rows.has("  MSc (study) | Expected")
+}
+
 test "writing only years changes no total" {
   resume = resume_for(history, Draft { ..tidied, date_style: :years }, now)
   expect resume.sections.map(section => section.lines[0].dates)
