@@ -205,7 +205,12 @@ pub fn ModelDraft.resume_rows(self, history: [Entry]) -> List<Text> {
     if entry.kind != :job { notes.push(entry.kind.name.replace("_", " ")) }
     if entry.load < 100 { notes.push("part-time") }
     if notes.size > 0 { row.add(" ({notes.join(", ")})") }
-    if heading?.lists_dates else true { row.add(@resume_dates(entry.span.first, entry.span.last)) }
+    if heading?.lists_dates else true {
+      row.add(@resume_dates(entry.span.first, entry.span.last))
+    } else if now < entry.span.last < open_end {
+      row.add(" | Expected")
+    }
+
     rows.push(row)
   }
 

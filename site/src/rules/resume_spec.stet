@@ -21,13 +21,27 @@ pub spec fn all_lines(sections: [Section]) -> List<Line> {
   sections.flat_map(section => section.lines)
 }
 
-// What's to be said of an entry. It has its own dates, unless its group doesn't list any.
+// What's to be said of an entry. It has its own dates, unless its group doesn't list any. Even
+// then, it has to say if its end is only planned.
 pub spec fn owed_to(entry: Entry, draft: Draft, now: Month) -> Said {
   is_dated = draft.heading_of(entry.id)?.lists_dates else true
   Said {
     title: if entry.place == "" { entry.title } else { "{entry.title}, {entry.place}" },
-    dates: if is_dated { dates_owed(entry.span, draft.date_style, now) } else { "" },
+    dates: if is_dated {
+      dates_owed(entry.span, draft.date_style, now)
+    } else if now < entry.span.last < open_end {
+      "Expected"
+    } else {
+      ""
+    },
   }
+}
+
+// However a draft is arranged, a reader can tell what hasn't been finished from what has.
+pub proof fn a_planned_end_is_always_said(entry: Entry, draft: Draft, now: Month) {
+  require now < entry.span.last < open_end
+  claim owed_to(entry, draft, now).dates == "Expected"
+    or owed_to(entry, draft, now).dates.ends_with(" (expected)")
 }
 
 // Whether a line is an item's entry, or its group's heading with its entries below.
