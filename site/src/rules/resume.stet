@@ -17,7 +17,7 @@ pub table Part | heading: Str {
   projects     | "Projects and volunteering"
 }
 
-// `dates` is empty for a member of a group that doesn't list them.
+// In a group that doesn't list its members' dates, `dates` is empty or "Expected".
 pub data Line {
   title: Text,
   note: Text = "",
@@ -127,17 +127,26 @@ fn line_for(item: Item, draft: Draft, now: Month) -> Line {
 
   style = draft.date_style
   group = item.group else return entry_line(item.entries[0], style, now)
-  members = item.entries.map(entry => entry_line(entry, style, now))
   Line {
     title: group.title,
     dates: dates_text(item.span, style, now),
-    members: if group.lists_dates {
-      members
-    } else {
-      members.map(line => Line { ..line, dates: "" })
-    },
+    members: item.entries.map(entry => {
+      if group.lists_dates {
+        entry_line(entry, style, now)
+      } else {
+        undated_line(entry, style, now)
+      }
+    }),
   }
 }
+
+// The heading may say "Present", and then nothing else tells a reader that this isn't finished.
+fn undated_line(entry: Entry, style: DateStyle, now: Month) -> Line {
+  dates = if ends_later(entry.span, now) { "Expected" } else { "" }
+  Line { ..entry_line(entry, style, now), dates }
+}
+
+fn ends_later(span: Span, now: Month) -> Bool { span.last > now and not span.is_ongoing() }
 
 fn entry_line(entry: Entry, style: DateStyle, now: Month) -> Line {
   begun = entry.stretches.filter(stretch => stretch.span.first <= now)
@@ -161,7 +170,7 @@ fn dates_text(span: Span, style: DateStyle, now: Month) -> Text {
   claim result == dates_owed(span, style, now)
 
   dates = if style == :years { span.years_text() } else { span.text() }
-  if span.last > now and not span.is_ongoing() { "{dates} (expected)" } else { dates }
+  if ends_later(span, now) { "{dates} (expected)" } else { dates }
 }
 
 pub fn Line.skills_text(self) -> Text { @skills.join(", ") }
