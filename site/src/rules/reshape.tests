@@ -63,3 +63,9 @@ test "no run of drags puts a skill outside its entry" (
     expect entry.stretches.all(stretch => entry.span.contains(stretch.span))
   }
 }
+
+test "a skill in a fixed-term contract can be lengthened to this month, and no further" {
+  contract =
+    with_stretch(job("Contract", "Jan 2026 to Dec 2028"), "SQL", span("Jan 2026 to Dec 2026"))
+  expect dates(reshape_stretch(contract, 0, :end, 1, now))[1] == "Jan 2026 – Jan 2027"
+}
