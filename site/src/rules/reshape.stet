@@ -10,6 +10,9 @@ const whole_calendar = Span { first: 0, last: open_end }
 
 // Moves one end of a span, which stops at the other end and at the edge of `room`.
 fn resized(span: Span, grip: Grip, by: Int, room: Span, now: Month) -> Span {
+  // Pulling an end back never adds a month, to an entry or to a skill.
+  claim if grip == :end and by < 0 { result.last <= span.last }
+
   shown_last = min(last_drawn(span, now), open_end - 1)
   if grip != :end {
     return Span { ..span, first: (span.first + by).clamp(room.first, shown_last) }
@@ -54,7 +57,25 @@ fn with_dates(entry: Entry, span: Span) -> Entry {
 }
 
 pub fn reshape_stretch(entry: Entry, index: Size, grip: Grip, by: Int, now: Month) -> Entry {
-  claim result.span == entry.span
+  require index < entry.stretches.size
+  spec before = entry.stretches[index].span
+
+  // Nothing changes but that stretch's dates.
+  claim result.span == entry.span and result.stretches.size == entry.stretches.size
+  claim every at, stretch in result.stretches {
+    stretch.skill == entry.stretches[at].skill and (at == index or stretch == entry.stretches[at])
+  }
+
+  // No end goes further than it was dragged, except to or from "present".
+  claim (result.stretches[index].span.first - before.first).abs() <= by.abs()
+  claim (result.stretches[index].span.last - before.last).abs() <= by.abs()
+    or before.is_ongoing()
+    or result.stretches[index].span.is_ongoing()
+
+  // In an entry with an end, a held end goes just where it's dragged, if there's room.
+  claim if grip == :end and not entry.span.is_ongoing() {
+    result.stretches[index].span.last == (before.last + by).clamp(before.first, entry.span.last)
+  }
 
   if by == 0 { return entry }
   var stretches = entry.stretches
