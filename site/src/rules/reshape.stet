@@ -20,8 +20,9 @@ fn resized(span: Span, grip: Grip, by: Int, room: Span, now: Month) -> Span {
 
   last = (shown_last + by).clamp(span.first, open_end - 1)
 
-  // An end that's pulled up to this month means "present". One that was planned stays a date.
-  is_ongoing = shown_last <= now <= last
+  // An end that's pulled up to this month means "present". One that was planned stays a date, as
+  // does that of a skill whose entry has an end.
+  is_ongoing = room.is_ongoing() and shown_last <= now <= last and (by > 0 or span.is_ongoing())
   Span { ..span, last: min(if is_ongoing { open_end } else { last }, room.last) }
 }
 
