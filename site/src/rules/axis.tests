@@ -1,3 +1,4 @@
+import ./reshape { with_stretch }
 import ./samples { job, month, span }
 
 const now = month("Mar 2027")
@@ -17,4 +18,9 @@ test "the axis reaches a planned end, but not an open one" {
 
 test "the axis stops where the calendar does" {
   expect axis_for([], now, extra_years: 500).span.first == 0
+}
+
+test "the axis reaches a skill that's planned within an ongoing job" {
+  entry = with_stretch(job("Depot", "Jan 2021 to present"), "Rust", span("Jan 2029 to Jun 2029"))
+  expect axis_for([entry], now).span == span("Jan 2020 to Dec 2029")
 }
