@@ -7,7 +7,14 @@ const least_years = 8
 pub data Axis { span: Span, now: Month }
 
 // Whole years, with room for every entry and for this month, and `extra_years` more before them.
-pub fn axis_for(entries: [Entry], now: Month, extra_years: Int = 0) -> Axis {
+pub fn axis_for(entries: [Entry], now: Month, extra_years: Size = 0) -> Axis {
+  // Both ends of every bar are on it, whether that's an entry's or a skill's.
+  claim result.span.has(now)
+  claim every entry in entries {
+    has_room(result.span, entry.span)
+      and every stretch in entry.stretches { has_room(result.span, stretch.span) }
+  }
+
   var first: Int = now - (least_years - 1) * 12, last = now
   for entry in entries {
     first = min(first, entry.span.first)
@@ -16,6 +23,10 @@ pub fn axis_for(entries: [Entry], now: Month, extra_years: Int = 0) -> Axis {
 
   span = Span { first: (first - extra_years * 12).clamp(0, now), last }
   Axis { span: span.whole_years(), now }
+}
+
+spec fn has_room(axis: Span, bar: Span) -> Bool {
+  axis.has(bar.first) and (bar.is_ongoing() or axis.has(bar.last))
 }
 
 // An ongoing span is drawn as far as this month.

@@ -41,7 +41,7 @@ pub live reading = gaps.read(@entries, @draft, today.month)
 pub live skills = saved.workbook.skills()
 pub live totals = skill_totals(@entries, @draft, @skills, today.month)
 
-var extra_years = 0
+var extra_years: Size = 0
 
 // The axis keeps still during a drag.
 pub live axis = axis_for(saved.workbook.entries, today.month, extra_years: @extra_years)
