@@ -15,10 +15,15 @@ pub fn axis_for(entries: [Entry], now: Month, extra_years: Size = 0) -> Axis {
       and every stretch in entry.stretches { has_room(result.span, stretch.span) }
   }
 
+  // An ongoing entry may have a skill that's planned for later.
+  bars = entries.flat_map(entry => [entry.span] + entry.stretches.map(stretch => stretch.span))
   var first: Int = now - (least_years - 1) * 12, last = now
-  for entry in entries {
-    first = min(first, entry.span.first)
-    last = max(last, last_drawn(entry.span, now))
+  for at, bar in bars {
+    invariant now <= last
+    invariant every done in bars[..at] { first <= done.first and last_drawn(done, now) <= last }
+
+    first = min(first, bar.first)
+    last = max(last, last_drawn(bar, now))
   }
 
   span = Span { first: (first - extra_years * 12).clamp(0, now), last }
