@@ -76,3 +76,12 @@ test "a trace is never drawn above full time, and leaves out what's hidden" {
   tab.click("Hide Data analyst")
   expect tab.name_of(css(".level")) == "Apr 2022 – Aug 2023: 60%"
 }
+
+test "the keyboard can read a trace's months and loads" {
+  tab = open_tab("/")
+  tab.click("Trace Tableau")
+  tab.focus("Stop tracing")
+  for _ in 0..2 { tab.press("tab") }
+  wait(1s)
+  expect tab.texts(css("[role=tooltip]")) == ["Mar 2023 – Aug 2023: 140%, counted as 100%"]
+}
