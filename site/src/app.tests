@@ -74,3 +74,15 @@ test "a form that was left open doesn't erase a skill that another tab has marke
   first.click("Save")
   expect stored(first).skills() == ["French"]
 }
+
+test "whatever has a tooltip can take the focus, unless it's written out elsewhere" {
+  tab = open_tab("/")
+  for target in ["Trace SQL", "Skills of Data analyst"] { tab.click(target) }
+  for topic in ["Skills", "Gaps", "Posting", "Résumé"] {
+    tab.click(topic)
+
+    // A stripe's dates are in its opened entry, and the reader's gaps are under Gaps.
+    expect tab.count(css("[data-tip]"))
+      == tab.count(css("[data-tip]:is(button, [tabindex='0'], .stripe, .reader *)"))
+  }
+}
