@@ -26,6 +26,7 @@ pub view TraceLane(skill: Text) {
           span={level.span}
           class="level"
           role="img"
+          tabindex="0"
           aria-label={describe(level)}
           data-tip={describe(level)}
         >
