@@ -142,3 +142,8 @@ test "a requirement's suggested skill can be picked" {
   tab.click("Save")
   expect tab.texts(css(".requirement b")) == ["Carpentry"]
 }
+
+test "a number that's spelled in two words is read whole" {
+  expect verdicts_on("twenty four months of Python")
+    == ["Python: 1 yr short, 1 yr of the 2 yr asked for"]
+}
