@@ -274,3 +274,29 @@ test "capitals change nothing but how a new skill is spelled" (items: List<Item>
     expect found_in(changed).map(wanted => wanted.lower_ascii()) == expected
   }
 }
+
+const small_numbers = """
+  one two three four five six seven eight nine ten eleven twelve thirteen fourteen fifteen sixteen
+  seventeen eighteen nineteen
+  """.words()
+  .list()
+
+fn spelled(number: Int, joint: Str) -> Text {
+  if number < 20 { return small_numbers[number - 1] }
+  ten = ["Twenty", "Thirty", "Forty", "Fifty", "Sixty", "Seventy", "Eighty", "Ninety"][number / 10
+    - 2]
+  if number % 10 == 0 { ten } else { "{ten}{joint}{small_numbers[number % 10 - 1]}" }
+}
+
+test "a number under 100 reads the same in words as in digits" {
+  joint = each(" ", "-")
+  for number in 1..99 {
+    (low, high) = (spelled(number, joint), spelled(number + 1, joint))
+    for amount in [low, "{low}+", "{low} ({number})", "{low} to {high}", "{low} - {high}"] {
+      expect found_in("{amount} months of SQL") == ["{number} SQL"]
+      expect found_in("R (1 year), Tableau ({amount} months)") == ["12 R", "{number} Tableau"]
+    }
+
+    expect found_in("{high} months of SQL") == ["{number + 1} SQL"]
+  }
+}
