@@ -1,8 +1,6 @@
 // Finds the lengths of time among a posting's words.
 import ./posting_form { count_months, unit_months }
-import ./posting_words { marks }
-
-const number_words = "one two three four five six seven eight nine ten".words().list()
+import ./posting_words { marks, spelled_number }
 
 // A length such as "3+ years", and where its words are. It may be 0, as in "0-2 years".
 pub data Mention { months: Int, start: Size, end: Size }
@@ -44,7 +42,7 @@ fn amount_start(words: [Text], unit_at: Size) -> Size {
     [.., _, "to" | "–", _] | [.., _, "or", "more"] => 3
     [.., _, "+"] => 2
     [.., spelled, digits]
-      if number_words.has(spelled) and least_amount(spelled) == least_amount(digits) => 2
+      if spelled_number(spelled) is not none and least_amount(spelled) == least_amount(digits) => 2
     else => 1
   }
 
@@ -71,5 +69,5 @@ fn is_less(low: Str, high: Str) -> Bool {
 // "3-5", "3+" and "three" all ask for at least 3.
 fn least_amount(word: Str) -> Text {
   least = word.replace("–", "-").replace("+", "").cut('-').0.lower_ascii()
-  if number_words.find(least) is some(index) { "{index + 1}" } else { least }
+  if (spelled_number(word) else spelled_number(least)) is some(number) { "{number}" } else { least }
 }

@@ -37,10 +37,35 @@ pub fn words_of(clause: Str) -> List<Text> {
   for dash in [" -", "- "] { spaced = spaced.replace(dash, " - ") }
   for mark in ["*", "’ ", "' ", "!"] { spaced = spaced.replace(mark, " ") }
 
-  spaced.words()
-    .list()
-    .map(word => usual_spelling(word.strip_suffix(".") else word))
-    .filter(word => not word.is_empty())
+  var words = List<Text>()
+  for written in spaced.words() {
+    word = usual_spelling(written.strip_suffix(".") else written)
+
+    // "Twenty four" is one number, and so one word.
+    if edit words.last() is some(last) and spelled_number("{last}-{word}") is not none {
+      last.add("-{word}")
+    } else if not word.is_empty() {
+      words.push(word)
+    }
+  }
+
+  words
+}
+
+const ones = "one two three four five six seven eight nine".words().list()
+const teens = "ten eleven twelve thirteen fourteen fifteen sixteen seventeen eighteen nineteen"
+  .words()
+  .list()
+const tens = "twenty thirty forty fifty sixty seventy eighty ninety".words().list()
+
+// Reads "three", "twelve+" or "twenty-four".
+pub fn spelled_number(word: Str) -> Int? {
+  name = (word.strip_suffix("+") else word).lower_ascii()
+  if ones.find(name) is some(at) { return at + 1 }
+  if teens.find(name) is some(at) { return at + 10 }
+  (ten, rest) = name.cut('-')
+  whole_tens = (try tens.find(ten) + 2) * 10
+  if rest is some(one) { whole_tens + try ones.find(one) + 1 } else { whole_tens }
 }
 
 // The words that join skills get one spelling here, so that they can be compared as they are.
