@@ -147,3 +147,8 @@ test "a number that's spelled in two words is read whole" {
   expect verdicts_on("twenty four months of Python")
     == ["Python: 1 yr short, 1 yr of the 2 yr asked for"]
 }
+
+test "a long dash, or a bullet with no space after it, loses no requirement" {
+  expect verdicts_on(each("Python – 3 years", "-3 years of Python", "3 — 5 years of Python"))
+    == ["Python: 2 yr short, 1 yr of the 3 yr asked for"]
+}
