@@ -300,3 +300,18 @@ test "a number under 100 reads the same in words as in digits" {
     expect found_in("{high} months of SQL") == ["{number + 1} SQL"]
   }
 }
+
+test "a long dash reads as a hyphen does" (items: List<Item>) {
+  others: List<Text> = ["Rust - 3 years", "Java 8 - 3 years", "Go (2 -4 years)", "Go (2- 4 years)"]
+  text = (items.map(item => item.text()) + others).join("\n")
+  for dash in ["–", "—"] { expect found_in(text.replace("-", dash)) == found_in(text) }
+}
+
+test "a bullet is no part of its item, with or without a space" (items: List<Item>) {
+  for bullet in ["-", "–", "—", "*", "•", "·", "●", "▪", "◦"] {
+    for space in ["", " "] {
+      text = items.map(item => "{bullet}{space}{item.text()}").join("\n")
+      expect found_in(text) == asked_by(items)
+    }
+  }
+}
