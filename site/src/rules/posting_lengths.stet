@@ -39,7 +39,7 @@ fn amount_start(words: [Text], unit_at: Size) -> Size {
   require 1 <= unit_at <= words.size
 
   back = match words[..unit_at] {
-    [.., _, "to" | "–", _] | [.., _, "or", "more"] => 3
+    [.., _, "to", _] | [.., _, "or", "more"] => 3
     [.., _, "+"] => 2
     [.., spelled, digits]
       if spelled_number(spelled) is not none and least_amount(spelled) == least_amount(digits) => 2
@@ -68,6 +68,8 @@ fn is_less(low: Str, high: Str) -> Bool {
 
 // "3-5", "3+" and "three" all ask for at least 3.
 fn least_amount(word: Str) -> Text {
-  least = word.replace("–", "-").replace("+", "").cut('-').0.lower_ascii()
-  if (spelled_number(word) else spelled_number(least)) is some(number) { "{number}" } else { least }
+  // A hyphen may be within a number, as in "twenty-four", but a long dash never is.
+  low = word.replace("—", "–").cut_text("–").0
+  least = low.replace("+", "").cut('-').0
+  if (spelled_number(low) else spelled_number(least)) is some(number) { "{number}" } else { least }
 }

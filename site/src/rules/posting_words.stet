@@ -31,10 +31,10 @@ fn ends_sentence(word: Str, next: Str) -> Bool {
 // A comma or one of `marks` is a word of its own, and a bullet counts as a comma. Other marks are
 // dropped, except inside names such as C++ and .NET.
 pub fn words_of(clause: Str) -> List<Text> {
-  var spaced = Text(clause)
-  for comma in [",", "•", " | "] { spaced = spaced.replace(comma, " , ") }
+  var spaced = " {clause}"
+  for comma in [",", "•", "·", "●", "▪", "◦", " | "] { spaced = spaced.replace(comma, " , ") }
   for mark in ["(", ")", ":"] { spaced = spaced.replace(mark, " {mark} ") }
-  for dash in [" -", "- "] { spaced = spaced.replace(dash, " - ") }
+  for dash in ["-", "–", "—"] { spaced = spaced.replace(" {dash}", " - ").replace("{dash} ", " - ") }
   for mark in ["*", "’ ", "' ", "!"] { spaced = spaced.replace(mark, " ") }
 
   var words = List<Text>()
