@@ -152,3 +152,11 @@ test "a long dash, or a bullet with no space after it, loses no requirement" {
   expect verdicts_on(each("Python – 3 years", "-3 years of Python", "3 — 5 years of Python"))
     == ["Python: 2 yr short, 1 yr of the 3 yr asked for"]
 }
+
+test "a list with dashes, or with no marks at all, gives each skill its own length" {
+  text = each("Python - 3 years, SQL - 5 years", "Python for 3 years and SQL for 5 years")
+  expect verdicts_on(text) == [
+    "Python: 2 yr short, 1 yr of the 3 yr asked for",
+    "SQL: 1 yr short, 4 yr of the 5 yr asked for",
+  ]
+}
