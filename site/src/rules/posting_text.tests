@@ -152,7 +152,15 @@ type Wording =
   | to
   | between
 
-type Layout = of_skill | bare | experience_with | brackets | colon | colon_experience | colon_remark
+type Layout =
+  | of_skill
+  | bare
+  | experience_with
+  | brackets
+  | colon
+  | colon_experience
+  | colon_remark
+  | dash
 
 data Item { subject: Subject, count: Count, wording: Wording, layout: Layout }
 
@@ -183,6 +191,9 @@ fn Item.text(self) -> Text {
     :colon => "{skill}: {length}"
     :colon_experience => "{skill}: {length} of experience"
     :colon_remark => "{skill}: {length} (required)"
+    // "One - 3 years" is a range, as README.md says of "Python 3 - 5 years".
+    :dash if @subject == :number => "{skill}: {length}"
+    :dash => "{skill} - {length}"
   }
 }
 
@@ -206,7 +217,7 @@ test "each skill gets its own length, however the forms are mixed" (items: List<
 }
 
 test "a list of skills that each come before their length needs no commas" (items: List<Item>) {
-  listed = items.filter(item => item.layout is :brackets | :colon)
+  listed = items.filter(item => item.layout is :brackets | :colon | :dash)
   for separator in [" and ", " or "] {
     expect found_in(listed.map(item => item.text()).join(separator)) == asked_by(listed)
   }
@@ -215,6 +226,23 @@ test "a list of skills that each come before their length needs no commas" (item
     alike = items.map(item => Item { ..item, layout })
     expect found_in(alike.map(item => item.text()).join(" ")) == asked_by(alike)
   }
+}
+
+test "a list in which every skill comes first needs no mark before its lengths" (
+  items: List<Item>,
+) {
+  for joint in [" ", " for "] {
+    for separator in separators + [" and "] {
+      text = items.map(item => "{item.subject.written}{joint}{item.length().0}").join(separator)
+      expect found_in(text) == asked_by(items)
+    }
+  }
+}
+
+test "a dash between items gives no length to the words before it" {
+  expect found_in("Analyst - 3 years of SQL - 5 years of experience - 1 year of R")
+    == ["36 SQL", "60 Any experience", "12 R"]
+  expect found_in("An analyst with 3 years, ideally in Python") == ["36 Python"]
 }
 
 test "a long list keeps each length with its skill" {
