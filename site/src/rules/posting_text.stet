@@ -40,12 +40,17 @@ fn requirements_in(words: [Text], known_skills: [Text]) -> List<Requirement> {
   mentions = mentions_in(words)
   var found = List<Requirement>()
 
+  // In "Python 3 years, SQL 5 years", only the list's end shows that the skills come first.
+  ends_in_length = mentions.size > 1
+    and words_after(words, mentions, mentions.size - 1).all(word => marks.has(word))
+
   // The words before this length that the last one left for it.
   var before: [Text] = words[..(mentions.first()?.start else 0)]
   for index, mention in mentions {
     after = words_after(words, mentions, index)
     var choices = List<List<Text>>()
-    if follows_its_skill(before, after, known_skills) {
+    if follows_its_skill(before, after, known_skills)
+        or ends_in_length and ends_an_item(before, after, known_skills) {
       choices = choices_in(label_in(before, is_in_list: mentions.size > 1), known_skills)
       before = past_remark(after)
     } else {
@@ -73,17 +78,26 @@ fn words_after(words: [Text], mentions: [Mention], index: Size) -> [Text] {
 // True of "Python (3 years)" and "Python: 3 years", but not of "Backend: 3 years of Python".
 fn follows_its_skill(before: [Text], after: [Text], known_skills: [Text]) -> Bool {
   opener_in(before) is not none
-    and not choices_in(label_in(before, is_in_list: true), known_skills).is_empty()
+    and has_label(before, known_skills)
     and skills_in(rest_of_item(after), known_skills).is_empty()
 }
 
-// Where the bracket or the colon is, if these words end as "Python (" or "Python: at least" do.
-fn opener_in(words: [Text]) -> Size? {
-  at = try words.find_last_where(word => word != "-" and not is_filler(word))
-  if words[at] is "(" | ":" { at } else { none }
+// True of "Python for 3 years", if nothing or another item comes next.
+fn ends_an_item(before: [Text], after: [Text], known_skills: [Text]) -> Bool {
+  has_label(before, known_skills) and (after.is_empty() or is_separator(after[0]))
 }
 
-// The skills that a bracket or a colon follows, without any heading before them. In a list of
+fn has_label(before: [Text], known_skills: [Text]) -> Bool {
+  not choices_in(label_in(before, is_in_list: true), known_skills).is_empty()
+}
+
+// Where the bracket, colon or dash is, if these words end as "Python (" or "Python: at least" do.
+fn opener_in(words: [Text]) -> Size? {
+  at = try words.find_last_where(word => word != "-" and not is_filler(word))
+  if words[at] is "(" | ":" { at } else { at + try words[at..].find("-") }
+}
+
+// The skills that come before a length, without any heading before them. In a list of
 // lengths a comma starts a new item, unless it's within one such as "Python, R or Julia".
 fn label_in(before: [Text], is_in_list: Bool) -> [Text] {
   last = before.find_last_where(word => not marks.has(word) and not is_filler(word)) else return []
