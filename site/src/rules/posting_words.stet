@@ -34,7 +34,10 @@ pub fn words_of(clause: Str) -> List<Text> {
   var spaced = " {clause}"
   for comma in [",", "•", "·", "●", "▪", "◦", " | "] { spaced = spaced.replace(comma, " , ") }
   for mark in ["(", ")", ":"] { spaced = spaced.replace(mark, " {mark} ") }
-  for dash in ["-", "–", "—"] { spaced = spaced.replace(" {dash}", " - ").replace("{dash} ", " - ") }
+  for dash in ["-", "–", "—"] {
+    spaced = spaced.replace(" {dash}", " - ").replace("{dash} ", " - ")
+  }
+
   for mark in ["*", "’ ", "' ", "!"] { spaced = spaced.replace(mark, " ") }
 
   var words = List<Text>()
@@ -53,9 +56,10 @@ pub fn words_of(clause: Str) -> List<Text> {
 }
 
 const ones = "one two three four five six seven eight nine".words().list()
-const teens = "ten eleven twelve thirteen fourteen fifteen sixteen seventeen eighteen nineteen"
-  .words()
-  .list()
+
+const teens =
+  "ten eleven twelve thirteen fourteen fifteen sixteen seventeen eighteen nineteen".words().list()
+
 const tens = "twenty thirty forty fifty sixty seventy eighty ninety".words().list()
 
 // Reads "three", "twelve+" or "twenty-four".

@@ -20,8 +20,7 @@ pub live draft = saved.workbook.draft(@draft_id.value) else saved.workbook.lates
 pub live posting: Posting? =
   saved.workbook.posting(@posting_id.value) else saved.workbook.postings.last()
 
-// Whatever stands in for a missing choice becomes the choice, so that a newer one can't displace
-// it.
+// What stands in for a missing choice becomes the choice, so that a newer one can't displace it.
 task keep_to_what_is_showing {
   restart on @draft.id, @posting?.id
 
