@@ -77,6 +77,17 @@ pub fn Draft.apply(edit self, change: Change) {
     }
   }
 
+  // Every other entry of another group stays under its heading.
+  claim if change is :put_group(saved) {
+    every before in old @groups {
+      every id in before.members {
+        before.id == saved.id or saved.members.has(id) or any group in @groups {
+          group.id == before.id and group.title == before.title and group.members.has(id)
+        }
+      }
+    }
+  }
+
   claim if change is :ungroup(id) { @groups == (old @groups).filter(group => group.id != id) }
   claim @date_style == if change is :write_dates_in(style) { style } else { old @date_style }
   claim @id == old @id

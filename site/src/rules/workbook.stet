@@ -122,6 +122,17 @@ pub fn Workbook.apply(edit self, wanted: Edit) {
 
   claim if wanted is :remove_entry(id) { @entries == (old @entries).filter(it => it.id != id) }
 
+  // Only a new entry adds one. A second copy of a part-time job would double its totals.
+  spec is_new = wanted is :put_entry(entry) and not (old @entries).any(it => it.id == entry.id)
+  claim wanted is :remove_entry(_)
+    or @entries.size == old @entries.size + if is_new { 1 } else { 0 }
+
+  // Adding or deleting a draft leaves the others as they were.
+  claim if wanted is :add_draft(draft) { @drafts == old @drafts + [draft] }
+  claim if wanted is :remove_draft(id) {
+    every draft in old @drafts { draft.id == id or @drafts.has(draft) }
+  }
+
   // A change to a draft is made to that draft, and to no other.
   claim if wanted is :change_draft(id, change) {
     @drafts == match (old @drafts).find_where(draft => draft.id == id) {
