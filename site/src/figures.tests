@@ -31,6 +31,7 @@ const first_posting = Posting {
     Requirement { skills: ["sql"], months: 1 },
     Requirement { skills: ["sql"], months: 9 },
     Requirement { skills: ["python", "excel"], months: 6 },
+    Requirement { skills: ["python", "excel"], months: 14 },
     Requirement { skills: [], months: 18 },
   ],
 }
@@ -125,6 +126,7 @@ fn Desk.compare_with(self, tab: BrowserTab) {
   tab.click("Posting")
   expect tab.texts(css(".requirement strong")) == draft.verdicts(history, @posting)
   expect tab.texts(css(".credit")) == draft.credits(history, @posting)
+  expect tab.texts(css(".combined")) == draft.combined(history, @posting)
   expect tab.texts(css(".prospect")) == draft.prospects(history, @posting)
 
   tab.click("Résumé")

@@ -141,6 +141,26 @@ pub fn ModelDraft.credits(self, history: [Entry], posting: Posting) -> List<Text
   })
 }
 
+// What's said under each requirement that's met, though none of its skills would meet it alone.
+pub fn ModelDraft.combined(self, history: [Entry], posting: Posting) -> List<Text> {
+  var found = List<Text>()
+  for wanted in posting.requirements {
+    var longest = "", most = -1
+    for skill in wanted.skills {
+      months = credited(posting, Requirement { ..wanted, skills: [skill] }, @shown(history), now)
+      if months > most { (longest, most) = (skill, months) }
+    }
+
+    if 0 <= most < wanted.months <= credited(posting, wanted, @shown(history), now) {
+      found.push(
+        "Met only by adding these together. The longest alone is {longest}, {length(most)}."
+      )
+    }
+  }
+
+  found
+}
+
 pub fn ModelDraft.prospects(self, history: [Entry], posting: Posting) -> List<Text> {
   shown = @shown(history)
   var found = List<Text>()

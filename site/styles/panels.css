@@ -37,6 +37,7 @@
 .requirement { --skill: var(--tone) }
 .requirement svg { color: var(--tone) }
 .findings .credit { color: var(--foreground) }
+.findings .combined { color: var(--masked-color) }
 
 .chooser { display: flex; align-items: center; gap: .25rem }
 .chooser select { flex: 1; min-width: 0 }

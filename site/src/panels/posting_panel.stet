@@ -59,6 +59,7 @@ view Chooser(posting: Posting) {
 
 view Result(posting: Posting, wanted: Requirement) {
   live verdict = posting.judge(wanted, current.entries, current.draft, today.month)
+  live longest = posting.longest_alone(wanted, current.entries, current.draft, today.month)
 
   <li class={if @verdict.is_met() { "requirement met" } else { "requirement short" }}>
     <header>
@@ -74,6 +75,12 @@ view Result(posting: Posting, wanted: Requirement) {
     <p class="credit">
       "{length_text(@verdict.credited)} of the {length_text(wanted.months)} asked for"
     </p>
+    if @longest is some(alone) {
+      <p class="combined">
+        "Met only by adding these together. "
+        "The longest alone is {alone.skill}, {length_text(alone.months)}."
+      </p>
+    }
     if not @verdict.is_met() { <Prospects posting={posting} wanted={wanted}/> }
   </li>
 }

@@ -1,5 +1,7 @@
 import test_tabs { css, open_tab }
-import /site/src/steps { fill_in }
+import /site/src/rules/reshape { with_stretch }
+import /site/src/rules/samples { job, span }
+import /site/src/steps { fill_in, open_with }
 
 with test_tabs
 
@@ -49,4 +51,26 @@ test "each posting keeps its own requirements" {
   expect tab.texts(css(".credit")) == ["5 yr 7 mo of the 6 yr asked for"]
   tab.type("Posting to compare with", "Senior analyst, Tidewater")
   expect tab.texts(css(".requirement b")) == ["SQL", "Python or R", "Tableau", "Excel"]
+}
+
+test "a requirement that's only met by adding its skills together says so" {
+  var entry = job("Analyst", "Jan 2020 to Jun 2022")
+  entry = with_stretch(entry, "Python", span("Jan 2020 to Jun 2021"))
+  tab = open_with([with_stretch(entry, "R", span("Jul 2021 to Jun 2022"))])
+  tab.click("Posting")
+  tab.click("Add a posting")
+  text = "2 years of Python or R\n18 months of Python or R\n3 years of Python or R"
+  fill_in(tab, [("Title", "Clerk"), ("Text of the posting", text)])
+  tab.click("Find its requirements")
+  tab.click("Save")
+  expect tab.texts(css(".requirement :is(strong, p)")) == [
+    "Met",
+    "2 yr 6 mo of the 2 yr asked for",
+    "Met only by adding these together. The longest alone is Python, 1 yr 6 mo.",
+    "Met",
+    "2 yr 6 mo of the 1 yr 6 mo asked for",
+    "6 mo short",
+    "2 yr 6 mo of the 3 yr asked for",
+  ]
+  expect tab.texts(css(".draft-bar small")) == ["1 gap · meets 2 of 3"]
 }

@@ -88,6 +88,44 @@ pub fn Posting.count_met(self, history: [Entry], draft: Draft, now: Month) -> In
   @requirements.count(wanted => @judge(wanted, history, draft, now).is_met())
 }
 
+pub data Alone { skill: Text, months: Month }
+
+// The longest of a requirement's skills, if it's only met by adding them together.
+pub fn Posting.longest_alone(
+  self,
+  wanted: Requirement,
+  history: [Entry],
+  draft: Draft,
+  now: Month,
+) -> Alone? {
+  // Nobody is told a bare "Met" unless one of the skills would do by itself.
+  claim (result is not none)
+    == (@is_met(wanted, history, draft, now)
+      and not wanted.skills.is_empty()
+      and every skill in wanted.skills {
+        @earned([skill], history, draft, now) < wanted.months * 100
+      })
+
+  // It has that skill's whole months. None has more, and none that's listed earlier has as many.
+  claim if result is some(longest) {
+    @earned([longest.skill], history, draft, now) / 100 == longest.months
+      and wanted.skills.find(longest.skill) is some(place)
+      and every at, skill in wanted.skills {
+        @earned([skill], history, draft, now) / 100
+          <= longest.months - if at < place { 1 } else { 0 }
+      }
+  }
+
+  if not @judge(wanted, history, draft, now).is_met() { return none }
+  each_alone = wanted.skills.map(skill => {
+    verdict = @judge(Requirement { ..wanted, skills: [skill] }, history, draft, now)
+    Alone { skill, months: verdict.credited }
+  })
+
+  longest = try each_alone.max_by(alone => alone.months)
+  if longest.months < wanted.months { longest } else { none }
+}
+
 // The honest ways that a requirement which falls short could be met.
 pub data Prospects { with_hidden: Bool, with_unpaid: Bool, met_from: Month? }
 

@@ -62,3 +62,19 @@ test "the last month that can be promised is December 2099" {
   expect posting.met_from(a_year, history, all, now) == month("Dec 2099")
   expect posting.met_from(Requirement { ..a_year, months: 13 }, history, all, now) is none
 }
+
+test "the longest skill alone is counted in whole months, and a tie goes to the first listed" {
+  // Python has 6.3 months at full time, and R has 6.6 within 11 calendar months.
+  history = [
+    job("First", "Jan 2020 to Jul 2020", load: 90, skills: ["Python"]),
+    job("Second", "Jan 2021 to Nov 2021", load: 60, skills: ["R"]),
+  ]
+
+  either = Requirement { skills: ["Go", "Python", "R"], months: 12 }
+  expect posting.longest_alone(either, history, all, now) == Alone { skill: "Python", months: 6 }
+  expect posting.longest_alone(Requirement { ..either, skills: ["R", "Python"] }, history, all, now)
+    == Alone { skill: "R", months: 6 }
+  expect Posting { ..posting, basis: :calendar }.longest_alone(either, history, all, now)
+    == Alone { skill: "R", months: 11 }
+  expect posting.longest_alone(Requirement { ..either, skills: [] }, history, all, now) is none
+}
