@@ -1,8 +1,8 @@
 // Steps and questions that the page tests share. The page's clock starts in March 2027.
 import json
 import test_tabs { BrowserTab, css, open_blank_tab }
-import ./rules/entry { Entry }
-import ./rules/samples { job }
+import ./rules/entry { Entry, Stretch }
+import ./rules/samples { job, span }
 import ./rules/workbook { Workbook, read_workbook }
 
 // A history with one gap, from April to August 2020.
@@ -12,6 +12,15 @@ pub const temping = [
   job("Clinic", "Sep 2020 to Dec 2020", skills: ["SQL"]),
   job("Depot", "Jan 2021 to present", load: 50, skills: ["SQL"]),
 ]
+
+// Four years of SQL, and one of Python.
+pub const analyst = Entry {
+  ..job("Analyst", "Jan 2020 to Dec 2023"),
+  stretches: [
+    Stretch { skill: "SQL", span: span("Jan 2020 to Dec 2023") },
+    Stretch { skill: "Python", span: span("Jan 2023 to Dec 2023") },
+  ],
+}
 
 // Opens the page as someone who has already entered this history.
 pub fn open_with(entries: [Entry]) -> BrowserTab {
@@ -29,6 +38,9 @@ pub fn stored(tab: BrowserTab) -> Workbook {
 }
 
 pub fn captions(tab: BrowserTab) -> List<Text> { tab.texts(css(".entry .caption")) }
+
+// What each toast says, without its buttons.
+pub fn notices(tab: BrowserTab) -> List<Text> { tab.texts(css(".toast > :not(button, svg)")) }
 
 pub fn fill_in(tab: BrowserTab, fields: [(Str, Str)]) {
   for (label, text) in fields { tab.type(label, text) }

@@ -1,7 +1,6 @@
 import test_tabs { BrowserTab, css }
-import /site/src/rules/entry { Entry, Stretch }
-import /site/src/rules/samples { job, span }
-import /site/src/steps { fill_in, open_with, temping }
+import /site/src/rules/samples { job }
+import /site/src/steps { analyst, fill_in, open_with, temping }
 
 with test_tabs
 
@@ -40,15 +39,6 @@ test "a pasted posting fills in the form, once" {
   tab.click("Save")
   expect tab.texts(css(".requirement header > :not(svg)"))
     == ["SQL or Oracle", "Met", "Excel", "5 mo short"]
-}
-
-// Four years of SQL, and one of Python.
-const analyst = Entry {
-  ..job("Analyst", "Jan 2020 to Dec 2023"),
-  stretches: [
-    Stretch { skill: "SQL", span: span("Jan 2020 to Dec 2023") },
-    Stretch { skill: "Python", span: span("Jan 2023 to Dec 2023") },
-  ],
 }
 
 // What the analyst is shown once she has pasted and saved a posting, a line for each requirement.
