@@ -1,7 +1,8 @@
 import test_tabs { BrowserTab, css }
+import /site/src/model { now }
 import /site/src/rules/reshape { with_stretch }
 import /site/src/rules/samples { job, span }
-import /site/src/steps { analyst, captions, notices, open_with, skill_rows }
+import /site/src/steps { analyst, captions, notices, open_with, skill_rows, stored }
 
 with test_tabs
 
@@ -45,4 +46,49 @@ test "a later end gives no notice" {
   tab = open_with([analyst])
   press_on_bar(tab, ["shift+right"])
   expect captions(tab) == ["Jan 2020 – Jan 2024"] and notices(tab).is_empty()
+}
+
+// Skills at each end of an entry, one in its middle, and one that's marked twice.
+fn marked(dates: Str) -> Entry {
+  var entry = job("Analyst", dates, skills: ["Always"])
+  (first, last) = (entry.span.first, min(entry.span.last, max(entry.span.first + 5, now)))
+  marks = [
+    ("First", first, first), ("Early", first, first + 2), ("Middle", first + 2, first + 3),
+    ("Last", last, last), ("Twice", first, first + 1), ("Twice", first, last),
+  ]
+
+  for (skill, from, to) in marks {
+    entry = with_stretch(entry, skill, Span { first: from, last: to })
+  }
+
+  entry
+}
+
+fn months_of(entry: Entry, skill: Text) -> Int {
+  entry.stretches.filter(it => it.skill == skill).sum(it => it.span.last - it.span.first + 1)
+}
+
+test "after any key on any kind of entry, one notice names just the skills that are shorter" {
+  dates = each(
+    "Jan 2020 to Dec 2020",
+    "Jan 2020",
+    "Jan 2026 to Feb 2027",
+    "Jan 2026 to Dec 2028",
+    "Jan 2026 to present",
+    "Jun 2028 to present",
+  )
+
+  tab = open_with([marked(dates)])
+  var expected = List<Text>()
+  for key in ["left", "right", "shift+right", "alt+right", "shift+left", "alt+left"] {
+    before = stored(tab).entries[0]
+    press_on_bar(tab, [key])
+    after = stored(tab).entries[0]
+    shorter = before.skills().filter(skill => months_of(after, skill) < months_of(before, skill))
+    if not shorter.is_empty() {
+      expected = ["That took time off {shorter.join(" and ")}. Undo brings it back."]
+    }
+
+    expect notices(tab).map(notice => notice.replace(", ", " and ")) == expected
+  }
 }

@@ -1,7 +1,7 @@
 import test_tabs { BrowserTab, css, open_tab }
 import /site/src/rules/reshape { with_stretch }
 import /site/src/rules/samples { job, month, span }
-import /site/src/steps { captions, drawn_gaps, open_with, popups, skill_rows, stored }
+import /site/src/steps { captions, drawn_gaps, notices, open_with, popups, skill_rows, stored }
 
 with test_tabs
 
@@ -164,4 +164,22 @@ test "a skill that a drag cuts off is reported" {
   tab.press_in(css(".bar"), "shift+left")
   expect tab.has_text(css(".toast"), "Skills that fell outside the new dates were removed.")
   expect stored(tab).skills().is_empty()
+}
+
+test "a dragged end reports the skills that it trims, once it's let go" {
+  tab = open_wide()
+  drag(tab, entry_track, "Jan 2022", "Apr 2022")
+  (from, to, part) = each(("Apr 2021", "Jun 2021", 0.1), ("Mar 2023", "Jan 2023", 0.9))
+  hold(tab, entry_track, from, to, part: part)
+  expect notices(tab).is_empty()
+  tab.pointer_up()
+  expect skill_rows(tab) == ["SQL: 1 yr 10 mo, 1 yr 10 mo"]
+  expect notices(tab) == ["That took time off SQL. Undo brings it back."]
+}
+
+test "a skill that's shortened by its own bar gives no notice" {
+  tab = open_with(analyst)
+  tab.click("Skills of Analyst")
+  tab.press_in(css(".stretch"), "shift+left")
+  expect skill_rows(tab) == ["SQL: 1 yr 11 mo, 1 yr 11 mo"] and notices(tab).is_empty()
 }
