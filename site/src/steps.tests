@@ -40,7 +40,7 @@ pub fn stored(tab: BrowserTab) -> Workbook {
 pub fn captions(tab: BrowserTab) -> List<Text> { tab.texts(css(".entry .caption")) }
 
 // What each toast says, without its buttons.
-pub fn notices(tab: BrowserTab) -> List<Text> { tab.texts(css(".toast > :not(button, svg)")) }
+pub fn notices(tab: BrowserTab) -> List<Text> { tab.texts(css(".toast > :not(button, kbd, svg)")) }
 
 pub fn fill_in(tab: BrowserTab, fields: [(Str, Str)]) {
   for (label, text) in fields { tab.type(label, text) }

@@ -1,7 +1,7 @@
 // What dragging does to dates, whether it's by the pointer or by the arrow keys.
 import ./axis { last_drawn }
 import ./calendar { Month, Span, open_end }
-import ./entry { Entry, Stretch }
+import ./entry { Entry, Stretch, without_repeats }
 
 // The part of a bar that's held.
 pub type Grip = start | end | whole
@@ -55,6 +55,33 @@ fn with_dates(entry: Entry, span: Span) -> Entry {
 
   stretches = entry.stretches.filter_map(it => Stretch { ..it, span: try it.span.overlap(span) })
   Entry { ..entry, span, stretches }
+}
+
+// The skills that `reshape_entry` takes any month off, whether that's a finished or a planned one.
+pub fn trimmed_skills(entry: Entry, grip: Grip, by: Int, now: Month) -> List<Text> {
+  spec after = reshape_entry(entry, grip, by, now)
+
+  // Skills that move along with their entry lose nothing. Otherwise, just those that do are named.
+  spec is_moved = grip == :whole and not entry.span.is_ongoing()
+  claim every skill: Text {
+    result.has(skill) == (not is_moved and any month: Month {
+      entry.uses([skill], month) and not after.uses([skill], month)
+    })
+  }
+
+  claim result.all_distinct(skill => skill)
+
+  if slides(entry.span, grip) { return [] }
+  kept = reshape_entry(entry, grip, by, now).span
+
+  // A stretch that doesn't fit loses its first month or its last.
+  prove every it in entry.stretches {
+    kept.contains(it.span)
+      or entry.uses([it.skill], it.span.first) and not after.uses([it.skill], it.span.first)
+      or entry.uses([it.skill], it.span.last) and not after.uses([it.skill], it.span.last)
+  }
+
+  without_repeats(entry.stretches.filter(it => not kept.contains(it.span)).map(it => it.skill))
 }
 
 pub fn reshape_stretch(entry: Entry, index: Size, grip: Grip, by: Int, now: Month) -> Entry {

@@ -4,7 +4,7 @@ import widgets/toasts
 import /site/src/rules/calendar { Span, month_text }
 import /site/src/rules/entry { Entry, Id }
 import /site/src/rules/entry_form { EntryForm }
-import /site/src/rules/reshape { Grip, drawn, reshape_entry, reshape_stretch }
+import /site/src/rules/reshape { Grip, drawn, reshape_entry, reshape_stretch, trimmed_skills }
 import ./current
 import ./modal
 import ./saved
@@ -85,12 +85,28 @@ pub fn release(event: PointerEvent) {
 // Moves a handle by some months, and saves the result.
 pub fn shift(handle: Handle, months: Int) {
   entry = reshaped(handle, months) else return
-  if saved.workbook.entry(entry.id) is some(before)
-      and before.stretches.size > entry.stretches.size {
-    toasts.show("Skills that fell outside the new dates were removed. Undo brings them back.")
+  if handle is :entry(id, grip) and saved.workbook.entry(id) is some(before) {
+    trimmed = trimmed_skills(before, grip, months, today.month)
+    if not trimmed.is_empty() { report_trimming(trimmed) }
   }
 
   saved.apply(:put_entry(entry))
+}
+
+// Only a toast with a button goes when its action restarts, which leaves just the latest showing.
+// The button isn't Undo, since that would take back whatever has been done since.
+action report_trimming(skills: List<Text>) {
+  restart if running
+
+  _ = await toasts.show_with_button(
+    "That took time off {listed(skills)}. Undo brings it back.",
+    "OK",
+  )
+}
+
+fn listed(names: [Text]) -> Text {
+  if names.size < 2 { return names.join("") }
+  "{names[..names.size - 1].join(", ")} and {names[names.size - 1]}"
 }
 
 fn reshaped(handle: Handle, months: Int) -> Entry? {

@@ -162,7 +162,7 @@ test "a skill that a drag cuts off is reported" {
   tutor = job("Tutor", "Jan 2021 to Dec 2022")
   tab = open_with([with_stretch(tutor, "French", span("Dec 2022"))])
   tab.press_in(css(".bar"), "shift+left")
-  expect tab.has_text(css(".toast"), "Skills that fell outside the new dates were removed.")
+  expect notices(tab) == ["That took time off French. Undo brings it back."]
   expect stored(tab).skills().is_empty()
 }
 
