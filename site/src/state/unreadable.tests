@@ -1,5 +1,6 @@
-import test_tabs { BrowserTab, css, open_blank_tab }
-import /site/src/steps { captions, fill_in }
+import random
+import test_tabs { BrowserTab, css, open_blank_tab, open_tab }
+import /site/src/steps { captions, fill_in, open_with, stored, temping }
 
 with test_tabs
 
@@ -30,4 +31,83 @@ test "work that can't be read is offered, through changes and reloads, until it'
   tab.reload()
   expect offered(tab) is none and tab.count(css(".alert")) == 0
   expect captions(tab) == ["May 2022"]
+}
+
+const damaged_texts: List<Text> = [
+  "damaged",
+  "",
+  " \u{feff}Résumé \u{1f4bc}\r\n\t\"cut off\n",
+  `{"entries":[],"drafts":[],"postings":[]}`,
+]
+
+type Step = damage | change | reload | discard | keep
+
+test "whatever two tabs do, both offer the latest damaged text until one discards it" {
+  set_time_limit(120s)
+  seed = each(0..4)
+  var rng = random.new(seed)
+  tabs = [open_damaged(damaged_texts[seed]), open_tab("/")]
+  var expected: Text? = damaged_texts[seed]
+  for _ in 0..16 {
+    tab = tabs[rng.below(2)]
+    match Step.all[rng.below(Step.all.size)] {
+      :damage => {
+        text = damaged_texts[rng.below(damaged_texts.size)]
+        tab.store(:local, "workbook", text)
+        expected = text
+      }
+      :change => tab.click(
+        if tab.is_visible("Start your own") { "Start your own" } else { "See an example" }
+      )
+      :reload => tab.reload()
+      :discard if expected is not none => {
+        for target in ["Discard it", "Discard"] { tab.click(target) }
+        expected = none
+      }
+      :keep if expected is not none => for target in ["Discard it", "Keep it"] { tab.click(target) }
+      :discard | :keep => {}
+    }
+
+    for open in tabs { expect offered(open) == expected }
+  }
+}
+
+test "discarding before any change takes away the offer, and doesn't bring back an earlier one" {
+  tab = open_damaged("earlier")
+  tab.click("Start your own")
+  tab.store(:local, "workbook", "later")
+  expect offered(tab) == "later"
+  for target in ["Discard it", "Discard"] { tab.click(target) }
+  expect tab.count(css(".alert")) == 0
+  tab.click("Start your own")
+  tab.reload()
+  expect tab.count(css(".alert")) == 0
+}
+
+test "discarding spares what was saved or damaged while it was asking" {
+  tab = open_damaged("earlier")
+  other = open_tab("/")
+  tab.click("Discard it")
+  tab.store(:local, "workbook", "later")
+  tab.click("Discard")
+  expect offered(tab) == "later"
+  tab.click("Discard it")
+  other.click("Start your own")
+  tab.click("Discard")
+  expect offered(tab) is none and stored(tab).entries.is_empty()
+}
+
+test "text that was set aside before the page offered it is offered too" {
+  tab = open_with(temping)
+  tab.store(:local, "workbook.unread", "damaged")
+  tab.reload()
+  expect offered(tab) == "damaged" and captions(tab).size == 4
+}
+
+test "the text is still offered if a change can't be saved" {
+  tab = open_damaged("damaged")
+  tab.set_storage_full(true)
+  tab.click("Start your own")
+  tab.reload()
+  expect offered(tab) == "damaged"
 }
