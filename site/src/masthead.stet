@@ -6,6 +6,7 @@ import ./rules/example { example, has_example_entries }
 import ./rules/workbook { Workbook }
 import ./state/backups
 import ./state/saved
+import ./state/unreadable
 
 pub view Masthead() {
   <header class="masthead">
@@ -38,11 +39,7 @@ pub view Masthead() {
 }
 
 pub view Notices() {
-  if saved.is_unreadable {
-    <p class="alert danger" role="alert">
-      "What this browser had saved couldn't be read, so this is the example. If you have a backup, open it."
-    </p>
-  }
+  if unreadable.text is some(text) { <UnreadableWarning text={text}/> }
   if has_example_entries(saved.workbook) {
     <div class="welcome">
       <p>
@@ -60,4 +57,18 @@ pub view Notices() {
       <button class="small" on.click={backups.switch_to(example())}>"See an example"</button>
     </div>
   }
+}
+
+view UnreadableWarning(text: Text) {
+  <div class="alert danger unreadable" role="alert">
+    <p>
+      if saved.is_unreadable {
+        "What this browser had saved couldn't be read, so this is the example. If you have a backup, open it."
+      } else {
+        "Some work that this browser had saved couldn't be read. It's kept until you discard it."
+      }
+    </p>
+    <button class="small" on.click={unreadable.download(text)}>"Download its text"</button>
+    <button class="small" on.click={unreadable.discard(text)}>"Discard it"</button>
+  </div>
 }

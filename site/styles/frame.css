@@ -9,7 +9,9 @@ html, body { background: var(--desk) }
 
 .toolbar .end { margin-inline-start: auto }
 
-main > .alert { margin: 0 0 .8rem }
+.unreadable { display: flex; flex-wrap: wrap; align-items: center; gap: .5rem; margin: 0 0 .8rem }
+.unreadable p { flex: 1 1 18rem; margin: 0 }
+.unreadable button { background: var(--sheet) }
 
 .welcome {
   display: flex;

@@ -64,9 +64,10 @@ pub fn trimmed_skills(entry: Entry, grip: Grip, by: Int, now: Month) -> List<Tex
   // Skills that move along with their entry lose nothing. Otherwise, just those that do are named.
   spec is_moved = grip == :whole and not entry.span.is_ongoing()
   claim every skill: Text {
-    result.has(skill) == (not is_moved and any month: Month {
-      entry.uses([skill], month) and not after.uses([skill], month)
-    })
+    result.has(skill)
+      == (not is_moved and any month: Month {
+        entry.uses([skill], month) and not after.uses([skill], month)
+      })
   }
 
   claim result.all_distinct(skill => skill)

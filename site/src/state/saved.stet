@@ -4,11 +4,17 @@ import extra/undo
 import /site/src/rules/example { example }
 import /site/src/rules/workbook { Edit, Workbook, read_workbook }
 
+pub const workbook_key = "workbook"
+
 var history = undo.History<Workbook>.new(max_steps: 200)
 
 // Undo would erase another tab's work, so it starts over when that tab saves.
-live slot =
-  storage.slot("workbook", example(), from_text: read_workbook, on.outside_change: @history.clear())
+live slot = storage.slot(
+  workbook_key,
+  example(),
+  from_text: read_workbook,
+  on.outside_change: @history.clear(),
+)
 
 pub live workbook = @slot.value
 pub live is_unreadable = @slot.is_unreadable

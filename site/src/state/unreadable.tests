@@ -4,9 +4,9 @@ import /site/src/steps { captions, fill_in, open_with, stored, temping }
 
 with test_tabs
 
-fn open_damaged(text: Str) -> BrowserTab {
+fn open_damaged(damaged: Str) -> BrowserTab {
   tab = open_blank_tab()
-  tab.store(:local, "workbook", text)
+  tab.store(:local, "workbook", damaged)
   tab.visit("/")
   tab
 }
@@ -52,9 +52,9 @@ test "whatever two tabs do, both offer the latest damaged text until one discard
     tab = tabs[rng.below(2)]
     match Step.all[rng.below(Step.all.size)] {
       :damage => {
-        text = damaged_texts[rng.below(damaged_texts.size)]
-        tab.store(:local, "workbook", text)
-        expected = text
+        latest = damaged_texts[rng.below(damaged_texts.size)]
+        tab.store(:local, "workbook", latest)
+        expected = latest
       }
       :change => tab.click(
         if tab.is_visible("Start your own") { "Start your own" } else { "See an example" }
@@ -108,6 +108,14 @@ test "the text is still offered if a change can't be saved" {
   tab = open_damaged("damaged")
   tab.set_storage_full(true)
   tab.click("Start your own")
+  tab.reload()
+  expect offered(tab) == "damaged"
+}
+
+test "the text is only discarded after a yes" {
+  tab = open_damaged("damaged")
+  tab.click("Discard it")
+  if each(false, true) { tab.press("escape") } else { tab.click("Keep it") }
   tab.reload()
   expect offered(tab) == "damaged"
 }
