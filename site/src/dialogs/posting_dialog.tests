@@ -1,6 +1,6 @@
 import test_tabs { BrowserTab, css }
 import /site/src/rules/samples { job }
-import /site/src/steps { analyst, fill_in, open_with, temping }
+import /site/src/steps { analyst, fill_in, open_with, stored, temping }
 
 with test_tabs
 
@@ -149,4 +149,44 @@ test "a list with dashes, or with no marks at all, gives each skill its own leng
     "Python: 2 yr short, 1 yr of the 3 yr asked for",
     "SQL: 1 yr short, 4 yr of the 5 yr asked for",
   ]
+}
+
+// Pastes a text and finds its requirements. It gives each quoted line, and then what's under it.
+fn quoted(tab: BrowserTab, text: Str) -> List<Text> {
+  tab.type("Text of the posting", text)
+  tab.click("Find its requirements")
+  tab.texts(css(".quotes li > *"))
+}
+
+fn new_posting() -> BrowserTab {
+  tab = open_with([analyst])
+  for target in ["Posting", "Add a posting"] { tab.click(target) }
+  tab.type("Title", "Clerk")
+  tab
+}
+
+test "each line that mentions time is quoted with what was read from it, and isn't saved" {
+  tab = new_posting()
+  text = "3 years of SQL Server\n5yrs of Tableau\nPaid monthly\n2 years, 6 months of Python"
+  expect quoted(tab, text).chunks(2).map(pair => pair.join(" → ")) == [
+    "3 years of SQL Server → Read as SQL 3 yr",
+    "5yrs of Tableau → Nothing was read from this line.",
+    "2 years, 6 months of Python → Read as Any experience 2 yr; Python 6 mo",
+  ]
+
+  tab.click("Save")
+  expect stored(tab).postings[0].requirements.map(it => "{it.months} {it.subject()}")
+    == ["36 SQL", "24 Any experience", "6 Python"]
+  tab.click("Edit posting")
+  expect tab.count(css(".quotes li")) == 0
+}
+
+test "finding again replaces the quotes, and a repeated requirement is quoted each time" {
+  tab = new_posting()
+  expect quoted(tab, "5yrs of Tableau") == ["5yrs of Tableau", "Nothing was read from this line."]
+  expect tab.count(css(".requirement-fields > div")) == 1 and tab.value("Length 1") == ""
+  expect quoted(tab, "3 years of SQL\nSQL: 3 years")
+    == ["3 years of SQL", "Read as SQL 3 yr", "SQL: 3 years", "Read as SQL 3 yr"]
+  expect tab.count(css(".requirement-fields > div")) == 1 and tab.value("Length 1") == "3 yr"
+  expect quoted(tab, "We're friendly.").is_empty()
 }
