@@ -1,3 +1,4 @@
+import random
 import test_tabs { BrowserTab, css }
 import /site/src/rules/samples { job }
 import /site/src/steps { analyst, fill_in, open_with, stored, temping }
@@ -153,7 +154,8 @@ test "a list with dashes, or with no marks at all, gives each skill its own leng
 
 // Pastes a text and finds its requirements. It gives each quoted line, and then what's under it.
 fn quoted(tab: BrowserTab, text: Str) -> List<Text> {
-  tab.type("Text of the posting", text)
+  tab.type("Text of the posting", "")
+  tab.paste("Text of the posting", text)
   tab.click("Find its requirements")
   tab.texts(css(".quotes li > *"))
 }
@@ -189,4 +191,41 @@ test "finding again replaces the quotes, and a repeated requirement is quoted ea
     == ["3 years of SQL", "Read as SQL 3 yr", "SQL: 3 years", "Read as SQL 3 yr"]
   expect tab.count(css(".requirement-fields > div")) == 1 and tab.value("Length 1") == "3 yr"
   expect quoted(tab, "We're friendly.").is_empty()
+}
+
+// Lines of a posting, each with what should be under its quote, or none if it shouldn't be quoted.
+fn sample_lines() -> List<(Text, Text?)> {
+  nothing = "Nothing was read from this line."
+  var lines: List<(Text, Text?)> = [
+    ("", none),
+    ("You know SQL.", none),
+    ("Founded 20 years ago", nothing),
+    ("0-2 years of SQL", nothing),
+    ("\u{feff}4 years of SQL", nothing),
+    ("- SQL: 3 years; R: 1 yr. Go (e.g. 6 months)", "Read as SQL 3 yr; R 1 yr; Go 6 mo"),
+    ("3 years of SQL, and 3 years of sql", "Read as SQL 3 yr"),
+    ("3 years of SQL or R; 5yrs of <b>Tableau</b>", "Read as SQL or R 3 yr"),
+    ("2 yearse.g. of SQL", "Read as SQL 2 yr"),
+  ]
+
+  for unit in ["year", "Years", "YR", "yrs", "Month", "monTHS", "mo", "Mos"] {
+    for line in [unit, "5{unit}", "per-{unit}.", "_{unit}2", "“{unit}”", "more {unit}"] {
+      lines.push((line, nothing))
+    }
+
+    for line in ["de{unit}", "{unit}ly", "é{unit}", "{unit}ñ", "{unit}ss"] {
+      lines.push((line, none))
+    }
+  }
+
+  lines
+}
+
+test "just the lines that mention time are quoted, whole and in order, whatever is around them" {
+  var rng = random.new(each(0..3))
+  var lines = sample_lines() + sample_lines()
+  rng.shuffle(edit lines)
+  text = lines.map(line => line.0).join("\n")
+  expected = lines.flat_map(((line, said)) => if said is some(it) { [line, it] } else { [] })
+  expect quoted(new_posting(), "About you\n{text}") == expected
 }
