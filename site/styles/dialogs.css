@@ -22,6 +22,13 @@ dialog input[role=combobox]:not(.multi-select *) { width: 100% }
 .finder button { flex: none }
 .finder small { color: var(--muted-foreground) }
 
+.quotes { display: grid; gap: .45rem; margin: 0; padding: 0; font-size: .9rem; list-style: none; overflow-wrap: anywhere }
+.quotes li { margin: 0; padding-inline-start: .6rem; border-inline-start: 3px solid var(--rule) }
+.quotes blockquote { margin: 0; padding: 0; border: 0; color: inherit; white-space: pre-wrap }
+.quotes p { display: flex; align-items: center; gap: .3rem; margin: 0; color: var(--muted-foreground) }
+.quotes .missed { border-color: var(--gap-color) }
+.quotes .missed p { color: var(--gap-color) }
+
 .members { display: grid; gap: .4rem; max-height: 45vh; overflow-y: auto }
 .members small { margin-inline-start: .5rem; color: var(--muted-foreground) }
 

@@ -5,10 +5,11 @@ import unicode
 import widgets/combobox { MultiSelect, Option }
 import widgets/toasts
 import /site/src/icon_button { IconButton }
+import /site/src/rules/calendar { length_text }
 import /site/src/rules/entry_form { Problem }
 import /site/src/rules/posting { Posting }
 import /site/src/rules/posting_form { RequirementForm, form_for, row_for }
-import /site/src/rules/posting_text { find_requirements }
+import /site/src/rules/posting_text { Quote, find_requirements }
 import /site/src/state/current
 import /site/src/state/modal
 import /site/src/state/saved
@@ -69,9 +70,12 @@ pub view PostingDialog(posting: Posting) {
 
 view Finder(edit text: Text, edit rows: List<RequirementForm>) {
   var outcome = ""
+  var quotes: List<Quote> = []
 
   fn find() {
-    found = find_requirements(@text, current.skills).map(row_for)
+    findings = find_requirements(@text, current.skills)
+    @quotes = findings.quotes
+    found = findings.requirements.map(row_for)
     if found.is_empty() {
       @outcome = "Found nothing like “3 years of SQL”. You can type them in below."
     } else {
@@ -95,7 +99,27 @@ view Finder(edit text: Text, edit rows: List<RequirementForm>) {
       </button>
       <small role="status">{@outcome}</small>
     </div>
+    if not @quotes.is_empty() {
+      <ol class="quotes" aria-label="Lines that mention time">
+        for index, quote in @quotes key index { <QuotedLine quote={quote}/> }
+      </ol>
+    }
   </div>
+}
+
+view QuotedLine(quote: Quote) {
+  readings = quote.requirements.map(wanted => "{wanted.subject()} {length_text(wanted.months)}")
+
+  <li class.missed={readings.is_empty()}>
+    <blockquote>{quote.line}</blockquote>
+    <p>
+      if readings.is_empty() {
+        <Icon name={icons.triangle_alert}/>"Nothing was read from this line."
+      } else {
+        "Read as {readings.join("; ")}"
+      }
+    </p>
+  </li>
 }
 
 view Requirements(edit rows: List<RequirementForm>, wrong: Text?) {

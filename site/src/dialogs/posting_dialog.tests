@@ -201,7 +201,6 @@ fn sample_lines() -> List<(Text, Text?)> {
     ("You know SQL.", none),
     ("Founded 20 years ago", nothing),
     ("0-2 years of SQL", nothing),
-    ("\u{feff}4 years of SQL", nothing),
     ("- SQL: 3 years; R: 1 yr. Go (e.g. 6 months)", "Read as SQL 3 yr; R 1 yr; Go 6 mo"),
     ("3 years of SQL, and 3 years of sql", "Read as SQL 3 yr"),
     ("3 years of SQL or R; 5yrs of <b>Tableau</b>", "Read as SQL or R 3 yr"),

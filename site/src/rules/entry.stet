@@ -84,13 +84,13 @@ pub fn skills_in(entries: [Entry]) -> List<Text> {
   without_repeats(entries.flat_map(entry => entry.skills()))
 }
 
-pub fn without_repeats(skills: [Text]) -> List<Text> {
-  claim every skill: Text { result.has(skill) == skills.has(skill) }
-  claim result.all_distinct(skill => skill)
+pub fn without_repeats<T: Equal + Copy>(items: [T]) -> List<T> {
+  claim every item: T { result.has(item) == items.has(item) }
+  claim result.all_distinct(item => item)
 
-  var found = List<Text>()
-  for skill in skills {
-    if not found.has(skill) { found.push(skill) }
+  var found = List<T>()
+  for item in items {
+    if not found.has(item) { found.push(item) }
   }
 
   found

@@ -1,4 +1,5 @@
 // Finds the lengths of time among a posting's words.
+import unicode
 import ./posting_form { count_months, unit_months }
 import ./posting_words { marks, spelled_number }
 
@@ -25,6 +26,12 @@ pub fn mentions_in(words: [Text]) -> List<Mention> {
   }
 
   found
+}
+
+// Whether a line has a unit with no letter on either side, as "5yrs" does and "monthly" doesn't.
+pub fn has_unit(line: Str) -> Bool {
+  unicode.split_where(line, c => not unicode.is_letter(c))
+    .any(letters => unit_months(letters.lower_ascii()) is not none)
 }
 
 // True of "2 years and 6 months", but not of "2 years (24 months)".

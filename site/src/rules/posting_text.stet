@@ -1,8 +1,9 @@
 // Picks requirements out of the English text of a posting. These are only suggestions, which the
 // person checks in the form. A skill that she lacks is kept, so that it shows as falling short.
 import unicode
+import ./entry { without_repeats }
 import ./posting { Length, Requirement }
-import ./posting_lengths { Mention, mentions_in }
+import ./posting_lengths { Mention, has_unit, mentions_in }
 import ./posting_words { clauses_in, marks, words_of }
 
 // Words that stand around a skill's name without being part of it.
@@ -24,15 +25,26 @@ const headings = """
 fn is_filler(word: Str) -> Bool { filler.has(word.lower_ascii()) }
 fn is_separator(word: Str) -> Bool { word is "," | "and" | "or" }
 
-pub fn find_requirements(text: Str, known_skills: [Text]) -> List<Requirement> {
-  var found = List<Requirement>()
-  for clause in clauses_in(text) {
-    for wanted in requirements_in(words_of(clause), known_skills) {
-      if not found.has(wanted) { found.push(wanted) }
-    }
+// A line that mentions time, and what was read from it, which may be nothing.
+pub data Quote { line: Text, requirements: List<Requirement> }
+
+pub data Findings { requirements: List<Requirement>, quotes: List<Quote> }
+
+pub fn find_requirements(text: Str, known_skills: [Text]) -> Findings {
+  // The form gets just the requirements that the quotes show.
+  claim every wanted: Requirement {
+    result.requirements.has(wanted) == any quote in result.quotes { quote.requirements.has(wanted) }
   }
 
-  found
+  quotes = text.lines()
+    .map(line => Quote { line, requirements: read_line(line, known_skills) })
+    .filter(quote => not quote.requirements.is_empty() or has_unit(quote.line))
+  Findings { requirements: without_repeats(quotes.flat_map(quote => quote.requirements)), quotes }
+}
+
+fn read_line(line: Str, known_skills: [Text]) -> List<Requirement> {
+  found = clauses_in(line).flat_map(clause => requirements_in(words_of(clause), known_skills))
+  without_repeats(found)
 }
 
 // Each length takes the skills on one side of it, and no word goes to two lengths.

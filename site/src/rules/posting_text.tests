@@ -6,7 +6,7 @@ const known: List<Text> = [
 ]
 
 fn found_in(text: Str) -> List<Text> {
-  find_requirements(text, known).map(wanted => "{wanted.months} {wanted.subject()}")
+  find_requirements(text, known).requirements.map(wanted => "{wanted.months} {wanted.subject()}")
 }
 
 test "a range or a minimum asks for its lower end" {
@@ -115,7 +115,7 @@ test "no order of words upsets it" (words: List<Word>, noise: Text) {
     "between", "and",
   ]
   text = words.map(word => Text(spellings[Int(word)])).join(" ")
-  expect find_requirements(text, known).all(wanted => wanted.months == 36)
+  expect find_requirements(text, known).requirements.all(wanted => wanted.months == 36)
   _ = find_requirements("{noise} 3 years {noise}", known)
 }
 
@@ -342,4 +342,18 @@ test "a bullet is no part of its item, with or without a space" (items: List<Ite
       expect found_in(text) == asked_by(items)
     }
   }
+}
+
+test "a line is quoted exactly as it was written" {
+  lines: List<Text> = ["\t• 3  yrs.\u{a0}of SQL (e.g. joins); R ", "\u{feff}4 years of SQL"]
+  quotes = find_requirements(lines.join(each("\n", "\r\n")), known).quotes
+  expect quotes.map(quote => quote.line) == lines
+  expect quotes[1].requirements.is_empty()
+}
+
+test "each quote has what its own line asks for, however the forms are mixed" (items: List<Item>) {
+  lines = items.chunks(2).map(pair => (pair.map(item => item.text()).join(", "), asked_by(pair)))
+  quotes = find_requirements(lines.map(line => line.0).join("\nPaid monthly\n"), known).quotes
+  expect quotes.map(it => (it.line, it.requirements.map(one => "{one.months} {one.subject()}")))
+    == lines
 }

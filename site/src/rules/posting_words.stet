@@ -1,14 +1,14 @@
-// Cuts the text of a posting into clauses, and those into words.
+// Cuts a line of a posting into clauses, and those into words.
 import unicode
 
 // These show which words belong together, and are never part of a skill's name.
 pub const marks: List<Text> = ["(", ")", ":", "-"]
 
 // A clause ends with its line, at a semicolon, or at a full stop that ends a sentence.
-pub fn clauses_in(text: Str) -> List<Text> {
+pub fn clauses_in(line: Str) -> List<Text> {
   var clauses = List<Text>()
-  for line in text.replace("e.g.", "").replace("\u{a0}", " ").replace(";", "\n").lines() {
-    words = line.words().list()
+  for part in line.replace("e.g.", "").replace("\u{a0}", " ").split(';') {
+    words = part.words().list()
     var start = 0
     for at, word in words {
       if words.get(at + 1) is some(next) and not ends_sentence(word, next) { continue }
