@@ -32,6 +32,36 @@ fn slides(span: Span, grip: Grip) -> Bool { grip == :whole and not span.is_ongoi
 fn shifted(span: Span, by: Int) -> Span { Span { first: span.first + by, last: span.last + by } }
 
 pub fn reshape_entry(entry: Entry, grip: Grip, by: Int, now: Month) -> Entry {
+  spec is_moved = grip == :whole and not entry.span.is_ongoing()
+  spec distance = result.span.first - entry.span.first
+
+  // Nothing changes but dates.
+  claim (result.id, result.title, result.place, result.kind, result.load)
+    == (entry.id, entry.title, entry.place, entry.kind, entry.load)
+
+  // A whole entry goes as far as it's moved, if the calendar has room, and keeps its length.
+  claim if is_moved {
+    result.span.months() == entry.span.months()
+      and if 0 <= entry.span.first + by and entry.span.last + by < open_end { distance == by }
+  }
+
+  // Each of its skills moves by the same months, and keeps its own length.
+  claim if is_moved {
+    result.stretches.size == entry.stretches.size and every at, before in entry.stretches {
+      result.stretches[at].skill == before.skill
+        and result.stretches[at].span.first == before.span.first + distance
+        and result.stretches[at].span.months() == before.span.months()
+    }
+  }
+
+  // However it's dragged, each month of a skill is one that she had marked, moved with its entry.
+  claim every skill: Text {
+    every month in result.span.first..=result.span.last {
+      result.uses([skill], month)
+        == entry.uses([skill], month - if is_moved { distance } else { 0 })
+    }
+  }
+
   if by == 0 { return entry }
   if not slides(entry.span, grip) {
     return with_dates(entry, resized(entry.span, grip, by, whole_calendar, now))

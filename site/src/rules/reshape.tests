@@ -69,3 +69,11 @@ test "a skill in a fixed-term contract can be lengthened to this month, and no f
     with_stretch(job("Contract", "Jan 2026 to Dec 2028"), "SQL", span("Jan 2026 to Dec 2026"))
   expect dates(reshape_stretch(contract, 0, :end, 1, now))[1] == "Jan 2026 – Jan 2027"
 }
+
+test "a moved entry's skills keep their places in it" (sketch: Sketch, by: Early, today: Early) {
+  entry = entries_from([sketch])[0]
+  moved = reshape_entry(entry, :whole, by, today)
+  expect moved.stretches.map(it => (it.skill, it.span.first - by, it.span.last - by))
+    == entry.stretches.map(it => (it.skill, Int(it.span.first), Int(it.span.last)))
+  expect reshape_entry(moved, :whole, -by, today) == entry
+}

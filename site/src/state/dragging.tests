@@ -48,6 +48,14 @@ test "a later end gives no notice" {
   expect captions(tab) == ["Jan 2020 – Jan 2024"] and notices(tab).is_empty()
 }
 
+test "a moved entry takes each skill along at its own length, with no notice" {
+  tab = open_with([analyst])
+  press_on_bar(tab, ["right"])
+  tab.click("Skills of Analyst")
+  expect captions(tab)[..3] == ["Feb 2020 – Jan 2024", "Feb 2020 – Jan 2024", "Feb 2023 – Jan 2024"]
+  expect skill_rows(tab) == ["SQL: 4 yr, 4 yr", "Python: 1 yr, 1 yr"] and notices(tab).is_empty()
+}
+
 // Skills at each end of an entry, one in its middle, and one that's marked twice.
 fn marked(dates: Str) -> Entry {
   var entry = job("Analyst", dates, skills: ["Always"])
