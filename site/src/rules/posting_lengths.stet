@@ -30,7 +30,8 @@ pub fn mentions_in(words: [Text]) -> List<Mention> {
 
 // Whether a line has a unit with no letter on either side, as "5yrs" does and "monthly" doesn't.
 pub fn has_unit(line: Str) -> Bool {
-  unicode.split_where(line, c => not unicode.is_letter(c))
+  unicode
+    .split_where(line, c => not unicode.is_letter(c))
     .any(letters => unit_months(letters.lower_ascii()) is not none)
 }
 
