@@ -1,6 +1,7 @@
 import test_tabs { css, open_tab, wait }
-import /site/src/rules/samples { job }
-import /site/src/steps { make_group, open_with, skill_rows, temping }
+import /site/src/rules/reshape { with_stretch }
+import /site/src/rules/samples { job, span }
+import /site/src/steps { fill_in, make_group, open_with, skill_rows, temping }
 
 with test_tabs
 
@@ -84,4 +85,21 @@ test "the keyboard can read a trace's months and loads" {
   for _ in 0..2 { tab.press("tab") }
   wait(1s)
   expect tab.texts(css("[role=tooltip]")) == ["Mar 2023 – Aug 2023: 140%, counted as 100%"]
+}
+
+test "renaming Java leaves JavaScript alone, in the entry and in the posting" {
+  developer = job("Developer", "Jan 2020 to Dec 2023", skills: ["JavaScript"])
+  tab = open_with([with_stretch(developer, "Java", span("Jan 2023 to Dec 2023"))])
+  for target in ["Posting", "Add a posting"] { tab.click(target) }
+  fill_in(tab, [("Title", "Engineer"), ("Text of the posting", "2 years of JavaScript and Java")])
+  for target in ["Find its requirements", "Save", "Skills", "Trace Java", "Rename Java"] {
+    tab.click(target)
+  }
+
+  tab.type("Name", "Kotlin")
+  tab.click("Save")
+  expect skill_rows(tab) == ["JavaScript: 4 yr, 4 yr", "Kotlin: 1 yr, 1 yr"]
+  tab.click("Posting")
+  expect tab.texts(css(".requirement header > :not(svg)"))
+    == ["JavaScript", "Met", "Kotlin", "1 yr short"]
 }

@@ -99,6 +99,17 @@ spec fn counts_alike(a: Entry, b: Entry) -> Bool {
     and every at, stretch in a.stretches { stretch.span == b.stretches[at].span }
 }
 
+// Whether these are the same entries, with `fits` true of each skill's name before and after.
+spec fn names_follow(before: [Entry], after: [Entry], fits: fn(Text, Text) -> Bool) -> Bool {
+  before.size == after.size and every at, entry in before {
+    counts_alike(entry, after[at]) and every index, stretch in entry.stretches {
+      fits(stretch.skill, after[at].stretches[index].skill)
+    }
+  }
+}
+
+spec fn is_same_skill(a: Text, b: Text) -> Bool { unicode.name_key(a) == unicode.name_key(b) }
+
 // A claim can't make a call that edits, so it calls this.
 fn changed(take draft: Draft, change: Change) -> Draft {
   draft.apply(change)
@@ -118,6 +129,13 @@ pub fn Workbook.apply(edit self, wanted: Edit) {
 
   claim if wanted is :put_entry(entry) {
     any after in @entries { counts_alike(entry, after) }
+  }
+
+  // Renaming a skill changes that skill alone, so no other gains or loses a month.
+  claim if wanted is :rename_skill(from, to) {
+    names_follow(old @entries, @entries, (was, name) => {
+      if was == from { name == to } else { is_same_skill(was, name) }
+    })
   }
 
   claim if wanted is :remove_entry(id) { @entries == (old @entries).filter(it => it.id != id) }
@@ -160,6 +178,10 @@ pub fn Workbook.apply(edit self, wanted: Edit) {
     }
     :rename_skill(from, to) => {
       @respell(skill => if skill == from { to } else { skill })
+      prove names_follow(old @entries, @entries, (was, name) => {
+        if was == from { name == to } else { name == was }
+      })
+
       @unify_spellings([to])
     }
     :add_draft(draft) => @drafts.push(draft)
@@ -198,8 +220,20 @@ fn Workbook.put_posting(edit self, posting: Posting) {
 // "sql" and "SQL" are one skill, so they're given one spelling, and can then be compared as they
 // are. A preferred spelling wins, and then the history's wins over a posting's.
 fn Workbook.unify_spellings(edit self, preferred: [Text]) {
+  // It never swaps one skill for another, and a name that has just been given stays as it is.
+  claim names_follow(old @entries, @entries, (was, name) => {
+    is_same_skill(was, name) and (preferred != [was] or name == was)
+  })
+
   var spellings = Map.of(preferred, skill => (unicode.name_key(skill), skill))
-  @respell(skill => spellings.get_or_insert(unicode.name_key(skill), skill))
+  @respell(skill => {
+    invariant every name, spelling in spellings { unicode.name_key(spelling) == name }
+    invariant if preferred.size == 1 {
+      spellings.get(unicode.name_key(preferred[0])) == preferred[0]
+    }
+
+    spellings.get_or_insert(unicode.name_key(skill), skill)
+  })
 }
 
 fn Workbook.respell(edit self, spelling_of: fn(Text) -> Text) {

@@ -121,3 +121,53 @@ test "after any run of edits, what's saved reads back, and each skill has one sp
     expect names.size == Set.of((workbook.skills() + asked).map(it => unicode.name_key(it))).size
   }
 }
+
+// Names that begin with, end with or contain each other, or differ only in their capitals.
+const alike: List<Text> = [
+  "Java", "JavaScript", "java", "Script", "SQL", "NoSQL", "SQL Server", "R",
+]
+
+type Name = Int where 0 <= it < 8
+
+// The skills of each entry, and then those of each requirement.
+fn names_in(workbook: Workbook) -> List<List<Text>> {
+  workbook.entries.map(entry => entry.stretches.map(stretch => stretch.skill))
+    + workbook.postings.flat_map(posting => posting.requirements.map(wanted => wanted.skills))
+}
+
+test "saving swaps no skill for another, and renaming changes that skill alone" (
+  marked: List<List<Name>>,
+  asked: List<List<Name>>,
+  new_name: Name,
+) {
+  (in_entries, in_postings) =
+    (marked.map(it => it.map(at => alike[at])), asked.map(it => it.map(at => alike[at])))
+  var before = Workbook()
+  for at, skills in in_entries {
+    before.apply(:put_entry(job("{at}", "Jan 2020", skills: skills)))
+  }
+
+  for at, skills in in_postings {
+    requirements = [Requirement { skills, months: at + 1 }]
+    before.apply(:put_posting(Posting { id: "posting {at}", title: "Posting", requirements }))
+  }
+
+  expect names_in(before).map(lowered)
+    == in_entries.map(lowered) + in_postings.map(skills => without_repeats(lowered(skills)))
+
+  to = alike[new_name]
+  for from in alike {
+    var after = copy before
+    after.apply(:rename_skill(from, to))
+    renamed = names_in(before).map(skills => {
+      skills.map(it => if it == from or it.lower_ascii() == to.lower_ascii() { to } else { it })
+    })
+
+    expect names_in(after)
+      == renamed[..marked.size] + renamed[marked.size..].map(it => without_repeats(it))
+    expect after.postings.map(it => it.requirements[0].months)
+      == List.filled_by(asked.size, at => at + 1)
+  }
+}
+
+fn lowered(skills: List<Text>) -> List<Text> { skills.map(skill => skill.lower_ascii()) }
