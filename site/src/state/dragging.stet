@@ -99,7 +99,7 @@ action report_trimming(skills: List<Text>) {
   restart if running
 
   _ = await toasts.show_with_button(
-    "That took time off {listed(skills)}. Undo brings it back.",
+    "{listed(skills)} lost the months outside the new dates. Undo brings them back.",
     "OK",
   )
 }

@@ -21,9 +21,9 @@ test "a later start names the skill that it trims, in one notice, and Undo bring
   press_on_bar(tab, ["right"])
   expect captions(tab) == ["Apr 2024 – Present"]
   expect skill_rows(tab) == ["SQL: 2 yr 11 mo, 2 yr 11 mo", "Python: 1 yr 2 mo, 1 yr 2 mo"]
-  expect notices(tab) == ["That took time off SQL. Undo brings it back."]
+  expect notices(tab) == ["SQL lost the months outside the new dates. Undo brings them back."]
   press_on_bar(tab, ["right", "right"])
-  expect notices(tab) == ["That took time off SQL. Undo brings it back."]
+  expect notices(tab) == ["SQL lost the months outside the new dates. Undo brings them back."]
   for _ in 0..3 { tab.click("Undo") }
   expect skill_rows(tab) == ["SQL: 3 yr, 3 yr", "Python: 1 yr 2 mo, 1 yr 2 mo"]
 }
@@ -32,14 +32,15 @@ test "moving the start back again leaves the notice, since the month is still lo
   tab = open_with([ongoing])
   press_on_bar(tab, ["right", "left"])
   expect captions(tab) == ["Mar 2024 – Present"]
-  expect notices(tab) == ["That took time off SQL. Undo brings it back."]
+  expect notices(tab) == ["SQL lost the months outside the new dates. Undo brings them back."]
 }
 
 test "an earlier end names each skill that it trims" {
   tab = open_with([analyst])
   press_on_bar(tab, ["shift+left"])
   expect skill_rows(tab) == ["SQL: 3 yr 11 mo, 3 yr 11 mo", "Python: 11 mo, 11 mo"]
-  expect notices(tab) == ["That took time off SQL and Python. Undo brings it back."]
+  expect notices(tab)
+    == ["SQL and Python lost the months outside the new dates. Undo brings them back."]
 }
 
 test "a later end gives no notice" {
@@ -94,7 +95,9 @@ test "after any key on any kind of entry, one notice names just the skills that 
     after = stored(tab).entries[0]
     shorter = before.skills().filter(skill => months_of(after, skill) < months_of(before, skill))
     if not shorter.is_empty() {
-      expected = ["That took time off {shorter.join(" and ")}. Undo brings it back."]
+      expected = [
+        "{shorter.join(" and ")} lost the months outside the new dates. Undo brings them back.",
+      ]
     }
 
     expect notices(tab).map(notice => notice.replace(", ", " and ")) == expected

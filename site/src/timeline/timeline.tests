@@ -162,7 +162,7 @@ test "a skill that a drag cuts off is reported" {
   tutor = job("Tutor", "Jan 2021 to Dec 2022")
   tab = open_with([with_stretch(tutor, "French", span("Dec 2022"))])
   tab.press_in(css(".bar"), "shift+left")
-  expect notices(tab) == ["That took time off French. Undo brings it back."]
+  expect notices(tab) == ["French lost the months outside the new dates. Undo brings them back."]
   expect stored(tab).skills().is_empty()
 }
 
@@ -174,7 +174,7 @@ test "a dragged end reports the skills that it trims, once it's let go" {
   expect notices(tab).is_empty()
   tab.pointer_up()
   expect skill_rows(tab) == ["SQL: 1 yr 10 mo, 1 yr 10 mo"]
-  expect notices(tab) == ["That took time off SQL. Undo brings it back."]
+  expect notices(tab) == ["SQL lost the months outside the new dates. Undo brings them back."]
 }
 
 test "a skill that's shortened by its own bar gives no notice" {
