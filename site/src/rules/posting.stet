@@ -116,7 +116,7 @@ pub fn Posting.longest_alone(
       }
   }
 
-  if not @judge(wanted, history, draft, now).is_met() { return none }
+  if wanted.skills.size < 2 or not @judge(wanted, history, draft, now).is_met() { return none }
   each_alone = wanted.skills.map(skill => {
     verdict = @judge(Requirement { ..wanted, skills: [skill] }, history, draft, now)
     Alone { skill, months: verdict.credited }
