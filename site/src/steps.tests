@@ -2,6 +2,7 @@
 import json
 import test_tabs { BrowserTab, css, open_blank_tab }
 import ./rules/entry { Entry, Stretch }
+import ./rules/posting { Posting, Requirement }
 import ./rules/samples { job, span }
 import ./rules/workbook { Workbook, read_workbook }
 
@@ -23,9 +24,13 @@ pub const analyst = Entry {
 }
 
 // Opens the page as someone who has already entered this history.
-pub fn open_with(entries: [Entry]) -> BrowserTab {
+pub fn open_with(entries: [Entry], requirements: List<Requirement> = []) -> BrowserTab {
   var workbook = Workbook()
   for entry in entries { workbook.apply(:put_entry(entry)) }
+  if not requirements.is_empty() {
+    workbook.apply(:put_posting(Posting { id: "posting", title: "Posting", requirements }))
+  }
+
   tab = open_blank_tab()
   tab.store(:local, "workbook", json.encode(workbook))
   tab.visit("/")

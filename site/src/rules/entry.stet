@@ -1,13 +1,17 @@
 // An entry is one job, course or piece of side work, with the skills that were used in it.
 import json { Json }
-import ./calendar { Span }
+import ./calendar { Month, Span, open_end }
 
 pub type Id = Text
 
 pub const full_time = 100
+pub const on_leave = 0
 
 // How much of a working week an entry took, in percent.
-pub type Load = Int where 1 <= it <= full_time
+pub type Load = Int where on_leave <= it <= full_time
+
+// A load that holds from this month until the next change.
+pub data HoursChange { month: Month, load: Load }
 
 pub table Kind | label: Str     | is_paid: Bool {
   job          | "Job"          | true
@@ -20,7 +24,7 @@ pub table Kind | label: Str     | is_paid: Bool {
 // The part of an entry in which one skill was used.
 pub data Stretch { skill: Text, span: Span }
 
-// A skill is never marked outside the dates of its entry.
+// A skill is never marked outside the dates of its entry. `load` is the one that it starts at.
 pub data Entry {
   key id: Id,
   title: Text,
@@ -29,13 +33,57 @@ pub data Entry {
   load: Load,
   span: Span,
   stretches: List<Stretch>,
-} where stretches.all(stretch => span.contains(stretch.span)), "has a skill outside its dates"
+  changes: List<HoursChange> = [],
+}
+  where stretches.all(stretch => span.contains(stretch.span)), "has a skill outside its dates",
+    changes.all(change => can_change_in(span, change.month)), "has a change outside its dates",
+    are_in_order(load, changes), "has a change that's out of order, or changes nothing",
+    load != on_leave or not changes.is_empty(), "is all leave"
 
 pub Entry is Json
 
-// Whether any of these skills was used in this month. With no skills, any month of the entry
-// counts.
+// The first month has the entry's own load, and "present" is no month.
+pub fn can_change_in(span: Span, month: Month) -> Bool {
+  span.first < month <= span.last and month != open_end
+}
+
+// Whether each change is later than the one before it, and is to another load.
+fn are_in_order(first_load: Load, changes: [HoursChange]) -> Bool {
+  for at, change in changes {
+    if at == 0 {
+      if change.load == first_load { return false }
+    } else if change.month <= changes[at - 1].month or change.load == changes[at - 1].load {
+      return false
+    }
+  }
+
+  true
+}
+
+// Outside the entry's dates, this is the load of its nearest month.
+pub fn Entry.load_in(self, month: Int) -> Load {
+  // It starts at its own load, and each change holds from its month until the next.
+  claim if every change in @changes { month < change.month } { result == @load }
+  claim every at, change in @changes {
+    if change.month <= month and (at + 1 == @changes.size or month < @changes[at + 1].month) {
+      result == change.load
+    }
+  }
+
+  @changes.last_where(change => change.month <= month)?.load else @load
+}
+
+// Whether any of these skills was used in this month, which it never is on leave. With no skills,
+// any work counts.
 pub fn Entry.uses(self, skills: [Text], month: Int) -> Bool {
+  claim result == (@marks(skills, month) and @load_in(month) > 0)
+
+  @marks(skills, month) and @load_in(month) != on_leave
+}
+
+// Whether any of these skills is marked in this month, even across leave. With no skills, any month
+// of the entry counts.
+pub fn Entry.marks(self, skills: [Text], month: Int) -> Bool {
   claim if skills.is_empty() { result == @span.has(month) }
   claim if not skills.is_empty() {
     result == any stretch in @stretches { skills.has(stretch.skill) and stretch.span.has(month) }

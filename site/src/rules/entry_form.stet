@@ -1,7 +1,7 @@
 // An entry as it's typed into its form, and what can be wrong with that.
 import unicode
 import ./calendar { Month, Span, first_year, last_year, month_text, open_end, read_month }
-import ./entry { Entry, Id, Kind, Load, Stretch }
+import ./entry { Entry, Id, Kind, Load, Stretch, on_leave }
 
 // A blank `from` or `to` stands for the entry's own start or end.
 pub data StretchForm { skill: Text = "", from: Text = "", to: Text = "" }
@@ -50,7 +50,11 @@ pub fn EntryForm.read(self, now: Month) -> Entry {
   span = span_from(month_in("from", @from), month_in("to", @to), now, "")
   load = read_load(@load) else fail Problem {
     field: "load",
-    message: "The share of full time has to be a whole number from 1 to 100.",
+    message: "The share of full time has to be a whole number from 0 to 100.",
+  }
+
+  if load == on_leave {
+    fail Problem { field: "load", message: "An entry can't be all leave." }
   }
 
   var stretches = List<Stretch>()

@@ -57,8 +57,8 @@ pub fn reshape_entry(entry: Entry, grip: Grip, by: Int, now: Month) -> Entry {
   // However it's dragged, each month of a skill is one that she had marked, moved with its entry.
   claim every skill: Text {
     every month in result.span.first..=result.span.last {
-      result.uses([skill], month)
-        == entry.uses([skill], month - if is_moved { distance } else { 0 })
+      result.marks([skill], month)
+        == entry.marks([skill], month - if is_moved { distance } else { 0 })
     }
   }
 
@@ -79,7 +79,7 @@ fn with_dates(entry: Entry, span: Span) -> Entry {
   // A longer entry doesn't make its skills longer, and a shorter one keeps all of them that fit.
   claim every skill: Text {
     every month: Month {
-      result.uses([skill], month) == (entry.uses([skill], month) and span.has(month))
+      result.marks([skill], month) == (entry.marks([skill], month) and span.has(month))
     }
   }
 
@@ -96,7 +96,7 @@ pub fn trimmed_skills(entry: Entry, grip: Grip, by: Int, now: Month) -> List<Tex
   claim every skill: Text {
     result.has(skill)
       == (not is_moved and any month: Month {
-        entry.uses([skill], month) and not after.uses([skill], month)
+        entry.marks([skill], month) and not after.marks([skill], month)
       })
   }
 
@@ -108,8 +108,8 @@ pub fn trimmed_skills(entry: Entry, grip: Grip, by: Int, now: Month) -> List<Tex
   // A stretch that doesn't fit loses its first month or its last.
   prove every it in entry.stretches {
     kept.contains(it.span)
-      or entry.uses([it.skill], it.span.first) and not after.uses([it.skill], it.span.first)
-      or entry.uses([it.skill], it.span.last) and not after.uses([it.skill], it.span.last)
+      or entry.marks([it.skill], it.span.first) and not after.marks([it.skill], it.span.first)
+      or entry.marks([it.skill], it.span.last) and not after.marks([it.skill], it.span.last)
   }
 
   without_repeats(entry.stretches.filter(it => not kept.contains(it.span)).map(it => it.skill))

@@ -1,6 +1,6 @@
 // Short ways to write a history in a test.
 import ./calendar { Month, Span, read_month }
-import ./entry { Entry, Kind, Load, Stretch }
+import ./entry { Entry, HoursChange, Kind, Load, Stretch }
 
 pub fn month(text: Str) -> Month { read_month(text) else panic("not a month") }
 
@@ -17,18 +17,42 @@ pub fn job(
   load: Load = 100,
   skills: List<Text> = [],
   kind: Kind = :job,
+  changes: List<HoursChange> = [],
 ) -> Entry {
   stretches = skills.map(skill => Stretch { skill, span: span(dates) })
-  Entry { id: title, title, place: "", kind, load, span: span(dates), stretches }
+  Entry { id: title, title, place: "", kind, load, span: span(dates), stretches, changes }
+}
+
+pub fn hours_from(text: Str, load: Load) -> HoursChange { HoursChange { month: month(text), load } }
+
+// Two years at full time, one on leave, and three at 60%.
+pub const varied_analyst = Entry {
+  ..job("Analyst", "Jan 2018 to Dec 2023"),
+  changes: [hours_from("Jan 2020", 0), hours_from("Jan 2021", 60)],
+  stretches: [
+    Stretch { skill: "SQL", span: span("Jan 2018 to Dec 2023") },
+    Stretch { skill: "Python", span: span("Jul 2020 to Dec 2021") },
+    Stretch { skill: "Excel", span: span("Mar 2020 to Jun 2020") },
+  ],
+}
+
+// A job that's on leave in March 2027, and the same with a return that's planned.
+pub const still_away =
+  job("Clerk", "Mar 2025 to present", skills: ["SQL"], changes: [hours_from("Sep 2026", 0)])
+
+pub const due_back = Entry {
+  ..still_away,
+  changes: [hours_from("Sep 2026", 0), hours_from("Jun 2027", 50)],
 }
 
 // Generated entries all fall in the calendar's first four years, so that they often overlap.
 pub type Early = Int where 0 <= it < 48
+pub type WorkingLoad = Int where 1 <= it <= 100
 pub type Skill = sql | python | excel
 
 pub data Sketch {
   kind: Kind,
-  load: Load,
+  load: WorkingLoad,
   from: Early,
   to: Early,
   uses: List<(Skill, Early, Early)>,

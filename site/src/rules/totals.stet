@@ -4,7 +4,7 @@
 // These count whatever entries they're given, so the page can't call them. It gives the history and
 // a draft to the rules in skills.stet, posting.stet and resume.stet, which are proved to choose.
 import fields
-import ./calendar { Month, length_text, months_meant }
+import ./calendar { Month, length_text, months_meant, open_end }
 import ./entry { Entry, full_time }
 
 // `worked` is in hundredths of a full-time month, so that nothing is rounded along the way.
@@ -33,9 +33,10 @@ pub fn Total.full_time_text(self) -> Text {
 
 // The loads of the entries that used any of these skills in a month. It may be over full time.
 internal fn stacked_load(entries: [Entry], skills: [Text], month: Int) -> Int {
-  claim result == entries.filter(entry => entry.uses(skills, month)).sum(entry => entry.load)
+  claim result
+    == entries.filter(entry => entry.uses(skills, month)).sum(entry => entry.load_in(month))
 
-  entries.sum(entry => if entry.uses(skills, month) { entry.load } else { 0 })
+  entries.sum(entry => if entry.marks(skills, month) { entry.load_in(month) } else { 0 })
 }
 
 // The experience in any of these skills, or in anything at all if there are none. A month counts
@@ -57,7 +58,7 @@ internal fn total(entries: [Entry], skills: [Text], now: Month) -> Total {
     proof filter_sum(
       entries,
       entry => entry.mentions(skills),
-      entry => if entry.uses(skills, month) { entry.load } else { 0 },
+      entry => if entry.marks(skills, month) { entry.load_in(month) } else { 0 },
     )
     prove load == stacked_load(entries, skills, month)
     prove (load > 0) == entries.any(entry => entry.uses(skills, month))
@@ -81,7 +82,11 @@ pub proof fn fewer_entries_never_count_for_more(
   prove every month in 0..now {
     stacked_load(entries.filter(is_kept), skills, month) <= stacked_load(entries, skills, month)
   } by {
-    filter_sum(entries, is_kept, entry => if entry.uses(skills, month) { entry.load } else { 0 })
+    filter_sum(entries, is_kept, entry => if entry.marks(skills, month) {
+      entry.load_in(month)
+    } else {
+      0
+    })
   }
 }
 
@@ -91,4 +96,17 @@ pub proof fn totals_only_grow(entries: [Entry], skills: [Text], earlier: Month, 
   claim total(entries, skills, earlier).worked <= total(entries, skills, later).worked
 
   range_list_join(0, earlier, later)
+}
+
+// No month counts for more than was worked in it, and one that was all leave counts for nothing.
+pub proof fn a_month_adds_no_more_than_was_worked(entries: [Entry], skills: [Text], month: Month) {
+  require month < open_end
+
+  spec before = total(entries, skills, month)
+  spec after = total(entries, skills, month + 1)
+  claim after.worked - before.worked
+    <= entries.sum(entry => if entry.span.has(month) { entry.load_in(month) } else { 0 })
+  claim if every entry in entries { not entry.span.has(month) or entry.load_in(month) == 0 } {
+    after == before
+  }
 }

@@ -1,7 +1,8 @@
 import ./draft { Group }
+import ./entry { HoursChange }
 import ./example { example }
 import ./posting { Requirement }
-import ./samples { job }
+import ./samples { hours_from, job, still_away, varied_analyst }
 
 test "a skill keeps the spelling that it was first given" {
   var workbook = Workbook()
@@ -171,3 +172,36 @@ test "saving swaps no skill for another, and renaming changes that skill alone" 
 }
 
 fn lowered(skills: List<Text>) -> List<Text> { skills.map(skill => skill.lower_ascii()) }
+
+fn as_saved(changes: [HoursChange]) -> Text {
+  changes.map(it => json.fill(`{"month":?,"load":?}`, it.month, it.load)).join(",")
+}
+
+test "a backup is refused if its changes of hours aren't ones that the form would save" {
+  var workbook = Workbook()
+  workbook.apply(:put_entry(varied_analyst))
+  saved = json.encode(workbook)
+  expect read_workbook(saved) == workbook
+
+  (leave, back) = (varied_analyst.changes[0], varied_analyst.changes[1])
+  edited = each(
+    [hours_from("Dec 2017", 0), back],
+    [hours_from("Jan 2018", 0), back],
+    [leave, hours_from("Jan 2024", 60)],
+    [leave, hours_from("Jan 2020", 60)],
+    [leave, hours_from("Jan 2021", 0)],
+    [hours_from("Jan 2020", 100), back],
+    [back, leave],
+  )
+
+  expect read_workbook(saved.replace(as_saved([leave, back]), as_saved(edited))) is none
+}
+
+test "a backup is refused if an entry is all leave, or changes its hours in no month" {
+  expect read_workbook(json.encode(example()).replace(`"load":60`, `"load":0`)) is none
+
+  var workbook = Workbook()
+  workbook.apply(:put_entry(still_away))
+  (dated, undated) = (as_saved(still_away.changes), as_saved([hours_from("present", 0)]))
+  expect read_workbook(json.encode(workbook).replace(dated, undated)) is none
+}
