@@ -98,7 +98,16 @@
   background: color-mix(in srgb, var(--kind) 22%, var(--sheet));
 }
 
-.load { position: absolute; inset: auto 0 0; border-radius: inherit; background: var(--kind) }
+/* A drag can take a load away, so it's the bar that is held. */
+.load { position: absolute; bottom: 0; border-radius: inherit; background: var(--kind); pointer-events: none }
+.load + .load { border-top-left-radius: 0; border-bottom-left-radius: 0 }
+.load:has(+ .load) { border-top-right-radius: 0; border-bottom-right-radius: 0 }
+
+.leave {
+  --dots: var(--kind, var(--muted-foreground));
+  background: radial-gradient(var(--dots) .8px, var(--sheet) 1.2px) 0 0 / 4px 4px;
+  box-shadow: inset 0 0 0 1px color-mix(in srgb, var(--dots) 45%, var(--sheet));
+}
 
 .stripes { position: relative; height: 5px }
 .stripe { position: absolute; top: 1px; height: 3.5px; border-radius: 2px; background: var(--skill) }

@@ -73,6 +73,28 @@ pub fn Entry.load_in(self, month: Int) -> Load {
   @changes.last_where(change => change.month <= month)?.load else @load
 }
 
+// A run of months in which an entry has one load.
+pub data Period { span: Span, load: Load }
+
+// The entry's dates, cut at each change of hours.
+pub fn Entry.periods(self) -> List<Period> {
+  claim every period in result {
+    @span.contains(period.span) and every month in period.span.first..=period.span.last {
+      @load_in(month) == period.load
+    }
+  }
+
+  claim every month in @span.first..=@span.last {
+    any period in result { period.span.has(month) }
+  }
+
+  List.filled_by(@changes.size + 1, at => {
+    start = if at == 0 { HoursChange { month: @span.first, load: @load } } else { @changes[at - 1] }
+    last = if at == @changes.size { @span.last } else { @changes[at].month - 1 }
+    Period { span: Span { first: start.month, last }, load: start.load }
+  })
+}
+
 // Whether any of these skills was used in this month, which it never is on leave. With no skills,
 // any work counts.
 pub fn Entry.uses(self, skills: [Text], month: Int) -> Bool {
@@ -108,6 +130,7 @@ pub fn Entry.subtitle(self) -> Text {
 }
 
 pub fn Entry.dates_and_load(self) -> Text {
+  if not @changes.is_empty() { return "{@span.text()} · varied hours" }
   if @load == full_time { @span.text() } else { "{@span.text()} · {@load}%" }
 }
 

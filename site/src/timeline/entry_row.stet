@@ -1,7 +1,9 @@
 // One entry on the timeline. Its skills are thin stripes, which open into lanes of their own.
 import icons { Icon }
 import /site/src/icon_button { IconButton }
-import /site/src/rules/entry { Entry }
+import /site/src/rules/axis { Axis, last_drawn }
+import /site/src/rules/calendar { Span }
+import /site/src/rules/entry { Entry, on_leave }
 import /site/src/rules/reshape { without_stretch }
 import /site/src/state/current
 import /site/src/state/modal
@@ -24,7 +26,7 @@ pub view EntryRow(saved_entry: Entry) {
       <Track>
         <Caption span={@entry.span}>{@entry.dates_and_load()}</Caption>
         <Bar entry_id={@entry.id} span={@entry.span} name={@entry.title} class="bar">
-          <div class="load" style.height="{@entry.load}%"></div>
+          <Loads entry={@entry}/>
         </Bar>
         if not @is_open { <Stripes entry={@entry}/> }
       </Track>
@@ -57,6 +59,25 @@ view Label(entry: Entry, is_open: Bool) {
       on.click={current.change_draft(if @is_hidden { :show(entry.id) } else { :hide(entry.id) })}
     />
   </div>
+}
+
+// An ongoing bar ends at this month, so what's planned for later isn't on it.
+view Loads(entry: Entry) {
+  live bar = Axis {
+    ..current.axis,
+    span: Span { ..entry.span, last: last_drawn(entry.span, current.axis.now) },
+  }
+
+  for index, period in entry.periods() key index {
+    drawn = period.span.overlap(@bar.span) else continue
+    <div
+      class="load"
+      class.leave={period.load == on_leave}
+      style.left="{@bar.left(drawn).round_to(3)}%"
+      style.width="{@bar.width(drawn).round_to(3)}%"
+      style.height="{if period.load == on_leave { 100 } else { period.load }}%"
+    ></div>
+  }
 }
 
 view Stripes(entry: Entry) {

@@ -133,6 +133,7 @@ view Legend() {
       <li><i class="gap"></i>"Gap"</li>
       <li><i class="masked"></i>"Only looks filled"</li>
       <li><i class="part-time"></i>"Part time"</li>
+      <li><i class="leave"></i>"Leave"</li>
       <li><i class="future"></i>"Not counted yet"</li>
       for skill in current.skills {
         <li><i class="hue skill-{current.color_of(skill)}"></i>{skill}</li>

@@ -1,6 +1,6 @@
 import test_tabs { BrowserTab, css, open_tab }
 import /site/src/rules/reshape { with_stretch }
-import /site/src/rules/samples { job, month, span }
+import /site/src/rules/samples { due_back, job, month, span, varied_analyst }
 import /site/src/steps { captions, drawn_gaps, notices, open_with, popups, skill_rows, stored }
 
 with test_tabs
@@ -182,4 +182,30 @@ test "a skill that's shortened by its own bar gives no notice" {
   tab.click("Skills of Analyst")
   tab.press_in(css(".stretch"), "shift+left")
   expect skill_rows(tab) == ["SQL: 1 yr 11 mo, 1 yr 11 mo"] and notices(tab).is_empty()
+}
+
+// Where each piece of the bar starts and how long it is, in months, and then its height in percent.
+fn drawn_loads(tab: BrowserTab, months: F64) -> List<(F64, F64, F64)> {
+  bar = tab.bounding_box(css(".bar"))
+  tab.bounding_boxes(css(".load")).map(
+    box => (
+      ((box.x - bar.x) / bar.width * months).round(),
+      (box.width / bar.width * months).round(),
+      (box.height / bar.height * 100.0).round(),
+    )
+  )
+}
+
+test "a bar shows each share along its length, and leave is in the legend" {
+  tab = open_with([varied_analyst])
+  expect captions(tab) == ["Jan 2018 – Dec 2023 · varied hours"]
+  expect drawn_loads(tab, 72.0) == [(0.0, 24.0, 100.0), (24.0, 12.0, 100.0), (36.0, 36.0, 60.0)]
+  expect tab.bounding_box(css(".load.leave")) == tab.bounding_boxes(css(".load"))[1]
+  expect tab.texts(css(".legend li:has(.leave)")) == ["Leave"]
+}
+
+test "an ongoing bar shows its shares as far as this month" {
+  tab = open_with([due_back])
+  expect captions(tab) == ["Mar 2025 – Present · varied hours"]
+  expect drawn_loads(tab, 25.0) == [(0.0, 18.0, 100.0), (18.0, 7.0, 100.0)]
 }
