@@ -1,8 +1,8 @@
 // Hours that change within one entry, and leave, from the form to the résumé. It's March 2027.
 import test_tabs { BrowserTab, css }
 import ./rules/posting { Requirement }
-import ./rules/samples { due_back, job, still_away, varied_analyst }
-import ./steps { open_with, skill_rows }
+import ./rules/samples { due_back, hours_from, job, month, still_away, varied_analyst }
+import ./steps { captions, notices, open_with, skill_rows, stored }
 
 with test_tabs
 
@@ -58,4 +58,34 @@ test "someone on leave is promised a month only if her return is planned" {
   }
 
   expect verdicts(tab) == expected
+}
+
+fn drag_grip(tab: BrowserTab, grip: Str, from: Str, to: Str) {
+  track = css(".entry .track")
+  (lane, held) = (tab.bounding_box(track), tab.bounding_box(css(".bar {grip}")))
+  start = held.x + held.width / 2.0 - lane.x
+  month_width = lane.width / F64(tab.count(css(".year")) * 12)
+  tab.point_at(track, start, 28.0)
+  tab.pointer_down()
+  tab.point_at(track, start + F64(month(to) - month(from)) * month_width, 28.0)
+  tab.pointer_up()
+}
+
+test "a start can be dragged into leave, and the end then stops at the first month of work" {
+  set_time_limit(120s)
+  tab = open_with([varied_analyst])
+  tab.resize(1440, 900)
+  drag_grip(tab, ".at-start", "Jan 2018", "Jul 2020")
+  shortened = stored(tab).entries[0]
+  expect shortened.load == 0 and shortened.changes == [hours_from("Jan 2021", 60)]
+  expect captions(tab) == ["Jul 2020 – Dec 2023 · varied hours"]
+  expect notices(tab) == [
+    "SQL and Excel lost the months outside the new dates. A change of hours went with the old dates. Undo brings them back.",
+  ]
+  expect skill_rows(tab)[0] == "SQL: 3 yr, 1 yr 9 mo"
+
+  drag_grip(tab, ".at-end", "Dec 2023", "Aug 2020")
+  expect captions(tab) == ["Jul 2020 – Jan 2021 · varied hours"]
+  for target in ["Undo", "Undo", "Skills"] { tab.click(target) }
+  expect skill_rows(tab) == analyst_totals and stored(tab).entries == [varied_analyst]
 }

@@ -95,6 +95,17 @@ pub fn Entry.periods(self) -> List<Period> {
   })
 }
 
+// The entry's dates, without any leave that it starts or ends on.
+pub fn Entry.worked_span(self) -> Span {
+  claim @span.contains(result) and @load_in(result.first) > 0 and @load_in(result.last) > 0
+  claim every month in @span.first..=@span.last { result.has(month) or @load_in(month) == 0 }
+
+  var worked = @span
+  if @load == on_leave { worked.first = @changes[0].month }
+  if @changes.last() is some(latest) and latest.load == on_leave { worked.last = latest.month - 1 }
+  worked
+}
+
 // Whether any of these skills was used in this month, which it never is on leave. With no skills,
 // any work counts.
 pub fn Entry.uses(self, skills: [Text], month: Int) -> Bool {

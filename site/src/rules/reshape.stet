@@ -1,7 +1,7 @@
 // What dragging does to dates, whether it's by the pointer or by the arrow keys.
 import ./axis { last_drawn }
 import ./calendar { Month, Span, open_end }
-import ./entry { Entry, Stretch, without_repeats }
+import ./entry { Entry, HoursChange, Stretch, without_repeats }
 
 // The part of a bar that's held.
 pub type Grip = start | end | whole
@@ -36,8 +36,29 @@ pub fn reshape_entry(entry: Entry, grip: Grip, by: Int, now: Month) -> Entry {
   spec distance = result.span.first - entry.span.first
 
   // Nothing changes but dates.
-  claim (result.id, result.title, result.place, result.kind, result.load)
-    == (entry.id, entry.title, entry.place, entry.kind, entry.load)
+  claim (result.id, result.title, result.place, result.kind)
+    == (entry.id, entry.title, entry.place, entry.kind)
+
+  // Each month of a moved entry takes its load along. Otherwise a month that stays keeps its load,
+  // and an added one gets that of the nearest old month.
+  claim every month in result.span.first..=result.span.last {
+    result.load_in(month)
+      == if is_moved {
+        entry.load_in(month - distance)
+      } else {
+        entry.load_in(month.clamp(entry.span.first, entry.span.last))
+      }
+  }
+
+  // In an entry with an end, a start or an end that's pulled in goes just where it's dragged, as
+  // far as the last month of work that's left.
+  claim if grip == :start and by > 0 and not entry.span.is_ongoing() {
+    result.span.first == min(entry.span.first + by, entry.worked_span().last)
+  }
+
+  claim if grip == :end and by < 0 and not entry.span.is_ongoing() {
+    result.span.last == max(entry.span.last + by, entry.worked_span().first)
+  }
 
   // A whole entry goes as far as it's moved, if the calendar has room, and keeps its length.
   claim if is_moved {
@@ -64,7 +85,8 @@ pub fn reshape_entry(entry: Entry, grip: Grip, by: Int, now: Month) -> Entry {
 
   if by == 0 { return entry }
   if not slides(entry.span, grip) {
-    return with_dates(entry, resized(entry.span, grip, by, whole_calendar, now))
+    wanted = resized(entry.span, grip, by, whole_calendar, now)
+    return with_dates(entry, with_some_work(wanted, entry, now))
   }
 
   months = by.clamp(-entry.span.first, open_end - 1 - entry.span.last)
@@ -72,7 +94,20 @@ pub fn reshape_entry(entry: Entry, grip: Grip, by: Int, now: Month) -> Entry {
     ..entry,
     span: shifted(entry.span, months),
     stretches: entry.stretches.map(it => Stretch { ..it, span: shifted(it.span, months) }),
+    changes: entry.changes.map(it => HoursChange { ..it, month: it.month + months }),
   }
+}
+
+// Stops a dragged start or end before the entry would be all leave.
+fn with_some_work(wanted: Span, entry: Entry, now: Month) -> Span {
+  worked = entry.worked_span()
+
+  // With no finished month of work to end on, it stays "present" and doesn't get a planned end.
+  if entry.span.is_ongoing() and wanted.last < worked.first and now <= worked.first {
+    return entry.span
+  }
+
+  Span { first: min(wanted.first, worked.last), last: max(wanted.last, worked.first) }
 }
 
 fn with_dates(entry: Entry, span: Span) -> Entry {
@@ -83,11 +118,14 @@ fn with_dates(entry: Entry, span: Span) -> Entry {
     }
   }
 
+  claim every month in span.first..=span.last { result.load_in(month) == entry.load_in(month) }
+
+  changes = entry.changes.filter(it => span.first < it.month <= span.last)
   stretches = entry.stretches.filter_map(it => Stretch { ..it, span: try it.span.overlap(span) })
-  Entry { ..entry, span, stretches }
+  Entry { ..entry, span, stretches, load: entry.load_in(span.first), changes }
 }
 
-// The skills that `reshape_entry` takes any month off, whether that's a finished or a planned one.
+// The skills that `reshape_entry` takes any marked month off, even a planned one or one of leave.
 pub fn trimmed_skills(entry: Entry, grip: Grip, by: Int, now: Month) -> List<Text> {
   spec after = reshape_entry(entry, grip, by, now)
 
@@ -121,6 +159,7 @@ pub fn reshape_stretch(entry: Entry, index: Size, grip: Grip, by: Int, now: Mont
 
   // Nothing changes but that stretch's dates.
   claim result.span == entry.span and result.stretches.size == entry.stretches.size
+  claim result.load == entry.load and result.changes == entry.changes
   claim every at, stretch in result.stretches {
     stretch.skill == entry.stretches[at].skill and (at == index or stretch == entry.stretches[at])
   }

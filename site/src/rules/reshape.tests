@@ -1,4 +1,5 @@
-import ./samples { Early, Sketch, entries_from, job, month, span }
+import ./entry { Load }
+import ./samples { Early, Sketch, entries_from, hours_from, job, month, span, still_away }
 
 const now = month("Jan 2027")
 
@@ -76,4 +77,68 @@ test "a moved entry's skills keep their places in it" (sketch: Sketch, by: Early
   expect moved.stretches.map(it => (it.skill, it.span.first - by, it.span.last - by))
     == entry.stretches.map(it => (it.skill, Int(it.span.first), Int(it.span.last)))
   expect reshape_entry(moved, :whole, -by, today) == entry
+}
+
+// An entry from January 2020, with one of these loads in each month.
+fn entry_at(loads: [Load]) -> Entry {
+  first = month("Jan 2020")
+  var changes = List<HoursChange>()
+  for at in 1..loads.size {
+    if loads[at] != loads[at - 1] {
+      changes.push(HoursChange { month: first + at, load: loads[at] })
+    }
+  }
+
+  Entry {
+    ..job("Clerk", "Jan 2020"),
+    span: Span { first, last: first + loads.size - 1 },
+    load: loads[0],
+    changes,
+  }
+}
+
+// Drags a plain list of each month's load, a month at a time.
+fn dragged_loads(take loads: List<Load>, grip: Grip, by: Int) -> List<Load> {
+  for _ in 0..by.abs() {
+    next: List<Load> = match (grip, by > 0) {
+      (:whole, _) => loads
+      (:start, true) => loads[1..]
+      (:start, false) => loads[..1] + loads
+      (:end, true) => loads + loads[loads.size - 1..]
+      (:end, false) => loads[..loads.size - 1]
+    }
+
+    if next.any(load => load > 0) { loads = next }
+  }
+
+  loads
+}
+
+test "any drag of any five months' hours agrees with a plain list of them" {
+  choices: List<Load> = [0, 60, 100]
+  for pattern in 1..243 {
+    loads = List.filled_by(5, at => choices[pattern / 3.pow(at) % 3])
+    for grip in Grip.all {
+      for by in -6..=6 {
+        after = reshape_entry(entry_at(loads), grip, by, now)
+        expect List.filled_by(after.span.months(), at => after.load_in(after.span.first + at))
+          == dragged_loads(loads, grip, by)
+      }
+    }
+  }
+}
+
+test "an ongoing entry's start stops at its last month of work" {
+  stopped = reshape_entry(still_away, each(Grip.start, Grip.whole), 99, now)
+  expect stopped.span == span("Aug 2026 to present") and stopped.changes == still_away.changes
+}
+
+test "an ongoing entry can't be ended by a drag until a month of its work is over" {
+  for (back, expected) in [
+    ("Dec 2026", "Dec 2026"), ("Jan 2027", "present"), ("Jun 2027", "present"),
+  ] {
+    entry = job("Clerk", "Sep 2026 to present", load: 0, changes: [hours_from(back, 50)])
+    expect reshape_entry(entry, :end, -3, now)
+      == Entry { ..entry, span: span("Sep 2026 to {expected}") }
+  }
 }

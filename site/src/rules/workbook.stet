@@ -93,8 +93,8 @@ spec fn Edit.replaces(self, id: Id) -> Bool {
 
 // Whether two entries differ in nothing but the names of their skills.
 spec fn counts_alike(a: Entry, b: Entry) -> Bool {
-  (a.id, a.title, a.place, a.kind, a.load, a.span)
-      == (b.id, b.title, b.place, b.kind, b.load, b.span)
+  (a.id, a.title, a.place, a.kind, a.load, a.changes, a.span)
+      == (b.id, b.title, b.place, b.kind, b.load, b.changes, b.span)
     and a.stretches.size == b.stretches.size
     and every at, stretch in a.stretches { stretch.span == b.stretches[at].span }
 }
@@ -122,7 +122,7 @@ pub fn Workbook.apply(edit self, wanted: Edit) {
     identical(@entries, old @entries)
   }
 
-  // Nor do its dates or its load change through anything else but an edit to that very entry.
+  // Nor do its dates or its hours change through anything else but an edit to that very entry.
   claim every before in old @entries {
     wanted.replaces(before.id) or any after in @entries { counts_alike(before, after) }
   }

@@ -87,7 +87,10 @@ pub fn shift(handle: Handle, months: Int) {
   entry = reshaped(handle, months) else return
   if handle is :entry(id, grip) and saved.workbook.entry(id) is some(before) {
     trimmed = trimmed_skills(before, grip, months, today.month)
-    if not trimmed.is_empty() { report_trimming(trimmed) }
+    lost_changes = before.changes.size - entry.changes.size
+    if not trimmed.is_empty() or lost_changes > 0 {
+      report_trimming(trimming_notice(trimmed, lost_changes))
+    }
   }
 
   saved.apply(:put_entry(entry))
@@ -95,13 +98,25 @@ pub fn shift(handle: Handle, months: Int) {
 
 // Only a toast with a button goes when its action restarts, which leaves just the latest showing.
 // The button isn't Undo, since that would take back whatever has been done since.
-action report_trimming(skills: List<Text>) {
+action report_trimming(notice: Text) {
   restart if running
 
-  _ = await toasts.show_with_button(
-    "{listed(skills)} lost the months outside the new dates. Undo brings them back.",
-    "OK",
-  )
+  _ = await toasts.show_with_button(notice, "OK")
+}
+
+fn trimming_notice(skills: [Text], lost_changes: Int) -> Text {
+  var notice = ""
+  if not skills.is_empty() {
+    notice.add("{listed(skills)} lost the months outside the new dates. ")
+  }
+
+  if lost_changes == 1 { notice.add("A change of hours went with the old dates. ") }
+  if lost_changes > 1 {
+    notice.add("{lost_changes} changes of hours went with the old dates. ")
+  }
+
+  what = if skills.is_empty() and lost_changes == 1 { "it" } else { "them" }
+  "{notice}Undo brings {what} back."
 }
 
 fn listed(names: [Text]) -> Text {

@@ -1,7 +1,7 @@
 import test_tabs { BrowserTab, css }
 import /site/src/model { now }
 import /site/src/rules/reshape { with_stretch }
-import /site/src/rules/samples { job, span }
+import /site/src/rules/samples { hours_from, job, span, varied_analyst }
 import /site/src/steps { analyst, captions, notices, open_with, skill_rows, stored }
 
 with test_tabs
@@ -102,4 +102,39 @@ test "after any key on any kind of entry, one notice names just the skills that 
 
     expect notices(tab).map(notice => notice.replace(", ", " and ")) == expected
   }
+}
+
+test "a moved entry takes its changes of hours along, with no notice" {
+  tab = open_with([varied_analyst])
+  before = skill_rows(tab)
+  press_on_bar(tab, ["right"])
+  expect captions(tab) == ["Feb 2018 – Jan 2024 · varied hours"]
+  expect stored(tab).entries[0].changes == [hours_from("Feb 2020", 0), hours_from("Feb 2021", 60)]
+  expect skill_rows(tab) == before and notices(tab).is_empty()
+}
+
+test "an added month gets the share of the nearest old one" {
+  tab = open_with([varied_analyst])
+  press_on_bar(tab, ["shift+right"])
+  expect stored(tab).entries == [Entry { ..varied_analyst, span: span("Jan 2018 to Jan 2024") }]
+  expect tab.texts(css(".overall dd"))[..2] == ["3 yr 10 mo", "full-time, within 5 yr 1 mo"]
+  expect skill_rows(tab)[0] == "SQL: 5 yr, 3 yr 9 mo" and notices(tab).is_empty()
+}
+
+test "changes of hours that go are reported, even if no skill is trimmed" {
+  changes = [hours_from("Apr 2025", 80), hours_from("Jun 2027", 0), hours_from("Jan 2028", 50)]
+  tab = open_with([job("Clerk", "Mar 2025 to present", changes: changes)])
+  press_on_bar(tab, ["alt+right"])
+  expect notices(tab) == ["A change of hours went with the old dates. Undo brings it back."]
+  press_on_bar(tab, ["shift+left"])
+  expect notices(tab) == ["2 changes of hours went with the old dates. Undo brings them back."]
+  expect captions(tab) == ["Apr 2025 – Feb 2027 · 80%"]
+}
+
+test "a skill is named for losing a month of leave, though no total falls" {
+  leave = hours_from("Jul 2020", 0)
+  tab = open_with([job("Clerk", "Jan 2020 to Dec 2020", skills: ["SQL"], changes: [leave])])
+  press_on_bar(tab, ["shift+left"])
+  expect skill_rows(tab) == ["SQL: 6 mo, 6 mo"]
+  expect notices(tab) == ["SQL lost the months outside the new dates. Undo brings them back."]
 }
