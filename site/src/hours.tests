@@ -83,6 +83,8 @@ test "a start can be dragged into leave, and the end then stops at the first mon
     "SQL and Excel lost the months outside the new dates. A change of hours went with the old dates. Undo brings them back.",
   ]
   expect skill_rows(tab)[0] == "SQL: 3 yr, 1 yr 9 mo"
+  for target in ["Edit Analyst", "Save"] { tab.click(target) }
+  expect tab.count(css("dialog")) == 0 and stored(tab).entries == [shortened]
 
   drag_grip(tab, ".at-end", "Dec 2023", "Aug 2020")
   expect captions(tab) == ["Jul 2020 – Jan 2021 · varied hours"]

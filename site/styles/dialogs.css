@@ -12,6 +12,7 @@ dialog input[role=combobox]:not(.multi-select *) { width: 100% }
 .row-fields { display: grid; gap: .45rem; min-width: 0 }
 .row-fields > div { display: grid; align-items: center; gap: .4rem }
 .stretch-fields > div { grid-template-columns: 1.6fr 1fr 1fr auto }
+.change-fields > div { grid-template-columns: auto minmax(0, 10rem) 4.5rem auto auto; justify-content: start }
 .requirement-fields > div { grid-template-columns: 7rem minmax(0, 1fr) auto }
 .row-fields > button { justify-self: start }
 .row-fields small { color: var(--muted-foreground) }

@@ -3,7 +3,7 @@ import icons { Icon }
 import widgets/toasts
 import /site/src/icon_button { IconButton }
 import /site/src/rules/entry { Kind }
-import /site/src/rules/entry_form { EntryForm, Problem, StretchForm }
+import /site/src/rules/entry_form { ChangeForm, EntryForm, Problem, StretchForm }
 import /site/src/state/modal
 import /site/src/state/saved
 import /site/src/state/today
@@ -36,6 +36,7 @@ pub view EntryDialog(initial: EntryForm) {
     <form on.submit={save()} on.input={@problem = none}>
       <h2>{@heading}</h2>
       <Details form={edit @form} wrong={@problem?.field}/>
+      <Changes changes={edit @form.changes} wrong={@problem?.field}/>
       <Stretches stretches={edit @form.stretches} wrong={@problem?.field}/>
       <Warning problem={@problem}/>
       <Buttons>
@@ -73,6 +74,47 @@ view Details(edit form: EntryForm, wrong: Text?) {
       <Field field="load" wrong={wrong} text={edit @form.load} inputmode="numeric"/>
     </label>
   </div>
+}
+
+view Changes(edit changes: List<ChangeForm>, wrong: Text?) {
+  fn add_row() {
+    @changes.push(ChangeForm {})
+    Window.focus("field-change-from-{@changes.size - 1}")
+  }
+
+  <fieldset class="row-fields change-fields">
+    <legend>"Changes of hours"</legend>
+    <small>"Each holds from its month until the next. 0 means leave, here or at the start."</small>
+    for index, _ in @changes key index {
+      number = index + 1
+      <div>
+        <span>"From"</span>
+        <Field
+          field="change-from-{index}"
+          wrong={wrong}
+          aria-label="Change {number} from"
+          placeholder="Mar 2020"
+          text={edit @changes[index].month}
+        />
+        <Field
+          field="change-load-{index}"
+          wrong={wrong}
+          aria-label="Change {number} % of full time"
+          inputmode="numeric"
+          text={edit @changes[index].load}
+        />
+        <span>"%"</span>
+        <IconButton
+          icon={icons.x}
+          label="Remove change {number}"
+          on.click={_ = @changes.remove(index)}
+        />
+      </div>
+    }
+    <button type="button" class="ghost small" on.click={add_row()}>
+      <Icon name={icons.plus}/>"Add a change"
+    </button>
+  </fieldset>
 }
 
 view Stretches(edit stretches: List<StretchForm>, wrong: Text?) {

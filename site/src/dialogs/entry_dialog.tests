@@ -1,5 +1,5 @@
-import test_tabs { css }
-import /site/src/rules/samples { job }
+import test_tabs { BrowserTab, css }
+import /site/src/rules/samples { hours_from, job, varied_analyst }
 import /site/src/steps { captions, fill_in, open_with, popups, stored }
 
 with test_tabs
@@ -73,4 +73,55 @@ test "a reload asks before it loses a half-filled form" {
   tab.type("Title", "Tutor")
   tab.reload()
   expect tab.browser_messages() == ["Leave site?"]
+}
+
+fn add_change(tab: BrowserTab, from: Str, load: Str) {
+  tab.click("Add a change")
+  number = tab.count(css(".change-fields > div"))
+  expect tab.is_focused("Change {number} from")
+  fill_in(tab, [("Change {number} from", from), ("Change {number} % of full time", load)])
+}
+
+test "changes of hours are saved in order, without blank rows or those that change nothing" {
+  tab = open_with([entry.Entry { ..varied_analyst, changes: [] }])
+  tab.click("Edit Analyst")
+  expect tab.has_text(css("dialog"), "0 means leave")
+  for (from, load) in [("Jan 2021", "60"), ("", ""), ("Jan 2022", "60"), ("Jan 2020", "0")] {
+    add_change(tab, from, load)
+  }
+
+  tab.click("Save")
+  expect stored(tab).entries == [varied_analyst]
+}
+
+test "a wrong change of hours is explained at its field, and nothing is saved" {
+  outside = "A change has to come after the entry's first month, within Jan 2018 – Dec 2023."
+  no_share = "The share of full time has to be a whole number from 0 to 100."
+  (from, load, field, message) = each(
+    ("Jan 2018", "80", "from", outside),
+    ("Jan 2024", "80", "from", outside),
+    ("Jan 2020", "80", "from", "There's already a change in Jan 2020."),
+    ("Jan 2022", "101", "% of full time", no_share),
+    ("Jan 2022", "", "% of full time", no_share),
+  )
+
+  tab = open_with([varied_analyst])
+  tab.click("Edit Analyst")
+  add_change(tab, from, load)
+  tab.click("Save")
+  expect tab.is_visible(message) and tab.is_focused("Change 3 {field}")
+  expect stored(tab).entries == [varied_analyst]
+}
+
+test "an entry can start on leave, but can't be all leave" {
+  tab = open_with([varied_analyst])
+  for target in ["Edit Analyst", "Remove change 2", "Remove change 1"] { tab.click(target) }
+  tab.type("% of full time", "0")
+  tab.click("Save")
+  expect tab.is_visible("An entry can't be all leave.") and tab.is_focused("% of full time")
+  expect stored(tab).entries == [varied_analyst]
+  add_change(tab, "Mar 2018", "80")
+  tab.click("Save")
+  expect stored(tab).entries
+    == [entry.Entry { ..varied_analyst, load: 0, changes: [hours_from("Mar 2018", 80)] }]
 }

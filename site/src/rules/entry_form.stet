@@ -1,10 +1,12 @@
 // An entry as it's typed into its form, and what can be wrong with that.
 import unicode
 import ./calendar { Month, Span, first_year, last_year, month_text, open_end, read_month }
-import ./entry { Entry, Id, Kind, Load, Stretch, on_leave }
+import ./entry { Entry, HoursChange, Id, Kind, Load, Stretch, can_change_in, on_leave }
 
 // A blank `from` or `to` stands for the entry's own start or end.
 pub data StretchForm { skill: Text = "", from: Text = "", to: Text = "" }
+
+pub data ChangeForm { month: Text = "", load: Text = "" }
 
 pub data EntryForm {
   id: Id,
@@ -15,6 +17,7 @@ pub data EntryForm {
   from: Text = "",
   to: Text = "",
   stretches: List<StretchForm> = [StretchForm {}],
+  changes: List<ChangeForm> = [],
 }
 
 // `field` names the field to correct, such as "title", or "from-0" for the first stretch's start.
@@ -34,6 +37,7 @@ pub fn form_for(entry: Entry) -> EntryForm {
       from: text_unless(stretch.span.first, entry.span.first),
       to: text_unless(stretch.span.last, entry.span.last),
     }),
+    changes: entry.changes.map(it => ChangeForm { month: month_text(it.month), load: "{it.load}" }),
   }
 }
 
@@ -48,12 +52,9 @@ pub fn EntryForm.read(self, now: Month) -> Entry {
   }
 
   span = span_from(month_in("from", @from), month_in("to", @to), now, "")
-  load = read_load(@load) else fail Problem {
-    field: "load",
-    message: "The share of full time has to be a whole number from 0 to 100.",
-  }
-
-  if load == on_leave {
+  load = load_in("load", @load)
+  changes = read_changes(@changes, load, span)
+  if load == on_leave and changes.is_empty() {
     fail Problem { field: "load", message: "An entry can't be all leave." }
   }
 
@@ -62,10 +63,50 @@ pub fn EntryForm.read(self, now: Month) -> Entry {
     if not stretch.is_blank() { stretches.push(stretch.read(span, now, "-{index}")) }
   }
 
-  Entry { id: @id, title, place: unicode.trim(@place), kind: @kind, load, span, stretches }
+  Entry { id: @id, title, place: unicode.trim(@place), kind: @kind, load, span, stretches, changes }
 }
 
 fn read_load(typed: Str) -> Load? { Load.of(try typed.replace("%", "").trim().to_int()) }
+
+fn load_in(field: Str, typed: Str) -> Load {
+  read_load(typed) else fail Problem {
+    field,
+    message: "The share of full time has to be a whole number from 0 to 100.",
+  }
+}
+
+// A row that changes nothing is dropped, but only once it has been checked like the others.
+fn read_changes(rows: [ChangeForm], first_load: Load, within: Span) -> List<HoursChange> {
+  var typed = List<HoursChange>()
+  for index, row in rows {
+    if row.month.is_blank() and row.load.is_blank() { continue }
+    field = "change-from-{index}"
+    month = month_in(field, row.month)
+    if month == open_end {
+      fail Problem { field, message: "Write the month that it changed." }
+    }
+
+    if not can_change_in(within, month) {
+      fail Problem {
+        field,
+        message: "A change has to come after the entry's first month, within {within.text()}.",
+      }
+    }
+
+    if typed.any(other => other.month == month) {
+      fail Problem { field, message: "There's already a change in {month_text(month)}." }
+    }
+
+    typed.push(HoursChange { month, load: load_in("change-load-{index}", row.load) })
+  }
+
+  var changes = List<HoursChange>()
+  for change in typed.sorted_by(it => it.month) {
+    if change.load != (changes.last()?.load else first_load) { changes.push(change) }
+  }
+
+  changes
+}
 
 fn StretchForm.is_blank(self) -> Bool { @skill.is_blank() and @from.is_blank() and @to.is_blank() }
 
