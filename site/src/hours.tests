@@ -17,6 +17,12 @@ const contract = job("Contract", "Jul 2020 to Jun 2021", load: 50, skills: ["SQL
 
 fn verdicts(tab: BrowserTab) -> List<Text> { tab.texts(css(".requirement strong, .prospect")) }
 
+// The runs in one of the lists under Gaps, with what's said under each.
+fn runs(tab: BrowserTab, list: Str) -> List<Text> {
+  tab.click("Gaps")
+  tab.texts(css("{list} :is(b, p)"))
+}
+
 test "each month counts at its own share, and leave isn't in a total or a trace" {
   tab = open_with([varied_analyst])
   expect skill_rows(tab) == analyst_totals
@@ -60,6 +66,41 @@ test "someone on leave is promised a month only if her return is planned" {
   expect verdicts(tab) == expected
 }
 
+test "leave is no gap, and only looks filled unless another shown entry was worked" {
+  tab = open_with([varied_analyst, contract])
+  expect runs(tab, ".masks") == ["Jan 2020 – Jun 2020", "On leave from Analyst."]
+  tab.click("Hide Contract")
+  expect runs(tab, ".masks") == ["Jan 2020 – Dec 2020", "On leave from Analyst."]
+  expect runs(tab, ".gaps") == ["Jan 2024 – Feb 2027", "Nothing in your history ran then."]
+}
+
+test "leave that's still going on only looks filled as far as last month" {
+  tab = open_with([still_away])
+  expect runs(tab, ".masks") == ["Sep 2026 – Feb 2027", "On leave from Clerk."]
+  expect tab.is_visible("This draft shows no gaps.")
+}
+
+test "a run names each shown entry that was on leave in it, and no other" {
+  changes = [hours_from("Dec 2020", 0), hours_from("Feb 2021", 20), hours_from("Jan 2024", 0)]
+  tutor = job("Tutor", "Nov 2020 to Mar 2024", load: 20, changes: changes)
+  tab = open_with([varied_analyst, tutor])
+  expect runs(tab, ".masks") == [
+    "Jan 2024 – Mar 2024", "On leave from Tutor.",
+    "Dec 2020", "On leave from Analyst.", "On leave from Tutor.",
+    "Jan 2020 – Oct 2020", "On leave from Analyst.",
+  ]
+  tab.click("Hide Tutor")
+  expect runs(tab, ".masks") == ["Jan 2020 – Dec 2020", "On leave from Analyst."]
+}
+
+test "a hidden entry is named for a gap that only its leave overlaps" {
+  others = [job("Before", "Dec 2019"), job("After", "Jan 2021 to present")]
+  tab = open_with([varied_analyst] + others)
+  tab.click("Hide Analyst")
+  expect runs(tab, ".gaps")
+    == ["Jan 2020 – Dec 2020", "Analyst ran then, and is hidden. Bring back"]
+}
+
 fn drag_grip(tab: BrowserTab, grip: Str, from: Str, to: Str) {
   track = css(".entry .track")
   (lane, held) = (tab.bounding_box(track), tab.bounding_box(css(".bar {grip}")))
@@ -85,6 +126,7 @@ test "a start can be dragged into leave, and the end then stops at the first mon
   expect skill_rows(tab)[0] == "SQL: 3 yr, 1 yr 9 mo"
   for target in ["Edit Analyst", "Save"] { tab.click(target) }
   expect tab.count(css("dialog")) == 0 and stored(tab).entries == [shortened]
+  expect runs(tab, ".masks") == ["Jul 2020 – Dec 2020", "On leave from Analyst."]
 
   drag_grip(tab, ".at-end", "Dec 2023", "Aug 2020")
   expect captions(tab) == ["Jul 2020 – Jan 2021 · varied hours"]

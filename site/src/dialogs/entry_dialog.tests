@@ -1,4 +1,5 @@
 import test_tabs { BrowserTab, css }
+import /site/src/rules/entry { Entry }
 import /site/src/rules/samples { hours_from, job, varied_analyst }
 import /site/src/steps { captions, fill_in, open_with, popups, stored }
 
@@ -83,7 +84,7 @@ fn add_change(tab: BrowserTab, from: Str, load: Str) {
 }
 
 test "changes of hours are saved in order, without blank rows or those that change nothing" {
-  tab = open_with([entry.Entry { ..varied_analyst, changes: [] }])
+  tab = open_with([Entry { ..varied_analyst, changes: [] }])
   tab.click("Edit Analyst")
   expect tab.has_text(css("dialog"), "0 means leave")
   for (from, load) in [("Jan 2021", "60"), ("", ""), ("Jan 2022", "60"), ("Jan 2020", "0")] {
@@ -123,5 +124,5 @@ test "an entry can start on leave, but can't be all leave" {
   add_change(tab, "Mar 2018", "80")
   tab.click("Save")
   expect stored(tab).entries
-    == [entry.Entry { ..varied_analyst, load: 0, changes: [hours_from("Mar 2018", 80)] }]
+    == [Entry { ..varied_analyst, load: 0, changes: [hours_from("Mar 2018", 80)] }]
 }

@@ -1,7 +1,7 @@
 // The gaps that the chosen draft leaves, and why.
 import /site/src/rules/calendar { Span, length_text }
 import /site/src/rules/draft { DateStyle }
-import /site/src/rules/gaps { hidden_during }
+import /site/src/rules/gaps { hidden_during, on_leave_during }
 import /site/src/state/current
 
 pub view GapsPanel() {
@@ -13,11 +13,16 @@ pub view GapsPanel() {
   if not current.reading.masked.is_empty() {
     <h2>"Months that only look filled"</h2>
     <p class="note">
-      "The dates that are written cover these, but no shown entry ran in them. They add nothing to your totals, and an interviewer may ask."
+      "The dates that are written cover these, but no shown entry was worked in them. They add nothing to your totals, and an interviewer may ask."
     </p>
     <ul class="findings masks">
       for span in current.reading.masked.reversed() key span.first {
-        <li><Dates span={span}/></li>
+        <li>
+          <Dates span={span}/>
+          for entry in on_leave_during(span, current.entries, current.draft) {
+            <p>"On leave from {entry.title}."</p>
+          }
+        </li>
       }
     </ul>
   }

@@ -1,7 +1,7 @@
 // Finds the gaps in a draft: those that a reader would see, and those that its wording covers.
 import ./calendar { Month, Span }
 import ./draft { DateStyle, Draft }
-import ./entry { Entry }
+import ./entry { Entry, on_leave }
 import ./outline { Item, outline }
 
 // The gaps between these spans, and from the last of them until now. The time before the first
@@ -21,6 +21,10 @@ fn covers(spans: [Span], month: Int) -> Bool { spans.any(span => span.has(month)
 
 fn is_gap(spans: [Span], month: Int) -> Bool {
   not covers(spans, month) and spans.any(span => span.first < month)
+}
+
+fn is_unworked(shown: [Entry], month: Int) -> Bool {
+  shown.any(entry => entry.span.first <= month) and not shown.any(entry => entry.uses([], month))
 }
 
 // They're in order, and one long run is never given as two short ones.
@@ -51,11 +55,15 @@ fn runs(now: Month, passes: pure fn(Int) -> Bool) -> List<Span> {
   found
 }
 
-// A finished month in which nothing ran, though something had before it.
+// A finished month in which nothing was worked, though some entry had begun.
 spec fn is_idle(shown: [Entry], month: Int, now: Month) -> Bool {
   month < now
-    and (every entry in shown { not entry.span.has(month) })
-    and any entry in shown { entry.span.last < month }
+    and (every entry in shown { not entry.span.has(month) or entry.load_in(month) == 0 })
+    and any entry in shown { entry.span.first <= month }
+}
+
+spec fn is_away(entry: Entry, month: Int) -> Bool {
+  entry.span.has(month) and entry.load_in(month) == 0
 }
 
 // Whether a month lies between the start of one span and the end of another, as they're written.
@@ -162,17 +170,26 @@ proof fn headings_fill_as_their_entries_do(
 pub data Reading {
   // The gaps that a reader sees.
   gaps: List<Span>,
-  // The months that only look filled, because of a group's heading or of dates without months.
+  // The months that only look filled, because of leave, a group's heading or dates without months.
   masked: List<Span>,
 }
 
 pub fn read(history: [Entry], draft: Draft, now: Month) -> Reading {
-  // A month in which a shown entry ran is never called a gap, or said to only look filled.
+  // A month in which a shown entry ran is never called a gap, even if it was leave. One that was
+  // worked is never said to only look filled.
   claim every entry in draft.shown(history) {
     every month: Month {
       if entry.span.has(month) {
-        not covers(result.gaps, month) and not covers(result.masked, month)
+        not covers(result.gaps, month)
+          and (entry.load_in(month) == 0 or not covers(result.masked, month))
       }
+    }
+  }
+
+  // Leave that's over never passes for work, unless another shown entry was worked then.
+  claim every month in 0..now {
+    if any entry in draft.shown(history) { is_away(entry, month) } {
+      covers(result.masked, month) or any entry in draft.shown(history) { entry.uses([], month) }
     }
   }
 
@@ -197,20 +214,22 @@ pub fn read(history: [Entry], draft: Draft, now: Month) -> Reading {
         and looks_filled(draft.shown(history), draft, month))
   }
 
-  // A draft that writes every entry's own months has nothing that only looks filled.
+  // In a draft that writes every entry's own months, nothing but leave only looks filled.
   claim if draft.date_style == :months and every group in draft.groups { group.lists_dates } {
-    every month: Month { not covers(result.masked, month) }
+    every month: Month {
+      not covers(result.masked, month)
+        or any entry in draft.shown(history) { is_away(entry, month) }
+    }
   }
 
   claim are_apart(result.gaps) and are_apart(result.masked)
 
   shown = draft.shown(history)
-  actual = shown.map(entry => entry.span)
   apparent = written_spans(shown, draft)
 
   Reading {
     gaps: gaps_in(apparent, now),
-    masked: runs(now, month => is_gap(actual, month) and covers(apparent, month)),
+    masked: runs(now, month => is_unworked(shown, month) and covers(apparent, month)),
   }
 }
 
@@ -225,4 +244,25 @@ pub fn hidden_during(gap: Span, history: [Entry], draft: Draft) -> List<Entry> {
   }
 
   history.filter(entry => draft.hides(entry.id) and entry.span.overlap(gap) is not none)
+}
+
+// The shown entries that were on leave in any month of a run.
+pub fn on_leave_during(run: Span, history: [Entry], draft: Draft) -> List<Entry> {
+  claim every entry: Entry {
+    result.has(entry)
+      == (history.has(entry)
+        and not draft.hidden.has(entry.id)
+        and any month in run.first..=run.last { is_away(entry, month) })
+  }
+
+  draft.shown(history).filter(entry => has_leave_in(run, entry))
+}
+
+fn has_leave_in(run: Span, entry: Entry) -> Bool {
+  shared = run.overlap(entry.span) else return false
+  for month in shared.first..=shared.last {
+    if entry.load_in(month) == on_leave { return true }
+  }
+
+  false
 }
