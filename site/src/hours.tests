@@ -13,6 +13,12 @@ const analyst_totals: List<Text> = [
   "Excel: 0 mo, 0 mo",
 ]
 
+const analyst_lines: List<Text> = [
+  "Analyst (partly part-time)",
+  "Jan 2018 – Dec 2023",
+  "SQL, Python",
+]
+
 const contract = job("Contract", "Jul 2020 to Jun 2021", load: 50, skills: ["SQL"], kind: :contract)
 
 fn verdicts(tab: BrowserTab) -> List<Text> { tab.texts(css(".requirement strong, .prospect")) }
@@ -21,6 +27,11 @@ fn verdicts(tab: BrowserTab) -> List<Text> { tab.texts(css(".requirement strong,
 fn runs(tab: BrowserTab, list: Str) -> List<Text> {
   tab.click("Gaps")
   tab.texts(css("{list} :is(b, p)"))
+}
+
+fn resume_entries(tab: BrowserTab) -> List<Text> {
+  tab.click("Résumé")
+  tab.texts(css(".paper header > *, .paper p"))
 }
 
 test "each month counts at its own share, and leave isn't in a total or a trace" {
@@ -101,6 +112,12 @@ test "a hidden entry is named for a gap that only its leave overlaps" {
     == ["Jan 2020 – Dec 2020", "Analyst ran then, and is hidden. Bring back"]
 }
 
+test "the résumé has the entry once, with neither its leave nor a skill from just then" {
+  tab = open_with([varied_analyst])
+  expect resume_entries(tab) == analyst_lines
+  expect not tab.has_text(css(".paper"), "Excel") and not tab.has_text(css(".paper"), "leave")
+}
+
 fn drag_grip(tab: BrowserTab, grip: Str, from: Str, to: Str) {
   track = css(".entry .track")
   (lane, held) = (tab.bounding_box(track), tab.bounding_box(css(".bar {grip}")))
@@ -126,6 +143,7 @@ test "a start can be dragged into leave, and the end then stops at the first mon
   expect skill_rows(tab)[0] == "SQL: 3 yr, 1 yr 9 mo"
   for target in ["Edit Analyst", "Save"] { tab.click(target) }
   expect tab.count(css("dialog")) == 0 and stored(tab).entries == [shortened]
+  expect resume_entries(tab)[0] == "Analyst (part-time)"
   expect runs(tab, ".masks") == ["Jul 2020 – Dec 2020", "On leave from Analyst."]
 
   drag_grip(tab, ".at-end", "Dec 2023", "Aug 2020")

@@ -1,12 +1,12 @@
 // Writes out a draft's dated entries, and the totals that they support.
-import ./calendar { Month, Span }
+import ./calendar { Month, Span, open_end }
 import ./draft { DateStyle, Draft }
-import ./entry { Entry, full_time, skills_in, without_repeats }
+import ./entry { Entry, Period, full_time, on_leave, skills_in, without_repeats }
 import ./list_lemmas { reordered_pieces }
 import ./outline { Item, outline }
 import ./resume_spec {
-  all_lines, are_totals_of, dates_owed, is_headed_by, owed_to, owed_under, said_in, total_owed,
-  writes,
+  all_lines, are_totals_of, dates_owed, is_headed_by, note_owed, owed_to, owed_under, said_in,
+  total_owed, writes,
 }
 import ./skills { skill_totals }
 import ./totals { total }
@@ -149,21 +149,48 @@ fn undated_line(entry: Entry, style: DateStyle, now: Month) -> Line {
 fn ends_later(span: Span, now: Month) -> Bool { span.last > now and not span.is_ongoing() }
 
 fn entry_line(entry: Entry, style: DateStyle, now: Month) -> Line {
-  begun = entry.stretches.filter(stretch => stretch.span.first <= now)
   Line {
     title: entry.name(),
-    note: note_on(entry),
+    note: note_on(entry, now),
     dates: dates_text(entry.span, style, now),
-    skills: without_repeats(begun.map(stretch => stretch.skill)),
+    skills: skills_used(entry, now),
   }
 }
 
+// The periods of work that have begun by this month.
+fn worked_by(entry: Entry, month: Month) -> List<Period> {
+  entry.periods().filter(period => period.load != on_leave and period.span.first <= month)
+}
+
+fn skills_used(entry: Entry, now: Month) -> List<Text> {
+  claim every skill: Text {
+    result.has(skill) == any month in 0..=now { entry.uses([skill], month) }
+  }
+
+  worked = worked_by(entry, now)
+  used = entry.stretches.filter(stretch => {
+    stretch.span.first <= now
+      and worked.any(period => period.span.overlap(stretch.span) is not none)
+  })
+
+  without_repeats(used.map(stretch => stretch.skill))
+}
+
 // Anything but a full-time job says what it was, so that no heading can pass it off as one.
-fn note_on(entry: Entry) -> Text {
+fn note_on(entry: Entry, now: Month) -> Text {
   var notes = List<Text>()
   if entry.kind != :job { notes.push(entry.kind.label.lower_ascii()) }
-  if entry.load < full_time { notes.push("part-time") }
+  if part_time_note(entry, now) is some(note) { notes.push(note) }
   if notes.is_empty() { "" } else { " ({notes.join(", ")})" }
+}
+
+fn part_time_note(entry: Entry, now: Month) -> Text? {
+  claim result == note_owed(entry, now)
+
+  so_far = worked_by(entry, now)
+  judged = if so_far.is_empty() { worked_by(entry, open_end) } else { so_far }
+  if judged.all(period => period.load == full_time) { return none }
+  if judged.all(period => period.load < full_time) { "part-time" } else { "partly part-time" }
 }
 
 fn dates_text(span: Span, style: DateStyle, now: Month) -> Text {

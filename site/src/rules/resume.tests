@@ -1,7 +1,7 @@
 import /site/src/model
 import ./draft { Group }
 import ./entry { Stretch }
-import ./samples { Sketch, entries_from, job, month }
+import ./samples { Sketch, entries_from, hours_from, job, month }
 
 const now = month("Jan 2027")
 
@@ -73,6 +73,28 @@ test "two entries that read alike are both written, and hiding one leaves the ot
   expect resume_for(twins, everything, now).sections[0].lines.size == 2
   expect resume_for(twins, Draft { ..everything, hidden: ["Secret"] }, now).sections[0].lines.size
     == 1
+}
+
+// The note and the skills of a job since July 2026, with SQL throughout and one change of hours.
+fn said_of(load: Int, from: Str, later_load: Int) -> Text {
+  changes = [hours_from(from, later_load)]
+  entry = job("Clerk", "Jul 2026 to present", load: load, skills: ["SQL"], changes: changes)
+  resume = resume_for([entry], Draft { id: "d", name: "Draft" }, now)
+  line = resume.sections[0].lines[0]
+  "Clerk{line.note}: {line.skills_text()}"
+}
+
+test said_of {
+  100, "Sep 2026", 0  => "Clerk: SQL"
+  50, "Sep 2026", 0   => "Clerk (part-time): SQL"
+  50, "Sep 2026", 99  => "Clerk (part-time): SQL"
+  100, "Jan 2027", 50 => "Clerk (partly part-time): SQL"
+  100, "Feb 2027", 50 => "Clerk: SQL"
+  50, "Jan 2027", 100 => "Clerk (partly part-time): SQL"
+  50, "Feb 2027", 100 => "Clerk (part-time): SQL"
+  0, "Jan 2027", 100  => "Clerk: SQL"
+  0, "Feb 2027", 100  => "Clerk: "
+  0, "Feb 2027", 50   => "Clerk (part-time): "
 }
 
 type Placing = alone | dated | undated

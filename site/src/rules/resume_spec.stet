@@ -65,6 +65,20 @@ pub spec fn dates_owed(span: Span, style: DateStyle, now: Month) -> List<u8> {
   if now < span.last < open_end { "{dates} (expected)" } else { dates }
 }
 
+// What the note says of an entry's hours. It ignores leave, and goes by the months through this
+// one, or by the planned ones if none is worked yet.
+pub spec fn note_owed(entry: Entry, now: Month) -> Text? {
+  until = if has_month_at(entry, 1, 100, now) { now } else { open_end }
+  if not has_month_at(entry, 1, 99, until) { return none }
+  if has_month_at(entry, 100, 100, until) { "partly part-time" } else { "part-time" }
+}
+
+spec fn has_month_at(entry: Entry, least: Int, most: Int, until: Int) -> Bool {
+  any month in entry.span.first..=entry.span.last {
+    month <= until and least <= entry.load_in(month) <= most
+  }
+}
+
 // Whether these lines give the total of each skill that the entries have used, and nothing else.
 pub spec fn are_totals_of(lines: [Text], entries: [Entry], now: Month) -> Bool {
   used = skills_in(entries).filter(skill => total(entries, [skill], now).months > 0)
