@@ -2,7 +2,7 @@
 import test_tabs { BrowserTab, css }
 import ./rules/posting { Requirement }
 import ./rules/samples { due_back, hours_from, job, month, still_away, varied_analyst }
-import ./steps { captions, notices, open_with, skill_rows, stored }
+import ./steps { captions, make_group, notices, open_with, skill_rows, stored }
 
 with test_tabs
 
@@ -116,6 +116,56 @@ test "the résumé has the entry once, with neither its leave nor a skill from j
   tab = open_with([varied_analyst])
   expect resume_entries(tab) == analyst_lines
   expect not tab.has_text(css(".paper"), "Excel") and not tab.has_text(css(".paper"), "leave")
+}
+
+const hours_switch = "Write out hours and leave"
+const analyst_hours = "Hours: 100%, on leave from Jan 2020, 60% from Jan 2021"
+
+test "hours are written out in the draft's style, and only in a draft whose switch is on" {
+  tab = open_with([varied_analyst, contract])
+  for target in ["Résumé", hours_switch] { tab.click(target) }
+  expect tab.texts(css(".hours")) == [analyst_hours]
+  tab.click("Write this draft's dates as years only")
+  expect tab.texts(css(".hours")) == ["Hours: 100%, on leave from 2020, 60% from 2021"]
+  tab.click("New draft")
+  tab.type("Name", "Other")
+  tab.click("Save")
+  expect tab.count(css(".hours")) == 0 and not tab.is_checked(hours_switch)
+}
+
+test "an entry has no hours written out in a group that doesn't list its dates" {
+  tab = open_with([varied_analyst, contract])
+  for target in ["Résumé", hours_switch] { tab.click(target) }
+  make_group(tab, "Data", ["Analyst", "Contract"])
+  expect tab.count(css(".hours")) == 0
+  for target in ["Edit group Data", "List each entry's own dates", "Save"] { tab.click(target) }
+  expect tab.texts(css(".hours")) == [analyst_hours]
+}
+
+test "a planned change is written as expected, and gives no part-time note yet" {
+  tab = open_with([due_back])
+  for target in ["Résumé", hours_switch] { tab.click(target) }
+  expect resume_entries(tab) == [
+    "Clerk",
+    "Mar 2025 – Present",
+    "Hours: 100%, on leave from Sep 2026, 50% from Jun 2027 (expected)",
+    "SQL",
+  ]
+}
+
+test "copying, downloading and printing tell of leave just when the switch is on" {
+  set_time_limit(120s)
+  tab = open_with([varied_analyst])
+  tab.click("Résumé")
+  is_on = each(false, true)
+  if is_on { tab.click(hours_switch) }
+  for target in ["Copy", "Download"] { tab.click(target) }
+  text = tab.downloads()[0].text()
+  expect tab.copied() == text and not text.contains("Excel")
+  expect text.contains("\n  {analyst_hours}\n") == is_on and text.contains("leave") == is_on
+  expect tab.is_visible("Leave")
+  tab.set_printing(true)
+  expect tab.is_visible(analyst_hours) == is_on and not tab.is_visible("Leave")
 }
 
 fn drag_grip(tab: BrowserTab, grip: Str, from: Str, to: Str) {

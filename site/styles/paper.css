@@ -20,6 +20,7 @@
 .paper header span { flex: none; max-width: 50%; font-size: .82rem; text-align: end }
 .paper small { color: var(--muted-foreground); font-size: .82rem; white-space: normal }
 .paper p { color: var(--muted-foreground); font-size: .85rem; font-style: italic }
+.paper .hours { font-style: normal }
 .paper .totals { grid-template-columns: 1fr 1fr; gap: .15rem 1rem }
 
 @media print {

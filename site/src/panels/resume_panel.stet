@@ -26,8 +26,21 @@ pub view ResumePanel() {
       <button class="small" on.click={Window.print()}><Icon name={icons.printer}/>"Print"</button>
     </div>
     <DateStyleSwitch/>
+    <HoursSwitch/>
     <Paper resume={@resume}/>
   }
+}
+
+view HoursSwitch() {
+  <label>
+    <input
+      type="checkbox"
+      role="switch"
+      checked={current.draft.writes_hours}
+      on.change={current.change_draft(:write_hours(checked))}
+    />
+    "Write out hours and leave"
+  </label>
 }
 
 action copy_text(text: Text) {
@@ -63,6 +76,7 @@ view WrittenLine(line: Line) {
       <div><b>{line.title}</b><small>{line.note}</small></div>
       if not line.dates.is_empty() { <span>{line.dates}</span> }
     </header>
+    if line.hours is some(hours) { <p class="hours">{hours}</p> }
     if not line.skills.is_empty() { <p>{line.skills_text()}</p> }
     if not line.members.is_empty() {
       <ul>

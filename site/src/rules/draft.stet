@@ -14,6 +14,7 @@ pub data Draft {
   hidden: List<Id> = [],
   groups: List<Group> = [],
   date_style: DateStyle = :months,
+  writes_hours: Bool = false,
 }
 
 pub Draft is Json
@@ -25,6 +26,7 @@ pub type Change =
   | ungroup(Id)
   | rename(Text)
   | write_dates_in(DateStyle)
+  | write_hours(Bool)
 
 pub fn Draft.hides(self, id: Str) -> Bool { @hidden.has(id) }
 
@@ -90,6 +92,7 @@ pub fn Draft.apply(edit self, change: Change) {
 
   claim if change is :ungroup(id) { @groups == (old @groups).filter(group => group.id != id) }
   claim @date_style == if change is :write_dates_in(style) { style } else { old @date_style }
+  claim @writes_hours == if change is :write_hours(is_on) { is_on } else { old @writes_hours }
   claim @id == old @id
 
   match change {
@@ -102,6 +105,7 @@ pub fn Draft.apply(edit self, change: Change) {
     :ungroup(id) => @groups.retain(group => group.id != id)
     :rename(name) => @name = name
     :write_dates_in(style) => @date_style = style
+    :write_hours(is_on) => @writes_hours = is_on
   }
 }
 
@@ -113,6 +117,7 @@ pub fn Draft.forget(edit self, id: Id) {
   }
 
   claim every group in @groups { not group.members.has(id) }
+  claim @writes_hours == old @writes_hours
 
   @apply(:show(id))
   @groups = without(@groups, [id])

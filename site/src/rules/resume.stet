@@ -1,7 +1,7 @@
 // Writes out a draft's dated entries, and the totals that they support.
 import ./calendar { Month, Span, open_end }
 import ./draft { DateStyle, Draft }
-import ./entry { Entry, Period, full_time, on_leave, skills_in, without_repeats }
+import ./entry { Entry, Load, Period, full_time, on_leave, skills_in, without_repeats }
 import ./list_lemmas { reordered_pieces }
 import ./outline { Item, outline }
 import ./resume_spec {
@@ -22,6 +22,7 @@ pub data Line {
   title: Text,
   note: Text = "",
   dates: Text,
+  hours: Text? = none,
   skills: List<Text> = [],
   members: List<Line> = [],
 }
@@ -43,6 +44,11 @@ pub fn resume_for(history: [Entry], draft: Draft, now: Month) -> Resume {
   // A group's heading is over its own entries, and is dated from their earliest to their latest.
   claim every line in all_lines(result.sections) {
     any item in outline(draft.shown(history), draft) { writes(line, item, draft, now) }
+  }
+
+  // Leave is private, so no line writes out hours unless this draft's switch is on.
+  claim draft.writes_hours or every line in all_lines(result.sections) {
+    line.hours is none and every member in line.members { member.hours is none }
   }
 
   // Each skill that a shown entry has used has one total, which counts the shown entries alone.
@@ -125,36 +131,53 @@ fn line_for(item: Item, draft: Draft, now: Month) -> Line {
   proved require is_headed_by(item, draft)
   claim writes(result, item, draft, now)
 
-  style = draft.date_style
-  group = item.group else return entry_line(item.entries[0], style, now)
+  group = item.group else return entry_line(item.entries[0], draft, now)
   Line {
     title: group.title,
-    dates: dates_text(item.span, style, now),
+    dates: dates_text(item.span, draft.date_style, now),
     members: item.entries.map(entry => {
       if group.lists_dates {
-        entry_line(entry, style, now)
+        entry_line(entry, draft, now)
       } else {
-        undated_line(entry, style, now)
+        undated_line(entry, draft, now)
       }
     }),
   }
 }
 
 // The heading may say "Present", and then nothing else tells a reader that this isn't finished.
-fn undated_line(entry: Entry, style: DateStyle, now: Month) -> Line {
+fn undated_line(entry: Entry, draft: Draft, now: Month) -> Line {
   dates = if ends_later(entry.span, now) { "Expected" } else { "" }
-  Line { ..entry_line(entry, style, now), dates }
+  Line { ..entry_line(entry, draft, now), dates, hours: none }
 }
 
 fn ends_later(span: Span, now: Month) -> Bool { span.last > now and not span.is_ongoing() }
 
-fn entry_line(entry: Entry, style: DateStyle, now: Month) -> Line {
+fn entry_line(entry: Entry, draft: Draft, now: Month) -> Line {
   Line {
     title: entry.name(),
     note: note_on(entry, now),
-    dates: dates_text(entry.span, style, now),
+    dates: dates_text(entry.span, draft.date_style, now),
+    hours: hours_text(entry, draft, now),
     skills: skills_used(entry, now),
   }
+}
+
+fn hours_text(entry: Entry, draft: Draft, now: Month) -> Text? {
+  claim (result is not none) == (draft.writes_hours and not entry.changes.is_empty())
+
+  if not draft.writes_hours or entry.changes.is_empty() { return none }
+  var text = "Hours: {load_text(entry.load)}"
+  for change in entry.changes {
+    from = dates_text(Span { first: change.month, last: change.month }, draft.date_style, now)
+    text.add(", {load_text(change.load)} from {from}")
+  }
+
+  text
+}
+
+fn load_text(load: Load) -> Text {
+  if load == on_leave { "on leave" } else { "{load}%" }
 }
 
 // The periods of work that have begun by this month.
@@ -227,6 +250,7 @@ fn Line.rows(self, indent: Str) -> List<Text> {
       "{indent}{@title}{@note} | {@dates}"
     },
   ]
+  if @hours is some(hours) { rows.push("{indent}  {hours}") }
   if not @skills.is_empty() { rows.push("{indent}  Skills: {@skills_text()}") }
   rows
 }

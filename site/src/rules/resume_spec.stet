@@ -7,10 +7,10 @@ import ./outline { Item }
 import ./resume { Line, Section }
 import ./totals { total }
 
-// What a line says about who did what, and when.
-pub spec data Said { title: List<u8>, dates: List<u8> }
+// What a line says about who did what, and when, and whether it writes out hours and leave.
+pub spec data Said { title: List<u8>, dates: List<u8>, has_hours: Bool }
 
-spec fn said(line: Line) -> Said { Said { title: line.title, dates: line.dates } }
+spec fn said(line: Line) -> Said { Said { title: line.title, dates: line.dates, has_hours: line.hours is not none } }
 
 // A line stands for one entry, unless it's the heading over some.
 spec fn entries_said(line: Line) -> List<Said> {
@@ -34,6 +34,7 @@ pub spec fn owed_to(entry: Entry, draft: Draft, now: Month) -> Said {
     } else {
       ""
     },
+    has_hours: draft.writes_hours and is_dated and not entry.changes.is_empty(),
   }
 }
 
@@ -49,6 +50,7 @@ pub spec fn writes(line: Line, item: Item, draft: Draft, now: Month) -> Bool {
   is_headed = match item.group {
     some(group) => not line.members.is_empty()
       and line.title == group.title
+      and line.hours is none
       and line.dates == dates_owed(item.span, draft.date_style, now)
     none => line.members.is_empty()
   }
