@@ -6,9 +6,9 @@ import test_tabs { BrowserTab, css, open_blank_tab }
 import ./model { Heading, ModelDraft, now, rows_in }
 import ./rules/calendar { Span, open_end }
 import ./rules/draft { Draft }
-import ./rules/entry { Entry, Kind, Stretch }
+import ./rules/entry { Entry, Kind, Load, Stretch }
 import ./rules/posting { Posting, Requirement }
-import ./rules/samples { job }
+import ./rules/samples { hours_from, job, with_loads }
 import ./rules/workbook { Workbook }
 import ./steps { drawn_gaps, skill_rows, stored }
 
@@ -21,6 +21,7 @@ type Step =
   | group(Which, Which, lists_dates: Bool)
   | switch_draft
   | switch_years
+  | switch_hours
   | switch_unpaid
   | switch_basis
 
@@ -90,6 +91,13 @@ fn Desk.follow(edit self, step: Step, tab: BrowserTab) {
       tab.click("Write this draft's dates as years only")
       @drafts[@chosen].has_years_only = not @drafts[@chosen].has_years_only
     }
+    :switch_hours => {
+      // With nothing shown there's no résumé, and so no switch.
+      if @drafts[@chosen].hidden.size == @history.size { return }
+      tab.click("Résumé")
+      tab.click("Write out hours and leave")
+      @drafts[@chosen].writes_hours = not @drafts[@chosen].writes_hours
+    }
     :switch_unpaid => {
       tab.click("Posting")
       tab.click("Count study and unpaid work")
@@ -121,6 +129,7 @@ fn Desk.compare_with(self, tab: BrowserTab) {
   (gaps, masked) = (draft.idle_runs(history, false), draft.idle_runs(history, true))
   expect listed_runs(tab, ".gaps") == gaps
   expect listed_runs(tab, ".masks") == masked
+  expect tab.texts(css(".masks :is(b, p)")) == draft.leave_notes(history)
   expect drawn_gaps(tab) == masked.map(it => "Looks filled: {it}") + gaps.map(it => "Gap: {it}")
 
   tab.click("Posting")
@@ -134,6 +143,7 @@ fn Desk.compare_with(self, tab: BrowserTab) {
   expect tab.texts(css(".paper .totals li")).sorted() == draft.resume_totals(history)
   expect tab.texts(css(".paper header > *")).sorted()
     == rows.flat_map(row => row.trim().split_text(" | ").list().map(part => "{part}")).sorted()
+  expect tab.texts(css(".paper .hours")).sorted() == draft.hours_lines(history)
   if rows.is_empty() { return }
 
   tab.click("Copy")
@@ -168,6 +178,29 @@ test "hidden work and study are counted only where they should be" {
   ])
 }
 
+test "overlapping leave and planned changes are followed through every panel" {
+  set_time_limit(120s)
+  history = [
+    with_loads(job("Archive", "Mar 2025 to Dec 2025", skills: ["sql", "excel"]), [
+      0, 0, 70, 100, 100, 0,
+    ]),
+    with_loads(job("Degree", "Sep 2025 to Apr 2026", skills: ["python"], kind: :study), [
+      50, 0, 0, 100,
+    ]),
+    job("Clinic", "Jan 2027 to Dec 2027", load: 0, skills: ["excel"], changes: [
+      hours_from("May 2027", 80),
+    ]),
+    with_loads(job("Depot", "Nov 2026 to present", skills: ["sql", "python"]), [
+      100, 100, 100, 0, 0, 0, 40,
+    ]),
+  ]
+
+  follow_and_compare(history, [
+    :switch_hours, :hide_or_show(0), :switch_basis, :group(0, 2, false), :switch_years,
+    :group(2, 3, true), :switch_unpaid, :hide_or_show(1), :switch_draft, :hide_or_show(3),
+  ])
+}
+
 // Some months from three years ago to a year from now. One in five is still going on.
 fn random_span(edit rng: Rng) -> Span {
   first = now - 36 + rng.below(42)
@@ -176,6 +209,8 @@ fn random_span(edit rng: Rng) -> Span {
     last: if first <= now and rng.chance(0.2) { open_end } else { first + rng.below(12) },
   }
 }
+
+fn random_load(edit rng: Rng) -> Load { min(1 + rng.below(140), 100) }
 
 fn random_entry(edit rng: Rng, title: Str) -> Entry {
   span = random_span(edit rng)
@@ -188,16 +223,28 @@ fn random_entry(edit rng: Rng, title: Str) -> Entry {
   }
 
   kind = Kind.all[rng.below(Kind.all.size)]
-  Entry { id: title, title, place: "", kind, load: min(1 + rng.below(140), 100), span, stretches }
+  steady = Entry { id: title, title, place: "", kind, load: random_load(edit rng), span, stretches }
+  if rng.chance(0.4) { return steady }
+
+  // Each month may begin leave, or other hours. At least one is worked.
+  var loads = List<Load>()
+  for at in 0..min(span.months(), 40) {
+    next = if rng.chance(0.5) { 0 } else { random_load(edit rng) }
+    loads.push(if at == 0 or rng.chance(0.3) { next } else { loads[at - 1] })
+  }
+
+  loads[rng.below(loads.size)] = steady.load
+  with_loads(steady, loads)
 }
 
 fn random_step(edit rng: Rng) -> Step {
-  match rng.below(8) {
+  match rng.below(10) {
     0 => :switch_draft
     1 => :switch_years
     2 => :switch_unpaid
     3 => :switch_basis
     4 | 5 => :group(rng.below(4), rng.below(4), rng.chance(0.5))
+    6 | 7 => :switch_hours
     else => :hide_or_show(rng.below(4))
   }
 }

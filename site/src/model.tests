@@ -14,6 +14,7 @@ pub data ModelDraft {
   hidden: Set<Text> = Set(),
   headings: List<Heading> = [],
   has_years_only: Bool = false,
+  writes_hours: Bool = false,
 }
 
 fn ModelDraft.shown(self, history: [Entry]) -> List<Entry> {
@@ -38,6 +39,26 @@ fn dates(first: Int, last: Int, is_years: Bool = false) -> Text {
   if from == to { from } else { "{from} – {to}" }
 }
 
+// The share of full time in one of an entry's months.
+pub fn share(entry: Entry, month: Int) -> Int {
+  var since = entry.span.first, found = entry.load
+  for change in entry.changes {
+    if since < change.month <= month { (since, found) = (change.month, change.load) }
+  }
+
+  found
+}
+
+// The share in each of an entry's months from `first` to `last`.
+fn shares(entry: Entry, first: Int, last: Int) -> List<Int> {
+  var found = List<Int>()
+  for month in max(first, entry.span.first)..=min(last, entry.span.last) {
+    found.push(share(entry, month))
+  }
+
+  found
+}
+
 // The load in each month that has any, up to full time. It goes entry by entry.
 fn loads(entries: [Entry], skills: [Text], until: Int) -> Map<Int, Int> {
   var found = Map<Int, Int>()
@@ -49,7 +70,8 @@ fn loads(entries: [Entry], skills: [Text], until: Int) -> Map<Int, Int> {
     }
 
     for month in used {
-      found[month] = min((found.get(month) else 0) + entry.load, 100)
+      if share(entry, month) == 0 { continue }
+      found[month] = min((found.get(month) else 0) + share(entry, month), 100)
     }
   }
 
@@ -106,11 +128,10 @@ fn ModelDraft.looks_filled(self, history: [Entry], month: Int) -> Bool {
   written.any(((first, last)) => first / unit <= month / unit <= last / unit)
 }
 
-// Each run of idle months that does or doesn't look filled, as in "Apr 2020 – Aug 2020, 5 mo".
-pub fn ModelDraft.idle_runs(self, history: [Entry], looks_filled: Bool) -> List<Text> {
+fn ModelDraft.idle_ends(self, history: [Entry], looks_filled: Bool) -> List<(Int, Int)> {
   busy = loads(@shown(history), [], now)
   var runs = List<(Int, Int)>()
-  for month in (busy.keys().min() else now)..now {
+  for month in (@shown(history).map(entry => entry.span.first).min() else now)..now {
     if busy.has(month) or @looks_filled(history, month) != looks_filled { continue }
     if edit runs.last() is some(run) and run.1 == month - 1 {
       run.1 = month
@@ -119,7 +140,26 @@ pub fn ModelDraft.idle_runs(self, history: [Entry], looks_filled: Bool) -> List<
     }
   }
 
+  runs
+}
+
+// Each run of idle months that does or doesn't look filled, as in "Apr 2020 – Aug 2020, 5 mo".
+pub fn ModelDraft.idle_runs(self, history: [Entry], looks_filled: Bool) -> List<Text> {
+  runs = @idle_ends(history, looks_filled)
   runs.map(((first, last)) => "{dates(first, last)}, {length(last - first + 1)}")
+}
+
+// Each run that only looks filled, the latest first, followed by what's said under it.
+pub fn ModelDraft.leave_notes(self, history: [Entry]) -> List<Text> {
+  var found = List<Text>()
+  for (first, last) in @idle_ends(history, true).reversed() {
+    found.push(dates(first, last))
+    for entry in @shown(history) {
+      if shares(entry, first, last).has(0) { found.push("On leave from {entry.title}.") }
+    }
+  }
+
+  found
 }
 
 fn credited(posting: Posting, wanted: Requirement, entries: [Entry], until: Int) -> Int {
@@ -223,7 +263,10 @@ pub fn ModelDraft.resume_rows(self, history: [Entry]) -> List<Text> {
     var row: Text = if heading is none { entry.title } else { "  {entry.title}" }
     var notes = List<Text>()
     if entry.kind != :job { notes.push(entry.kind.name.replace("_", " ")) }
-    if entry.load < 100 { notes.push("part-time") }
+    var judged = shares(entry, 0, now).filter(it => it > 0)
+    if judged.size == 0 { judged = shares(entry, now, open_end).filter(it => it > 0) }
+    under = judged.count(it => it < 100)
+    if under > 0 { notes.push(if under == judged.size { "part-time" } else { "partly part-time" }) }
     if notes.size > 0 { row.add(" ({notes.join(", ")})") }
     if heading?.lists_dates else true {
       row.add(@resume_dates(entry.span.first, entry.span.last))
@@ -245,17 +288,35 @@ pub fn ModelDraft.resume_totals(self, history: [Entry]) -> List<Text> {
   })
 }
 
+fn ModelDraft.hours_line(self, entry: Entry) -> Text? {
+  is_undated = @headings.any(it => it.ids.has(entry.id) and not it.lists_dates)
+  if not @writes_hours or is_undated or entry.changes.size == 0 { return none }
+  var line = "Hours: {entry.load}%"
+  for change in entry.changes {
+    line.add(", {change.load}% from {date(change.month, is_year: @has_years_only)}")
+    if change.month > now { line.add(" (expected)") }
+  }
+
+  line.replace(" 0%", " on leave")
+}
+
+pub fn ModelDraft.hours_lines(self, history: [Entry]) -> List<Text> {
+  @shown(history).filter_map(entry => @hours_line(entry)).sorted()
+}
+
 // All that the plain text has, apart from its headings in capitals, in sorted order.
 pub fn ModelDraft.text_rows(self, history: [Entry]) -> List<Text> {
   var rows = @resume_rows(history) + @resume_totals(history)
   for entry in @shown(history) {
     var begun = List<Text>()
     for stretch in entry.stretches {
-      if stretch.span.first <= now and not begun.has(stretch.skill) { begun.push(stretch.skill) }
+      is_used = shares(entry, stretch.span.first, min(stretch.span.last, now)).sum() > 0
+      if is_used and not begun.has(stretch.skill) { begun.push(stretch.skill) }
     }
 
     indent = if @headings.any(it => it.ids.has(entry.id)) { "    " } else { "  " }
     if begun.size > 0 { rows.push("{indent}Skills: {begun.join(", ")}") }
+    if @hours_line(entry) is some(line) { rows.push("{indent}{line}") }
   }
 
   rows.sorted()

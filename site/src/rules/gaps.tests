@@ -1,3 +1,4 @@
+import /site/src/model { share }
 import ./draft { Change, Group }
 import ./samples { Early, Sketch, entries_from, job, month, span }
 
@@ -60,8 +61,10 @@ test "each idle month is either a gap or masked, and no working month is" (
   reading = read(entries, Draft { id: "d", name: "", groups: [group], date_style }, today)
   for at in 0..48 {
     is_idle = at < today
-      and entries.any(entry => entry.span.last < at)
-      and entries.all(entry => entry.span.last < at or entry.span.first > at)
+      and entries.any(entry => entry.span.first <= at)
+      and entries.all(
+        entry => entry.span.last < at or entry.span.first > at or share(entry, at) == 0
+      )
     expect (reading.gaps + reading.masked).count(gap => gap.has(at)) == Int(is_idle)
   }
 }

@@ -1,5 +1,7 @@
 import ./entry { Load }
-import ./samples { Early, Sketch, entries_from, hours_from, job, month, span, still_away }
+import ./samples {
+  Early, Sketch, entries_from, hours_from, job, month, span, still_away, with_loads,
+}
 
 const now = month("Jan 2027")
 
@@ -79,24 +81,6 @@ test "a moved entry's skills keep their places in it" (sketch: Sketch, by: Early
   expect reshape_entry(moved, :whole, -by, today) == entry
 }
 
-// An entry from January 2020, with one of these loads in each month.
-fn entry_at(loads: [Load]) -> Entry {
-  first = month("Jan 2020")
-  var changes = List<HoursChange>()
-  for at in 1..loads.size {
-    if loads[at] != loads[at - 1] {
-      changes.push(HoursChange { month: first + at, load: loads[at] })
-    }
-  }
-
-  Entry {
-    ..job("Clerk", "Jan 2020"),
-    span: Span { first, last: first + loads.size - 1 },
-    load: loads[0],
-    changes,
-  }
-}
-
 // Drags a plain list of each month's load, a month at a time.
 fn dragged_loads(take loads: List<Load>, grip: Grip, by: Int) -> List<Load> {
   for _ in 0..by.abs() {
@@ -118,9 +102,10 @@ test "any drag of any five months' hours agrees with a plain list of them" {
   choices: List<Load> = [0, 60, 100]
   for pattern in 1..243 {
     loads = List.filled_by(5, at => choices[pattern / 3.pow(at) % 3])
+    entry = with_loads(job("Clerk", "Jan 2020 to May 2020"), loads)
     for grip in Grip.all {
       for by in -6..=6 {
-        after = reshape_entry(entry_at(loads), grip, by, now)
+        after = reshape_entry(entry, grip, by, now)
         expect List.filled_by(after.span.months(), at => after.load_in(after.span.first + at))
           == dragged_loads(loads, grip, by)
       }

@@ -1,6 +1,6 @@
 import /site/src/model
 import ./draft { Group }
-import ./entry { Stretch }
+import ./entry { HoursChange, Stretch }
 import ./samples { Sketch, entries_from, hours_from, job, month }
 
 const now = month("Jan 2027")
@@ -108,11 +108,13 @@ fn lately(span: Span) -> Span {
 test "the plain text has the model's rows and no others" (
   plans: List<(Sketch, Placing, Bool)>,
   date_style: DateStyle,
+  writes_hours: Bool,
 ) {
   entries = entries_from(plans.map(plan => plan.0)).map(entry => Entry {
     ..entry,
     span: lately(entry.span),
     stretches: entry.stretches.map(it => Stretch { ..it, span: lately(it.span) }),
+    changes: entry.changes.map(it => HoursChange { ..it, month: it.month + model.now - 36 }),
   })
 
   var dated = Group { id: "dated", title: "Dated", members: [], lists_dates: true }
@@ -124,7 +126,15 @@ test "the plain text has the model's rows and no others" (
     if is_hidden { hidden.push(entries[at].id) }
   }
 
-  draft = Draft { id: "d", name: "Draft", hidden, groups: [dated, undated], date_style }
+  draft = Draft {
+    id: "d",
+    name: "Draft",
+    hidden,
+    groups: [dated, undated],
+    date_style,
+    writes_hours,
+  }
+
   expected = model.ModelDraft {
     name: draft.name,
     hidden: Set.of(hidden),
@@ -134,6 +144,7 @@ test "the plain text has the model's rows and no others" (
       lists_dates: it.lists_dates,
     }),
     has_years_only: date_style == :years,
+    writes_hours,
   }
 
   expect model.rows_in(resume_for(entries, draft, model.now).text()) == expected.text_rows(entries)

@@ -25,6 +25,18 @@ pub fn job(
 
 pub fn hours_from(text: Str, load: Load) -> HoursChange { HoursChange { month: month(text), load } }
 
+// Gives an entry one of these loads in each month from its first. The last holds from then on.
+pub fn with_loads(entry: Entry, loads: [Load]) -> Entry {
+  var changes = List<HoursChange>()
+  for at in 1..loads.size {
+    if loads[at] != loads[at - 1] {
+      changes.push(HoursChange { month: entry.span.first + at, load: loads[at] })
+    }
+  }
+
+  Entry { ..entry, load: loads[0], changes }
+}
+
 // Two years at full time, one on leave, and three at 60%.
 pub const varied_analyst = Entry {
   ..job("Analyst", "Jan 2018 to Dec 2023"),
@@ -56,6 +68,7 @@ pub data Sketch {
   from: Early,
   to: Early,
   uses: List<(Skill, Early, Early)>,
+  other_hours: List<(Load, Early, Early)>,
 }
 
 fn between(a: Early, b: Early) -> Span { Span { first: min(a, b), last: max(a, b) } }
@@ -68,7 +81,7 @@ pub fn entries_from(sketches: [Sketch]) -> List<Entry> {
       Stretch { skill: skill.name, span: try between(from, to).overlap(dates) }
     })
 
-    Entry {
+    steady = Entry {
       id: "{index}",
       title: "Entry {index}",
       place: "",
@@ -77,5 +90,13 @@ pub fn entries_from(sketches: [Sketch]) -> List<Entry> {
       span: dates,
       stretches,
     }
+
+    loads: List<Load> = List.filled_by(dates.months(), at => {
+      other = sketch.other_hours.first_where(it => between(it.1, it.2).has(dates.first + at))
+      other.map(it => it.0) else sketch.load
+    })
+
+    // The page refuses an entry that's all leave.
+    if loads.all(load => load == 0) { steady } else { with_loads(steady, loads) }
   })
 }

@@ -1,3 +1,4 @@
+import /site/src/model { share }
 import ./entry { Stretch }
 import ./samples { Early, Sketch, entries_from, job, month, span }
 
@@ -56,7 +57,7 @@ test "totals match a tally that goes entry by entry" (sketches: List<Sketch>, to
     }
 
     for at in used {
-      if at < today { loads.get_or_insert(at, 0) += entry.load }
+      if at < today and share(entry, at) > 0 { loads.get_or_insert(at, 0) += share(entry, at) }
     }
   }
 
