@@ -16,6 +16,10 @@ pub view EntryDialog(initial: EntryForm) {
   live is_new = saved.workbook.entry(initial.id) is none
   live heading = if @is_new { "Add an entry" } else { "Edit entry" }
 
+  // Below the skills, a warning about hours would be off a phone's screen.
+  live is_about_hours =
+    @problem is some(found) and (found.field == "load" or found.field.starts_with("change-"))
+
   fn save() {
     entry = @form.read(today.month) catch found {
       Window.focus("field-{found.field}")
@@ -37,8 +41,9 @@ pub view EntryDialog(initial: EntryForm) {
       <h2>{@heading}</h2>
       <Details form={edit @form} wrong={@problem?.field}/>
       <Changes changes={edit @form.changes} wrong={@problem?.field}/>
+      if @is_about_hours { <Warning problem={@problem}/> }
       <Stretches stretches={edit @form.stretches} wrong={@problem?.field}/>
-      <Warning problem={@problem}/>
+      if not @is_about_hours { <Warning problem={@problem}/> }
       <Buttons>
         if not @is_new {
           <button type="button" class="ghost danger" on.click={delete()}>"Delete entry"</button>
