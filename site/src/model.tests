@@ -266,7 +266,10 @@ pub fn ModelDraft.resume_rows(self, history: [Entry]) -> List<Text> {
     var judged = shares(entry, 0, now).filter(it => it > 0)
     if judged.size == 0 { judged = shares(entry, now, open_end).filter(it => it > 0) }
     under = judged.count(it => it < 100)
-    if under > 0 { notes.push(if under == judged.size { "part-time" } else { "partly part-time" }) }
+    if under > 0 {
+      notes.push(if under == judged.size { "part-time" } else { "partly part-time" })
+    }
+
     if notes.size > 0 { row.add(" ({notes.join(", ")})") }
     if heading?.lists_dates else true {
       row.add(@resume_dates(entry.span.first, entry.span.last))

@@ -60,6 +60,12 @@ fn are_in_order(first_load: Load, changes: [HoursChange]) -> Bool {
   true
 }
 
+pub proof fn changes_are_in_order(entry: Entry) {
+  claim every later in 0..entry.changes.size {
+    every earlier in 0..later { entry.changes[earlier].month < entry.changes[later].month }
+  }
+}
+
 // Outside the entry's dates, this is the load of its nearest month.
 pub fn Entry.load_in(self, month: Int) -> Load {
   // It starts at its own load, and each change holds from its month until the next.
@@ -79,9 +85,8 @@ pub data Period { span: Span, load: Load }
 // The entry's dates, cut at each change of hours.
 pub fn Entry.periods(self) -> List<Period> {
   claim every period in result {
-    @span.contains(period.span) and every month in period.span.first..=period.span.last {
-      @load_in(month) == period.load
-    }
+    @span.contains(period.span)
+      and every month in period.span.first..=period.span.last { @load_in(month) == period.load }
   }
 
   claim every month in @span.first..=@span.last {

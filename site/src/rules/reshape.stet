@@ -1,7 +1,7 @@
 // What dragging does to dates, whether it's by the pointer or by the arrow keys.
 import ./axis { last_drawn }
 import ./calendar { Month, Span, open_end }
-import ./entry { Entry, HoursChange, Stretch, without_repeats }
+import ./entry { Entry, HoursChange, Stretch, changes_are_in_order, without_repeats }
 
 // The part of a bar that's held.
 pub type Grip = start | end | whole
@@ -122,7 +122,33 @@ fn with_dates(entry: Entry, span: Span) -> Entry {
 
   changes = entry.changes.filter(it => span.first < it.month <= span.last)
   stretches = entry.stretches.filter_map(it => Stretch { ..it, span: try it.span.overlap(span) })
-  Entry { ..entry, span, stretches, load: entry.load_in(span.first), changes }
+  after = Entry { ..entry, span, stretches, load: entry.load_in(span.first), changes }
+  prove every month in span.first..=span.last { after.load_in(month) == entry.load_in(month) } by {
+    keeps_its_load(entry, after, month)
+  }
+
+  after
+}
+
+// The change that held in a month is either kept, or has become the load at the start.
+proof fn keeps_its_load(before: Entry, after: Entry, month: Month) {
+  require after.span.has(month) and after.load == before.load_in(after.span.first)
+  require every change: HoursChange {
+    after.changes.has(change)
+      == (before.changes.has(change) and after.span.first < change.month <= after.span.last)
+  }
+
+  claim after.load_in(month) == before.load_in(month)
+
+  changes_are_in_order(before)
+  changes_are_in_order(after)
+  if before.changes.last_where(it => it.month <= month) is some(held) {
+    prove after.changes.has(held) == (after.span.first < held.month)
+  }
+
+  if after.changes.last_where(it => it.month <= month) is some(holding) {
+    prove before.changes.has(holding)
+  }
 }
 
 // The skills that `reshape_entry` takes any marked month off, even a planned one or one of leave.

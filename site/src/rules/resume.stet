@@ -5,8 +5,8 @@ import ./entry { Entry, Load, Period, full_time, on_leave, skills_in, without_re
 import ./list_lemmas { reordered_pieces }
 import ./outline { Item, outline }
 import ./resume_spec {
-  all_lines, are_totals_of, dates_owed, is_headed_by, note_owed, owed_to, owed_under, said_in,
-  total_owed, writes,
+  all_lines, are_totals_of, dates_owed, has_month_at, is_headed_by, note_owed, owed_to, owed_under,
+  said_in, total_owed, writes,
 }
 import ./skills { skill_totals }
 import ./totals { total }
@@ -190,13 +190,31 @@ fn skills_used(entry: Entry, now: Month) -> List<Text> {
     result.has(skill) == any month in 0..=now { entry.uses([skill], month) }
   }
 
-  worked = worked_by(entry, now)
-  used = entry.stretches.filter(stretch => {
-    stretch.span.first <= now
-      and worked.any(period => period.span.overlap(stretch.span) is not none)
-  })
+  used = entry.stretches.filter(stretch => has_work_in(stretch.span, entry, now))
+  prove every stretch in used {
+    every month in 0..=now {
+      if stretch.span.has(month) and entry.uses([], month) { entry.uses([stretch.skill], month) }
+    }
+  }
+
+  prove every stretch in used {
+    any month in 0..=now { entry.uses([stretch.skill], month) }
+  }
 
   without_repeats(used.map(stretch => stretch.skill))
+}
+
+fn has_work_in(span: Span, entry: Entry, now: Month) -> Bool {
+  claim result == any month in 0..=now { span.has(month) and entry.uses([], month) }
+
+  worked = worked_by(entry, now)
+
+  // Where it meets a period of work, the first month that they share was worked.
+  prove every period in worked {
+    period.span.overlap(span) is none or entry.uses([], max(period.span.first, span.first))
+  }
+
+  span.first <= now and worked.any(period => period.span.overlap(span) is not none)
 }
 
 // Anything but a full-time job says what it was, so that no heading can pass it off as one.
@@ -210,10 +228,21 @@ fn note_on(entry: Entry, now: Month) -> Text {
 fn part_time_note(entry: Entry, now: Month) -> Text? {
   claim result == note_owed(entry, now)
 
+  proof periods_have_the_months_loads(entry, now)
+  proof periods_have_the_months_loads(entry, open_end)
   so_far = worked_by(entry, now)
   judged = if so_far.is_empty() { worked_by(entry, open_end) } else { so_far }
   if judged.all(period => period.load == full_time) { return none }
   if judged.all(period => period.load < full_time) { "part-time" } else { "partly part-time" }
+}
+
+proof fn periods_have_the_months_loads(entry: Entry, until: Month) {
+  spec worked = worked_by(entry, until)
+  claim has_month_at(entry, 1, 100, until) == not worked.is_empty()
+  claim has_month_at(entry, 1, 99, until) == any period in worked { period.load < 100 }
+  claim has_month_at(entry, 100, 100, until) == any period in worked { period.load == 100 }
+
+  prove every period in worked { entry.load_in(period.span.first) == period.load }
 }
 
 fn dates_text(span: Span, style: DateStyle, now: Month) -> Text {

@@ -10,7 +10,9 @@ import ./totals { total }
 // What a line says about who did what, and when, and whether it writes out hours and leave.
 pub spec data Said { title: List<u8>, dates: List<u8>, has_hours: Bool }
 
-spec fn said(line: Line) -> Said { Said { title: line.title, dates: line.dates, has_hours: line.hours is not none } }
+spec fn said(line: Line) -> Said {
+  Said { title: line.title, dates: line.dates, has_hours: line.hours is not none }
+}
 
 // A line stands for one entry, unless it's the heading over some.
 spec fn entries_said(line: Line) -> List<Said> {
@@ -75,7 +77,8 @@ pub spec fn note_owed(entry: Entry, now: Month) -> Text? {
   if has_month_at(entry, 100, 100, until) { "partly part-time" } else { "part-time" }
 }
 
-spec fn has_month_at(entry: Entry, least: Int, most: Int, until: Int) -> Bool {
+// Whether any of the entry's months through `until` has a load from `least` to `most`.
+pub spec fn has_month_at(entry: Entry, least: Int, most: Int, until: Int) -> Bool {
   any month in entry.span.first..=entry.span.last {
     month <= until and least <= entry.load_in(month) <= most
   }

@@ -170,6 +170,11 @@ pub fn Workbook.apply(edit self, wanted: Edit) {
     }
   }
 
+  // Nor does deleting an entry make any draft tell of leave.
+  claim if wanted is :remove_entry(_) {
+    every at, draft in old @drafts { @drafts[at].writes_hours == draft.writes_hours }
+  }
+
   match wanted {
     :put_entry(entry) => @put_entry(entry)
     :remove_entry(id) => {
