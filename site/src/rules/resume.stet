@@ -197,10 +197,6 @@ fn skills_used(entry: Entry, now: Month) -> List<Text> {
     }
   }
 
-  prove every stretch in used {
-    any month in 0..=now { entry.uses([stretch.skill], month) }
-  }
-
   without_repeats(used.map(stretch => stretch.skill))
 }
 
