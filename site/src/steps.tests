@@ -51,6 +51,13 @@ pub fn fill_in(tab: BrowserTab, fields: [(Str, Str)]) {
   for (label, text) in fields { tab.type(label, text) }
 }
 
+pub fn add_change(tab: BrowserTab, from: Str, load: Str) {
+  tab.click("Add a change")
+  number = tab.count(css(".change-fields > div"))
+  expect tab.is_focused("Change {number} from")
+  fill_in(tab, [("Change {number} from", from), ("Change {number} % of full time", load)])
+}
+
 pub fn pick(tab: BrowserTab, menu: Str, item: Str) {
   tab.click(menu)
   tab.click(item)

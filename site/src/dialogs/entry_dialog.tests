@@ -1,7 +1,7 @@
-import test_tabs { BrowserTab, css }
+import test_tabs { css }
 import /site/src/rules/entry { Entry }
 import /site/src/rules/samples { hours_from, job, varied_analyst }
-import /site/src/steps { captions, fill_in, open_with, popups, stored }
+import /site/src/steps { add_change, captions, fill_in, open_with, popups, stored }
 
 with test_tabs
 
@@ -76,13 +76,6 @@ test "a reload asks before it loses a half-filled form" {
   expect tab.browser_messages() == ["Leave site?"]
 }
 
-fn add_change(tab: BrowserTab, from: Str, load: Str) {
-  tab.click("Add a change")
-  number = tab.count(css(".change-fields > div"))
-  expect tab.is_focused("Change {number} from")
-  fill_in(tab, [("Change {number} from", from), ("Change {number} % of full time", load)])
-}
-
 test "changes of hours are saved in order, without blank rows or those that change nothing" {
   tab = open_with([Entry { ..varied_analyst, changes: [] }])
   tab.click("Edit Analyst")
@@ -97,7 +90,7 @@ test "changes of hours are saved in order, without blank rows or those that chan
 
 test "a wrong change of hours is explained at its field, and nothing is saved" {
   outside = "A change has to come after the entry's first month, within Jan 2018 – Dec 2023."
-  no_share = "The share of full time has to be a whole number from 0 to 100."
+  no_share = "Write a whole percentage from 0 to 100, or hours a week up to 168, such as 20 h or 30 of 37.5 h."
   (from, load, field, message) = each(
     ("Jan 2018", "80", "from", outside),
     ("Jan 2024", "80", "from", outside),

@@ -2,6 +2,7 @@
 import unicode
 import ./calendar { Month, Span, first_year, last_year, month_text, open_end, read_month }
 import ./entry { Entry, HoursChange, Id, Kind, Load, Stretch, can_change_in, on_leave }
+import ./share { most_hours, read_share }
 
 // A blank `from` or `to` stands for the entry's own start or end.
 pub data StretchForm { skill: Text = "", from: Text = "", to: Text = "" }
@@ -66,12 +67,11 @@ pub fn EntryForm.read(self, now: Month) -> Entry {
   Entry { id: @id, title, place: unicode.trim(@place), kind: @kind, load, span, stretches, changes }
 }
 
-fn read_load(typed: Str) -> Load? { Load.of(try typed.replace("%", "").trim().to_int()) }
-
 fn load_in(field: Str, typed: Str) -> Load {
-  read_load(typed) else fail Problem {
+  read_share(typed)?.load else fail Problem {
     field,
-    message: "The share of full time has to be a whole number from 0 to 100.",
+    message: "Write a whole percentage from 0 to 100, or hours a week up to {most_hours}, "
+      + "such as 20 h or 30 of 37.5 h.",
   }
 }
 

@@ -1,0 +1,45 @@
+// A share of full time as it's typed, which is a percentage or hours a week.
+import unicode
+import ./entry { Load, full_time }
+
+pub const usual_week = 40
+pub const most_hours = 168
+
+// Hours are counted in hundredths, so that 11.6 of 40 is exactly 29%.
+type Hundredths = Int where 0 <= it <= most_hours * 100
+type Hours = Decimal(2)
+
+pub data Share { load: Load, is_from_hours: Bool }
+
+pub fn read_share(typed: Str) -> Share? {
+  if read_percentage(typed) is some(load) { return Share { load, is_from_hours: false } }
+  (worked, week) = try read_hours(typed)
+  Share { load: try load_of(worked, week), is_from_hours: true }
+}
+
+fn read_percentage(typed: Str) -> Load? { Load.of(try typed.replace("%", "").trim().to_int()) }
+
+// Reads "20 h" or "30 of 37.5 hours", as the hours that were worked and those of a full week.
+fn read_hours(typed: Str) -> (Hundredths, Hundredths)? {
+  text = unicode.trim(typed).lower_ascii()
+  (numbers, unit) = unicode.split_suffix_where(text, unicode.is_letter)
+  if unit is not "h" | "hr" | "hrs" | "hour" | "hours" { return none }
+  match unicode.words(numbers) {
+    [worked] => (try hundredths_in(worked), usual_week * 100)
+    [worked, "of", week] => (try hundredths_in(worked), try hundredths_in(week))
+    else => none
+  }
+}
+
+fn hundredths_in(number: Str) -> Hundredths? {
+  // A Decimal would also take a sign, an exponent, and zeros after its two places.
+  if not number.bytes.all(byte => byte.is_digit() or byte == '.') { return none }
+  if number.cut('.').1 is some(decimals) and decimals.size > 2 { return none }
+  Hundredths.of((try Hours.read(number)).units)
+}
+
+// Rounding up would credit time that wasn't worked.
+fn load_of(worked: Hundredths, week: Hundredths) -> Load? {
+  if week == 0 { return none }
+  min(worked * full_time / week, full_time)
+}

@@ -1,0 +1,102 @@
+// A share that's typed as hours a week, from the form to the résumé. It's March 2027.
+import test_tabs { BrowserTab, css }
+import ./rules/entry { Entry }
+import ./rules/samples { hours_from, job }
+import ./steps { add_change, captions, open_with, skill_rows, stored }
+
+with test_tabs
+
+const clerk = job("Clerk", "Jan 2020 to Dec 2023", skills: ["SQL"])
+const start = "% of full time"
+const change = "Change 1 % of full time"
+
+fn start_clerk_at(typed: Str) -> BrowserTab {
+  tab = open_with([clerk])
+  tab.click("Edit Clerk")
+  tab.type(start, typed)
+  tab
+}
+
+fn resume_title(tab: BrowserTab) -> Text {
+  tab.click("Résumé")
+  tab.texts(css(".paper header > *"))[0]
+}
+
+test "hours are saved as a percentage, and are a share like any other from then on" {
+  tab = start_clerk_at(each("20 h", "20h", "20 hr", "20 HRS", " 20 hours "))
+  tab.click("Save")
+  expect captions(tab) == ["Jan 2020 – Dec 2023 · 50%"]
+  expect skill_rows(tab) == ["SQL: 4 yr, 2 yr"]
+  expect resume_title(tab) == "Clerk (part-time)"
+  tab.click("Edit Clerk")
+  expect tab.value(start) == "50"
+  tab.click("Save")
+  expect tab.count(css("dialog")) == 0 and stored(tab).entries == [Entry { ..clerk, load: 50 }]
+}
+
+test "a number with no unit is still a percentage" {
+  tab = start_clerk_at(each("20", "20%"))
+  tab.click("Save")
+  expect stored(tab).entries[0].load == 20 and skill_rows(tab) == ["SQL: 4 yr, 9 mo"]
+}
+
+test "hours of any full week are rounded down, and stop at full time" {
+  (typed, load, full_time) = each(
+    ("30 of 37.5 hours", 80, "3 yr 2 mo"),
+    ("25 of 35 h", 71, "2 yr 10 mo"),
+    ("11.6 h", 29, "1 yr 1 mo"),
+    ("40 h", 100, "4 yr"),
+    ("37.5 of 37.5 h", 100, "4 yr"),
+    ("39.9 h", 99, "3 yr 11 mo"),
+    ("168 h", 100, "4 yr"),
+  )
+
+  tab = start_clerk_at(typed)
+  tab.click("Save")
+  expect stored(tab).entries[0].load == load and skill_rows(tab) == ["SQL: 4 yr, {full_time}"]
+  expect resume_title(tab) == if load == 100 { "Clerk" } else { "Clerk (part-time)" }
+}
+
+test "a full week is for its own field alone, and 0 h is leave" {
+  tab = start_clerk_at("35 of 35 h")
+  add_change(tab, "Jan 2021", "0 h")
+  add_change(tab, "Jan 2022", "24 h")
+  tab.click("Save")
+  expect skill_rows(tab) == ["SQL: 3 yr, 2 yr 2 mo"]
+  for target in ["Résumé", "Write out hours and leave"] { tab.click(target) }
+  expect tab.texts(css(".hours")) == ["Hours: 100%, on leave from Jan 2021, 60% from Jan 2022"]
+}
+
+test "hours that come to the share that already holds are no change" {
+  tab = start_clerk_at("50")
+  add_change(tab, "Jan 2021", "20 h")
+  add_change(tab, "Jan 2022", "30 h")
+  tab.click("Save")
+  expect stored(tab).entries == [Entry { ..clerk, load: 50, changes: [hours_from("Jan 2022", 75)] }]
+  expect skill_rows(tab) == ["SQL: 4 yr, 2 yr 6 mo"]
+}
+
+test "anything else is refused at its field, with both ways of writing a share" {
+  field = each(start, change)
+  tab = start_clerk_at("100")
+  add_change(tab, "Jan 2021", "50")
+  for typed in [
+    "h", "-5 h", "169 h", "20.125 h", "20 of 0 h", "20 of 169 h", "20 of 40", "20 days", "50% h",
+    "101", "62.5",
+  ] {
+    tab.type(field, typed)
+    tab.click("Save")
+    expect tab.texts(css("dialog .alert")) == [
+      "Write a whole percentage from 0 to 100, or hours a week up to 168, such as 20 h or 30 of 37.5 h.",
+    ]
+    expect tab.is_focused(field) and tab.attribute(field, "aria-invalid") == "true"
+    expect stored(tab).entries == [clerk]
+  }
+}
+
+test "a start at hours that come to 0%, with no changes, is all leave" {
+  tab = start_clerk_at(each("0 h", "0.25 h"))
+  tab.click("Save")
+  expect tab.is_visible("An entry can't be all leave.") and tab.is_focused(start)
+  expect stored(tab).entries == [clerk]
+}
