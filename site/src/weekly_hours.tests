@@ -17,6 +17,11 @@ fn start_clerk_at(typed: Str) -> BrowserTab {
   tab
 }
 
+// The percentages that the form shows beside its fields.
+fn shown(tab: BrowserTab) -> List<Text> {
+  tab.texts(css("dialog output")).filter(text => not text.is_empty())
+}
+
 fn resume_title(tab: BrowserTab) -> Text {
   tab.click("Résumé")
   tab.texts(css(".paper header > *"))[0]
@@ -24,18 +29,20 @@ fn resume_title(tab: BrowserTab) -> Text {
 
 test "hours are saved as a percentage, and are a share like any other from then on" {
   tab = start_clerk_at(each("20 h", "20h", "20 hr", "20 HRS", " 20 hours "))
+  expect shown(tab) == ["50%"] and stored(tab).entries == [clerk]
   tab.click("Save")
   expect captions(tab) == ["Jan 2020 – Dec 2023 · 50%"]
   expect skill_rows(tab) == ["SQL: 4 yr, 2 yr"]
   expect resume_title(tab) == "Clerk (part-time)"
   tab.click("Edit Clerk")
-  expect tab.value(start) == "50"
+  expect tab.value(start) == "50" and shown(tab).is_empty()
   tab.click("Save")
   expect tab.count(css("dialog")) == 0 and stored(tab).entries == [Entry { ..clerk, load: 50 }]
 }
 
 test "a number with no unit is still a percentage" {
   tab = start_clerk_at(each("20", "20%"))
+  expect shown(tab).is_empty()
   tab.click("Save")
   expect stored(tab).entries[0].load == 20 and skill_rows(tab) == ["SQL: 4 yr, 9 mo"]
 }
@@ -52,6 +59,7 @@ test "hours of any full week are rounded down, and stop at full time" {
   )
 
   tab = start_clerk_at(typed)
+  expect shown(tab) == ["{load}%"]
   tab.click("Save")
   expect stored(tab).entries[0].load == load and skill_rows(tab) == ["SQL: 4 yr, {full_time}"]
   expect resume_title(tab) == if load == 100 { "Clerk" } else { "Clerk (part-time)" }
@@ -61,6 +69,7 @@ test "a full week is for its own field alone, and 0 h is leave" {
   tab = start_clerk_at("35 of 35 h")
   add_change(tab, "Jan 2021", "0 h")
   add_change(tab, "Jan 2022", "24 h")
+  expect shown(tab) == ["100%", "0%", "60%"]
   tab.click("Save")
   expect skill_rows(tab) == ["SQL: 3 yr, 2 yr 2 mo"]
   for target in ["Résumé", "Write out hours and leave"] { tab.click(target) }
@@ -84,7 +93,10 @@ test "anything else is refused at its field, with both ways of writing a share" 
     "h", "-5 h", "169 h", "20.125 h", "20 of 0 h", "20 of 169 h", "20 of 40", "20 days", "50% h",
     "101", "62.5",
   ] {
+    tab.type(field, "20 h")
+    expect shown(tab) == ["50%"]
     tab.type(field, typed)
+    expect shown(tab).is_empty()
     tab.click("Save")
     expect tab.texts(css("dialog .alert")) == [
       "Write a whole percentage from 0 to 100, or hours a week up to 168, such as 20 h or 30 of 37.5 h.",
@@ -96,7 +108,48 @@ test "anything else is refused at its field, with both ways of writing a share" 
 
 test "a start at hours that come to 0%, with no changes, is all leave" {
   tab = start_clerk_at(each("0 h", "0.25 h"))
+  expect shown(tab) == ["0%"]
   tab.click("Save")
   expect tab.is_visible("An entry can't be all leave.") and tab.is_focused(start)
   expect stored(tab).entries == [clerk]
+}
+
+test "each change keeps its own percentage, or its unit, when another is removed" {
+  tab = start_clerk_at("100")
+  for (from, typed) in [("1/2021", "10 h"), ("1/2022", "30 h"), ("1/2023", "60"), ("", "")] {
+    add_change(tab, from, typed)
+  }
+
+  tab.click("Remove change 1")
+  expect tab.texts(css(".change-fields input + span:has(output)")) == ["75%", "%", "%"]
+  tab.click("Save")
+  expect stored(tab).entries[0].changes == [hours_from("Jan 2022", 75), hours_from("Jan 2023", 60)]
+}
+
+test "the form says that hours can be typed, and what a full week is" {
+  tab = open_with([])
+  tab.click("Add entry")
+  expect tab.texts(css("#share-hint")) == [
+    "Or type hours a week, such as 20 h or 30 of 37.5 h. A full week is 40 unless you name another.",
+  ]
+}
+
+test "on a phone, hours can be typed, and can be read whole with their percentage" {
+  set_time_limit(120s)
+  tab = start_clerk_at("30 of 37.5 h")
+  tab.resize(390, 800)
+  add_change(tab, "May 2021", "30 of 37.5 h")
+  expect shown(tab) == ["80%", "80%"]
+  expect not tab.overflows_horizontally(css("dialog, dialog input, dialog span:has(output)"))
+  percentages = tab.bounding_boxes(css("dialog output"))
+  for at, field in [start, change] {
+    expect tab.attribute(field, "inputmode") is none and tab.attribute(field, "type") is none
+    (box, beside) = (tab.bounding_box(field), percentages[at])
+    expect box.x + box.width <= beside.x and beside.x + beside.width < 390.0
+    expect box.y <= beside.y and beside.y + beside.height <= box.y + box.height
+  }
+
+  // This shows that a field whose text is cut off would be noticed.
+  tab.type(change, "30.25 of 37.75 hours, or so")
+  expect tab.overflows_horizontally(css("dialog input"))
 }

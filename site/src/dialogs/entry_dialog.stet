@@ -4,6 +4,7 @@ import widgets/toasts
 import /site/src/icon_button { IconButton }
 import /site/src/rules/entry { Kind }
 import /site/src/rules/entry_form { ChangeForm, EntryForm, Problem, StretchForm }
+import /site/src/rules/share { read_share, usual_week }
 import /site/src/state/modal
 import /site/src/state/saved
 import /site/src/state/today
@@ -24,6 +25,11 @@ pub view EntryDialog(initial: EntryForm) {
     entry = @form.read(today.month) catch found {
       Window.focus("field-{found.field}")
       @problem = found
+      if @is_about_hours {
+        // The field comes last, in case there's no room for both.
+        for id in ["warning", "field-{found.field}"] { Window.scroll_into_view(id) }
+      }
+
       return
     }
 
@@ -68,17 +74,35 @@ view Details(edit form: EntryForm, wrong: Text?) {
       "To"
       <Field field="to" wrong={wrong} text={edit @form.to} placeholder="Or “present”"/>
     </label>
-    <label>
+    <label class="half">
       "Kind"
       <select value={edit @form.kind}>
         for kind in Kind.all { <option value={kind.name}>{kind.label}</option> }
       </select>
     </label>
-    <label>
-      "% of full time"
-      <Field field="load" wrong={wrong} text={edit @form.load} inputmode="numeric"/>
-    </label>
+    <div class="half starting-share">
+      <label for="field-load">"% of full time"</label>
+      <ShareField field="load" wrong={wrong} text={edit @form.load}/>
+    </div>
+    <small id="share-hint" class="half">
+      "Or type hours a week, such as 20 h or 30 of 37.5 h. "
+      "A full week is {usual_week} unless you name another."
+    </small>
   </div>
+}
+
+// A field for a share, and beside it the percentage that any hours in it will be saved as.
+// `unit` stands there while the field is blank or holds a percentage.
+view ShareField(field: Str, wrong: Text?, edit text: Text, unit: Str = "", ...input) {
+  live share = read_share(@text)
+
+  <Field field={field} wrong={wrong} text={edit @text} aria-describedby="share-hint" .../>
+  <span>
+    <output for="field-{field}">
+      if @share is some(share) and share.is_from_hours { "{share.load}%" }
+    </output>
+    if @text.is_blank() or @share?.is_from_hours == false { {unit} }
+  </span>
 }
 
 view Changes(edit changes: List<ChangeForm>, wrong: Text?) {
@@ -101,14 +125,13 @@ view Changes(edit changes: List<ChangeForm>, wrong: Text?) {
           placeholder="Mar 2020"
           text={edit @changes[index].month}
         />
-        <Field
+        <ShareField
           field="change-load-{index}"
           wrong={wrong}
           aria-label="Change {number} % of full time"
-          inputmode="numeric"
+          unit="%"
           text={edit @changes[index].load}
         />
-        <span>"%"</span>
         <IconButton
           icon={icons.x}
           label="Remove change {number}"

@@ -120,13 +120,15 @@ test "an entry can start on leave, but can't be all leave" {
     == [Entry { ..varied_analyst, load: 0, changes: [hours_from("Mar 2018", 80)] }]
 }
 
-test "a wrong change's warning is in sight on a phone" {
+test "a warning about a change or the starting share is in sight on a phone" {
   set_time_limit(120s)
   tab = open_with([varied_analyst])
   tab.resize(360, 740)
   tab.click("Edit Analyst")
-  tab.type("Change 2 from", "Jan 2024")
+  (field, typed) = each(("Change 2 from", "Jan 2024"), ("% of full time", "20 days"))
+  tab.type(field, typed)
   tab.press("enter")
   warning = tab.bounding_box(css("dialog .alert"))
   expect warning.y > 0.0 and warning.y + warning.height < 740.0
+  expect tab.bounding_box(field).y > 0.0
 }
