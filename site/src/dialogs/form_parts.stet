@@ -27,7 +27,9 @@ pub view Field(field: Str, wrong: Text?, edit text: Text, ...input) {
 }
 
 pub view Warning(problem: Problem?) {
-  if problem is some(found) { <p id="warning" class="alert danger" role="alert">{found.message}</p> }
+  if problem is some(found) {
+    <p id="warning" class="alert danger" role="alert">{found.message}</p>
+  }
 }
 
 // The foot of a form. Any children go at its other end.

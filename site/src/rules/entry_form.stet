@@ -47,6 +47,16 @@ fn text_unless(month: Month, usual: Month) -> Text {
 }
 
 pub fn EntryForm.read(self, now: Month) -> Entry {
+  // The form shows what `read_share` makes of each field, and that's the load in the field's month.
+  claim if succeeds { read_share(@load)?.load == result.load_in(result.span.first) }
+  claim if succeeds {
+    every row in @changes {
+      row.is_blank()
+        or (read_month(row.month) is some(month)
+          and read_share(row.load)?.load == result.load_in(month))
+    }
+  }
+
   title = unicode.trim(@title)
   if title.is_empty() {
     fail Problem { field: "title", message: "Give the entry a title." }
@@ -54,7 +64,7 @@ pub fn EntryForm.read(self, now: Month) -> Entry {
 
   span = span_from(month_in("from", @from), month_in("to", @to), now, "")
   load = load_in("load", @load)
-  changes = read_changes(@changes, load, span)
+  changes = real_changes(read_changes(@changes, span), load)
   if load == on_leave and changes.is_empty() {
     fail Problem { field: "load", message: "An entry can't be all leave." }
   }
@@ -75,11 +85,20 @@ fn load_in(field: Str, typed: Str) -> Load {
   }
 }
 
-// A row that changes nothing is dropped, but only once it has been checked like the others.
-fn read_changes(rows: [ChangeForm], first_load: Load, within: Span) -> List<HoursChange> {
+// A row that changes nothing is checked like the others.
+fn read_changes(rows: [ChangeForm], within: Span) -> List<HoursChange> {
+  claim if succeeds { result.all_distinct(change => change.month) }
+  claim if succeeds {
+    every row in rows {
+      row.is_blank() or any change in result {
+        read_month(row.month) == change.month and read_share(row.load)?.load == change.load
+      }
+    }
+  }
+
   var typed = List<HoursChange>()
   for index, row in rows {
-    if row.month.is_blank() and row.load.is_blank() { continue }
+    if row.is_blank() { continue }
     field = "change-from-{index}"
     month = month_in(field, row.month)
     if month == open_end {
@@ -100,13 +119,32 @@ fn read_changes(rows: [ChangeForm], first_load: Load, within: Span) -> List<Hour
     typed.push(HoursChange { month, load: load_in("change-load-{index}", row.load) })
   }
 
+  typed
+}
+
+// Puts the changes in order, without any that's to the load that already holds.
+fn real_changes(typed: [HoursChange], first_load: Load) -> List<HoursChange> {
+  proved require typed.all_distinct(change => change.month)
+  claim every change in typed { holds(change, first_load, result) }
+
+  sorted = typed.sorted_by(it => it.month)
   var changes = List<HoursChange>()
-  for change in typed.sorted_by(it => it.month) {
+  for at, change in sorted {
+    invariant every done in sorted[..at] { holds(done, first_load, changes) }
+    invariant every kept in changes { at > 0 and kept.month <= sorted[at - 1].month }
+
     if change.load != (changes.last()?.load else first_load) { changes.push(change) }
   }
 
   changes
 }
+
+// Whether these changes leave the wanted load in its month.
+spec fn holds(wanted: HoursChange, first_load: Load, changes: [HoursChange]) -> Bool {
+  wanted.load == (changes.last_where(change => change.month <= wanted.month)?.load else first_load)
+}
+
+fn ChangeForm.is_blank(self) -> Bool { @month.is_blank() and @load.is_blank() }
 
 fn StretchForm.is_blank(self) -> Bool { @skill.is_blank() and @from.is_blank() and @to.is_blank() }
 

@@ -12,6 +12,22 @@ type Hours = Decimal(2)
 pub data Share { load: Load, is_from_hours: Bool }
 
 pub fn read_share(typed: Str) -> Share? {
+  // A whole number from 0 to 100, with or without "%", is that percentage, and nothing else is one.
+  spec number = parsed_int(typed.replace("%", "").trim())
+  claim every load: Load {
+    (result == Share { load, is_from_hours: false }) == (number == Int(load))
+  }
+
+  // Hours never count for more than was worked. Up to full time, they lose less than 1%.
+  claim if result is some(share) and share.is_from_hours {
+    read_hours(typed) is some((worked, week))
+      and share.load * week <= worked * 100
+      and (share.load == 100 or worked * 100 < (share.load + 1) * week)
+  }
+
+  // Any hours of a week that's more than 0 are taken.
+  claim if read_hours(typed) is some((_, week)) and week > 0 { result is not none }
+
   if read_percentage(typed) is some(load) { return Share { load, is_from_hours: false } }
   (worked, week) = try read_hours(typed)
   Share { load: try load_of(worked, week), is_from_hours: true }
