@@ -75,3 +75,74 @@ These may be deliberate, and README.md names or implies most of them. I saw each
 
 The owner has already let two others stand. "3 years of SQL Server" is Met by SQL. And after *Start
 over*, any change in a second tab ends Undo, though the question named only a reload or closing.
+
+## 9 January 2027, a second review, at 37c7ea8
+
+The program hasn't changed since the review above, so its findings stand. I looked elsewhere, and
+found three more bugs. The first changes saved dates. "The analyst" is the same job as above.
+
+### What I tried
+
+All of it was on the release build, in Chromium. Touch was emulated, and I had no real phone.
+
+- Taps and clicks that slip by a few pixels, on whole bars and on an end.
+- A posting's typed rows: 25 ways to enter, correct or leave a skill, and 19 lengths. About 150 more
+  pasted lines, with ranges, odd spaces and marks in a skill's name, and a paste of 195 KB.
+- Four time zones at a month's end, a tab left open into the next month, and six locales.
+- Coming back by the Back button, or waking a frozen tab, after another tab has saved. Blocked
+  storage, restarting the browser, backups edited by hand, repeated Escapes, and running out of Undo.
+- Odd names for skills, merging two, and sorting 60. Typed months, removing a form's rows, and changing
+  a duplicate draft's group. Copy, Download, and printing in dark mode and over four pages.
+
+### Bugs, worst first
+
+**1. On a phone, a tap on an entry's bar can change its dates, with no notice.**
+
+- Input: open the example on a touch screen 390 pixels wide. Tap the middle of Survey analyst's bar,
+  with the finger slipping 6 pixels to the right. Chromium reports that as a tap.
+- Right: the entry opens, and stays Feb 2021 – Nov 2021. The page says "Click an entry to mark its
+  skills". The same touch on the entry's name opens it, and a real swipe of 20 or 40 pixels along
+  the closed bar leaves its dates alone.
+- Seen: it doesn't open, and is saved as **May 2021 – Feb 2022**. The gap before it grows from 10 mo
+  to 1 yr 1 mo, and the résumé has "Freelance analyst" from May 2021. A slip of 3 pixels moves it one
+  month, and one of 14 moves it six. Undo is lost at the next reload, and the new dates stay.
+- It can add experience too. The same tap on the right end of the analyst's bar makes the job end in
+  Feb 2024, and paid work goes from 4 yr to 4 yr 2 mo.
+
+The other two are in pasting, and the form's quotes do show each wrong reading.
+
+**2. A skill with brackets in its name isn't found in a posting that names it exactly.**
+
+- Input: with four full-time years of "Amazon Web Services (AWS)", paste "3 years of Amazon Web
+  Services (AWS)", find its requirements and save.
+- Right: Met, as it is when that name is typed into the row. README.md says that "a phrase that
+  contains one of your skills is taken as that skill", and none of its limits is about such names.
+- Seen: it asks for "Amazon Web Services AWS", and says "3 yr short" and "No entry has a skill by this
+  name". Her skills "Planning, budgeting" and "Yahoo! Ads" are missed too.
+
+**3. A range with a unit at each end can lose its skill, or ask for its upper end.**
+
+- Input: as the analyst, paste "SQL: 6 months to 1 year", find and save.
+- Right: SQL 6 mo, which is Met. A range "asks for its lower end", and "6 months to 1 year of SQL" is
+  read that way.
+- Seen: SQL is gone, and it asks for a skill called "to 1 year", which is "6 mo short". "SQL (6 months
+  to 1 year)" does the same. "3 years - 5 years of SQL" asks for 3 years of any experience and 5 of
+  SQL, which is "1 yr short".
+
+The first review's bug 1 also has two more forms. "Python 3 years, SQL 5 years," with its last comma,
+and "\* Python 3 years \* SQL 5 years" on one line, both lose Python and ask for 3 years of SQL.
+
+### For the owner to decide
+
+I saw each of these, and each could hurt.
+
+- **Undo keeps just 200 steps, and nothing says so.** *Start over* promises that Undo can bring her
+  history back "until you reload or close this page". After 200 more changes, it can't. Each repeat
+  of an arrow key that's held on a bar is one of them.
+- **Two skills can look exactly alike.** Give one two-year job "Power BI", and a later one the same
+  name with two spaces. The résumé shows "Power BI: 2 yr" twice, and 3 years of it is "1 yr short". A
+  no-break space, as in a pasted name, also makes a separate skill.
+- **A skill that she has can displace the one that's asked for, and be Met.** As the analyst, "3 years
+  of Tableau (SQL is a plus)" becomes SQL 3 yr, and Tableau is gone. If she has Excel, "3 years of
+  Tableau to excel in this role" asks for Excel. It's the limit that the owner let stand for "SQL
+  Server", but here the two skills have nothing to do with each other.
