@@ -1,6 +1,9 @@
 // What tells a tap or a click from a drag.
 import test_tabs { BrowserTab, css, open_tab }
-import /site/src/steps { analyst, captions, open_with, skill_rows }
+import /site/src/rules/reshape { with_stretch }
+import /site/src/rules/samples { job, span }
+import /site/src/rules/workbook { Workbook }
+import /site/src/steps { analyst, captions, open_with, skill_rows, stored }
 
 with test_tabs
 
@@ -66,4 +69,52 @@ test "a drag that comes back is measured from where it began" {
   tab.click("Skills of Analyst")
   stroke(tab, :finger, ".bar", [(40.0, 0.0), (4.0, 0.0)])
   expect captions(tab)[0] == "Feb 2020 – Jan 2024"
+}
+
+// Everything on the timeline that can be dragged, and whether its entry is open.
+table Piece    | selector: Str        | is_open: Bool {
+  closed_bar   | ".bar"               | false
+  closed_start | ".bar .at-start"     | false
+  closed_end   | ".bar .at-end"       | false
+  open_bar     | ".bar"               | true
+  open_start   | ".bar .at-start"     | true
+  open_end     | ".bar .at-end"       | true
+  skill_bar    | ".stretch"           | true
+  skill_start  | ".stretch .at-start" | true
+  skill_end    | ".stretch .at-end"   | true
+  new_entry    | ".new-entry .track"  | false
+  new_skill    | ".room"              | true
+}
+
+// Its axis is so long that a month is under 3 pixels wide on either screen.
+const clerk =
+  with_stretch(job("Clerk", "Dec 1992 to Dec 2020"), "SQL", span("Jan 2000 to Dec 2010"))
+
+// What the page shows after this stroke, what a form has in its fields, and what's saved.
+fn outcome(
+  tab: BrowserTab,
+  pointer: Pointer,
+  piece: Piece,
+  path: [(F64, F64)],
+) -> (Text, List<Text>, Workbook) {
+  tab.reload()
+  if piece.is_open { tab.click("Skills of Clerk") }
+  stroke(tab, pointer, piece.selector, path)
+  dates = ["From", "To"].filter(label => tab.is_visible(label)).map(label => tab.value(label))
+  (tab.screen(), dates, stored(tab))
+}
+
+test "anywhere, a pointer does what a still one does until it has gone too far in any direction" {
+  set_time_limit(120s)
+  (pointer, most) = each((Pointer.finger, 15.0), (:mouse, 4.0))
+  piece = Piece.all[each(0..Piece.all.size)]
+  tab = sized_for(pointer, open_with([clerk]))
+  still = outcome(tab, pointer, piece, [])
+  wander = [(0.0, most), (-most, 0.0), (0.0, -most), (most * -0.7, most * 0.7)]
+  expect outcome(tab, pointer, piece, [(most, 0.0)]) == still
+  expect outcome(tab, pointer, piece, wander) == still
+  expect stored(tab).entries == [clerk] and tab.is_disabled("Undo")
+
+  // This goes too far, though in neither direction alone, and then comes most of the way back.
+  expect outcome(tab, pointer, piece, [(most * 0.8, most * 0.8), (3.0, 0.0)]) != still
 }
