@@ -16,10 +16,13 @@ pub type Handle =
   | new_entry
   | new_stretch(id: Id)
 
-// `from` and `to` are in months, with their fractions. A press that hasn't moved is a click.
-data Drag { handle: Handle, pointer: Int, from_x: F64, from: F64, to: F64, has_moved: Bool = false }
+// `landed` is in the window's pixels. `from` and `to` are in months, with their fractions. A press
+// that hasn't moved is a click.
+data Drag { handle: Handle, pointer: Int, landed: (F64, F64), from: F64, to: F64, has_moved: Bool = false }
 
-const least_pixels = 3.0
+// How many pixels a pointer can slip, in any direction, without having moved.
+const finger_slip = 15.0
+const mouse_slip = 4.0
 
 var drag: Drag? = none
 
@@ -59,14 +62,19 @@ pub fn press(event: PointerEvent, background: Handle?) {
   handle = @aimed.take() else background else return
   if event.button != 0 { return }
   at = current.axis.month_at(event.x / event.width)
-  @drag = Drag { handle, pointer: event.id, from_x: event.x, from: at, to: at }
+  @drag = Drag { handle, pointer: event.id, landed: (event.client_x, event.client_y), from: at, to: at }
 }
 
 pub fn follow(event: PointerEvent) {
   if edit @drag is some(it) and it.pointer == event.id {
-    if (event.x - it.from_x).abs() >= least_pixels { it.has_moved = true }
+    if not is_slip(it.landed, event) { it.has_moved = true }
     if it.has_moved { it.to = current.axis.month_at(event.x / event.width) }
   }
+}
+
+fn is_slip(landed: (F64, F64), event: PointerEvent) -> Bool {
+  distance = (event.client_x - landed.0).hypot(event.client_y - landed.1)
+  distance <= if event.touch or event.pen { finger_slip } else { mouse_slip }
 }
 
 pub fn cancel() { @drag = none }
