@@ -118,3 +118,16 @@ test "anywhere, a pointer does what a still one does until it has gone too far i
   // This goes too far, though in neither direction alone, and then comes most of the way back.
   expect outcome(tab, pointer, piece, [(most * 0.8, most * 0.8), (3.0, 0.0)]) != still
 }
+
+test "a tap presses nothing in the form that it opens, wherever that lies under the finger" {
+  set_time_limit(120s)
+  (piece, heading) = each((".room", "Mark a skill"), (".new-entry .track", "Add an entry"))
+  tab = open_with([clerk])
+  tab.click("Skills of Clerk")
+  for height in 700..=1300 by 50 {
+    tab.resize(390, height)
+    stroke(tab, :finger, piece, [])
+    expect tab.texts(css("dialog h2")) == [heading]
+    tab.click("Cancel")
+  }
+}
