@@ -5,7 +5,8 @@ import /site/src/rules/reshape { Grip }
 import /site/src/state/dragging { Handle }
 import ./parts { Caption, Placed }
 
-// A track that follows drags. `background` is what a press on its empty part starts.
+// A track that follows drags. `background` is what a press on its empty part starts. A tap sends no
+// click, since that would land on whatever the tap had just brought under the finger.
 pub view Track(background: Handle? = none, children: view(), ...div) {
   <div
     class="track"
@@ -13,6 +14,7 @@ pub view Track(background: Handle? = none, children: view(), ...div) {
     on.pointermove={dragging.follow(event)}
     on.pointerup={dragging.release(event)}
     on.pointercancel={dragging.cancel()}
+    on.touchend={event.prevent_default()}
     ...
   >
     children()
@@ -73,12 +75,14 @@ pub view Bar(
 
 // An empty track to draw in. Its children show until a drawing begins.
 pub view Blank(handle: Handle, children: view()) {
+  live sketch: Span? = if dragging.sketch is some((lane, span)) and lane == handle { span } else { none }
+
   <Track background={handle} class="blank">
-    if dragging.sketch is some((lane, span)) and lane == handle {
+    // They stay on the page, or the track wouldn't hear the end of a touch that began on one.
+    <div hidden={@sketch is not none}>children()</div>
+    if @sketch is some(span) {
       <Caption span={span}>{span.text()}</Caption>
       <Placed span={span} class="sketch"/>
-    } else {
-      children()
     }
   </Track>
 }
