@@ -68,6 +68,24 @@ test "a length in brackets or after a colon goes with the skill before it" {
   ]
 }
 
+test "a word, a comma or a bullet in a list leaves each skill its own length" {
+  text = each(
+    "Python 3 years, SQL 5 years required",
+    "Python 3 years, SQL 5 years preferred",
+    "Python 3 years, SQL 5 years minimum",
+    "Python 3 years, SQL 5 years of experience",
+    "Python 3 years experience, SQL 5 years experience",
+    "Python 3 years, SQL 5 years,",
+    "* Python 3 years * SQL 5 years",
+    "3 years of Python - 5 years of SQL",
+  )
+
+  expect verdicts_on(text) == [
+    "Python: 2 yr short, 1 yr of the 3 yr asked for",
+    "SQL: 1 yr short, 4 yr of the 5 yr asked for",
+  ]
+}
+
 test "a heading's colon doesn't take a length from the skill after it" {
   expect verdicts_on("Requirements: 3 years of SQL, 2 years of Python")
     == ["SQL: Met, 4 yr of the 3 yr asked for", "Python: 1 yr short, 1 yr of the 2 yr asked for"]
