@@ -239,6 +239,44 @@ test "a list in which every skill comes first needs no mark before its lengths" 
   }
 }
 
+table Remark    | written: Str {
+  nothing       | ""
+  required      | " required"
+  preferred     | " preferred"
+  minimum       | " Minimum"
+  experience    | " experience"
+  of_experience | " of experience"
+  several       | " of experience required"
+  in_brackets   | " (preferred)"
+}
+
+// What stands on each side of a length that follows its skill.
+table Joint | before: Str | after: Str {
+  space     | " "         | ""
+  word      | " for "     | ""
+  colon     | ": "        | ""
+  brackets  | " ("        | ")"
+}
+
+test "where every skill comes first, each keeps its length, whatever remarks and bullets it has" (
+  parts: List<(Item, Joint, Remark)>,
+) {
+  written = parts.map(((item, joint, remark)) => {
+    "{item.subject.written}{joint.before}{item.length().0}{remark.written}{joint.after}"
+  })
+
+  expected = asked_by(parts.map(part => part.0))
+  for separator in separators + [" and "] {
+    for ending in ["", ",", "."] {
+      expect found_in(written.join(separator) + ending) == expected
+    }
+  }
+
+  for bullet in ["* ", "*", "• ", "- "] {
+    expect found_in(written.map(item => "{bullet}{item}").join(" ")) == expected
+  }
+}
+
 test "a dash between items gives no length to the words before it" {
   expect found_in("Analyst - 3 years of SQL - 5 years of experience - 1 year of R")
     == ["36 SQL", "60 Any experience", "12 R"]
