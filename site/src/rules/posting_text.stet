@@ -22,8 +22,13 @@ const headings = """
   """.words()
   .list()
 
+// Words that lead up to a length from something other than its skill.
+const links =
+  "with plus including have has need needs require requires looking seeking".words().list()
+
 fn is_filler(word: Str) -> Bool { filler.has(word.lower_ascii()) }
 fn is_separator(word: Str) -> Bool { word is "," | "and" | "or" }
+fn is_link(word: Str) -> Bool { is_separator(word) or links.has(word.lower_ascii()) }
 
 // A line that mentions time, and what was read from it, which may be nothing.
 pub data Quote { line: Text, requirements: List<Requirement> }
@@ -51,18 +56,18 @@ fn read_line(line: Str, known_skills: [Text]) -> List<Requirement> {
 fn requirements_in(words: [Text], known_skills: [Text]) -> List<Requirement> {
   mentions = mentions_in(words)
   var found = List<Requirement>()
-
-  // In "Python 3 years, SQL 5 years", only the list's end shows that the skills come first.
-  ends_in_length = mentions.size > 1
-    and words_after(words, mentions, mentions.size - 1).all(word => marks.has(word))
+  is_regular = is_regular_list(words, mentions, known_skills)
+  may_put_skills_first = is_regular or puts_skills_first(words, mentions, known_skills)
 
   // The words before this length that the last one left for it.
   var before: [Text] = words[..(mentions.first()?.start else 0)]
   for index, mention in mentions {
     after = words_after(words, mentions, index)
     var choices = List<List<Text>>()
-    if follows_its_skill(before, after, known_skills)
-        or ends_in_length and ends_an_item(before, after, known_skills) {
+    if may_put_skills_first and ends_an_item(before, after, known_skills, is_regular) {
+      choices = choices_in(label_in(before, is_in_list: true), known_skills)
+      before = after[item_end(after)..]
+    } else if follows_its_skill(before, after, known_skills) {
       choices = choices_in(label_in(before, is_in_list: mentions.size > 1), known_skills)
       before = past_remark(after)
     } else {
@@ -94,9 +99,55 @@ fn follows_its_skill(before: [Text], after: [Text], known_skills: [Text]) -> Boo
     and skills_in(rest_of_item(after), known_skills).is_empty()
 }
 
-// True of "Python for 3 years", if nothing or another item comes next.
-fn ends_an_item(before: [Text], after: [Text], known_skills: [Text]) -> Bool {
-  has_label(before, known_skills) and (after.is_empty() or is_separator(after[0]))
+// In "Python 3 years, SQL 5 years", only the second length shows that the skills come first. It has
+// a skill just before it, or nothing after it.
+fn puts_skills_first(words: [Text], mentions: [Mention], known_skills: [Text]) -> Bool {
+  for index in 1..mentions.size {
+    if ends_in_skill(words_after(words, mentions, index - 1), known_skills) { return true }
+  }
+
+  mentions.size > 1 and words_after(words, mentions, mentions.size - 1).all(word => marks.has(word))
+}
+
+// Whether every length follows a skill in the same way, as in "R with 1 year, SQL with 2 years".
+fn is_regular_list(words: [Text], mentions: [Mention], known_skills: [Text]) -> Bool {
+  [first, .., last] = mentions else return false
+  opening = words[..first.start]
+  for index in 1..mentions.size {
+    before = words_after(words, mentions, index - 1)
+    if link_in(before) != link_in(opening) or not has_label(before, known_skills) { return false }
+  }
+
+  has_label(opening, known_skills) and choices_in(words[last.end..], known_skills).is_empty()
+}
+
+// True of "Python for 3 years required", if nothing or another item comes next.
+fn ends_an_item(before: [Text], after: [Text], known_skills: [Text], is_regular: Bool) -> Bool {
+  // In "an analyst with 3 years of experience", the length isn't the analyst's.
+  may_have_remark = is_regular or link_in(before) is none
+  has_label(before, known_skills)
+    and if may_have_remark {
+      choices_in(after[..item_end(after)], known_skills).is_empty()
+    } else {
+      after.is_empty() or is_separator(after[0])
+    }
+}
+
+fn ends_in_skill(before: [Text], known_skills: [Text]) -> Bool {
+  link_in(before) is none and has_label(before, known_skills)
+}
+
+// The comma or word that sets a length apart from what's before it, as in "an analyst with over".
+fn link_in(before: [Text]) -> Text? {
+  last = try before.last_where(word => is_link(word) or not (is_filler(word) or marks.has(word)))
+  if is_link(last) { last.lower_ascii() } else { none }
+}
+
+// Where the next item begins among the words after a length.
+fn item_end(after: [Text]) -> Size {
+  rest = past_experience(after)
+  at = rest.find_where(word => is_separator(word) or word == "-") else return after.size
+  after.size - rest.size + at
 }
 
 fn has_label(before: [Text], known_skills: [Text]) -> Bool {
@@ -154,7 +205,13 @@ fn past_remark(after: [Text]) -> [Text] {
 fn own_word_count(words: [Text], mentions: [Mention], index: Size, known_skills: [Text]) -> Size {
   after = words_after(words, mentions, index)
   next = mentions.get(index + 1) else return after.size
-  opener = opener_in(after) else return after.size
+  opener = opener_in(after) else {
+    // In "R 1 year (2 years preferred), SQL 3 years", the second length has no skill.
+    remark = after[..item_end(after)]
+    is_aside = remark.any(is_preference) and choices_in(remark, known_skills).is_empty()
+    return if is_aside and ends_in_skill(after, known_skills) { remark.size } else { after.size }
+  }
+
   after_next = words_after(words, mentions, index + 1)
 
   // In "3 years of Python or R (5 years preferred)", the second length only raises the first.

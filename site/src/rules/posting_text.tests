@@ -283,6 +283,42 @@ test "a dash between items gives no length to the words before it" {
   expect found_in("An analyst with 3 years, ideally in Python") == ["36 Python"]
 }
 
+test "a comma or 'with' can join each skill to its length, if every item has it" (
+  first: Remark,
+  second: Remark,
+) {
+  for joint in [", ", " with "] {
+    expect found_in("Python{joint}3 years{first.written}, Go{joint}5 years{second.written}")
+      == ["36 Python", "60 Go"]
+  }
+}
+
+test "a length that's only preferred doesn't take the next item's skill" {
+  aside = each(" (2 years preferred)", " required, 2 years preferred")
+  expect found_in("R 1 year{aside}, SQL 5 years required")
+    == ["12 R", "24 Any experience", "60 SQL"]
+}
+
+test "words that only lead up to a length aren't taken for a list's skills" {
+  expect found_in("SQL (3 years), a degree, 2 years of experience, R (1 year)")
+    == ["36 SQL", "24 Any experience", "12 R"]
+  start = each("An analyst with", "Candidates must have at least", "Looking for")
+  expect found_in("{start} 3 years of experience, ideally in Python, SQL (2 years)")
+    == ["36 Python", "24 SQL"]
+  expect found_in("{start} 3 years of experience, ideally in Python (5 years preferred)")
+    == ["36 Python", "60 Any experience"]
+}
+
+test "stars for emphasis or a footnote aren't bullets" {
+  text = each(
+    "R (1 year), Go for *3 years*",
+    "* **R**: 1 year * **Go**: **3 years**",
+    "R* 1 year, Go* 3 years",
+  )
+  expect found_in(text) == ["12 R", "36 Go"]
+  expect found_in("2 years of SQL *Server*") == ["24 SQL Server"]
+}
+
 test "a long list keeps each length with its skill" {
   text = List.filled_by(300, at => "Tool{at} ({at + 1} months)").join(", ")
   expect found_in(text) == List.filled_by(300, at => "{at + 1} Tool{at}")

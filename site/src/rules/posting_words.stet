@@ -31,8 +31,10 @@ fn ends_sentence(word: Str, next: Str) -> Bool {
 // A comma or one of `marks` is a word of its own, and a bullet counts as a comma. Other marks are
 // dropped, except inside names such as C++ and .NET.
 pub fn words_of(clause: Str) -> List<Text> {
+  // A star that starts a word is a bullet, unless it may be one of a pair, as in "*SQL*".
+  star = if clause.words().list().any(word => word.bytes[1..].has('*')) { " * " } else { " *" }
   var spaced = " {clause}"
-  for comma in [",", "•", "·", "●", "▪", "◦", " | "] { spaced = spaced.replace(comma, " , ") }
+  for comma in [star, ",", "•", "·", "●", "▪", "◦", " | "] { spaced = spaced.replace(comma, " , ") }
   for mark in ["(", ")", ":"] { spaced = spaced.replace(mark, " {mark} ") }
   for dash in ["-", "–", "—"] {
     spaced = spaced.replace(" {dash}", " - ").replace("{dash} ", " - ")
