@@ -112,6 +112,22 @@ test "a range asks for its lower end" {
     == ["SQL: Met, 4 yr of the 3 yr asked for"]
 }
 
+test "a range or a minimum is one requirement, with 'three (3)' or a unit at each end" {
+  three_years = "SQL: Met, 4 yr of the 3 yr asked for"
+  six_months = "SQL: Met, 4 yr of the 6 mo asked for"
+  (text, verdict) = each(
+    ("three (3) to five (5) years of SQL", three_years),
+    ("between three (3) and five (5) years of SQL", three_years),
+    ("three (3) - five (5) years of SQL", three_years),
+    ("3 years - 5 years of SQL", three_years),
+    ("SQL: 6 months to 1 year", six_months),
+    ("SQL (6 months to 1 year)", six_months),
+    ("three (3) or more years of experience", "Any experience: Met, 4 yr of the 3 yr asked for"),
+  )
+
+  expect verdicts_on(text) == [verdict]
+}
+
 test "'OR' in capitals offers a choice" {
   expect verdicts_on("3+ years of Python OR SQL")
     == ["Python or SQL: Met, 4 yr of the 3 yr asked for"]
