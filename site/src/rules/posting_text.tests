@@ -403,6 +403,63 @@ test "a number under 100 reads the same in words as in digits" {
   }
 }
 
+type Numeral = digits | words | words_and_digits | digits_and_words
+
+fn Numeral.write(self, number: Int) -> Text {
+  match self {
+    :digits => "{number}"
+    :words => spelled(number, "-")
+    :words_and_digits => "{spelled(number, "-")} ({number})"
+    :digits_and_words => "{number} ({spelled(number, "-")})"
+  }
+}
+
+// Ways to write a range or a minimum that starts at `count`, each with the months that it asks for.
+fn ranges_from(count: Count, lower: Numeral, upper: Numeral) -> List<(Text, Int)> {
+  (low, high) = (lower.write(count), upper.write(count + 2))
+  var ranges: List<(Text, Int)> = [
+    ("{low} or more years", count * 12), ("{low} years or more", count * 12),
+    ("{low}+ years", count * 12), ("a minimum of {low} months", count),
+  ]
+
+  ends: List<(Text, Text, Int)> = [
+    (low, "{high} years", count * 12),
+    ("{low} years", "{high} years", count * 12),
+    ("{low} yrs.", "{high} yrs", count * 12),
+    ("{low} months", "{upper.write(1)} year", count),
+    ("{lower.write(1)} year", "{upper.write(count + 18)} months", 12),
+    ("{low} years 6 months", "{high} years and 3 months", count * 12 + 6),
+  ]
+
+  for (from, to, months) in ends {
+    for (start, joint) in [
+      ("", " to "), ("from ", " to "), ("", " - "), ("", "–"), ("between ", " and "),
+    ] {
+      ranges.push(("{start}{from}{joint}{to}", months))
+    }
+  }
+
+  ranges
+}
+
+test "any range or minimum gives its skill its lower end, and asks for nothing else" (
+  subject: Subject,
+  count: Count,
+  lower: Numeral,
+  upper: Numeral,
+) {
+  skill = subject.written
+  for (range, months) in ranges_from(count, lower, upper) {
+    expected = subject.asked.split(';').list().map(asked => "{months} {asked}")
+    for text in ["{range} of {skill}", "{skill}: {range}", "{skill} ({range})"] {
+      expect (text, found_in(text)) == (text, expected)
+    }
+
+    expect found_in("{skill} for {range}, C 30 years required") == expected + ["360 C"]
+    expect found_in("{range} of experience") == ["{months} Any experience"]
+  }
+}
+
 test "a long dash reads as a hyphen does" (items: List<Item>) {
   others: List<Text> = ["Rust - 3 years", "Java 8 - 3 years", "Go (2 -4 years)", "Go (2- 4 years)"]
   text = (items.map(item => item.text()) + others).join("\n")
