@@ -1,22 +1,48 @@
 // Finds the lengths of time among a posting's words.
 import unicode
 import ./posting_form { count_months, unit_months }
-import ./posting_words { marks, spelled_number }
+import ./posting_words { cut_at_dash, marks, spelled_number }
 
 // A length such as "3+ years", and where its words are. It may be 0, as in "0-2 years".
-pub data Mention { months: Int, start: Size, end: Size }
+pub data Mention { months: Int, start: Size, end: Size, has_upper_end: Bool }
 
+// A range is one length, even if each of its ends has a unit.
 pub fn mentions_in(words: [Text]) -> List<Mention> {
-  // Marks are passed over, since a length may have some inside it, as "three (3) years" does.
+  var found = List<Mention>()
+  for mention in lengths_in(words) {
+    if edit found.last() is some(previous) and are_one_range(words, previous, mention) {
+      previous.months = min(previous.months, mention.months)
+      previous.end = mention.end
+      previous.has_upper_end = true
+    } else {
+      start = if comes_after(words, mention.start, "from") { mention.start - 1 } else { mention.start }
+      found.push(Mention { ..mention, start })
+    }
+  }
+
+  found
+}
+
+fn lengths_in(words: [Text]) -> List<Mention> {
+  // Marks are passed over, since a length may have some inside it, as "(3) years" does.
   places = List.filled_by(words.size, at => at).filter(at => not marks.has(words[at]))
   plain = places.map(at => words[at].lower_ascii())
   var found = List<Mention>()
+
+  // How many of the plain words are behind the last length.
+  var used: Size = 0
   for at in 1..plain.size {
-    if plain.get(at + 1) is some(next) and next is "ago" | "old" { continue }
-    start = range_start(words, places[amount_start(plain, at)])
+    if at <= used or plain.get(at + 1) is some(next) and next is "ago" | "old" { continue }
+    start = range_start(words, places[used + amount_start(plain[used..at])])
     months = count_months(least_amount(words[start]), plain[at]) else continue
-    last = if plain[at + 1..] is ["or", "more", ..] { at + 2 } else { at }
-    mention = Mention { months, start, end: places[last] + 1 }
+    used = at + 1 + match plain[at + 1..] {
+      ["or", "more", ..] => 2
+      ["to", "a", "year", ..] => 3
+      else => 0
+    }
+
+    has_upper_end = words[start..places[at]].any(word => is_less(words[start], upper_end(word)))
+    mention = Mention { months, start, end: places[used - 1] + 1, has_upper_end }
     if edit found.last() is some(previous) and are_one_length(words, previous, mention) {
       previous.months += mention.months
       previous.end = mention.end
@@ -27,6 +53,29 @@ pub fn mentions_in(words: [Text]) -> List<Mention> {
 
   found
 }
+
+// Leaves out the brackets in "three (3)" and "three to five (3-5)", which only say it again.
+pub fn without_restated_numbers(words: [Text]) -> List<Text> {
+  var kept = List<Text>()
+  for word in words {
+    kept.push(word)
+    if kept is [.., _, "(", number, ")"] and restates(number, kept[..kept.size - 3]) {
+      kept.truncate(kept.size - 3)
+    }
+  }
+
+  kept
+}
+
+// One of the two is in words, so "Vue 3 (3-5) years" keeps its name.
+fn restates(number: Str, before: [Text]) -> Bool {
+  last = before[before.size - 1]
+  [last, upper_end(last), before[amount_start(before)]].any(said => {
+    least_amount(said) == least_amount(number) and has_digit(said) != has_digit(number)
+  })
+}
+
+fn has_digit(word: Str) -> Bool { word.bytes.any(byte => byte.is_digit()) }
 
 // Whether a line has a unit with no letter on either side, as "5yrs" does and "monthly" doesn't.
 pub fn has_unit(line: Str) -> Bool {
@@ -40,21 +89,35 @@ fn are_one_length(words: [Text], first: Mention, second: Mention) -> Bool {
   unit_months(words[first.end - 1].lower_ascii()) == 12
     and words[first.end..second.start] is [] | ["and"]
     and words[second.start..second.end].any(word => unit_months(word.lower_ascii()) == 1)
+    and not are_one_range(words, first, second)
 }
 
-// Steps back from a unit over the rest of "3 to 5", "3 or more", "3 +" or "three (3)".
-fn amount_start(words: [Text], unit_at: Size) -> Size {
-  require 1 <= unit_at <= words.size
+// True of "6 months to 1 year" and "3 years - 5 years", but not of "5 years - 3 years of SQL".
+fn are_one_range(words: [Text], first: Mention, second: Mention) -> Bool {
+  rises = first.months < second.months and not first.has_upper_end and not second.has_upper_end
+  match words[first.end..second.start] {
+    ["-"] => rises
+    ["and"] => rises and comes_after(words, first.start, "between")
+    [word] | [")", word] => word.lower_ascii() == "to"
+    else => false
+  }
+}
 
-  back = match words[..unit_at] {
-    [.., _, "to", _] | [.., _, "or", "more"] => 3
+fn comes_after(words: [Text], at: Size, word: Str) -> Bool {
+  at > 0 and words[at - 1].lower_ascii() == word
+}
+
+// Steps back from the end over "3 to 5", "3 or more", "3 +" or "3".
+fn amount_start(words: [Text]) -> Size {
+  require not words.is_empty()
+
+  back = match words[max(words.size - 3, 0)..].map(word => word.lower_ascii()) {
+    [_, "to", _] | [_, "or", "more"] => 3
     [.., _, "+"] => 2
-    [.., spelled, digits]
-      if spelled_number(spelled) is not none and least_amount(spelled) == least_amount(digits) => 2
     else => 1
   }
 
-  unit_at - back
+  words.size - back
 }
 
 // Steps back from the upper end of "3 - 5" or "between 3 and 5". "Java 8 - 3" isn't a range.
@@ -80,4 +143,9 @@ fn least_amount(word: Str) -> Text {
   low = word.replace("—", "–").cut_text("–").0
   least = low.replace("+", "").cut('-').0
   if (spelled_number(low) else spelled_number(least)) is some(number) { "{number}" } else { least }
+}
+
+// The "5" of "3-5". Any other word is its own upper end.
+fn upper_end(word: Str) -> Text {
+  if spelled_number(word) is not none { word } else { cut_at_dash(word).1 else word }
 }

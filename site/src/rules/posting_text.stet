@@ -3,8 +3,8 @@
 import unicode
 import ./entry { without_repeats }
 import ./posting { Length, Requirement }
-import ./posting_lengths { Mention, has_unit, mentions_in }
-import ./posting_words { clauses_in, marks, words_of }
+import ./posting_lengths { Mention, has_unit, mentions_in, without_restated_numbers }
+import ./posting_words { clauses_in, marks, spelled_number, words_of }
 
 // Words that stand around a skill's name without being part of it.
 const filler = """
@@ -48,8 +48,8 @@ pub fn find_requirements(text: Str, known_skills: [Text]) -> Findings {
 }
 
 fn read_line(line: Str, known_skills: [Text]) -> List<Requirement> {
-  found = clauses_in(line).flat_map(clause => requirements_in(words_of(clause), known_skills))
-  without_repeats(found)
+  clauses = clauses_in(line).map(clause => without_restated_numbers(words_of(clause)))
+  without_repeats(clauses.flat_map(words => requirements_in(words, known_skills)))
 }
 
 // Each length takes the skills on one side of it, and no word goes to two lengths.
@@ -254,7 +254,9 @@ fn skills_in(phrase: [Text], known_skills: [Text]) -> List<Text> {
   if not named.is_empty() { return named }
 
   rest = phrase.filter(word => not is_filler(word))
-  if rest.all(word => headings.has(word.lower_ascii())) { [] } else { [rest.join(" ")] }
+  is_no_name =
+    rest.all(word => headings.has(word.lower_ascii()) or spelled_number(word) is not none)
+  if is_no_name { [] } else { [rest.join(" ")] }
 }
 
 // A longer name uses up its words first, so that "SQL Server" doesn't name SQL as well.

@@ -108,11 +108,15 @@ type Word =
   | dash
   | between
   | also
+  | from
+  | spelled
+  | required
+  | star
 
 test "no order of words upsets it" (words: List<Word>, noise: Text) {
   spellings = [
     "3", "years", "to", "or more", "SQL", ",", "+", "(", ")", ":", "of", "experience", "-",
-    "between", "and",
+    "between", "and", "from", "three", "required", "*",
   ]
   text = words.map(word => Text(spellings[Int(word)])).join(" ")
   expect find_requirements(text, known).requirements.all(wanted => wanted.months == 36)
@@ -458,6 +462,30 @@ test "any range or minimum gives its skill its lower end, and asks for nothing e
     expect found_in("{skill} for {range}, C 30 years required") == expected + ["360 C"]
     expect found_in("{range} of experience") == ["{months} Any experience"]
   }
+}
+
+test "a whole range can be restated in digits, or end at 'a year'" {
+  amount = each("three to five (3-5)", "Three Or More (3+)")
+  expect found_in("{amount} years of experience") == ["36 Any experience"]
+  expect found_in("SQL: 6 months to a year") == ["6 SQL"]
+}
+
+test "a number before a length in brackets is part of a skill's name, unless it stands alone" {
+  expect found_in("Business One (1 year)") == ["12 Business One"]
+  expect found_in(each("At least three (3 years) of SQL", "SQL: three (3 years)")) == ["36 SQL"]
+}
+
+test "a dash or 'and' makes a range of two lengths only if they rise, and neither is one already" {
+  expect found_in("R: 5 years - 3 years of SQL") == ["60 R", "36 SQL"]
+  expect found_in("R: 3 years - 3 years of SQL") == ["36 R", "36 SQL"]
+  expect found_in("R: 1 year - 3-5 years of SQL") == ["12 R", "36 SQL"]
+  expect found_in("R (1 year) - 3 years of SQL") == ["12 R", "36 SQL"]
+  for first in ["1-2 years -", "1 year to 2 years -", "between 1 and 2 years and"] {
+    expect found_in("R: {first} 3 years of SQL") == ["12 R", "36 SQL"]
+  }
+
+  // This could be read either way, and README.md gives it as a limit.
+  expect found_in("R: 3 years - 5 years of SQL") == ["36 SQL"]
 }
 
 test "a long dash reads as a hyphen does" (items: List<Item>) {

@@ -1,5 +1,6 @@
 // Cuts a line of a posting into clauses, and those into words.
 import unicode
+import ./posting_form { unit_months }
 
 // These show which words belong together, and are never part of a skill's name.
 pub const marks: List<Text> = ["(", ")", ":", "-"]
@@ -11,7 +12,7 @@ pub fn clauses_in(line: Str) -> List<Text> {
     words = part.words().list()
     var start = 0
     for at, word in words {
-      if words.get(at + 1) is some(next) and not ends_sentence(word, next) { continue }
+      if not ends_sentence(word, words[at + 1..]) { continue }
       clauses.push(words[start..=at].join(" "))
       start = at + 1
     }
@@ -20,8 +21,12 @@ pub fn clauses_in(line: Str) -> List<Text> {
   clauses
 }
 
-fn ends_sentence(word: Str, next: Str) -> Bool {
+fn ends_sentence(word: Str, rest: [Str]) -> Bool {
+  next = rest.first() else return true
   if word.lower_ascii() is not "yr." | "yrs." | "mo." | "mos." { return word.ends_with(".") }
+
+  // It may be a range, as in "3 yrs. - 5 yrs.".
+  if rest is ["-" | "–" | "—", number, ..] and is_number(number) { return false }
 
   // A number has no case, so it isn't in lower case.
   is_lower_case = next == unicode.lower(next) and next != unicode.upper(next)
@@ -43,7 +48,7 @@ pub fn words_of(clause: Str) -> List<Text> {
   for mark in ["*", "’ ", "' ", "!"] { spaced = spaced.replace(mark, " ") }
 
   var words = List<Text>()
-  for written in spaced.words() {
+  for written in spaced.words().list().flat_map(parts_of) {
     word = usual_spelling(written.strip_suffix(".") else written)
 
     // "Twenty four" is one number, and so one word.
@@ -55,6 +60,23 @@ pub fn words_of(clause: Str) -> List<Text> {
   }
 
   words
+}
+
+// The middle of "6 months-1 year" is three words.
+fn parts_of(written: Str) -> List<Text> {
+  (unit, some(number)) = cut_at_dash(written) else return [written]
+  is_unit = unit_months(unit.replace(".", "").lower_ascii()) is not none
+  if is_unit and is_number(number) { [unit, "-", number] } else { [written] }
+}
+
+pub fn cut_at_dash(word: Str) -> (Text, Text?) {
+  hyphenated = word.replace("–", "-").replace("—", "-")
+  (before, after) = hyphenated.cut('-')
+  (before, after.map(rest => Text(rest)))
+}
+
+fn is_number(word: Str) -> Bool {
+  word.replace("+", "").to_float() is not none or spelled_number(word) is not none
 }
 
 const ones = "one two three four five six seven eight nine".words().list()
