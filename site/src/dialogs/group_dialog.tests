@@ -1,5 +1,5 @@
-import test_tabs { css }
-import /site/src/steps { drawn_gaps, make_group, open_with, stored, temping }
+import test_tabs { css, open_tab }
+import /site/src/steps { drawn_gaps, make_group, open_with, pick, stored, temping }
 
 with test_tabs
 
@@ -45,4 +45,27 @@ test "Escape doesn't lose a group that's half made" {
   tab.press("escape")
   tab.click("Keep editing")
   expect tab.value("Heading") == "Temping" and tab.is_checked("Include Clinic")
+}
+
+test "a group whose draft another tab deleted stays in its form, which says why" {
+  tab = open_with(temping[..2])
+  tab.click("New draft")
+  tab.type("Name", "Second")
+  tab.click("Save")
+  tab.click("Group")
+  tab.type("Heading", "Freelance")
+  for title in ["Archive", "Bakery"] { tab.click("Include {title}") }
+  other = open_tab("/")
+  pick(other, "This draft", "Delete draft")
+  theirs = stored(other)
+  tab.click("Save")
+  expect not tab.is_visible("Save anyway")
+  expect tab.texts(css("dialog .alert"))
+    == ["This can't be saved, since its draft was deleted in another tab."]
+  expect tab.value("Heading") == "Freelance" and stored(tab) == theirs
+
+  other.click("Undo")
+  expect tab.count(css("dialog .alert")) == 0
+  tab.click("Save")
+  expect stored(tab).drafts[1].groups.map(group => group.title) == ["Freelance"]
 }
