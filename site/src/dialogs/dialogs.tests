@@ -5,6 +5,7 @@ import /site/src/rules/draft { Group }
 import /site/src/rules/entry { Entry }
 import /site/src/rules/example { example }
 import /site/src/rules/posting { Posting }
+import /site/src/rules/samples { span }
 import /site/src/rules/workbook { Edit, Workbook }
 import /site/src/steps { pick, stored }
 
@@ -31,10 +32,10 @@ fn open_form(tab: BrowserTab, form: Form) -> Text {
   }
 }
 
-// Saves an edit as another tab would.
-fn edit_elsewhere(tab: BrowserTab, wanted: Edit) -> Workbook {
+// Saves some edits to the example as another tab would.
+fn edit_elsewhere(tab: BrowserTab, edits: [Edit]) -> Workbook {
   var workbook = example()
-  workbook.apply(wanted)
+  for wanted in edits { workbook.apply(wanted) }
   tab.store(:local, "workbook", json.encode(workbook))
   workbook
 }
@@ -64,7 +65,7 @@ test "a form asks before it's saved just when it would replace another tab's cha
 
   tab = open_tab("/")
   tab.type(open_form(tab, form), "Typed")
-  theirs = edit_elsewhere(tab, wanted)
+  theirs = edit_elsewhere(tab, [wanted])
   tab.click("Save")
   if stale_forms.has(form) {
     expect stored(tab) == theirs
@@ -73,13 +74,63 @@ test "a form asks before it's saved just when it would replace another tab's cha
   } else {
     // Nothing is lost if it ends as it would have with the form opened afterward.
     later = open_tab("/", browser: "later")
-    _ = edit_elsewhere(later, wanted)
+    _ = edit_elsewhere(later, [wanted])
     later.type(open_form(later, form), "Typed")
     later.click("Save")
     expect stored(tab) == stored(later) and stored(tab) != theirs
   }
 
   expect tab.count(css("dialog")) == 0
+}
+
+// Ways for another tab to take things away, each with the forms that it leaves nothing to save
+// into.
+const removals: List<(List<Edit>, List<Form>)> = [
+  ([:remove_draft("analyst-roles"), :remove_posting("tidewater")], [:group]),
+  (example().entries.map(entry => Edit.remove_entry(entry.id)), [:stretch, :group, :skill_name]),
+  (
+    [
+      :put_entry(Entry { ..analyst, span: span("Jan 2010"), stretches: [] }),
+      :rename_skill("Mapping", "GIS"),
+    ],
+    [:stretch, :skill_name],
+  ),
+]
+
+test "whatever another tab takes away, Save either saves what was typed or keeps it and says why" {
+  set_time_limit(300s)
+  form = Form.all[each(0..Form.all.size)]
+  (edits, stranded_forms) = removals[each(0..removals.size)]
+  tab = open_tab("/")
+  field = open_form(tab, form)
+  tab.type(field, "Typed")
+  theirs = edit_elsewhere(tab, edits)
+  if tab.is_enabled("Save") { tab.click("Save") }
+  if stranded_forms.has(form) {
+    expect tab.count(css("dialog")) == 1 and not tab.is_visible("Save anyway")
+    expect tab.value(field) == "Typed" and tab.has_text(css("dialog"), "another tab")
+    expect stored(tab) == theirs
+  } else {
+    if tab.is_visible("Save anyway") { tab.click("Save anyway") }
+    expect tab.count(css("dialog")) == 0 and tab.has_text(css("main"), "Typed")
+    expect json.encode(stored(tab)).contains(`"Typed"`)
+  }
+}
+
+test "Save anyway keeps the form if its draft has gone while the question was showing" {
+  set_time_limit(120s)
+  tab = open_tab("/")
+  field = open_form(tab, each(Form.group, :draft_name))
+  tab.type(field, "Typed")
+  _ = edit_elsewhere(tab, [
+    :remove_entry("survey"),
+    :change_draft("analyst-roles", :rename("Second")),
+  ])
+  tab.click("Save")
+  theirs = edit_elsewhere(tab, [:remove_draft("analyst-roles")])
+  tab.click("Save anyway")
+  expect tab.has_text(css("dialog .alert"), "its draft was deleted")
+  expect tab.value(field) == "Typed" and stored(tab) == theirs
 }
 
 test "leaving a form asks first, just when something has been typed in it" {
