@@ -15,7 +15,12 @@ pub fn mentions_in(words: [Text]) -> List<Mention> {
       previous.end = mention.end
       previous.has_upper_end = true
     } else {
-      start = if comes_after(words, mention.start, "from") { mention.start - 1 } else { mention.start }
+      start = if comes_after(words, mention.start, "from") {
+        mention.start - 1
+      } else {
+        mention.start
+      }
+
       found.push(Mention { ..mention, start })
     }
   }

@@ -18,7 +18,14 @@ pub type Handle =
 
 // `landed` is in the window's pixels. `from` and `to` are in months, with their fractions. A press
 // that hasn't moved is a click.
-data Drag { handle: Handle, pointer: Int, landed: (F64, F64), from: F64, to: F64, has_moved: Bool = false }
+data Drag {
+  handle: Handle,
+  pointer: Int,
+  landed: (F64, F64),
+  from: F64,
+  to: F64,
+  has_moved: Bool = false,
+}
 
 // How many pixels a pointer can slip, in any direction, without having moved.
 const finger_slip = 15.0
@@ -62,7 +69,13 @@ pub fn press(event: PointerEvent, background: Handle?) {
   handle = @aimed.take() else background else return
   if event.button != 0 { return }
   at = current.axis.month_at(event.x / event.width)
-  @drag = Drag { handle, pointer: event.id, landed: (event.client_x, event.client_y), from: at, to: at }
+  @drag = Drag {
+    handle,
+    pointer: event.id,
+    landed: (event.client_x, event.client_y),
+    from: at,
+    to: at,
+  }
 }
 
 pub fn follow(event: PointerEvent) {

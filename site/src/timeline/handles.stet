@@ -75,7 +75,11 @@ pub view Bar(
 
 // An empty track to draw in. Its children show until a drawing begins.
 pub view Blank(handle: Handle, children: view()) {
-  live sketch: Span? = if dragging.sketch is some((lane, span)) and lane == handle { span } else { none }
+  live sketch: Span? = if dragging.sketch is some((lane, span)) and lane == handle {
+    span
+  } else {
+    none
+  }
 
   <Track background={handle} class="blank">
     // They stay on the page, or the track wouldn't hear the end of a touch that began on one.
