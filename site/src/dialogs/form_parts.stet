@@ -32,8 +32,11 @@ pub view Warning(problem: Problem?) {
   }
 }
 
-// The foot of a form. Any children go at its other end.
+// The foot of a form, under any reason that it couldn't be saved. Any children go at its other end.
 pub view Buttons(can_save: Bool = true, children: view() = view() {}) {
+  if modal.obstacle is some(obstacle) {
+    <p class="alert danger" role="alert">"This can't be saved, since {obstacle.reason}."</p>
+  }
   <footer>
     <div class="apart">children()</div>
     <button type="button" on.click={modal.close()}>"Cancel"</button>

@@ -43,7 +43,7 @@ view NameDialog(heading: Str, hint: Str, initial: Text, on.save: Text) {
 pub view SkillNameDialog(skill: Text) {
   fn save(name: Text) {
     modal.save(:rename_skill(skill, name))
-    if name != skill { current.toggle_trace(name) }
+    if name != skill and modal.obstacle is none { current.toggle_trace(name) }
   }
 
   <NameDialog

@@ -1,8 +1,7 @@
 // Asks which skill was used in a stretch that has just been drawn.
 import unicode
 import /site/src/rules/calendar { Span }
-import /site/src/rules/entry { Entry, Id }
-import /site/src/rules/reshape { with_stretch }
+import /site/src/rules/entry { Entry, Id, Stretch }
 import /site/src/state/modal
 import /site/src/state/saved
 import ./form_parts { Buttons, FormDialog }
@@ -14,8 +13,7 @@ pub view StretchDialog(entry_id: Id, span: Span) {
   live entry: Entry? = saved.workbook.entry(entry_id)
 
   fn save() {
-    if @entry is some(entry) { saved.apply(:put_entry(with_stretch(entry, @skill, span))) }
-    modal.close()
+    modal.save(:mark_skill(entry_id, Stretch { skill: @skill, span }))
   }
 
   <FormDialog aria-label="Mark a skill" has_changes={not @skill.is_empty()}>

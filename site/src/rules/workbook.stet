@@ -2,8 +2,9 @@
 import json { Json }
 import unicode
 import ./draft { Change, Draft }
-import ./entry { Entry, Id, skills_in, without_repeats }
+import ./entry { Entry, Id, Stretch, skills_in, without_repeats }
 import ./posting { Posting }
+import ./reshape { with_stretch }
 
 pub type Workbook {
   pub readonly entries: List<Entry>,
@@ -19,12 +20,22 @@ pub Workbook is Json
 pub type Edit =
   | put_entry(Entry)
   | remove_entry(Id)
+  | mark_skill(id: Id, stretch: Stretch)
   | rename_skill(from: Text, to: Text)
   | add_draft(Draft)
   | change_draft(id: Id, change: Change)
   | remove_draft(Id)
   | put_posting(Posting)
   | remove_posting(Id)
+
+// Why a form's edit has nothing to be saved into.
+pub table Obstacle | reason: Str {
+  no_draft         | "its draft was deleted in another tab"
+  no_members       | "the entries that you chose were deleted in another tab"
+  no_entry         | "its entry was deleted in another tab"
+  no_months        | "those months are no longer in the entry. Its dates were changed in another tab"
+  no_skill         | "the skill was renamed or removed in another tab"
+}
 
 pub fn Workbook.new() -> Workbook {
   drafts: List<Draft> = [Draft { id: "first", name: "General" }]
@@ -83,10 +94,34 @@ pub fn Workbook.has_outdated(self, wanted: Edit, seen: Workbook) -> Bool {
   }
 }
 
+// What would leave a form's edit without effect, if anything.
+pub fn Workbook.obstacle_to(self, wanted: Edit) -> Obstacle? {
+  match wanted {
+    :change_draft(id, _) if @draft(id) is none => :no_draft
+    :change_draft(_, :put_group(group)) if not @entries.any(it => group.members.has(it.id)) =>
+      :no_members
+    :mark_skill(id, stretch) => {
+      entry = @entry(id) else return :no_entry
+      if stretch.span.overlap(entry.span) is none { :no_months } else { none }
+    }
+    :rename_skill(from, to) => if @can_rename(from, to) { none } else { :no_skill }
+    :put_entry(_) | :add_draft(_) | :change_draft(_, _) | :put_posting(_) => none
+    :remove_entry(_) | :remove_draft(_) | :remove_posting(_) => none
+  }
+}
+
+// A change of capitals alone reaches the skill however it's spelled by now.
+fn Workbook.can_rename(self, from: Text, to: Text) -> Bool {
+  asked = @postings.flat_map(posting => posting.requirements.flat_map(wanted => wanted.skills))
+  (@skills() + asked).any(name => {
+    name == from or [name, to].all(it => unicode.name_key(it) == unicode.name_key(from))
+  })
+}
+
 spec fn Edit.replaces(self, id: Id) -> Bool {
   match self {
     :put_entry(entry) => entry.id == id
-    :remove_entry(removed) => removed == id
+    :remove_entry(named) | :mark_skill(named, _) => named == id
     else => false
   }
 }
@@ -110,6 +145,15 @@ spec fn names_follow(before: [Entry], after: [Entry], fits: fn(Text, Text) -> Bo
 
 spec fn is_same_skill(a: Text, b: Text) -> Bool { unicode.name_key(a) == unicode.name_key(b) }
 
+// Whether an entry has this skill in as much of the stretch as lies within its dates.
+spec fn is_marked(entries: [Entry], id: Id, wanted: Stretch) -> Bool {
+  any entry in entries {
+    entry.id == id and any stretch in entry.stretches {
+      is_same_skill(wanted.skill, stretch.skill) and wanted.span.overlap(entry.span) == stretch.span
+    }
+  }
+}
+
 // A claim can't make a call that edits, so it calls this.
 fn changed(take draft: Draft, change: Change) -> Draft {
   draft.apply(change)
@@ -130,6 +174,19 @@ pub fn Workbook.apply(edit self, wanted: Edit) {
   claim if wanted is :put_entry(entry) {
     any after in @entries { counts_alike(entry, after) }
   }
+
+  // A group, a draft's name or a marked skill that meets no obstacle is there afterward.
+  spec is_clear = (old self).obstacle_to(wanted) is none
+  claim if is_clear and wanted is :change_draft(id, :put_group(group)) {
+    (any draft in @drafts { draft.id == id and draft.groups.has(group) })
+      and any entry in @entries { group.members.has(entry.id) }
+  }
+
+  claim if is_clear and wanted is :change_draft(id, :rename(name)) {
+    any draft in @drafts { draft.id == id and draft.name == name }
+  }
+
+  claim if is_clear and wanted is :mark_skill(id, stretch) { is_marked(@entries, id, stretch) }
 
   // Renaming a skill changes that skill alone, so no other gains or loses a month.
   claim if wanted is :rename_skill(from, to) {
@@ -160,7 +217,11 @@ pub fn Workbook.apply(edit self, wanted: Edit) {
   }
 
   // What a draft hides stays hidden while entries, skills and postings are edited.
-  claim if wanted is :put_entry(_) | :rename_skill(_, _) | :put_posting(_) | :remove_posting(_) {
+  claim if wanted is :put_entry(_)
+      | :mark_skill(_, _)
+      | :rename_skill(_, _)
+      | :put_posting(_)
+      | :remove_posting(_) {
     @drafts == old @drafts
   }
 
@@ -181,6 +242,7 @@ pub fn Workbook.apply(edit self, wanted: Edit) {
       @entries.retain(entry => entry.id != id)
       for edit draft in @drafts { draft.forget(id) }
     }
+    :mark_skill(id, stretch) => @mark_skill(id, stretch)
     :rename_skill(from, to) => {
       @respell(skill => if skill == from { to } else { skill })
       prove names_follow(old @entries, @entries, (was, name) => {
@@ -211,6 +273,21 @@ fn Workbook.put_entry(edit self, entry: Entry) {
   }
 
   @unify_spellings(known)
+}
+
+fn Workbook.mark_skill(edit self, id: Id, stretch: Stretch) {
+  claim if (old self).obstacle_to(:mark_skill(id, stretch)) is none {
+    is_marked(@entries, id, stretch)
+  }
+
+  at = @entries.find_where(entry => entry.id == id) else return
+  spec added = @entries[at].stretches.size
+  @put_entry(with_stretch(@entries[at], stretch.skill, stretch.span))
+  prove if stretch.span.overlap(@entries[at].span) is some(within) {
+    added < @entries[at].stretches.size
+      and @entries[at].stretches[added].span == within
+      and is_same_skill(stretch.skill, @entries[at].stretches[added].skill)
+  }
 }
 
 fn Workbook.put_posting(edit self, posting: Posting) {

@@ -2,7 +2,7 @@ import ./draft { Group }
 import ./entry { HoursChange }
 import ./example { example }
 import ./posting { Requirement }
-import ./samples { hours_from, job, still_away, varied_analyst }
+import ./samples { hours_from, job, span, still_away, varied_analyst }
 
 test "a skill keeps the spelling that it was first given" {
   var workbook = Workbook()
@@ -34,6 +34,12 @@ test "renaming a skill to another's name merges them, in postings too" {
   workbook.apply(:rename_skill("R", "python"))
   expect workbook.skills() == ["Mapping", "python", "Excel", "SQL", "Tableau"]
   expect workbook.postings[0].requirements[1].skills == ["python"]
+}
+
+test "a new name for a skill is refused just when it wouldn't reach that skill" {
+  (from, to) = (each("Mapping", "mapping", "R", "Rust"), each("GIS", "MAPPING"))
+  is_reached = from is "Mapping" | "R" or (from, to) == ("mapping", "MAPPING")
+  expect (example().obstacle_to(:rename_skill(from, to)) is none) == is_reached
 }
 
 test "a deleted entry leaves every draft" {
@@ -75,6 +81,7 @@ table spelled(spelling: Spelling) -> Str {
 type Step =
   | save_entry(Few, List<Spelling>)
   | delete_entry(Few)
+  | mark_skill(Few, Spelling)
   | rename_skill(Spelling, Spelling)
   | copy_draft
   | delete_draft
@@ -88,6 +95,8 @@ fn edit_for(step: Step, number: Int, draft: Draft) -> Edit {
     :save_entry(id, skills) =>
       :put_entry(job(id.name, "Jan 2020", skills: skills.map(it => "{spelled(it)}")))
     :delete_entry(id) => :remove_entry(id.name)
+    :mark_skill(id, skill) =>
+      :mark_skill(id.name, Stretch { skill: spelled(skill), span: span("Jan 2020 to Feb 2020") })
     :rename_skill(from, to) => :rename_skill(spelled(from), spelled(to))
     :copy_draft => :add_draft(Draft { ..draft, id: "draft {number}" })
     :delete_draft => :remove_draft(draft.id)

@@ -6,7 +6,7 @@ import /site/src/rules/draft { Draft, Group }
 import /site/src/rules/entry { Entry, Id }
 import /site/src/rules/entry_form { EntryForm, form_for }
 import /site/src/rules/posting { Posting }
-import /site/src/rules/workbook { Edit, Workbook }
+import /site/src/rules/workbook { Edit, Obstacle, Workbook }
 import ./saved
 
 pub type Modal =
@@ -22,8 +22,18 @@ pub var showing: Modal? = none
 // The workbook that the open form was filled from.
 var seen = Workbook()
 
+// The edit that the open form couldn't save, and why, for as long as that's so.
+var refused: Edit? = none
+
+pub live obstacle: Obstacle? = if @refused is some(wanted) {
+  saved.workbook.obstacle_to(wanted)
+} else {
+  none
+}
+
 pub fn open(modal: Modal) {
   @showing = modal
+  @refused = none
   @seen = saved.workbook
 }
 
@@ -32,14 +42,22 @@ pub fn close() { @showing = none }
 pub fn add_entry() { open(:entry(EntryForm { id: page.uuid() })) }
 pub fn edit_entry(entry: Entry) { open(:entry(form_for(entry))) }
 
-// Saves a form's edit and closes it. Another tab may have changed the same thing in the meantime.
+// Saves a form's edit and closes it. Another tab may have changed the same thing in the meantime,
+// or have left nothing to save it into, even while the question was showing.
 pub action save(wanted: Edit) {
   skip if running
 
-  if saved.workbook.has_outdated(wanted, @seen) and not await confirm_replacing() { return }
-  saved.apply(wanted)
-  close()
+  would_replace = can_save(wanted) and saved.workbook.has_outdated(wanted, @seen)
+  if would_replace and not await confirm_replacing() { return }
+  if can_save(wanted) {
+    saved.apply(wanted)
+    close()
+  } else {
+    @refused = wanted
+  }
 }
+
+fn can_save(wanted: Edit) -> Bool { saved.workbook.obstacle_to(wanted) is none }
 
 fn confirm_replacing() -> Bool {
   await dialog.confirm(
