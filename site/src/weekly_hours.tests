@@ -106,6 +106,31 @@ test "anything else is refused at its field, with both ways of writing a share" 
   }
 }
 
+test "hours above 0 that come to under 1% are refused at their field" {
+  field = each(start, change)
+  tab = start_clerk_at("100")
+  add_change(tab, "Jan 2022", "50")
+  for typed in ["0.25 h", "0.39 h", "1 of 168 h"] {
+    tab.type(field, typed)
+    tab.click("Save")
+    expect stored(tab).entries == [clerk] and shown(tab).is_empty()
+    expect tab.texts(css("dialog .alert")) == [
+      "These hours come to under 1% of a full week, which is too little to save as work. Write at least 1%, or 0 for leave.",
+    ]
+    expect tab.is_focused(field) and tab.attribute(field, "aria-invalid") == "true"
+  }
+}
+
+test "hours that come to 1% are work, and no hours are leave" {
+  (typed, percentage, calendar) =
+    each(("0.4 h", "1%", "4 yr"), ("0 h", "0%", "2 yr"), ("0.00 h", "0%", "2 yr"))
+  tab = start_clerk_at("100")
+  add_change(tab, "Jan 2022", typed)
+  expect shown(tab) == [percentage]
+  tab.click("Save")
+  expect skill_rows(tab) == ["SQL: {calendar}, 2 yr"]
+}
+
 test "a start at hours that come to 0%, with no changes, is all leave" {
   tab = start_clerk_at(each("0 h", "0.25 h"))
   expect shown(tab) == ["0%"]
