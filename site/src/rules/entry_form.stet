@@ -2,7 +2,7 @@
 import unicode
 import ./calendar { Month, Span, first_year, last_year, month_text, open_end, read_month }
 import ./entry { Entry, HoursChange, Id, Kind, Load, Stretch, can_change_in, on_leave }
-import ./share { most_hours, read_share }
+import ./share { most_hours, read_share, says_no_work }
 
 // A blank `from` or `to` stands for the entry's own start or end.
 pub data StretchForm { skill: Text = "", from: Text = "", to: Text = "" }
@@ -54,6 +54,16 @@ pub fn EntryForm.read(self, now: Month) -> Entry {
       row.is_blank()
         or (read_month(row.month) is some(month)
           and read_share(row.load)?.load == result.load_in(month))
+    }
+  }
+
+  // Hours above 0 are never saved as leave.
+  claim if succeeds and result.load == on_leave { says_no_work(@load) }
+  claim if succeeds {
+    every change in result.changes {
+      change.load != on_leave or any row in @changes {
+        read_month(row.month) == change.month and says_no_work(row.load)
+      }
     }
   }
 

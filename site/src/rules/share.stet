@@ -33,6 +33,11 @@ pub fn read_share(typed: Str) -> Share? {
   Share { load: try load_of(worked, week), is_from_hours: true }
 }
 
+// Whether what's typed says that no work was done, as "0" and "0.00 h" do.
+pub spec fn says_no_work(typed: Str) -> Bool {
+  read_percentage(typed) == 0 or read_hours(typed) is some((0, _))
+}
+
 fn read_percentage(typed: Str) -> Load? { Load.of(try typed.replace("%", "").trim().to_int()) }
 
 // Reads "20 h" or "30 of 37.5 hours", as the hours that were worked and those of a full week.
