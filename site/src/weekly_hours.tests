@@ -132,7 +132,7 @@ test "hours that come to 1% are work, and no hours are leave" {
 }
 
 test "a start at hours that come to 0%, with no changes, is all leave" {
-  tab = start_clerk_at(each("0 h", "0.25 h"))
+  tab = start_clerk_at(each("0 h", "0.00 h"))
   expect shown(tab) == ["0%"]
   tab.click("Save")
   expect tab.is_visible("An entry can't be all leave.") and tab.is_focused(start)

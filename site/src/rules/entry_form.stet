@@ -2,7 +2,7 @@
 import unicode
 import ./calendar { Month, Span, first_year, last_year, month_text, open_end, read_month }
 import ./entry { Entry, HoursChange, Id, Kind, Load, Stretch, can_change_in, on_leave }
-import ./share { most_hours, read_share, says_no_work }
+import ./share { is_too_few_hours, most_hours, read_share, says_no_work }
 
 // A blank `from` or `to` stands for the entry's own start or end.
 pub data StretchForm { skill: Text = "", from: Text = "", to: Text = "" }
@@ -90,8 +90,13 @@ pub fn EntryForm.read(self, now: Month) -> Entry {
 fn load_in(field: Str, typed: Str) -> Load {
   read_share(typed)?.load else fail Problem {
     field,
-    message: "Write a whole percentage from 0 to 100, or hours a week up to {most_hours}, "
-      + "such as 20 h or 30 of 37.5 h.",
+    message: if is_too_few_hours(typed) {
+      "These hours come to under 1% of a full week, which is too little to save as work. "
+        + "Write at least 1%, or 0 for leave."
+    } else {
+      "Write a whole percentage from 0 to 100, or hours a week up to {most_hours}, "
+        + "such as 20 h or 30 of 37.5 h."
+    },
   }
 }
 
@@ -101,6 +106,14 @@ fn read_changes(rows: [ChangeForm], within: Span) -> List<HoursChange> {
   claim if succeeds {
     every row in rows {
       row.is_blank() or any change in result {
+        read_month(row.month) == change.month and read_share(row.load)?.load == change.load
+      }
+    }
+  }
+
+  claim if succeeds {
+    every change in result {
+      any row in rows {
         read_month(row.month) == change.month and read_share(row.load)?.load == change.load
       }
     }
@@ -136,6 +149,7 @@ fn read_changes(rows: [ChangeForm], within: Span) -> List<HoursChange> {
 fn real_changes(typed: [HoursChange], first_load: Load) -> List<HoursChange> {
   proved require typed.all_distinct(change => change.month)
   claim every change in typed { holds(change, first_load, result) }
+  claim every change in result { typed.has(change) }
 
   sorted = typed.sorted_by(it => it.month)
   var changes = List<HoursChange>()

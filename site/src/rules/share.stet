@@ -1,6 +1,6 @@
 // A share of full time as it's typed, which is a percentage or hours a week.
 import unicode
-import ./entry { Load, full_time }
+import ./entry { Load, full_time, on_leave }
 
 pub const usual_week = 40
 pub const most_hours = 168
@@ -25,12 +25,22 @@ pub fn read_share(typed: Str) -> Share? {
       and (share.load == 100 or worked * 100 < (share.load + 1) * week)
   }
 
-  // Any hours of a week that's more than 0 are taken.
-  claim if read_hours(typed) is some((_, week)) and week > 0 { result is not none }
+  // Any hours of a week that's more than 0 are taken, if they're 0 or come to at least 1%.
+  claim if read_hours(typed) is some((worked, week)) and week > 0 {
+    result is not none or 0 < worked * 100 < week
+  }
+
+  claim if result?.load == on_leave { says_no_work(typed) }
 
   if read_percentage(typed) is some(load) { return Share { load, is_from_hours: false } }
+  if is_too_few_hours(typed) { return none }
   (worked, week) = try read_hours(typed)
   Share { load: try load_of(worked, week), is_from_hours: true }
+}
+
+// Whether these are hours of work that rounding down would turn into leave.
+pub fn is_too_few_hours(typed: Str) -> Bool {
+  read_hours(typed) is some((worked, week)) and worked > 0 and load_of(worked, week) == on_leave
 }
 
 // Whether what's typed says that no work was done, as "0" and "0.00 h" do.

@@ -26,7 +26,7 @@ test "hours are rounded down, and stop at full time" {
     expect from_hours(typed) == load
   }
 
-  expect from_hours("0.39 h") == 0
+  expect from_hours("0.39 h") is none
   for typed in ["40.01 h", "45 h", "168 h", "168 of 0.01 h"] { expect from_hours(typed) == 100 }
 }
 
@@ -90,6 +90,7 @@ fn written(hundredths: Typed) -> Text {
 // Counts up to the most that the hours cover.
 fn plain_percentage(worked: Typed, week: Typed) -> Int? {
   if worked > 16_800 or week > 16_800 or week == 0 { return none }
+  if 0 < worked * 100 < week { return none }
   List.filled_by(100, at => at + 1).count(percent => percent * week <= worked * 100)
 }
 
