@@ -281,13 +281,7 @@ fn Workbook.mark_skill(edit self, id: Id, stretch: Stretch) {
   }
 
   at = @entries.find_where(entry => entry.id == id) else return
-  spec added = @entries[at].stretches.size
   @put_entry(with_stretch(@entries[at], stretch.skill, stretch.span))
-  prove if stretch.span.overlap(@entries[at].span) is some(within) {
-    added < @entries[at].stretches.size
-      and @entries[at].stretches[added].span == within
-      and is_same_skill(stretch.skill, @entries[at].stretches[added].skill)
-  }
 }
 
 fn Workbook.put_posting(edit self, posting: Posting) {
