@@ -1,6 +1,7 @@
 // A share that's typed as hours a week, from the form to the résumé. It's March 2027.
 import test_tabs { BrowserTab, css }
 import ./rules/entry { Entry }
+import ./rules/posting { Requirement }
 import ./rules/samples { hours_from, job }
 import ./steps { add_change, captions, open_with, skill_rows, stored }
 
@@ -177,4 +178,19 @@ test "on a phone, hours can be typed, and can be read whole with their percentag
   // This shows that a field whose text is cut off would be noticed.
   tab.type(change, "30.25 of 37.75 hours, or so")
   expect tab.overflows_horizontally(css("dialog input"))
+}
+
+test "each job's hours are rounded down alone, so two that make a full week can fall short" {
+  jobs = ["Mornings", "Evenings"].map(title => job(title, "Jan 2020 to Dec 2024", skills: ["SQL"]))
+  tab = open_with(jobs, requirements: [Requirement { skills: ["SQL"], months: 60 }])
+  for (title, typed) in [("Mornings", "25 h"), ("Evenings", "15 h")] {
+    tab.click("Edit {title}")
+    tab.type(start, typed)
+    tab.click("Save")
+  }
+
+  expect stored(tab).entries.map(entry => entry.load) == [62, 37]
+  expect skill_rows(tab) == ["SQL: 5 yr, 4 yr 11 mo"]
+  tab.click("Posting")
+  expect tab.texts(css(".requirement strong")) == ["1 mo short"]
 }

@@ -1,7 +1,9 @@
-import test_tabs { css }
+import test_tabs { css, open_tab }
 import /site/src/rules/entry { Entry }
 import /site/src/rules/samples { hours_from, job, varied_analyst }
-import /site/src/steps { add_change, captions, fill_in, open_with, popups, stored }
+import /site/src/steps {
+  add_change, analyst, captions, fill_in, open_with, pick, popups, skill_rows, stored,
+}
 
 with test_tabs
 
@@ -131,4 +133,14 @@ test "a warning about a change or the starting share is in sight on a phone" {
   warning = tab.bounding_box(css("dialog .alert"))
   expect warning.y > 0.0 and warning.y + warning.height < 740.0
   expect tab.bounding_box(field).y > 0.0
+}
+
+test "a hidden entry that another tab deleted is shown once it's saved anyway" {
+  tab = open_with([analyst, job("Clerk", "Jan 2015 to Dec 2016")])
+  pick(tab, "Hide Analyst", "Edit Analyst")
+  tab.type("Title", "Lead")
+  pick(open_tab("/"), "Edit Analyst", "Delete entry")
+  pick(tab, "Save", "Save anyway")
+  expect tab.is_visible("Hide Lead")
+  expect skill_rows(tab) == ["SQL: 4 yr, 4 yr", "Python: 1 yr, 1 yr"]
 }

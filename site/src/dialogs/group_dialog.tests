@@ -69,3 +69,16 @@ test "a group whose draft another tab deleted stays in its form, which says why"
   tab.click("Save")
   expect stored(tab).drafts[1].groups.map(group => group.title) == ["Freelance"]
 }
+
+test "a group whose entries another tab deleted stays in its form, which says why" {
+  tab = open_with(temping[..2])
+  tab.click("Group")
+  tab.type("Heading", "Freelance")
+  for title in ["Archive", "Bakery"] { tab.click("Include {title}") }
+  other = open_tab("/")
+  for title in ["Archive", "Bakery"] { pick(other, "Edit {title}", "Delete entry") }
+  tab.click("Save")
+  expect tab.value("Heading") == "Freelance"
+  expect tab.texts(css("dialog .alert"))
+    == ["This can't be saved, since the entries that you chose were deleted in another tab."]
+}

@@ -262,3 +262,16 @@ test "just the lines that mention time are quoted, whole and in order, whatever 
   expected = lines.flat_map(((line, said)) => if said is some(it) { [line, it] } else { [] })
   expect quoted(new_posting(), "About you\n{text}") == expected
 }
+
+// README.md gives each of these as a limit.
+test "a quote says what was read, even where that's a poor guess" {
+  (line, reading) = each(
+    ("3 years of SQL, Excel, R (1 year)", "SQL 3 yr; Excel 3 yr; R 1 yr"),
+    ("3 years of SQL, Python 2 years", "SQL 3 yr; Python 3 yr; Any experience 2 yr"),
+    ("3 years of Tableau (SQL is a plus)", "SQL 3 yr"),
+    ("Python 3 years, SQL 5 years in production", "Python 3 yr; production 5 yr"),
+    ("3 yrs. SQL", "Any experience 3 yr"),
+  )
+
+  expect quoted(new_posting(), line) == [line, "Read as {reading}"]
+}

@@ -31,3 +31,13 @@ test "a skill is marked in those of its months that the entry still has" {
   expect tab.count(css("dialog")) == 0
   expect skill_rows(tab).sorted() == ["R: 2 yr, 2 yr", "SQL: 2 yr, 2 yr"]
 }
+
+test "a skill whose entry another tab deleted can't be saved, and its form says so once" {
+  tab = open_with([analyst])
+  pick(tab, "Skills of Analyst", "Mark a skill")
+  tab.type("Skill", "R")
+  expect tab.is_enabled("Save")
+  pick(open_tab("/"), "Edit Analyst", "Delete entry")
+  expect tab.value("Skill") == "R" and tab.is_disabled("Save")
+  expect tab.texts(css("dialog p")) == ["This entry was deleted in another tab."]
+}

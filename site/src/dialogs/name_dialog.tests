@@ -1,0 +1,25 @@
+import test_tabs { css, open_tab }
+import /site/src/steps { analyst, open_with, pick, skill_rows }
+
+with test_tabs
+
+test "a new name for a skill that another tab removed is refused, and isn't traced" {
+  tab = open_with([analyst])
+  pick(tab, "Trace Python", "Rename Python")
+  tab.type("Name", "SQL")
+  pick(open_tab("/"), "Skills of Analyst", "Unmark Python")
+  tab.click("Save")
+  expect tab.texts(css("dialog .alert"))
+    == ["This can't be saved, since the skill was renamed or removed in another tab."]
+  tab.click("Cancel")
+  expect tab.count(css(".trace")) == 0 and skill_rows(tab) == ["SQL: 4 yr, 4 yr"]
+}
+
+test "a skill stays traced under its new name, or under the same one" {
+  name = each("Python", "python", "R", "SQL")
+  tab = open_with([analyst])
+  pick(tab, "Trace Python", "Rename Python")
+  tab.type("Name", name)
+  tab.click("Save")
+  expect tab.texts(css(".trace b")) == [name]
+}
