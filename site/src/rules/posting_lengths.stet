@@ -1,7 +1,8 @@
 // Finds the lengths of time among a posting's words.
 import unicode
-import ./posting_form { count_months, unit_months }
-import ./posting_words { cut_at_dash, marks, spelled_number }
+import ./units { count_months, unit_months }
+import ./posting_numbers { is_less, lower_end, upper_end }
+import ./posting_words { marks }
 
 // A length such as "3+ years", and where its words are. It may be 0, as in "0-2 years".
 pub data Mention { months: Int, start: Size, end: Size, has_upper_end: Bool }
@@ -39,7 +40,7 @@ fn lengths_in(words: [Text]) -> List<Mention> {
   for at in 1..plain.size {
     if at <= used or plain.get(at + 1) is some(next) and next is "ago" | "old" { continue }
     start = range_start(words, places[used + amount_start(plain[used..at])])
-    months = count_months(least_amount(words[start]), plain[at]) else continue
+    months = count_months(lower_end(words[start]), plain[at]) else continue
     used = at + 1 + match plain[at + 1..] {
       ["or", "more", ..] => 2
       ["to", "a", "year", ..] => 3
@@ -76,7 +77,7 @@ pub fn without_restated_numbers(words: [Text]) -> List<Text> {
 fn restates(number: Str, before: [Text]) -> Bool {
   last = before[before.size - 1]
   [last, upper_end(last), before[amount_start(before)]].any(said => {
-    least_amount(said) == least_amount(number) and has_digit(said) != has_digit(number)
+    lower_end(said) == lower_end(number) and has_digit(said) != has_digit(number)
   })
 }
 
@@ -134,23 +135,4 @@ fn range_start(words: [Text], amount_at: Size) -> Size {
   }
 
   if is_range { amount_at - 2 } else { amount_at }
-}
-
-fn is_less(low: Str, high: Str) -> Bool {
-  least_amount(low).to_float() is some(from)
-    and least_amount(high).to_float() is some(to)
-    and from < to
-}
-
-// "3-5", "3+" and "three" all ask for at least 3.
-fn least_amount(word: Str) -> Text {
-  // A hyphen may be within a number, as in "twenty-four", but a long dash never is.
-  low = word.replace("—", "–").cut_text("–").0
-  least = low.replace("+", "").cut('-').0
-  if (spelled_number(low) else spelled_number(least)) is some(number) { "{number}" } else { least }
-}
-
-// The "5" of "3-5". Any other word is its own upper end.
-fn upper_end(word: Str) -> Text {
-  if spelled_number(word) is not none { word } else { cut_at_dash(word).1 else word }
 }

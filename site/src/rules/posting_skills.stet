@@ -1,7 +1,8 @@
 // Reads the skills that some of a posting's words name. A skill that she lacks is kept, so that it
 // shows as falling short.
 import unicode
-import ./posting_words { marks, spelled_number }
+import ./posting_numbers { spelled_number }
+import ./posting_words { marks }
 
 // Words that stand around a skill's name without being part of it.
 const filler = """

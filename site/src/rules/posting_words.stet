@@ -1,6 +1,7 @@
 // Cuts a line of a posting into clauses, and those into words.
 import unicode
-import ./posting_form { unit_months }
+import ./posting_numbers { cut_at_dash, dashes, is_number, spelled_number }
+import ./units { unit_months }
 
 // These show which words belong together, and are never part of a skill's name.
 pub const marks: List<Text> = ["(", ")", ":", "-"]
@@ -26,7 +27,7 @@ fn ends_sentence(word: Str, rest: [Str]) -> Bool {
   if word.lower_ascii() is not "yr." | "yrs." | "mo." | "mos." { return word.ends_with(".") }
 
   // It may be a range, as in "3 yrs. - 5 yrs.".
-  if rest is ["-" | "–" | "—", number, ..] and is_number(number) { return false }
+  if rest is [dash, number, ..] and dashes.has(dash) and is_number(number) { return false }
 
   // A number has no case, so it isn't in lower case.
   is_lower_case = next == unicode.lower(next) and next != unicode.upper(next)
@@ -41,7 +42,7 @@ pub fn words_of(clause: Str) -> List<Text> {
   var spaced = " {clause}"
   for comma in [star, ",", "•", "·", "●", "▪", "◦", " | "] { spaced = spaced.replace(comma, " , ") }
   for mark in ["(", ")", ":"] { spaced = spaced.replace(mark, " {mark} ") }
-  for dash in ["-", "–", "—"] {
+  for dash in dashes {
     spaced = spaced.replace(" {dash}", " - ").replace("{dash} ", " - ")
   }
 
@@ -67,33 +68,6 @@ fn parts_of(written: Str) -> List<Text> {
   (unit, some(number)) = cut_at_dash(written) else return [written]
   is_unit = unit_months(unit.replace(".", "").lower_ascii()) is not none
   if is_unit and is_number(number) { [unit, "-", number] } else { [written] }
-}
-
-pub fn cut_at_dash(word: Str) -> (Text, Text?) {
-  hyphenated = word.replace("–", "-").replace("—", "-")
-  (before, after) = hyphenated.cut('-')
-  (before, after.map(rest => Text(rest)))
-}
-
-fn is_number(word: Str) -> Bool {
-  word.replace("+", "").to_float() is not none or spelled_number(word) is not none
-}
-
-const ones = "one two three four five six seven eight nine".words().list()
-
-const teens =
-  "ten eleven twelve thirteen fourteen fifteen sixteen seventeen eighteen nineteen".words().list()
-
-const tens = "twenty thirty forty fifty sixty seventy eighty ninety".words().list()
-
-// Reads "three", "twelve+" or "twenty-four".
-pub fn spelled_number(word: Str) -> Int? {
-  name = (word.strip_suffix("+") else word).lower_ascii()
-  if ones.find(name) is some(at) { return at + 1 }
-  if teens.find(name) is some(at) { return at + 10 }
-  (ten, rest) = name.cut('-')
-  whole_tens = (try tens.find(ten) + 2) * 10
-  if rest is some(one) { whole_tens + try ones.find(one) + 1 } else { whole_tens }
 }
 
 // The words that join skills get one spelling here, so that they can be compared as they are.
