@@ -1,7 +1,7 @@
 // Decides which of a clause's words go with each of its lengths. A length and its words are an
 // item. Each item begins where the last one ended, so no word goes to two lengths.
 import ./posting { Length, Requirement }
-import ./posting_lengths { Mention, mentions_in }
+import ./posting_lengths { WrittenLength, lengths_in }
 import ./posting_skills { SkillReader, is_filler }
 import ./posting_words { marks }
 
@@ -23,14 +23,14 @@ type Order =
   | skills_first
   | unknown
 
-data Clause { words: [Text], lengths: List<Mention>, skills: read SkillReader }
+data Clause { words: [Text], lengths: List<WrittenLength>, skills: read SkillReader }
 
 // `before` is the words from the item's start to its length. `after` is those from there to the
 // next length, of which the later ones may be the next item's.
 data Item { index: Size, before: [Text], after: [Text] }
 
 pub fn requirements_in(words: [Text], skills: SkillReader) -> List<Requirement> {
-  clause = Clause { words, lengths: mentions_in(words), skills }
+  clause = Clause { words, lengths: lengths_in(words), skills }
   order = clause.order()
   var found = List<Requirement>(), start: Size = 0
   for index, length in clause.lengths {

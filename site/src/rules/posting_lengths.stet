@@ -1,63 +1,68 @@
 // Finds the lengths of time among a posting's words.
 import unicode
-import ./units { count_months, unit_months }
-import ./posting_numbers { is_less, lower_end, upper_end }
+import ./posting_numbers { lower_end, upper_end }
+import ./posting_ranges {
+  amount_start, as_range, reaches_higher, rising_start, tail_size, with_from,
+}
 import ./posting_words { marks }
+import ./units { count_months, unit_months }
 
 // A length such as "3+ years", and where its words are. It may be 0, as in "0-2 years".
-pub data Mention { months: Int, start: Size, end: Size, has_upper_end: Bool }
+pub data WrittenLength { months: Int, start: Size, end: Size, is_range: Bool }
 
-// A range is one length, even if each of its ends has a unit.
-pub fn mentions_in(words: [Text]) -> List<Mention> {
-  var found = List<Mention>()
-  for mention in lengths_in(words) {
-    if edit found.last() is some(previous) and are_one_range(words, previous, mention) {
-      previous.months = min(previous.months, mention.months)
-      previous.end = mention.end
-      previous.has_upper_end = true
+// Years and months are joined first, since either end of a range can have both.
+pub fn lengths_in(words: [Text]) -> List<WrittenLength> {
+  sums = joined(amounts_with_units(words), (first, second) => as_sum(words, first, second))
+  joined(sums.map(length => with_from(words, length)), (low, high) => as_range(words, low, high))
+}
+
+// Puts one length in the place of each two neighbors that `join` makes one of.
+fn joined(
+  lengths: [WrittenLength],
+  join: fn(WrittenLength, WrittenLength) -> WrittenLength?,
+) -> List<WrittenLength> {
+  var found = List<WrittenLength>()
+  for length in lengths {
+    if found.last() is some(previous) and join(previous, length) is some(both) {
+      found[found.size - 1] = both
     } else {
-      start = if comes_after(words, mention.start, "from") {
-        mention.start - 1
-      } else {
-        mention.start
-      }
-
-      found.push(Mention { ..mention, start })
+      found.push(length)
     }
   }
 
   found
 }
 
-fn lengths_in(words: [Text]) -> List<Mention> {
+// Each unit that has an amount before it, as in "3 years", "three months" or "3 to 5 yrs".
+fn amounts_with_units(words: [Text]) -> List<WrittenLength> {
   // Marks are passed over, since a length may have some inside it, as "(3) years" does.
   places = List.filled_by(words.size, at => at).filter(at => not marks.has(words[at]))
   plain = places.map(at => words[at].lower_ascii())
-  var found = List<Mention>()
+  var found = List<WrittenLength>()
 
   // How many of the plain words are behind the last length.
   var used: Size = 0
-  for at in 1..plain.size {
-    if at <= used or plain.get(at + 1) is some(next) and next is "ago" | "old" { continue }
-    start = range_start(words, places[used + amount_start(plain[used..at])])
-    months = count_months(lower_end(words[start]), plain[at]) else continue
-    used = at + 1 + match plain[at + 1..] {
-      ["or", "more", ..] => 2
-      ["to", "a", "year", ..] => 3
-      else => 0
-    }
-
-    has_upper_end = words[start..places[at]].any(word => is_less(words[start], upper_end(word)))
-    mention = Mention { months, start, end: places[used - 1] + 1, has_upper_end }
-    if edit found.last() is some(previous) and are_one_length(words, previous, mention) {
-      previous.months += mention.months
-      previous.end = mention.end
-    } else {
-      found.push(mention)
-    }
+  for at, unit in plain {
+    if at <= used or unit_months(unit) is none { continue }
+    if plain.get(at + 1) is some(next) and next is "ago" | "old" { continue }
+    start = rising_start(words, places[used + amount_start(plain[used..at])])
+    months = count_months(lower_end(words[start]), unit) else continue
+    used = at + 1 + tail_size(plain[at + 1..])
+    is_range = reaches_higher(words[start..places[at]])
+    found.push(WrittenLength { months, start, end: places[used - 1] + 1, is_range })
   }
 
   found
+}
+
+// Joins "2 years and 6 months", but not "2 years (24 months)" or "between 1 year and 18 months".
+fn as_sum(words: [Text], first: WrittenLength, second: WrittenLength) -> WrittenLength? {
+  is_sum = unit_months(words[first.end - 1].lower_ascii()) == 12
+    and words[first.end..second.start] is [] | ["and"]
+    and words[second.start..second.end].any(word => unit_months(word.lower_ascii()) == 1)
+    and as_range(words, first, second) is none
+  if not is_sum { return none }
+  WrittenLength { ..first, months: first.months + second.months, end: second.end }
 }
 
 // Leaves out the brackets in "three (3)" and "three to five (3-5)", which only say it again.
@@ -88,51 +93,4 @@ pub fn has_unit(line: Str) -> Bool {
   unicode
     .split_where(line, c => not unicode.is_letter(c))
     .any(letters => unit_months(letters.lower_ascii()) is not none)
-}
-
-// True of "2 years and 6 months", but not of "2 years (24 months)".
-fn are_one_length(words: [Text], first: Mention, second: Mention) -> Bool {
-  unit_months(words[first.end - 1].lower_ascii()) == 12
-    and words[first.end..second.start] is [] | ["and"]
-    and words[second.start..second.end].any(word => unit_months(word.lower_ascii()) == 1)
-    and not are_one_range(words, first, second)
-}
-
-// True of "6 months to 1 year" and "3 years - 5 years", but not of "5 years - 3 years of SQL".
-fn are_one_range(words: [Text], first: Mention, second: Mention) -> Bool {
-  rises = first.months < second.months and not first.has_upper_end and not second.has_upper_end
-  match words[first.end..second.start] {
-    ["-"] => rises
-    ["and"] => rises and comes_after(words, first.start, "between")
-    [word] | [")", word] => word.lower_ascii() == "to"
-    else => false
-  }
-}
-
-fn comes_after(words: [Text], at: Size, word: Str) -> Bool {
-  at > 0 and words[at - 1].lower_ascii() == word
-}
-
-// Steps back from the end over "3 to 5", "3 or more", "3 +" or "3".
-fn amount_start(words: [Text]) -> Size {
-  require not words.is_empty()
-
-  back = match words[max(words.size - 3, 0)..].map(word => word.lower_ascii()) {
-    [_, "to", _] | [_, "or", "more"] => 3
-    [.., _, "+"] => 2
-    else => 1
-  }
-
-  words.size - back
-}
-
-// Steps back from the upper end of "3 - 5" or "between 3 and 5". "Java 8 - 3" isn't a range.
-fn range_start(words: [Text], amount_at: Size) -> Size {
-  is_range = match words[..=amount_at] {
-    [.., low, "-", high] => is_less(low, high)
-    [.., first, low, "and", high] => first.lower_ascii() == "between" and is_less(low, high)
-    else => false
-  }
-
-  if is_range { amount_at - 2 } else { amount_at }
 }

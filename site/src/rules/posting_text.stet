@@ -2,7 +2,7 @@
 // person checks in the form. Each line goes through these files in turn:
 //
 // - posting_words.stet cuts it into clauses, and those into words.
-// - posting_lengths.stet finds the lengths of time in a clause.
+// - posting_lengths.stet finds the lengths of time in a clause, and posting_ranges.stet the ranges.
 // - posting_layouts.stet decides which words go with each length.
 // - posting_skills.stet reads the skills that those words name.
 import ./entry { without_repeats }

@@ -1,7 +1,7 @@
 // Cuts a line of a posting into clauses, and those into words.
 import unicode
-import ./posting_numbers { cut_at_dash, dashes, is_number, spelled_number }
-import ./units { unit_months }
+import ./posting_numbers { dashes, spelled_number }
+import ./posting_ranges { continues_range, split_at_range_dash }
 
 // These show which words belong together, and are never part of a skill's name.
 pub const marks: List<Text> = ["(", ")", ":", "-"]
@@ -25,9 +25,7 @@ pub fn clauses_in(line: Str) -> List<Text> {
 fn ends_sentence(word: Str, rest: [Str]) -> Bool {
   next = rest.first() else return true
   if word.lower_ascii() is not "yr." | "yrs." | "mo." | "mos." { return word.ends_with(".") }
-
-  // It may be a range, as in "3 yrs. - 5 yrs.".
-  if rest is [dash, number, ..] and dashes.has(dash) and is_number(number) { return false }
+  if continues_range(rest) { return false }
 
   // A number has no case, so it isn't in lower case.
   is_lower_case = next == unicode.lower(next) and next != unicode.upper(next)
@@ -49,7 +47,7 @@ pub fn words_of(clause: Str) -> List<Text> {
   for mark in ["*", "’ ", "' ", "!"] { spaced = spaced.replace(mark, " ") }
 
   var words = List<Text>()
-  for written in spaced.words().list().flat_map(parts_of) {
+  for written in spaced.words().list().flat_map(split_at_range_dash) {
     word = usual_spelling(written.strip_suffix(".") else written)
 
     // "Twenty four" is one number, and so one word.
@@ -61,13 +59,6 @@ pub fn words_of(clause: Str) -> List<Text> {
   }
 
   words
-}
-
-// The middle of "6 months-1 year" is three words.
-fn parts_of(written: Str) -> List<Text> {
-  (unit, some(number)) = cut_at_dash(written) else return [written]
-  is_unit = unit_months(unit.replace(".", "").lower_ascii()) is not none
-  if is_unit and is_number(number) { [unit, "-", number] } else { [written] }
 }
 
 // The words that join skills get one spelling here, so that they can be compared as they are.
