@@ -1,7 +1,7 @@
 import clock { FakeClock }
 import test_tabs { css, open_tab, wait }
 import ./rules/samples { job }
-import ./steps { captions, fill_in, open_with, skill_rows, stored }
+import ./steps { captions, click_each, fill_in, open_with, skill_rows, stored }
 
 with test_tabs
 
@@ -68,7 +68,7 @@ test "a form that was left open doesn't erase a skill that another tab has marke
   first = open_with([job("Tutor", "Jan 2020 to Dec 2020")])
   second = open_tab("/")
   first.click("Edit Tutor")
-  for target in ["Skills of Tutor", "Mark a skill"] { second.click(target) }
+  click_each(second, ["Skills of Tutor", "Mark a skill"])
   second.type("Skill", "French")
   second.click("Save")
   first.click("Save")
@@ -77,7 +77,7 @@ test "a form that was left open doesn't erase a skill that another tab has marke
 
 test "whatever has a tooltip can take the focus, unless it's written out elsewhere" {
   tab = open_tab("/")
-  for target in ["Trace SQL", "Skills of Data analyst"] { tab.click(target) }
+  click_each(tab, ["Trace SQL", "Skills of Data analyst"])
   for topic in ["Skills", "Gaps", "Posting", "Résumé"] {
     tab.click(topic)
 

@@ -1,5 +1,5 @@
 import test_tabs { css, open_tab }
-import ./steps { drawn_gaps, open_with, pick, stored, temping }
+import ./steps { click_each, drawn_gaps, open_with, stored, temping }
 
 with test_tabs
 
@@ -19,13 +19,13 @@ test "hiding an entry opens a gap in that draft alone" {
 test "a draft can be copied, renamed and deleted, but not the last" {
   tab = open_with(temping)
   tab.click("Hide Depot")
-  pick(tab, "This draft", "Duplicate…")
+  click_each(tab, ["This draft", "Duplicate…"])
   tab.click("Save")
-  pick(tab, "This draft", "Rename…")
+  click_each(tab, ["This draft", "Rename…"])
   tab.type("Name", " Second ")
   tab.click("Save")
   expect tab.texts(css(".draft-bar [role=tab] > *")) == ["General", "2 gaps", "Second", "2 gaps"]
-  pick(tab, "This draft", "Delete draft")
+  click_each(tab, ["This draft", "Delete draft"])
   expect stored(tab).drafts.map(draft => draft.name) == ["General"]
   tab.click("This draft")
   expect tab.is_disabled("Delete draft")
@@ -33,7 +33,7 @@ test "a draft can be copied, renamed and deleted, but not the last" {
 
 test "a draft that's added in another tab doesn't take over this one's résumé" {
   tab = open_with(temping)
-  for target in ["Hide Clinic", "Résumé"] { tab.click(target) }
+  click_each(tab, ["Hide Clinic", "Résumé"])
   other = open_tab("/")
   other.click("New draft")
   other.type("Name", "Everything")

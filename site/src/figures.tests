@@ -1,16 +1,14 @@
 // No proof covers what the page passes to the rules, or what it does with their answers. So these
 // tests work its controls, and compare each figure that it shows with a model's.
-import json
 import random { Rng }
-import test_tabs { BrowserTab, css, open_blank_tab }
+import test_tabs { BrowserTab, css }
 import ./model { Heading, ModelDraft, now, rows_in }
 import ./rules/calendar { Span, open_end }
 import ./rules/draft { Draft }
 import ./rules/entry { Entry, Kind, Load, Stretch }
 import ./rules/posting { Posting, Requirement }
 import ./rules/samples { hours_from, job, with_loads }
-import ./rules/workbook { Workbook }
-import ./steps { drawn_gaps, skill_rows, stored }
+import ./steps { drawn_gaps, open_with, skill_rows, stored }
 
 with test_tabs
 
@@ -41,13 +39,8 @@ const first_posting = Posting {
 data Desk { history: List<Entry>, drafts: List<ModelDraft>, chosen: Int, posting: Posting }
 
 fn open_desk(history: [Entry]) -> (BrowserTab, Desk) {
-  var workbook = Workbook()
-  for entry in history { workbook.apply(:put_entry(entry)) }
-  workbook.apply(:add_draft(Draft { id: "second", name: "Second", hidden: [history[0].id] }))
-  workbook.apply(:put_posting(first_posting))
-  tab = open_blank_tab()
-  tab.store(:local, "workbook", json.encode(workbook))
-  tab.visit("/")
+  second = Draft { id: "second", name: "Second", hidden: [history[0].id] }
+  tab = open_with(history, edits: [:add_draft(second), :put_posting(first_posting)])
   drafts: List<ModelDraft> = [
     ModelDraft { name: "General" },
     ModelDraft { name: "Second", hidden: Set.of([history[0].id]) },

@@ -1,8 +1,11 @@
 // Hours that change within one entry, and leave, from the form to the résumé. It's March 2027.
 import test_tabs { BrowserTab, css }
 import ./rules/posting { Requirement }
-import ./rules/samples { due_back, hours_from, job, month, still_away, varied_analyst }
-import ./steps { captions, make_group, notices, open_with, skill_rows, stored }
+import ./rules/samples { due_back, hours_from, job, still_away, varied_analyst }
+import ./steps {
+  asking_for, captions, click_each, drag, entry_track, make_group, notices, open_with, skill_rows,
+  stored,
+}
 
 with test_tabs
 
@@ -45,12 +48,13 @@ test "each month counts at its own share, and leave isn't in a total or a trace"
 }
 
 test "leave meets no requirement, even in calendar months of any experience" {
-  tab = open_with([varied_analyst], requirements: [
+  posting = asking_for([
     Requirement { skills: ["SQL"], months: 48 },
     Requirement { skills: ["SQL"], months: 60 },
     Requirement { skills: [], months: 72 },
   ])
 
+  tab = open_with([varied_analyst], edits: [posting])
   tab.click("Posting")
   expect verdicts(tab) == ["3 mo short", "1 yr 3 mo short", "2 yr 3 mo short"]
   tab.click("Count calendar months, whatever the hours")
@@ -66,8 +70,8 @@ test "another entry still counts during leave" {
 
 test "someone on leave is promised a month only if her return is planned" {
   is_planned = each(false, true)
-  two_years = Requirement { skills: ["SQL"], months: 24 }
-  tab = open_with([if is_planned { due_back } else { still_away }], requirements: [two_years])
+  two_years = asking_for([Requirement { skills: ["SQL"], months: 24 }])
+  tab = open_with([if is_planned { due_back } else { still_away }], edits: [two_years])
   tab.click("Posting")
   var expected: List<Text> = ["6 mo short"]
   if is_planned {
@@ -123,7 +127,7 @@ const analyst_hours = "Hours: 100%, on leave from Jan 2020, 60% from Jan 2021"
 
 test "hours are written out in the draft's style, and only in a draft whose switch is on" {
   tab = open_with([varied_analyst, contract])
-  for target in ["Résumé", hours_switch] { tab.click(target) }
+  click_each(tab, ["Résumé", hours_switch])
   expect tab.texts(css(".hours")) == [analyst_hours]
   tab.click("Write this draft's dates as years only")
   expect tab.texts(css(".hours")) == ["Hours: 100%, on leave from 2020, 60% from 2021"]
@@ -135,16 +139,16 @@ test "hours are written out in the draft's style, and only in a draft whose swit
 
 test "an entry has no hours written out in a group that doesn't list its dates" {
   tab = open_with([varied_analyst, contract])
-  for target in ["Résumé", hours_switch] { tab.click(target) }
+  click_each(tab, ["Résumé", hours_switch])
   make_group(tab, "Data", ["Analyst", "Contract"])
   expect tab.count(css(".hours")) == 0
-  for target in ["Edit group Data", "List each entry's own dates", "Save"] { tab.click(target) }
+  click_each(tab, ["Edit group Data", "List each entry's own dates", "Save"])
   expect tab.texts(css(".hours")) == [analyst_hours]
 }
 
 test "a planned change is written as expected, and gives no part-time note yet" {
   tab = open_with([due_back])
-  for target in ["Résumé", hours_switch] { tab.click(target) }
+  click_each(tab, ["Résumé", hours_switch])
   expect resume_entries(tab) == [
     "Clerk",
     "Mar 2025 – Present",
@@ -159,7 +163,7 @@ test "copying, downloading and printing tell of leave just when the switch is on
   tab.click("Résumé")
   is_on = each(false, true)
   if is_on { tab.click(hours_switch) }
-  for target in ["Copy", "Download"] { tab.click(target) }
+  click_each(tab, ["Copy", "Download"])
   text = tab.downloads()[0].text()
   expect tab.copied() == text and not text.contains("Excel")
   expect text.contains("\n  {analyst_hours}\n") == is_on and text.contains("leave") == is_on
@@ -168,22 +172,11 @@ test "copying, downloading and printing tell of leave just when the switch is on
   expect tab.is_visible(analyst_hours) == is_on and not tab.is_visible("Leave")
 }
 
-fn drag_grip(tab: BrowserTab, grip: Str, from: Str, to: Str) {
-  track = css(".entry .track")
-  (lane, held) = (tab.bounding_box(track), tab.bounding_box(css(".bar {grip}")))
-  start = held.x + held.width / 2.0 - lane.x
-  month_width = lane.width / F64(tab.count(css(".year")) * 12)
-  tab.point_at(track, start, 28.0)
-  tab.pointer_down()
-  tab.point_at(track, start + F64(month(to) - month(from)) * month_width, 28.0)
-  tab.pointer_up()
-}
-
 test "a start can be dragged into leave, and the end then stops at the first month of work" {
   set_time_limit(120s)
   tab = open_with([varied_analyst])
   tab.resize(1440, 900)
-  drag_grip(tab, ".at-start", "Jan 2018", "Jul 2020")
+  drag(tab, entry_track, "Jan 2018", "Jul 2020", part: 0.1)
   shortened = stored(tab).entries[0]
   expect shortened.load == 0 and shortened.changes == [hours_from("Jan 2021", 60)]
   expect captions(tab) == ["Jul 2020 – Dec 2023 · varied hours"]
@@ -191,13 +184,13 @@ test "a start can be dragged into leave, and the end then stops at the first mon
     "SQL and Excel lost the months outside the new dates. A change of hours went with the old dates. Undo brings them back.",
   ]
   expect skill_rows(tab)[0] == "SQL: 3 yr, 1 yr 9 mo"
-  for target in ["Edit Analyst", "Save"] { tab.click(target) }
+  click_each(tab, ["Edit Analyst", "Save"])
   expect tab.count(css("dialog")) == 0 and stored(tab).entries == [shortened]
   expect resume_entries(tab)[0] == "Analyst (part-time)"
   expect runs(tab, ".masks") == ["Jul 2020 – Dec 2020", "On leave from Analyst."]
 
-  drag_grip(tab, ".at-end", "Dec 2023", "Aug 2020")
+  drag(tab, entry_track, "Dec 2023", "Aug 2020", part: 0.9)
   expect captions(tab) == ["Jul 2020 – Jan 2021 · varied hours"]
-  for target in ["Undo", "Undo", "Skills"] { tab.click(target) }
+  click_each(tab, ["Undo", "Undo", "Skills"])
   expect skill_rows(tab) == analyst_totals and stored(tab).entries == [varied_analyst]
 }

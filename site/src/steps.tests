@@ -3,8 +3,8 @@ import json
 import test_tabs { BrowserTab, css, open_blank_tab }
 import ./rules/entry { Entry, Stretch }
 import ./rules/posting { Posting, Requirement }
-import ./rules/samples { job, span }
-import ./rules/workbook { Workbook, read_workbook }
+import ./rules/samples { job, month, span }
+import ./rules/workbook { Edit, Workbook, read_workbook }
 
 // A history with one gap, from April to August 2020.
 pub const temping = [
@@ -23,18 +23,27 @@ pub const analyst = Entry {
   ],
 }
 
-// Opens the page as someone who has already entered this history.
-pub fn open_with(entries: [Entry], requirements: List<Requirement> = []) -> BrowserTab {
-  var workbook = Workbook()
-  for entry in entries { workbook.apply(:put_entry(entry)) }
-  if not requirements.is_empty() {
-    workbook.apply(:put_posting(Posting { id: "posting", title: "Posting", requirements }))
-  }
+pub fn edited(take workbook: Workbook, edits: [Edit]) -> Workbook {
+  for wanted in edits { workbook.apply(wanted) }
+  workbook
+}
 
-  tab = open_blank_tab()
+// An open page hears this as another tab's save.
+pub fn store(tab: BrowserTab, workbook: Workbook) {
   tab.store(:local, "workbook", json.encode(workbook))
+}
+
+// Opens the page as someone who has already entered this history, and then made these edits.
+pub fn open_with(entries: [Entry], edits: List<Edit> = []) -> BrowserTab {
+  tab = open_blank_tab()
+  store(tab, edited(Workbook(), entries.map(entry => Edit.put_entry(entry)) + edits))
   tab.visit("/")
   tab
+}
+
+// The edit that adds a posting with these requirements.
+pub fn asking_for(requirements: List<Requirement>) -> Edit {
+  :put_posting(Posting { id: "posting", title: "Posting", requirements })
 }
 
 pub fn stored(tab: BrowserTab) -> Workbook {
@@ -47,6 +56,10 @@ pub fn captions(tab: BrowserTab) -> List<Text> { tab.texts(css(".entry .caption"
 // What each toast says, without its buttons.
 pub fn notices(tab: BrowserTab) -> List<Text> { tab.texts(css(".toast > :not(button, kbd, svg)")) }
 
+pub fn click_each(tab: BrowserTab, targets: [Str]) {
+  for target in targets { tab.click(target) }
+}
+
 pub fn fill_in(tab: BrowserTab, fields: [(Str, Str)]) {
   for (label, text) in fields { tab.type(label, text) }
 }
@@ -58,16 +71,45 @@ pub fn add_change(tab: BrowserTab, from: Str, load: Str) {
   fill_in(tab, [("Change {number} from", from), ("Change {number} % of full time", load)])
 }
 
-pub fn pick(tab: BrowserTab, menu: Str, item: Str) {
-  tab.click(menu)
-  tab.click(item)
-}
-
 pub fn make_group(tab: BrowserTab, heading: Str, titles: [Str]) {
   tab.click("Group")
   tab.type("Heading", heading)
   for title in titles { tab.click("Include {title}") }
   tab.click("Save")
+}
+
+// Opens the form for a new posting, and gives it a title.
+pub fn start_posting(tab: BrowserTab) {
+  click_each(tab, ["Posting", "Add a posting"])
+  tab.type("Title", "Vacancy")
+}
+
+// Pastes a text into a posting's form, in place of any other, and finds its requirements.
+pub fn paste_and_find(tab: BrowserTab, text: Str) {
+  tab.type("Text of the posting", "")
+  tab.paste("Text of the posting", text)
+  tab.click("Find its requirements")
+}
+
+pub const entry_track = ".entry > .lane:first-child .track"
+
+// Points at a month in a track. `part` is how far through that month, from 0 to 1.
+pub fn point_at(tab: BrowserTab, track: Str, at: Str, part: F64 = 0.5) {
+  (box, years) = (tab.bounding_box(css(track)), tab.texts(css(".year")))
+  x = box.width * (F64(month(at) - month("Jan {years[0]}")) + part) / F64(years.size * 12)
+  tab.point_at(css(track), x, if track == entry_track { 28.0 } else { box.height - 9.0 })
+}
+
+// Drags from one month to another, and doesn't let go.
+pub fn hold(tab: BrowserTab, track: Str, from: Str, to: Str, part: F64 = 0.5) {
+  point_at(tab, track, from, part: part)
+  tab.pointer_down()
+  point_at(tab, track, to, part: part)
+}
+
+pub fn drag(tab: BrowserTab, track: Str, from: Str, to: Str, part: F64 = 0.5) {
+  hold(tab, track, from, to, part: part)
+  tab.pointer_up()
 }
 
 // What the "A reader sees" lane marks, which is the masked months and then the gaps.

@@ -3,7 +3,7 @@ import test_tabs { BrowserTab, css }
 import ./rules/entry { Entry }
 import ./rules/posting { Requirement }
 import ./rules/samples { hours_from, job }
-import ./steps { add_change, captions, open_with, skill_rows, stored }
+import ./steps { add_change, asking_for, captions, click_each, open_with, skill_rows, stored }
 
 with test_tabs
 
@@ -73,7 +73,7 @@ test "a full week is for its own field alone, and 0 h is leave" {
   expect shown(tab) == ["100%", "0%", "60%"]
   tab.click("Save")
   expect skill_rows(tab) == ["SQL: 3 yr, 2 yr 2 mo"]
-  for target in ["Résumé", "Write out hours and leave"] { tab.click(target) }
+  click_each(tab, ["Résumé", "Write out hours and leave"])
   expect tab.texts(css(".hours")) == ["Hours: 100%, on leave from Jan 2021, 60% from Jan 2022"]
 }
 
@@ -182,7 +182,7 @@ test "on a phone, hours can be typed, and can be read whole with their percentag
 
 test "each job's hours are rounded down alone, so two that make a full week can fall short" {
   jobs = ["Mornings", "Evenings"].map(title => job(title, "Jan 2020 to Dec 2024", skills: ["SQL"]))
-  tab = open_with(jobs, requirements: [Requirement { skills: ["SQL"], months: 60 }])
+  tab = open_with(jobs, edits: [asking_for([Requirement { skills: ["SQL"], months: 60 }])])
   for (title, typed) in [("Mornings", "25 h"), ("Evenings", "15 h")] {
     tab.click("Edit {title}")
     tab.type(start, typed)

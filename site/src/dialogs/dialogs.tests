@@ -7,7 +7,7 @@ import /site/src/rules/example { example }
 import /site/src/rules/posting { Posting }
 import /site/src/rules/samples { span }
 import /site/src/rules/workbook { Edit, Workbook }
-import /site/src/steps { pick, stored }
+import /site/src/steps { click_each, edited, store, stored }
 
 with test_tabs
 
@@ -17,11 +17,11 @@ type Form = entry | stretch | group | posting | draft_name | skill_name
 fn open_form(tab: BrowserTab, form: Form) -> Text {
   match form {
     :entry => tab.click("Edit Data analyst")
-    :stretch => pick(tab, "Skills of Data analyst", "Mark a skill")
+    :stretch => click_each(tab, ["Skills of Data analyst", "Mark a skill"])
     :group => tab.click("Edit group Freelance analyst")
-    :posting => pick(tab, "Posting", "Edit posting")
-    :draft_name => pick(tab, "This draft", "Rename…")
-    :skill_name => pick(tab, "Trace Mapping", "Rename Mapping")
+    :posting => click_each(tab, ["Posting", "Edit posting"])
+    :draft_name => click_each(tab, ["This draft", "Rename…"])
+    :skill_name => click_each(tab, ["Trace Mapping", "Rename Mapping"])
   }
 
   match form {
@@ -34,9 +34,8 @@ fn open_form(tab: BrowserTab, form: Form) -> Text {
 
 // Saves some edits to the example as another tab would.
 fn edit_elsewhere(tab: BrowserTab, edits: [Edit]) -> Workbook {
-  var workbook = example()
-  for wanted in edits { workbook.apply(wanted) }
-  tab.store(:local, "workbook", json.encode(workbook))
+  workbook = edited(example(), edits)
+  store(tab, workbook)
   workbook
 }
 

@@ -2,7 +2,7 @@ import test_tabs { css, open_tab }
 import /site/src/rules/entry { Entry }
 import /site/src/rules/samples { hours_from, job, varied_analyst }
 import /site/src/steps {
-  add_change, analyst, captions, fill_in, open_with, pick, popups, skill_rows, stored,
+  add_change, analyst, captions, click_each, fill_in, open_with, popups, skill_rows, stored,
 }
 
 with test_tabs
@@ -111,7 +111,7 @@ test "a wrong change of hours is explained at its field, and nothing is saved" {
 
 test "an entry can start on leave, but can't be all leave" {
   tab = open_with([varied_analyst])
-  for target in ["Edit Analyst", "Remove change 2", "Remove change 1"] { tab.click(target) }
+  click_each(tab, ["Edit Analyst", "Remove change 2", "Remove change 1"])
   tab.type("% of full time", "0")
   tab.click("Save")
   expect tab.is_visible("An entry can't be all leave.") and tab.is_focused("% of full time")
@@ -137,10 +137,10 @@ test "a warning about a change or the starting share is in sight on a phone" {
 
 test "a hidden entry that another tab deleted is shown once it's saved anyway" {
   tab = open_with([analyst, job("Clerk", "Jan 2015 to Dec 2016")])
-  pick(tab, "Hide Analyst", "Edit Analyst")
+  click_each(tab, ["Hide Analyst", "Edit Analyst"])
   tab.type("Title", "Lead")
-  pick(open_tab("/"), "Edit Analyst", "Delete entry")
-  pick(tab, "Save", "Save anyway")
+  click_each(open_tab("/"), ["Edit Analyst", "Delete entry"])
+  click_each(tab, ["Save", "Save anyway"])
   expect tab.is_visible("Hide Lead")
   expect skill_rows(tab) == ["SQL: 4 yr, 4 yr", "Python: 1 yr, 1 yr"]
 }

@@ -1,5 +1,5 @@
 import test_tabs { css, open_tab }
-import /site/src/steps { drawn_gaps, make_group, open_with, pick, stored, temping }
+import /site/src/steps { click_each, drawn_gaps, make_group, open_with, stored, temping }
 
 with test_tabs
 
@@ -56,7 +56,7 @@ test "a group whose draft another tab deleted stays in its form, which says why"
   tab.type("Heading", "Freelance")
   for title in ["Archive", "Bakery"] { tab.click("Include {title}") }
   other = open_tab("/")
-  pick(other, "This draft", "Delete draft")
+  click_each(other, ["This draft", "Delete draft"])
   theirs = stored(other)
   tab.click("Save")
   expect not tab.is_visible("Save anyway")
@@ -76,7 +76,7 @@ test "a group whose entries another tab deleted stays in its form, which says wh
   tab.type("Heading", "Freelance")
   for title in ["Archive", "Bakery"] { tab.click("Include {title}") }
   other = open_tab("/")
-  for title in ["Archive", "Bakery"] { pick(other, "Edit {title}", "Delete entry") }
+  for title in ["Archive", "Bakery"] { click_each(other, ["Edit {title}", "Delete entry"]) }
   tab.click("Save")
   expect tab.value("Heading") == "Freelance"
   expect tab.texts(css("dialog .alert"))

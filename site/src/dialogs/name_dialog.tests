@@ -1,13 +1,13 @@
 import test_tabs { css, open_tab }
-import /site/src/steps { analyst, open_with, pick, skill_rows }
+import /site/src/steps { analyst, click_each, open_with, skill_rows }
 
 with test_tabs
 
 test "a new name for a skill that another tab removed is refused, and isn't traced" {
   tab = open_with([analyst])
-  pick(tab, "Trace Python", "Rename Python")
+  click_each(tab, ["Trace Python", "Rename Python"])
   tab.type("Name", "SQL")
-  pick(open_tab("/"), "Skills of Analyst", "Unmark Python")
+  click_each(open_tab("/"), ["Skills of Analyst", "Unmark Python"])
   tab.click("Save")
   expect tab.texts(css("dialog .alert"))
     == ["This can't be saved, since the skill was renamed or removed in another tab."]
@@ -18,7 +18,7 @@ test "a new name for a skill that another tab removed is refused, and isn't trac
 test "a skill stays traced under its new name, or under the same one" {
   name = each("Python", "python", "R", "SQL")
   tab = open_with([analyst])
-  pick(tab, "Trace Python", "Rename Python")
+  click_each(tab, ["Trace Python", "Rename Python"])
   tab.type("Name", name)
   tab.click("Save")
   expect tab.texts(css(".trace b")) == [name]

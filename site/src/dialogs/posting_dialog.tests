@@ -1,15 +1,16 @@
 import random
 import test_tabs { BrowserTab, css }
 import /site/src/rules/samples { job }
-import /site/src/steps { analyst, fill_in, open_with, stored, temping }
+import /site/src/steps {
+  analyst, fill_in, open_with, paste_and_find, start_posting, stored, temping,
+}
 
 with test_tabs
 
 test "a typed posting is checked, compared and deleted" {
   tab = open_with(temping)
-  tab.click("Posting")
-  tab.click("Add a posting")
-  fill_in(tab, [("Title", "Clerk"), ("Skills 1", "excel")])
+  start_posting(tab)
+  tab.type("Skills 1", "excel")
   tab.click("Save")
   expect tab.is_visible("Write how long it asks for, such as 3 years or 18 months.")
   tab.type("Length 1", "26 months")
@@ -30,10 +31,8 @@ test "a typed posting is checked, compared and deleted" {
 
 test "a pasted posting fills in the form, once" {
   tab = open_with(temping)
-  tab.click("Posting")
-  tab.click("Add a posting")
-  fill_in(tab, [("Title", "Clerk"), ("Text of the posting", "We're friendly.")])
-  tab.click("Find its requirements")
+  start_posting(tab)
+  paste_and_find(tab, "We're friendly.")
   expect tab.is_visible("Found nothing like “3 years of SQL”. You can type them in below.")
   tab.type("Text of the posting", "- 3+ years of SQL or Oracle\n- Excel (30 months)")
   for _ in 0..2 { tab.click("Find its requirements") }
@@ -45,10 +44,8 @@ test "a pasted posting fills in the form, once" {
 // What the analyst is shown once she has pasted and saved a posting, a line for each requirement.
 fn verdicts_on(text: Str) -> List<Text> {
   tab = open_with([analyst])
-  tab.click("Posting")
-  tab.click("Add a posting")
-  fill_in(tab, [("Title", "Clerk"), ("Text of the posting", text)])
-  tab.click("Find its requirements")
+  start_posting(tab)
+  paste_and_find(tab, text)
   tab.click("Save")
   subjects = tab.texts(css(".requirement b"))
   (verdicts, credits) = (tab.texts(css(".requirement strong")), tab.texts(css(".credit")))
@@ -133,17 +130,16 @@ test "'OR' in capitals offers a choice" {
     == ["Python or SQL: Met, 4 yr of the 3 yr asked for"]
 }
 
-fn new_requirement(skills: List<Text>) -> BrowserTab {
+// Someone with four years of these skills types a requirement for three, and stays in its field.
+fn type_requirement(typed: Str, skills: List<Text>) -> BrowserTab {
   tab = open_with([job("Developer", "Jan 2020 to Dec 2023", skills: skills)])
-  tab.click("Posting")
-  tab.click("Add a posting")
-  fill_in(tab, [("Title", "Engineer"), ("Length 1", "3")])
+  start_posting(tab)
+  fill_in(tab, [("Length 1", "3"), ("Skills 1", typed)])
   tab
 }
 
 test "a posting that asks for Java isn't met by JavaScript" {
-  tab = new_requirement(["JavaScript"])
-  tab.type("Skills 1", "Java")
+  tab = type_requirement("Java", ["JavaScript"])
   tab.press("enter")
   tab.click("Save")
   expect tab.texts(css(".requirement header > :not(svg)")) == ["Java", "3 yr short"]
@@ -153,16 +149,14 @@ const alike: List<Text> = ["JavaScript", "NoSQL", "SQL Server", "SQL", "Carpentr
 
 test "a requirement has the skill that was typed, however the field is left" {
   typed = each("Java", "SQL", "R", "Server", "Carpentry")
-  tab = new_requirement(alike)
-  tab.type("Skills 1", typed)
+  tab = type_requirement(typed, alike)
   tab.press(each("enter", "tab"))
   tab.click("Save")
   expect tab.texts(css(".requirement b")) == [typed]
 }
 
 test "a requirement's suggested skill can be picked" {
-  tab = new_requirement(alike)
-  tab.type("Skills 1", "carp")
+  tab = type_requirement("carp", alike)
   for key in ["down", "enter"] { tab.press(key) }
   tab.click("Save")
   expect tab.texts(css(".requirement b")) == ["Carpentry"]
@@ -188,21 +182,13 @@ test "a list with dashes, or with no marks at all, gives each skill its own leng
 
 // Pastes a text and finds its requirements. It gives each quoted line, and then what's under it.
 fn quoted(tab: BrowserTab, text: Str) -> List<Text> {
-  tab.type("Text of the posting", "")
-  tab.paste("Text of the posting", text)
-  tab.click("Find its requirements")
+  paste_and_find(tab, text)
   tab.texts(css(".quotes li > *"))
 }
 
-fn new_posting() -> BrowserTab {
-  tab = open_with([analyst])
-  for target in ["Posting", "Add a posting"] { tab.click(target) }
-  tab.type("Title", "Clerk")
-  tab
-}
-
 test "each line that mentions time is quoted with what was read from it, and isn't saved" {
-  tab = new_posting()
+  tab = open_with([analyst])
+  start_posting(tab)
   text = "3 years of SQL Server\n5yrs of Tableau\nPaid monthly\n2 years, 6 months of Python"
   expect quoted(tab, text).chunks(2).map(pair => pair.join(" → ")) == [
     "3 years of SQL Server → Read as SQL 3 yr",
@@ -218,7 +204,8 @@ test "each line that mentions time is quoted with what was read from it, and isn
 }
 
 test "finding again replaces the quotes, and a repeated requirement is quoted each time" {
-  tab = new_posting()
+  tab = open_with([analyst])
+  start_posting(tab)
   expect quoted(tab, "5yrs of Tableau") == ["5yrs of Tableau", "Nothing was read from this line."]
   expect tab.count(css(".requirement-fields > div")) == 1 and tab.value("Length 1") == ""
   expect quoted(tab, "3 years of SQL\nSQL: 3 years")
@@ -260,7 +247,9 @@ test "just the lines that mention time are quoted, whole and in order, whatever 
   rng.shuffle(edit lines)
   text = lines.map(line => line.0).join("\n")
   expected = lines.flat_map(((line, said)) => if said is some(it) { [line, it] } else { [] })
-  expect quoted(new_posting(), "About you\n{text}") == expected
+  tab = open_with([analyst])
+  start_posting(tab)
+  expect quoted(tab, "About you\n{text}") == expected
 }
 
 // README.md gives each of these as a limit.
@@ -273,5 +262,7 @@ test "a quote says what was read, even where that's a poor guess" {
     ("3 yrs. SQL", "Any experience 3 yr"),
   )
 
-  expect quoted(new_posting(), line) == [line, "Read as {reading}"]
+  tab = open_with([analyst])
+  start_posting(tab)
+  expect quoted(tab, line) == [line, "Read as {reading}"]
 }

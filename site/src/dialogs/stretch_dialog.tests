@@ -1,15 +1,15 @@
 import test_tabs { BrowserTab, css, open_tab }
-import /site/src/steps { analyst, fill_in, open_with, pick, skill_rows, stored }
+import /site/src/steps { analyst, click_each, fill_in, open_with, skill_rows, stored }
 
 with test_tabs
 
 // She types "R" for the whole job, and then another tab gives it these dates, with SQL alone.
 fn mark_before_a_move(from: Str, to: Str) -> BrowserTab {
   tab = open_with([analyst])
-  pick(tab, "Skills of Analyst", "Mark a skill")
+  click_each(tab, ["Skills of Analyst", "Mark a skill"])
   tab.type("Skill", "R")
   other = open_tab("/")
-  pick(other, "Edit Analyst", "Remove skill 2")
+  click_each(other, ["Edit Analyst", "Remove skill 2"])
   fill_in(other, [("From", from), ("To", to)])
   other.click("Save")
   tab
@@ -34,10 +34,10 @@ test "a skill is marked in those of its months that the entry still has" {
 
 test "a skill whose entry another tab deleted can't be saved, and its form says so once" {
   tab = open_with([analyst])
-  pick(tab, "Skills of Analyst", "Mark a skill")
+  click_each(tab, ["Skills of Analyst", "Mark a skill"])
   tab.type("Skill", "R")
   expect tab.is_enabled("Save")
-  pick(open_tab("/"), "Edit Analyst", "Delete entry")
+  click_each(open_tab("/"), ["Edit Analyst", "Delete entry"])
   expect tab.value("Skill") == "R" and tab.is_disabled("Save")
   expect tab.texts(css("dialog p")) == ["This entry was deleted in another tab."]
 }

@@ -1,7 +1,7 @@
 import test_tabs { css, open_tab }
 import /site/src/rules/reshape { with_stretch }
 import /site/src/rules/samples { job, span }
-import /site/src/steps { fill_in, open_with }
+import /site/src/steps { open_with, paste_and_find, start_posting }
 
 with test_tabs
 
@@ -44,9 +44,8 @@ test "a meter shows how much of a requirement is there, and stops when it's met"
 
 test "each posting keeps its own requirements" {
   tab = open_tab("/")
-  tab.click("Posting")
-  tab.click("Add a posting")
-  fill_in(tab, [("Title", "Clerk"), ("Length 1", "6")])
+  start_posting(tab)
+  tab.type("Length 1", "6")
   tab.click("Save")
   expect tab.texts(css(".credit")) == ["5 yr 7 mo of the 6 yr asked for"]
   tab.type("Posting to compare with", "Senior analyst, Tidewater")
@@ -57,11 +56,8 @@ test "a requirement that's only met by adding its skills together says so" {
   var entry = job("Analyst", "Jan 2020 to Jun 2022")
   entry = with_stretch(entry, "Python", span("Jan 2020 to Jun 2021"))
   tab = open_with([with_stretch(entry, "R", span("Jul 2021 to Jun 2022"))])
-  tab.click("Posting")
-  tab.click("Add a posting")
-  text = "2 years of Python or R\n18 months of Python or R\n3 years of Python or R"
-  fill_in(tab, [("Title", "Clerk"), ("Text of the posting", text)])
-  tab.click("Find its requirements")
+  start_posting(tab)
+  paste_and_find(tab, "2 years of Python or R\n18 months of Python or R\n3 years of Python or R")
   tab.click("Save")
   expect tab.texts(css(".requirement :is(strong, p)")) == [
     "Met",

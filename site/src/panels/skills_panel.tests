@@ -1,7 +1,9 @@
 import test_tabs { css, open_tab, wait }
 import /site/src/rules/reshape { with_stretch }
 import /site/src/rules/samples { job, span }
-import /site/src/steps { fill_in, make_group, open_with, skill_rows, temping }
+import /site/src/steps {
+  click_each, make_group, open_with, paste_and_find, skill_rows, start_posting, temping,
+}
 
 with test_tabs
 
@@ -90,12 +92,9 @@ test "the keyboard can read a trace's months and loads" {
 test "renaming Java leaves JavaScript alone, in the entry and in the posting" {
   developer = job("Developer", "Jan 2020 to Dec 2023", skills: ["JavaScript"])
   tab = open_with([with_stretch(developer, "Java", span("Jan 2023 to Dec 2023"))])
-  for target in ["Posting", "Add a posting"] { tab.click(target) }
-  fill_in(tab, [("Title", "Engineer"), ("Text of the posting", "2 years of JavaScript and Java")])
-  for target in ["Find its requirements", "Save", "Skills", "Trace Java", "Rename Java"] {
-    tab.click(target)
-  }
-
+  start_posting(tab)
+  paste_and_find(tab, "2 years of JavaScript and Java")
+  click_each(tab, ["Save", "Skills", "Trace Java", "Rename Java"])
   tab.type("Name", "Kotlin")
   tab.click("Save")
   expect skill_rows(tab) == ["JavaScript: 4 yr, 4 yr", "Kotlin: 1 yr, 1 yr"]

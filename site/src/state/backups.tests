@@ -1,6 +1,6 @@
 import test_tabs { BrowserTab, becomes_true, css, open_tab }
 import /site/src/rules/samples { varied_analyst }
-import /site/src/steps { captions, open_with, skill_rows, stored }
+import /site/src/steps { captions, click_each, open_with, skill_rows, stored }
 
 with test_tabs
 
@@ -35,7 +35,7 @@ test "older saved work and backups open with the same figures, and every switch 
     == ["Apr 2020 – Jan 2021", "Jul 2018 – Sep 2018", "Dec 2021 – Mar 2022"]
   tab.click("Posting")
   expect tab.texts(css(".requirement strong")) == ["Met", "1 yr short", "3 mo short", "2 mo short"]
-  for target in ["Résumé", "Copy"] { tab.click(target) }
+  click_each(tab, ["Résumé", "Copy"])
   expect tab.copied() == """
     EXPERIENCE
 
@@ -74,7 +74,7 @@ test "older saved work and backups open with the same figures, and every switch 
 
 test "changes of hours, and a switch that's on, last through a reload and a backup" {
   tab = open_with([varied_analyst])
-  for target in ["Résumé", "Write out hours and leave"] { tab.click(target) }
+  click_each(tab, ["Résumé", "Write out hours and leave"])
   tab.reload()
   tab.click("Save a backup")
   other = open_tab("/", browser: "laptop")

@@ -1,8 +1,8 @@
-import json
 import test_tabs { css, open_tab }
 import /site/src/rules/draft { Draft }
 import /site/src/rules/example { example }
 import /site/src/rules/workbook { Edit }
+import /site/src/steps { click_each, store }
 
 with test_tabs
 
@@ -24,7 +24,7 @@ test "a tab keeps to its draft and its posting for as long as they exist" {
   var workbook = example()
   for (wanted, draft, posting) in steps {
     workbook.apply(wanted)
-    tab.store(:local, "workbook", json.encode(workbook))
+    store(tab, workbook)
     if is_reloaded {
       tab.reload()
       tab.click("Posting")
@@ -37,6 +37,6 @@ test "a tab keeps to its draft and its posting for as long as they exist" {
 
 test "the example opens on its tailored draft, whatever was showing before" {
   tab = open_tab("/")
-  for target in ["Start your own", "See an example"] { tab.click(target) }
+  click_each(tab, ["Start your own", "See an example"])
   expect tab.texts(css(".draft-bar [aria-selected=true] b")) == ["Analyst roles"]
 }

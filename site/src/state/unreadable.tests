@@ -1,6 +1,6 @@
 import random
 import test_tabs { BrowserTab, css, open_blank_tab, open_tab }
-import /site/src/steps { captions, fill_in, open_with, stored, temping }
+import /site/src/steps { captions, click_each, fill_in, open_with, stored, temping }
 
 with test_tabs
 
@@ -22,12 +22,12 @@ fn offered(tab: BrowserTab) -> Text? {
 test "work that can't be read is offered, through changes and reloads, until it's discarded" {
   tab = open_damaged("damaged")
   expect offered(tab) == "damaged"
-  for target in ["Start your own", "Add entry"] { tab.click(target) }
+  click_each(tab, ["Start your own", "Add entry"])
   fill_in(tab, [("Title", "Cook"), ("From", "May 2022"), ("To", "May 2022")])
   tab.click("Save")
   tab.reload()
   expect offered(tab) == "damaged" and not tab.has_text(css(".alert"), "this is the example")
-  for target in ["Discard it", "Discard"] { tab.click(target) }
+  click_each(tab, ["Discard it", "Discard"])
   tab.reload()
   expect offered(tab) is none and tab.count(css(".alert")) == 0
   expect captions(tab) == ["May 2022"]
@@ -61,10 +61,10 @@ test "whatever two tabs do, both offer the latest damaged text until one discard
       )
       :reload => tab.reload()
       :discard if expected is not none => {
-        for target in ["Discard it", "Discard"] { tab.click(target) }
+        click_each(tab, ["Discard it", "Discard"])
         expected = none
       }
-      :keep if expected is not none => for target in ["Discard it", "Keep it"] { tab.click(target) }
+      :keep if expected is not none => click_each(tab, ["Discard it", "Keep it"])
       :discard | :keep => {}
     }
 
@@ -77,7 +77,7 @@ test "discarding before any change takes away the offer, and doesn't bring back 
   tab.click("Start your own")
   tab.store(:local, "workbook", "later")
   expect offered(tab) == "later"
-  for target in ["Discard it", "Discard"] { tab.click(target) }
+  click_each(tab, ["Discard it", "Discard"])
   expect tab.count(css(".alert")) == 0
   tab.click("Start your own")
   tab.reload()

@@ -1,31 +1,15 @@
 import test_tabs { BrowserTab, css, open_tab }
 import /site/src/rules/reshape { with_stretch }
-import /site/src/rules/samples { due_back, job, month, span, varied_analyst }
-import /site/src/steps { captions, drawn_gaps, notices, open_with, popups, skill_rows, stored }
+import /site/src/rules/samples { due_back, job, span, varied_analyst }
+import /site/src/steps {
+  captions, drag, drawn_gaps, entry_track, hold, notices, open_with, point_at, popups, skill_rows,
+  stored,
+}
 
 with test_tabs
 
 // With this history, the axis runs from January 2020 to December 2027.
 const analyst = [job("Analyst", "Jan 2021 to Dec 2022", skills: ["SQL"])]
-const entry_track = ".entry > .lane:first-child .track"
-
-// Points at a month in a track. `part` is how far through that month, from 0 to 1.
-fn point_at(tab: BrowserTab, track: Str, at: Str, part: F64 = 0.5) {
-  box = tab.bounding_box(css(track))
-  x = box.width * (F64(month(at) - month("Jan 2020")) + part) / 96.0
-  tab.point_at(css(track), x, if track == entry_track { 28.0 } else { box.height - 9.0 })
-}
-
-fn hold(tab: BrowserTab, track: Str, from: Str, to: Str, part: F64 = 0.5) {
-  point_at(tab, track, from, part: part)
-  tab.pointer_down()
-  point_at(tab, track, to, part: part)
-}
-
-fn drag(tab: BrowserTab, track: Str, from: Str, to: Str, part: F64 = 0.5) {
-  hold(tab, track, from, to, part: part)
-  tab.pointer_up()
-}
 
 fn open_wide() -> BrowserTab {
   tab = open_with(analyst)
