@@ -2,12 +2,12 @@
 // tests work its controls, and compare each figure that it shows with a model's.
 import random { Rng }
 import test_tabs { BrowserTab, css }
-import ./model { Heading, ModelDraft, now, rows_in }
+import ./model { Heading, ModelDraft, rows_in }
 import ./rules/calendar { Span, open_end }
 import ./rules/draft { Draft }
 import ./rules/entry { Entry, Kind, Load, Stretch }
 import ./rules/posting { Posting, Requirement }
-import ./rules/samples { hours_from, job, with_loads }
+import ./rules/samples { hours_from, job, now, with_loads }
 import ./steps { drawn_gaps, open_with, skill_rows, stored }
 
 with test_tabs

@@ -3,9 +3,7 @@
 import ./rules/calendar { open_end }
 import ./rules/entry { Entry }
 import ./rules/posting { Posting, Requirement }
-
-// March 2027, in which the page's clock starts.
-pub const now = (2027 - 1950) * 12 + 2
+import ./rules/samples { now }
 
 pub data Heading { title: Text, ids: List<Text>, lists_dates: Bool }
 

@@ -1,9 +1,9 @@
-// Steps and questions that the page tests share. The page's clock starts in March 2027.
+// Steps and questions that the page tests share.
 import json
 import test_tabs { BrowserTab, css, open_blank_tab }
-import ./rules/entry { Entry, Stretch }
+import ./rules/entry { Entry }
 import ./rules/posting { Posting, Requirement }
-import ./rules/samples { job, month, span }
+import ./rules/samples { job, month }
 import ./rules/workbook { Edit, Workbook, read_workbook }
 
 // A history with one gap, from April to August 2020.
@@ -13,15 +13,6 @@ pub const temping = [
   job("Clinic", "Sep 2020 to Dec 2020", skills: ["SQL"]),
   job("Depot", "Jan 2021 to present", load: 50, skills: ["SQL"]),
 ]
-
-// Four years of SQL, and one of Python.
-pub const analyst = Entry {
-  ..job("Analyst", "Jan 2020 to Dec 2023"),
-  stretches: [
-    Stretch { skill: "SQL", span: span("Jan 2020 to Dec 2023") },
-    Stretch { skill: "Python", span: span("Jan 2023 to Dec 2023") },
-  ],
-}
 
 pub fn edited(take workbook: Workbook, edits: [Edit]) -> Workbook {
   for wanted in edits { workbook.apply(wanted) }

@@ -39,12 +39,12 @@ fn edit_elsewhere(tab: BrowserTab, edits: [Edit]) -> Workbook {
   workbook
 }
 
-const analyst = example().entry("analyst") else panic("the example has no analyst")
+const data_analyst = example().entry("analyst") else panic("the example has no analyst")
 const freelance = example().latest_draft().groups[0]
 
 // Edits, each with the forms that it leaves out of date.
 const other_edits: List<(Edit, List<Form>)> = [
-  (:put_entry(Entry { ..analyst, load: 50 }), [:entry]),
+  (:put_entry(Entry { ..data_analyst, load: 50 }), [:entry]),
   (:remove_entry("analyst"), [:entry]),
   (:remove_entry("survey"), [:group]),
   (:rename_skill("Tableau", "Looker"), [:entry, :posting]),
@@ -89,7 +89,7 @@ const removals: List<(List<Edit>, List<Form>)> = [
   (example().entries.map(entry => Edit.remove_entry(entry.id)), [:stretch, :group, :skill_name]),
   (
     [
-      :put_entry(Entry { ..analyst, span: span("Jan 2010"), stretches: [] }),
+      :put_entry(Entry { ..data_analyst, span: span("Jan 2010"), stretches: [] }),
       :rename_skill("Mapping", "GIS"),
     ],
     [:stretch, :skill_name],

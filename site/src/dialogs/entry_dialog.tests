@@ -1,8 +1,8 @@
 import test_tabs { css, open_tab }
 import /site/src/rules/entry { Entry }
-import /site/src/rules/samples { hours_from, job, varied_analyst }
+import /site/src/rules/samples { analyst, hours_from, job, varied_analyst }
 import /site/src/steps {
-  add_change, analyst, captions, click_each, fill_in, open_with, popups, skill_rows, stored,
+  add_change, captions, click_each, fill_in, open_with, popups, skill_rows, stored,
 }
 
 with test_tabs

@@ -1,5 +1,6 @@
 import test_tabs { css, open_tab }
-import /site/src/steps { analyst, click_each, open_with, skill_rows }
+import /site/src/rules/samples { analyst }
+import /site/src/steps { click_each, open_with, skill_rows }
 
 with test_tabs
 

@@ -1,9 +1,7 @@
 import random
 import test_tabs { BrowserTab, css }
-import /site/src/rules/samples { job }
-import /site/src/steps {
-  analyst, fill_in, open_with, paste_and_find, start_posting, stored, temping,
-}
+import /site/src/rules/samples { analyst, job }
+import /site/src/steps { fill_in, open_with, paste_and_find, start_posting, stored, temping }
 
 with test_tabs
 

@@ -1,5 +1,6 @@
 import test_tabs { BrowserTab, css, open_tab }
-import /site/src/steps { analyst, click_each, fill_in, open_with, skill_rows, stored }
+import /site/src/rules/samples { analyst }
+import /site/src/steps { click_each, fill_in, open_with, skill_rows, stored }
 
 with test_tabs
 

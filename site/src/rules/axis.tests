@@ -1,7 +1,5 @@
 import ./reshape { with_stretch }
-import ./samples { job, month, span }
-
-const now = month("Mar 2027")
+import ./samples { job, now, span }
 
 test "an empty history gets eight years to draw in" {
   expect axis_for([], now).span == span("Jan 2020 to Dec 2027")

@@ -1,6 +1,5 @@
-import ./samples { Sketch, due_back, entries_from, month, span, varied_analyst }
+import ./samples { Sketch, due_back, entries_from, month, now, span, varied_analyst }
 
-const now = month("Jan 2027")
 const form = EntryForm { id: "a", title: " Analyst ", from: "1/2020", to: "dec 2020", load: "60 %" }
 
 fn wrong_field(typed: EntryForm) -> Text {
@@ -23,7 +22,7 @@ test "each mistake names its field" {
   expect wrong_field(EntryForm { ..form, from: "2020" }) == "from"
   expect wrong_field(EntryForm { ..form, from: "present", to: "present" }) == "from"
   expect wrong_field(EntryForm { ..form, to: "Dec 2019" }) == "to"
-  expect wrong_field(EntryForm { ..form, from: "Feb 2027", to: "present" }) == "to"
+  expect wrong_field(EntryForm { ..form, from: "Apr 2027", to: "present" }) == "to"
   for load in ["", "0", "101", "37.5"] { expect wrong_field(EntryForm { ..form, load }) == "load" }
 
   expect wrong_field(with_skill("", "Jun 2020", "")) == "skill-1"

@@ -1,8 +1,6 @@
 import /site/src/model { share }
 import ./draft { Change, Group }
-import ./samples { Early, Sketch, entries_from, job, month, span }
-
-const now = month("Jan 2027")
+import ./samples { Early, Sketch, entries_from, job, now, span }
 
 const history = [
   job("Clinic", "Sep 2020 to Dec 2020"),
@@ -21,7 +19,7 @@ fn reading_after(changes: [Change]) -> (List<Text>, List<Text>) {
 
 const summer = "Apr 2020 – Aug 2020"
 const spring = "Jan 2021 – May 2021"
-const lately = "Nov 2026 – Dec 2026"
+const lately = "Nov 2026 – Feb 2027"
 
 test "entries that meet leave no gap, and the time since the last is one" {
   expect reading_after([]) == ([summer, spring, lately], [])
@@ -38,15 +36,16 @@ test "a group masks the gap inside it, unless it lists its dates" {
   expect reading_after([:put_group(Group { ..group, lists_dates: true })]) == reading_after([])
 }
 
-test "without months, only whole years show as gaps" {
-  expect reading_after([:write_dates_in(:years)]) == ([], [summer, spring, lately])
+test "without months, only the years that no entry touches show as gaps" {
+  (last_year, this_year) = ("Nov 2026 – Dec 2026", "Jan 2027 – Feb 2027")
+  expect reading_after([:write_dates_in(:years)]) == ([this_year], [summer, spring, last_year])
   expect reading_after([:write_dates_in(:years), :hide("Bakery"), :hide("Clinic")])
-    == (["Jan 2020 – Dec 2020"], [spring, lately])
+    == (["Jan 2020 – Dec 2020", this_year], [spring, last_year])
 }
 
 test "a gap stops at the present, whatever is planned" {
   expect gaps_in([span("Jan 2026 to Oct 2026"), span("Sep 2030")], now)
-    == [span("Nov 2026 to Dec 2026")]
+    == [span("Nov 2026 to Feb 2027")]
   expect gaps_in([span("Sep 2030")], now).is_empty() and gaps_in([], now).is_empty()
 }
 

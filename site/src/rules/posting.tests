@@ -1,6 +1,5 @@
-import ./samples { job, month }
+import ./samples { job, month, now }
 
-const now = month("Jan 2027")
 const posting = Posting { id: "p", title: "Analyst" }
 const all = Draft { id: "d", name: "Everything" }
 const a_year = Requirement { skills: ["SQL"], months: 12 }
@@ -43,7 +42,7 @@ test "neither a hidden job nor study counts, and each prospect changes only one 
     job("Shown", "Jan 2020 to Apr 2020", skills: ["SQL"]),
     job("Hidden", "Jan 2021 to Apr 2021", skills: ["SQL"]),
     job("Degree", "Jan 2022 to May 2022", skills: ["SQL"], kind: :study),
-    job("Hidden still", "Jan 2027 to present", skills: ["SQL"]),
+    job("Hidden still", "Mar 2027 to present", skills: ["SQL"]),
   ]
 
   draft = Draft { ..all, hidden: ["Hidden", "Hidden still"] }

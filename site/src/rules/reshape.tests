@@ -1,50 +1,48 @@
 import ./entry { Load }
 import ./samples {
-  Early, Sketch, entries_from, hours_from, job, month, span, still_away, with_loads,
+  Early, Sketch, entries_from, hours_from, job, month, now, span, still_away, with_loads,
 }
 
-const now = month("Jan 2027")
-
-const analyst =
-  with_stretch(job("Analyst", "Jan 2020 to Dec 2020"), "SQL", span("Mar 2020 to Jun 2020"))
+const intern =
+  with_stretch(job("Intern", "Jan 2020 to Dec 2020"), "SQL", span("Mar 2020 to Jun 2020"))
 
 fn dates(entry: Entry) -> List<Text> {
   [entry.span.text()] + entry.stretches.map(stretch => stretch.span.text())
 }
 
 test "a moved entry takes its skills along" {
-  expect dates(reshape_entry(analyst, :whole, 13, now))
+  expect dates(reshape_entry(intern, :whole, 13, now))
     == ["Feb 2021 – Jan 2022", "Apr 2021 – Jul 2021"]
-  expect dates(reshape_entry(analyst, :whole, -9999, now))[0] == "Jan 1950 – Dec 1950"
+  expect dates(reshape_entry(intern, :whole, -9999, now))[0] == "Jan 1950 – Dec 1950"
 }
 
 test "a shortened entry trims its skills, and its ends can't cross" {
-  expect dates(reshape_entry(analyst, :start, 4, now))
+  expect dates(reshape_entry(intern, :start, 4, now))
     == ["May 2020 – Dec 2020", "May 2020 – Jun 2020"]
-  expect dates(reshape_entry(analyst, :end, -50, now)) == ["Jan 2020"]
-  expect dates(reshape_entry(analyst, :start, 50, now)) == ["Dec 2020"]
+  expect dates(reshape_entry(intern, :end, -50, now)) == ["Jan 2020"]
+  expect dates(reshape_entry(intern, :start, 50, now)) == ["Dec 2020"]
 }
 
 test "an end that reaches this month is 'present', and one that's pulled back isn't" {
-  expect dates(reshape_entry(analyst, :end, 72, now))[0] == "Jan 2020 – Dec 2026"
-  ongoing = reshape_entry(analyst, :end, 73, now)
+  expect dates(reshape_entry(intern, :end, 74, now))[0] == "Jan 2020 – Feb 2027"
+  ongoing = reshape_entry(intern, :end, 75, now)
   expect dates(ongoing) == ["Jan 2020 – Present", "Mar 2020 – Jun 2020"]
-  expect dates(reshape_entry(ongoing, :end, -1, now))[0] == "Jan 2020 – Dec 2026"
-  expect dates(reshape_entry(ongoing, :whole, 999, now)) == ["Jan 2027 – Present"]
+  expect dates(reshape_entry(ongoing, :end, -1, now))[0] == "Jan 2020 – Feb 2027"
+  expect dates(reshape_entry(ongoing, :whole, 999, now)) == ["Mar 2027 – Present"]
   expect dates(reshape_entry(job("MSc", "Sep 2026 to Jun 2027"), :end, 2, now))
     == ["Sep 2026 – Aug 2027"]
 }
 
 test "a stretch stops at its entry's edges" {
-  expect dates(reshape_stretch(analyst, 0, :whole, 99, now))[1] == "Sep 2020 – Dec 2020"
-  expect dates(reshape_stretch(analyst, 0, :start, -99, now))[1] == "Jan 2020 – Jun 2020"
-  expect dates(reshape_stretch(analyst, 0, :end, 99, now))[1] == "Mar 2020 – Dec 2020"
+  expect dates(reshape_stretch(intern, 0, :whole, 99, now))[1] == "Sep 2020 – Dec 2020"
+  expect dates(reshape_stretch(intern, 0, :start, -99, now))[1] == "Jan 2020 – Jun 2020"
+  expect dates(reshape_stretch(intern, 0, :end, 99, now))[1] == "Mar 2020 – Dec 2020"
 }
 
 test "a span can be drawn backward, and is cut to its room" {
-  expect drawn(month("Mar 2021"), month("Oct 2020"), now, room: analyst.span)
+  expect drawn(month("Mar 2021"), month("Oct 2020"), now, room: intern.span)
     == span("Oct 2020 to Dec 2020")
-  expect drawn(month("Mar 2021"), month("Oct 2021"), now, room: analyst.span) is none
+  expect drawn(month("Mar 2021"), month("Oct 2021"), now, room: intern.span) is none
   expect drawn(month("Mar 2021"), now + 3, now) == span("Mar 2021 to present")
 }
 
@@ -69,8 +67,8 @@ test "no run of drags puts a skill outside its entry" (
 
 test "a skill in a fixed-term contract can be lengthened to this month, and no further" {
   contract =
-    with_stretch(job("Contract", "Jan 2026 to Dec 2028"), "SQL", span("Jan 2026 to Dec 2026"))
-  expect dates(reshape_stretch(contract, 0, :end, 1, now))[1] == "Jan 2026 – Jan 2027"
+    with_stretch(job("Contract", "Jan 2026 to Dec 2028"), "SQL", span("Jan 2026 to Feb 2027"))
+  expect dates(reshape_stretch(contract, 0, :end, 1, now))[1] == "Jan 2026 – Mar 2027"
 }
 
 test "a moved entry's skills keep their places in it" (sketch: Sketch, by: Early, today: Early) {
@@ -120,10 +118,10 @@ test "an ongoing entry's start stops at its last month of work" {
 
 test "an ongoing entry can't be ended by a drag until a month of its work is over" {
   for (back, expected) in [
-    ("Dec 2026", "Dec 2026"), ("Jan 2027", "present"), ("Jun 2027", "present"),
+    ("Feb 2027", "Feb 2027"), ("Mar 2027", "present"), ("Jun 2027", "present"),
   ] {
-    entry = job("Clerk", "Sep 2026 to present", load: 0, changes: [hours_from(back, 50)])
+    entry = job("Clerk", "Nov 2026 to present", load: 0, changes: [hours_from(back, 50)])
     expect reshape_entry(entry, :end, -3, now)
-      == Entry { ..entry, span: span("Sep 2026 to {expected}") }
+      == Entry { ..entry, span: span("Nov 2026 to {expected}") }
   }
 }

@@ -1,9 +1,7 @@
 import /site/src/model
 import ./draft { Group }
 import ./entry { HoursChange, Stretch }
-import ./samples { Sketch, entries_from, hours_from, job, month }
-
-const now = month("Jan 2027")
+import ./samples { Sketch, entries_from, hours_from, job, now }
 
 const history = [
   job("Bakery", "Jan 2020 to Mar 2020", load: 50, skills: ["Excel"]),
@@ -88,20 +86,20 @@ test said_of {
   100, "Sep 2026", 0  => "Clerk: SQL"
   50, "Sep 2026", 0   => "Clerk (part-time): SQL"
   50, "Sep 2026", 99  => "Clerk (part-time): SQL"
-  100, "Jan 2027", 50 => "Clerk (partly part-time): SQL"
-  100, "Feb 2027", 50 => "Clerk: SQL"
-  50, "Jan 2027", 100 => "Clerk (partly part-time): SQL"
-  50, "Feb 2027", 100 => "Clerk (part-time): SQL"
-  0, "Jan 2027", 100  => "Clerk: SQL"
-  0, "Feb 2027", 100  => "Clerk: "
-  0, "Feb 2027", 50   => "Clerk (part-time): "
+  100, "Mar 2027", 50 => "Clerk (partly part-time): SQL"
+  100, "Apr 2027", 50 => "Clerk: SQL"
+  50, "Mar 2027", 100 => "Clerk (partly part-time): SQL"
+  50, "Apr 2027", 100 => "Clerk (part-time): SQL"
+  0, "Mar 2027", 100  => "Clerk: SQL"
+  0, "Apr 2027", 100  => "Clerk: "
+  0, "Apr 2027", 50   => "Clerk (part-time): "
 }
 
 type Placing = alone | dated | undated
 
 // Moves a sketch's four years so that the last of them is still to come.
 fn lately(span: Span) -> Span {
-  Span { first: span.first + model.now - 36, last: span.last + model.now - 36 }
+  Span { first: span.first + now - 36, last: span.last + now - 36 }
 }
 
 // The proofs end at the résumé's lines, so this goes on to the text that's made from them.
@@ -114,7 +112,7 @@ test "the plain text has the model's rows and no others" (
     ..entry,
     span: lately(entry.span),
     stretches: entry.stretches.map(it => Stretch { ..it, span: lately(it.span) }),
-    changes: entry.changes.map(it => HoursChange { ..it, month: it.month + model.now - 36 }),
+    changes: entry.changes.map(it => HoursChange { ..it, month: it.month + now - 36 }),
   })
 
   var dated = Group { id: "dated", title: "Dated", members: [], lists_dates: true }
@@ -147,5 +145,5 @@ test "the plain text has the model's rows and no others" (
     writes_hours,
   }
 
-  expect model.rows_in(resume_for(entries, draft, model.now).text()) == expected.text_rows(entries)
+  expect model.rows_in(resume_for(entries, draft, now).text()) == expected.text_rows(entries)
 }

@@ -2,6 +2,9 @@
 import ./calendar { Month, Span, read_month }
 import ./entry { Entry, HoursChange, Kind, Load, Stretch }
 
+// It's March 2027 in every test, since that's where a page test's clock starts.
+pub const now = (2027 - 1950) * 12 + 2
+
 pub fn month(text: Str) -> Month { read_month(text) else panic("not a month") }
 
 // Reads a span such as "Jan 2020 to Jun 2020".
@@ -35,6 +38,15 @@ pub fn with_loads(entry: Entry, loads: [Load]) -> Entry {
   }
 
   Entry { ..entry, load: loads[0], changes }
+}
+
+// Four years of SQL, and one of Python.
+pub const analyst = Entry {
+  ..job("Analyst", "Jan 2020 to Dec 2023"),
+  stretches: [
+    Stretch { skill: "SQL", span: span("Jan 2020 to Dec 2023") },
+    Stretch { skill: "Python", span: span("Jan 2023 to Dec 2023") },
+  ],
 }
 
 // Two years at full time, one on leave, and three at 60%.

@@ -1,8 +1,6 @@
 import /site/src/model { share }
 import ./entry { Stretch }
-import ./samples { Early, Sketch, entries_from, job, month, span }
-
-const now = month("Jan 2027")
+import ./samples { Early, Sketch, entries_from, job, now, span }
 
 test "a month that two jobs share counts once" {
   entries = [
@@ -39,8 +37,8 @@ test "only the marked stretch counts toward a skill" {
 }
 
 test "this month and planned months don't count" {
-  expect total([job("Analyst", "Nov 2026 to present")], [], now).months == 2
-  expect total([job("Course", "Jan 2027 to Dec 2099")], [], now) == Total {}
+  expect total([job("Analyst", "Jan 2027 to present")], [], now).months == 2
+  expect total([job("Course", "Mar 2027 to Dec 2099")], [], now) == Total {}
 }
 
 expect total([], [], now).full_time_text() == "0 mo"

@@ -1,8 +1,7 @@
 import test_tabs { BrowserTab, css }
-import /site/src/model { now }
 import /site/src/rules/reshape { with_stretch }
-import /site/src/rules/samples { hours_from, job, span, varied_analyst }
-import /site/src/steps { analyst, captions, notices, open_with, skill_rows, stored }
+import /site/src/rules/samples { analyst, hours_from, job, now, span, varied_analyst }
+import /site/src/steps { captions, notices, open_with, skill_rows, stored }
 
 with test_tabs
 

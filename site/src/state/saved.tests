@@ -1,5 +1,6 @@
 import test_tabs { css }
-import /site/src/steps { analyst, captions, open_with, skill_rows }
+import /site/src/rules/samples { analyst }
+import /site/src/steps { captions, open_with, skill_rows }
 
 with test_tabs
 

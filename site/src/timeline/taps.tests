@@ -1,9 +1,9 @@
 // What tells a tap or a click from a drag.
 import test_tabs { BrowserTab, css, open_tab }
 import /site/src/rules/reshape { with_stretch }
-import /site/src/rules/samples { job, span }
+import /site/src/rules/samples { analyst, job, span }
 import /site/src/rules/workbook { Workbook }
-import /site/src/steps { analyst, captions, open_with, skill_rows, stored }
+import /site/src/steps { captions, open_with, skill_rows, stored }
 
 with test_tabs
 

@@ -8,11 +8,11 @@ import /site/src/steps {
 
 with test_tabs
 
-// With this history, the axis runs from January 2020 to December 2027.
-const analyst = [job("Analyst", "Jan 2021 to Dec 2022", skills: ["SQL"])]
+// With this entry, the axis runs from January 2020 to December 2027.
+const planner = job("Planner", "Jan 2021 to Dec 2022", skills: ["SQL"])
 
 fn open_wide() -> BrowserTab {
-  tab = open_with(analyst)
+  tab = open_with([planner])
   tab.resize(1440, 900)
   tab
 }
@@ -42,17 +42,17 @@ test "the figures follow a drag, which is saved as one step" {
   point_at(tab, entry_track, "Jun 2022", part: 0.9)
   expect skill_rows(tab) == ["SQL: 1 yr 6 mo, 1 yr 6 mo"]
   expect drawn_gaps(tab) == ["Gap: Jul 2022 – Feb 2027, 4 yr 8 mo"]
-  expect stored(tab).entries == analyst
+  expect stored(tab).entries == [planner]
   tab.pointer_up()
-  expect stored(tab).entries == [job("Analyst", "Jan 2021 to Jun 2022", skills: ["SQL"])]
+  expect stored(tab).entries == [job("Planner", "Jan 2021 to Jun 2022", skills: ["SQL"])]
   tab.click("Undo")
-  expect stored(tab).entries == analyst and tab.is_disabled("Undo")
+  expect stored(tab).entries == [planner] and tab.is_disabled("Undo")
 }
 
 test "a bar moves by its middle, and a longer entry doesn't lengthen its skills" {
   tab = open_wide()
   drag(tab, entry_track, "Jan 2022", "Apr 2022")
-  expect stored(tab).entries == [job("Analyst", "Apr 2021 to Mar 2023", skills: ["SQL"])]
+  expect stored(tab).entries == [job("Planner", "Apr 2021 to Mar 2023", skills: ["SQL"])]
   drag(tab, entry_track, "Apr 2021", "Oct 2020", part: 0.1)
   drag(tab, entry_track, "Mar 2023", "Jun 2027", part: 0.9)
   expect captions(tab) == ["Oct 2020 – Present"] and skill_rows(tab) == ["SQL: 2 yr, 2 yr"]
@@ -69,19 +69,19 @@ test "Escape gives up a drag" {
 
 test "an interrupted touch changes nothing" {
   tab = open_wide()
-  tab.click("Skills of Analyst")
+  tab.click("Skills of Planner")
   tab.finger_down(css(".bar"), 60.0, 8.0)
   tab.finger_move(css(entry_track), 400.0, 28.0)
   expect captions(tab)[0] != "Jan 2021 – Dec 2022"
   tab.cancel_touch()
-  expect captions(tab)[0] == "Jan 2021 – Dec 2022" and stored(tab).entries == analyst
+  expect captions(tab)[0] == "Jan 2021 – Dec 2022" and stored(tab).entries == [planner]
 }
 
 test "a drag doesn't bring back an entry that another tab deleted" {
   tab = open_wide()
   other = open_tab("/")
   hold(tab, entry_track, "Jan 2022", "Jan 2024")
-  other.click("Edit Analyst")
+  other.click("Edit Planner")
   other.click("Delete entry")
   tab.pointer_up()
   expect captions(tab).is_empty() and stored(tab).entries.is_empty()
@@ -92,11 +92,11 @@ test "a skill is marked by drawing within an opened entry, and stays within it" 
   tab.click(css(".bar"))
   tab.click("Unmark SQL")
   drag(tab, ".marking .track", "Sep 2022", "Jun 2023")
-  expect tab.is_visible("Analyst, Sep 2022 – Dec 2022")
+  expect tab.is_visible("Planner, Sep 2022 – Dec 2022")
   tab.type("Skill", "Python")
   tab.click("Save")
   drag(tab, ".track:has(.stretch)", "Sep 2022", "Feb 2020", part: 0.1)
-  expect stored(tab).entries == [job("Analyst", "Jan 2021 to Dec 2022", skills: ["Python"])]
+  expect stored(tab).entries == [job("Planner", "Jan 2021 to Dec 2022", skills: ["Python"])]
 }
 
 test "naming a drawn skill shows a box only when it has something to suggest" {
@@ -112,7 +112,7 @@ test "naming a drawn skill shows a box only when it has something to suggest" {
 }
 
 test "the arrow keys move a bar or its ends, and the focus follows it past another row" {
-  tab = open_with(analyst + [job("Tutor", "Jan 2022 to Nov 2022")])
+  tab = open_with([planner, job("Tutor", "Jan 2022 to Nov 2022")])
   tab.focus(css("#bar-Tutor"))
   for key in ["right", "shift+right", "shift+right", "alt+left"] { tab.press(key) }
   expect captions(tab) == ["Jan 2022 – Feb 2023", "Jan 2021 – Dec 2022"]
@@ -137,9 +137,9 @@ test "a bar is filled to its load, and a stripe covers just its stretch" {
 }
 
 test "the reader's lane begins with the first entry that's shown" {
-  tab = open_with(analyst + [job("Tutor", "Jan 2020 to Jun 2020")])
+  tab = open_with([planner, job("Tutor", "Jan 2020 to Jun 2020")])
   tab.click("Hide Tutor")
-  expect (tab.bounding_box(css(".filled")).x - tab.bounding_box(css("#bar-Analyst")).x).abs() < 1.0
+  expect (tab.bounding_box(css(".filled")).x - tab.bounding_box(css("#bar-Planner")).x).abs() < 1.0
 }
 
 test "a skill that a drag cuts off is reported" {
@@ -162,8 +162,8 @@ test "a dragged end reports the skills that it trims, once it's let go" {
 }
 
 test "a skill that's shortened by its own bar gives no notice" {
-  tab = open_with(analyst)
-  tab.click("Skills of Analyst")
+  tab = open_with([planner])
+  tab.click("Skills of Planner")
   tab.press_in(css(".stretch"), "shift+left")
   expect skill_rows(tab) == ["SQL: 1 yr 11 mo, 1 yr 11 mo"] and notices(tab).is_empty()
 }
