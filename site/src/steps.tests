@@ -120,3 +120,15 @@ pub fn skill_rows(tab: BrowserTab) -> List<Text> {
 pub fn popups(tab: BrowserTab) -> List<Text> {
   tab.texts(css("dialog [popover]")).filter(text => not text.is_empty())
 }
+
+// The runs in one of the lists under Gaps, with what's said under each.
+pub fn runs_under(tab: BrowserTab, list: Str) -> List<Text> {
+  tab.click("Gaps")
+  tab.texts(css("{list} :is(b, p)"))
+}
+
+// What the résumé says of its entries, piece by piece.
+pub fn resume_entries(tab: BrowserTab) -> List<Text> {
+  tab.click("Résumé")
+  tab.texts(css(".paper header > *, .paper p"))
+}

@@ -3,7 +3,7 @@ import /site/src/rules/entry { Entry }
 import /site/src/rules/posting { Requirement }
 import /site/src/rules/samples { hours_from, job, varied_analyst }
 import /site/src/steps {
-  add_change, asking_for, captions, click_each, open_with, skill_rows, stored,
+  add_change, asking_for, captions, click_each, open_with, resume_entries, skill_rows, stored,
 }
 
 with test_tabs
@@ -24,18 +24,13 @@ fn shown(tab: BrowserTab) -> List<Text> {
   tab.texts(css("dialog output")).filter(text => not text.is_empty())
 }
 
-fn resume_title(tab: BrowserTab) -> Text {
-  tab.click("Résumé")
-  tab.texts(css(".paper header > *"))[0]
-}
-
 test "hours are saved as a percentage, and are a share like any other from then on" {
   tab = start_clerk_at(each("20 h", "20h", "20 hr", "20 HRS", " 20 hours "))
   expect shown(tab) == ["50%"] and stored(tab).entries == [clerk]
   tab.click("Save")
   expect captions(tab) == ["Jan 2020 – Dec 2023 · 50%"]
   expect skill_rows(tab) == ["SQL: 4 yr, 2 yr"]
-  expect resume_title(tab) == "Clerk (part-time)"
+  expect resume_entries(tab)[0] == "Clerk (part-time)"
   tab.click("Edit Clerk")
   expect tab.value(start) == "50" and shown(tab).is_empty()
   tab.click("Save")
@@ -64,7 +59,7 @@ test "hours of any full week are rounded down, and stop at full time" {
   expect shown(tab) == ["{load}%"]
   tab.click("Save")
   expect stored(tab).entries[0].load == load and skill_rows(tab) == ["SQL: 4 yr, {full_time}"]
-  expect resume_title(tab) == if load == 100 { "Clerk" } else { "Clerk (part-time)" }
+  expect resume_entries(tab)[0] == if load == 100 { "Clerk" } else { "Clerk (part-time)" }
 }
 
 test "a full week is for its own field alone, and 0 h is leave" {

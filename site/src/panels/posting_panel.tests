@@ -1,7 +1,7 @@
-import test_tabs { css, open_tab }
+import test_tabs { BrowserTab, css, open_tab }
 import /site/src/rules/reshape { with_stretch }
-import /site/src/rules/samples { job, span }
-import /site/src/steps { open_with, paste_and_find, start_posting }
+import /site/src/rules/samples { due_back, job, span, still_away, varied_analyst }
+import /site/src/steps { asking_for, open_with, paste_and_find, start_posting }
 
 with test_tabs
 
@@ -69,4 +69,33 @@ test "a requirement that's only met by adding its skills together says so" {
     "2 yr 6 mo of the 3 yr asked for",
   ]
   expect tab.texts(css(".draft-bar small")) == ["1 gap · meets 2 of 3"]
+}
+
+fn verdicts(tab: BrowserTab) -> List<Text> { tab.texts(css(".requirement strong, .prospect")) }
+
+test "leave meets no requirement, even in calendar months of any experience" {
+  posting = asking_for([
+    Requirement { skills: ["SQL"], months: 48 },
+    Requirement { skills: ["SQL"], months: 60 },
+    Requirement { skills: [], months: 72 },
+  ])
+
+  tab = open_with([varied_analyst], edits: [posting])
+  tab.click("Posting")
+  expect verdicts(tab) == ["3 mo short", "1 yr 3 mo short", "2 yr 3 mo short"]
+  tab.click("Count calendar months, whatever the hours")
+  expect verdicts(tab) == ["Met", "Met", "1 yr short"]
+}
+
+test "someone on leave is promised a month only if her return is planned" {
+  is_planned = each(false, true)
+  two_years = asking_for([Requirement { skills: ["SQL"], months: 24 }])
+  tab = open_with([if is_planned { due_back } else { still_away }], edits: [two_years])
+  tab.click("Posting")
+  var expected: List<Text> = ["6 mo short"]
+  if is_planned {
+    expected.push("If you carry on as you are, it's met from Jun 2028.")
+  }
+
+  expect verdicts(tab) == expected
 }

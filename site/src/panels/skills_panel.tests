@@ -1,6 +1,6 @@
 import test_tabs { css, open_tab, wait }
 import /site/src/rules/reshape { with_stretch }
-import /site/src/rules/samples { job, span }
+import /site/src/rules/samples { job, side_contract, span, varied_analyst }
 import /site/src/steps {
   click_each, make_group, open_with, paste_and_find, skill_rows, start_posting, temping,
 }
@@ -101,4 +101,28 @@ test "renaming Java leaves JavaScript alone, in the entry and in the posting" {
   tab.click("Posting")
   expect tab.texts(css(".requirement header > :not(svg)"))
     == ["JavaScript", "Met", "Kotlin", "1 yr short"]
+}
+
+// SQL is 24 months at 100% and 36 at 60%, and Python is 12 at 60%.
+const varied_totals: List<Text> = [
+  "SQL: 5 yr, 3 yr 9 mo",
+  "Python: 1 yr, 7 mo",
+  "Excel: 0 mo, 0 mo",
+]
+
+test "each month counts at its own share, and leave isn't in a total or a trace" {
+  tab = open_with([varied_analyst])
+  expect skill_rows(tab) == varied_totals
+  tab.click("Trace SQL")
+  expect List.filled_by(
+    tab.count(css(".level")),
+    at => tab.name_of(css(".level:nth-child({at + 2})")),
+  ) == ["Jan 2018 – Dec 2019: 100%", "Jan 2021 – Dec 2023: 60%"]
+}
+
+test "another entry still counts during leave" {
+  tab = open_with([varied_analyst, side_contract])
+  expect skill_rows(tab)[0] == "SQL: 5 yr 6 mo, 4 yr 3 mo"
+  tab.click("Hide Contract")
+  expect skill_rows(tab) == varied_totals
 }

@@ -60,6 +60,10 @@ pub const varied_analyst = Entry {
   ],
 }
 
+// It runs through the second half of her leave.
+pub const side_contract =
+  job("Contract", "Jul 2020 to Jun 2021", load: 50, skills: ["SQL"], kind: :contract)
+
 // A job that's on leave in March 2027, and the same with a return that's planned.
 pub const still_away =
   job("Clerk", "Mar 2025 to present", skills: ["SQL"], changes: [hours_from("Sep 2026", 0)])

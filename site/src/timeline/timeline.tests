@@ -1,9 +1,9 @@
 import test_tabs { BrowserTab, css, open_tab }
 import /site/src/rules/reshape { with_stretch }
-import /site/src/rules/samples { due_back, job, span, varied_analyst }
+import /site/src/rules/samples { due_back, hours_from, job, span, varied_analyst }
 import /site/src/steps {
-  captions, drag, drawn_gaps, entry_track, hold, notices, open_with, point_at, popups, skill_rows,
-  stored,
+  captions, click_each, drag, drawn_gaps, entry_track, hold, notices, open_with, point_at, popups,
+  resume_entries, runs_under, skill_rows, stored,
 }
 
 with test_tabs
@@ -192,4 +192,28 @@ test "an ongoing bar shows its shares as far as this month" {
   tab = open_with([due_back])
   expect captions(tab) == ["Mar 2025 – Present · varied hours"]
   expect drawn_loads(tab, 25.0) == [(0.0, 18.0, 100.0), (18.0, 7.0, 100.0)]
+}
+
+test "a start can be dragged into leave, and the end then stops at the first month of work" {
+  set_time_limit(120s)
+  tab = open_with([varied_analyst])
+  tab.resize(1440, 900)
+  before = skill_rows(tab)
+  drag(tab, entry_track, "Jan 2018", "Jul 2020", part: 0.1)
+  shortened = stored(tab).entries[0]
+  expect shortened.load == 0 and shortened.changes == [hours_from("Jan 2021", 60)]
+  expect captions(tab) == ["Jul 2020 – Dec 2023 · varied hours"]
+  expect notices(tab) == [
+    "SQL and Excel lost the months outside the new dates. A change of hours went with the old dates. Undo brings them back.",
+  ]
+  expect skill_rows(tab)[0] == "SQL: 3 yr, 1 yr 9 mo"
+  click_each(tab, ["Edit Analyst", "Save"])
+  expect tab.count(css("dialog")) == 0 and stored(tab).entries == [shortened]
+  expect resume_entries(tab)[0] == "Analyst (part-time)"
+  expect runs_under(tab, ".masks") == ["Jul 2020 – Dec 2020", "On leave from Analyst."]
+
+  drag(tab, entry_track, "Dec 2023", "Aug 2020", part: 0.9)
+  expect captions(tab) == ["Jul 2020 – Jan 2021 · varied hours"]
+  click_each(tab, ["Undo", "Undo", "Skills"])
+  expect skill_rows(tab) == before and stored(tab).entries == [varied_analyst]
 }
