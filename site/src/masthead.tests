@@ -1,4 +1,4 @@
-import test_tabs { becomes_true, css, open_blank_tab, open_tab }
+import test_tabs { becomes_true, css, open_tab }
 import ./steps { captions, open_with, stored, temping }
 
 with test_tabs
@@ -46,11 +46,4 @@ test "a file that isn't a backup changes nothing" {
   tab.type(css("input[type=file]"), "other.json")
   expect becomes_true(5s, () => tab.has_text(css(".toast"), "That file isn't a backup"))
   expect stored(tab).entries == temping
-}
-
-test "saved text that can't be read is reported" {
-  tab = open_blank_tab()
-  tab.store(:local, "workbook", "damaged")
-  tab.visit("/")
-  expect tab.has_text(css(".alert"), "couldn't be read")
 }

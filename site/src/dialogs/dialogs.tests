@@ -141,7 +141,7 @@ test "leaving a form asks first, just when something has been typed in it" {
   if has_typed { tab.type(field, "Typed") }
   if each("escape", "reload") == "reload" {
     tab.reload()
-    expect tab.browser_messages().has("Leave site?") == has_typed
+    expect tab.browser_messages() == if has_typed { ["Leave site?"] } else { [] }
   } else {
     tab.press("escape")
     if has_typed {

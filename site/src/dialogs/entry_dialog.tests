@@ -67,14 +67,6 @@ test "Escape asks before it loses a half-filled form" {
   expect tab.count(css("dialog")) == 0 and captions(tab).is_empty()
 }
 
-test "a reload asks before it loses a half-filled form" {
-  tab = open_with([])
-  tab.click("Add entry")
-  tab.type("Title", "Tutor")
-  tab.reload()
-  expect tab.browser_messages() == ["Leave site?"]
-}
-
 test "a hidden entry that another tab deleted is shown once it's saved anyway" {
   tab = open_with([analyst, job("Clerk", "Jan 2015 to Dec 2016")])
   click_each(tab, ["Hide Analyst", "Edit Analyst"])

@@ -69,7 +69,7 @@ test "anything else is refused" {
   expect read_share(typed) is none
 }
 
-test "a percentage is read as it always was, however it's written" {
+test "a whole number up to 100 is that percentage, however it's written" {
   for load in 0..=100 {
     for typed in ["{load}", "{load}%", " {load} % ", "%{load}", "+{load}", "0{load}"] {
       expect read_share(typed) == Share { load, is_from_hours: false }

@@ -22,6 +22,7 @@ fn offered(tab: BrowserTab) -> Text? {
 test "work that can't be read is offered, through changes and reloads, until it's discarded" {
   tab = open_damaged("damaged")
   expect offered(tab) == "damaged"
+  expect tab.has_text(css(".alert"), "couldn't be read, so this is the example")
   click_each(tab, ["Start your own", "Add entry"])
   fill_in(tab, [("Title", "Cook"), ("From", "May 2022"), ("To", "May 2022")])
   tab.click("Save")
