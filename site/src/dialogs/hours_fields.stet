@@ -64,8 +64,8 @@ view ShareField(field: Str, wrong: Text?, edit text: Text, unit: Str = "", ...in
   <Field field={field} wrong={wrong} text={edit @text} aria-describedby="share-hint" .../>
   <span>
     <output for="field-{field}">
-      if @share is some(share) and share.is_from_hours { "{share.load}%" }
+      if @share is :hours(load) { "{load}%" }
     </output>
-    if @text.is_blank() or @share?.is_from_hours == false { {unit} }
+    if @text.is_blank() or @share is :percentage(_) { {unit} }
   </span>
 }

@@ -2,7 +2,7 @@
 import unicode
 import ./calendar { Month, Span, first_year, last_year, month_text, open_end, read_month }
 import ./entry { Entry, HoursChange, Id, Kind, Load, Stretch, can_change_in, on_leave }
-import ./share { is_too_few_hours, most_hours, read_share, says_no_work }
+import ./share { most_hours, read_share, says_no_work }
 
 // A blank `from` or `to` stands for the entry's own start or end.
 pub data StretchForm { skill: Text = "", from: Text = "", to: Text = "" }
@@ -48,12 +48,15 @@ fn text_unless(month: Month, usual: Month) -> Text {
 
 pub fn EntryForm.read(self, now: Month) -> Entry {
   // The form shows what `read_share` makes of each field, and that's the load in the field's month.
-  claim if succeeds { read_share(@load)?.load == result.load_in(result.span.first) }
+  claim if succeeds {
+    read_share(@load).load() == result.load_in(result.span.first)
+  }
+
   claim if succeeds {
     every row in @changes {
       row.is_blank()
         or (read_month(row.month) is some(month)
-          and read_share(row.load)?.load == result.load_in(month))
+          and read_share(row.load).load() == result.load_in(month))
     }
   }
 
@@ -88,16 +91,16 @@ pub fn EntryForm.read(self, now: Month) -> Entry {
 }
 
 fn load_in(field: Str, typed: Str) -> Load {
-  read_share(typed)?.load else fail Problem {
-    field,
-    message: if is_too_few_hours(typed) {
+  message = match read_share(typed) {
+    :percentage(load) | :hours(load) => return load
+    :too_few_hours =>
       "These hours come to under 1% of a full week, which is too little to save as work. "
         + "Write at least 1%, or 0 for leave."
-    } else {
-      "Write a whole percentage from 0 to 100, or hours a week up to {most_hours}, "
-        + "such as 20 h or 30 of 37.5 h."
-    },
+    :unreadable => "Write a whole percentage from 0 to 100, or hours a week up to {most_hours}, "
+      + "such as 20 h or 30 of 37.5 h."
   }
+
+  fail Problem { field, message }
 }
 
 // A row that changes nothing is checked like the others.
@@ -106,7 +109,7 @@ fn read_changes(rows: [ChangeForm], within: Span) -> List<HoursChange> {
   claim if succeeds {
     every row in rows {
       row.is_blank() or any change in result {
-        read_month(row.month) == change.month and read_share(row.load)?.load == change.load
+        read_month(row.month) == change.month and read_share(row.load).load() == change.load
       }
     }
   }
@@ -114,7 +117,7 @@ fn read_changes(rows: [ChangeForm], within: Span) -> List<HoursChange> {
   claim if succeeds {
     every change in result {
       any row in rows {
-        read_month(row.month) == change.month and read_share(row.load)?.load == change.load
+        read_month(row.month) == change.month and read_share(row.load).load() == change.load
       }
     }
   }

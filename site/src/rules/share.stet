@@ -9,38 +9,49 @@ pub const most_hours = 168
 type Hundredths = Int where 0 <= it <= most_hours * 100
 type Hours = Decimal(2)
 
-pub data Share { load: Load, is_from_hours: Bool }
+// What a field's text comes to. The last two are the reasons to refuse it.
+pub type Share =
+  | percentage(Load)
+  | hours(Load)
+  // Hours of work that rounding down would turn into leave.
+  | too_few_hours
+  | unreadable
 
-pub fn read_share(typed: Str) -> Share? {
+pub fn Share.load(self) -> Load? {
+  match self {
+    :percentage(load) | :hours(load) => load
+    :too_few_hours | :unreadable => none
+  }
+}
+
+pub fn read_share(typed: Str) -> Share {
   // A whole number from 0 to 100, with or without "%", is that percentage, and nothing else is one.
   spec number = parsed_int(typed.replace("%", "").trim())
-  claim every load: Load {
-    (result == Share { load, is_from_hours: false }) == (number == Int(load))
-  }
+  claim every load: Load { (result == :percentage(load)) == (number == Int(load)) }
 
   // Hours never count for more than was worked. Up to full time, they lose less than 1%.
-  claim if result is some(share) and share.is_from_hours {
+  claim if result is :hours(load) {
     read_hours(typed) is some((worked, week))
-      and share.load * week <= worked * 100
-      and (share.load == 100 or worked * 100 < (share.load + 1) * week)
+      and load * week <= worked * 100
+      and (load == 100 or worked * 100 < (load + 1) * week)
   }
 
   // Any hours of a week that's more than 0 are taken, if they're 0 or come to at least 1%.
   claim if read_hours(typed) is some((worked, week)) and week > 0 {
-    result is not none or 0 < worked * 100 < week
+    result.load() is not none or 0 < worked * 100 < week
   }
 
-  claim if result?.load == on_leave { says_no_work(typed) }
+  // Nothing else is said to be under 1%.
+  claim if result == :too_few_hours {
+    read_hours(typed) is some((worked, week)) and 0 < worked * 100 < week
+  }
 
-  if read_percentage(typed) is some(load) { return Share { load, is_from_hours: false } }
-  if is_too_few_hours(typed) { return none }
-  (worked, week) = try read_hours(typed)
-  Share { load: try load_of(worked, week), is_from_hours: true }
-}
+  claim if result.load() == on_leave { says_no_work(typed) }
 
-// Whether these are hours of work that rounding down would turn into leave.
-pub fn is_too_few_hours(typed: Str) -> Bool {
-  read_hours(typed) is some((worked, week)) and worked > 0 and load_of(worked, week) == on_leave
+  if read_percentage(typed) is some(load) { return :percentage(load) }
+  (worked, week) = read_hours(typed) else return :unreadable
+  load = load_of(worked, week) else return :unreadable
+  if worked > 0 and load == on_leave { :too_few_hours } else { :hours(load) }
 }
 
 // Whether what's typed says that no work was done, as "0" and "0.00 h" do.

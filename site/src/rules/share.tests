@@ -1,7 +1,7 @@
 fn from_hours(typed: Str) -> Load? {
-  share = try read_share(typed)
-  expect share.is_from_hours
-  share.load
+  share = read_share(typed)
+  expect share is not :percentage(_)
+  share.load()
 }
 
 test from_hours {
@@ -26,7 +26,7 @@ test "hours are rounded down, and stop at full time" {
     expect from_hours(typed) == load
   }
 
-  expect from_hours("0.39 h") is none
+  expect read_share("0.39 h") == :too_few_hours
   for typed in ["40.01 h", "45 h", "168 h", "168 of 0.01 h"] { expect from_hours(typed) == 100 }
 }
 
@@ -66,13 +66,13 @@ test "anything else is refused" {
     "99999999999999999999 h",
   )
 
-  expect read_share(typed) is none
+  expect read_share(typed) == :unreadable
 }
 
 test "a whole number up to 100 is that percentage, however it's written" {
   for load in 0..=100 {
     for typed in ["{load}", "{load}%", " {load} % ", "%{load}", "+{load}", "0{load}"] {
-      expect read_share(typed) == Share { load, is_from_hours: false }
+      expect read_share(typed) == :percentage(load)
     }
   }
 }
