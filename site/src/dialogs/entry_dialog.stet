@@ -3,11 +3,12 @@ import icons { Icon }
 import widgets/toasts
 import /site/src/icon_button { IconButton }
 import /site/src/rules/entry { Kind }
-import /site/src/rules/entry_form { EntryForm, Problem, StretchForm }
+import /site/src/rules/entry_form { EntryForm, StretchForm }
+import /site/src/rules/problem { FieldId, Problem }
 import /site/src/state/modal
 import /site/src/state/saved
 import /site/src/state/today
-import ./form_parts { Buttons, Field, FormDialog, Warning }
+import ./form_parts { Buttons, Field, FormDialog, Warning, element_id }
 import ./hours_fields { Changes, StartingShare }
 import ./skill_field { SkillField }
 
@@ -18,16 +19,16 @@ pub view EntryDialog(initial: EntryForm) {
   live heading = if @is_new { "Add an entry" } else { "Edit entry" }
 
   // Below the skills, a warning about hours would be off a phone's screen.
-  live is_about_hours =
-    @problem is some(found) and (found.field == "load" or found.field.starts_with("change-"))
+  live is_about_hours = @problem is some(found) and found.is_about_hours()
 
   fn save() {
     entry = @form.read(today.month) catch found {
-      Window.focus("field-{found.field}")
+      Window.focus(element_id(found.field))
       @problem = found
       if @is_about_hours {
         // The field comes last, in case there's no room for both.
-        for id in ["warning", "field-{found.field}"] { Window.scroll_into_view(id) }
+        Window.scroll_into_view("warning")
+        Window.scroll_into_view(element_id(found.field))
       }
 
       return
@@ -59,20 +60,20 @@ pub view EntryDialog(initial: EntryForm) {
   </FormDialog>
 }
 
-view Details(edit form: EntryForm, wrong: Text?) {
+view Details(edit form: EntryForm, wrong: FieldId?) {
   <div class="fields">
     <label class="half">
       "Title"
-      <Field field="title" wrong={wrong} text={edit @form.title} autofocus/>
+      <Field field={:title} wrong={wrong} text={edit @form.title} autofocus/>
     </label>
     <label class="half">"Employer or school" <input value={edit @form.place}/></label>
     <label>
       "From"
-      <Field field="from" wrong={wrong} text={edit @form.from} placeholder="Mar 2019"/>
+      <Field field={:from} wrong={wrong} text={edit @form.from} placeholder="Mar 2019"/>
     </label>
     <label>
       "To"
-      <Field field="to" wrong={wrong} text={edit @form.to} placeholder="Or “present”"/>
+      <Field field={:to} wrong={wrong} text={edit @form.to} placeholder="Or “present”"/>
     </label>
     <label class="half">
       "Kind"
@@ -84,10 +85,10 @@ view Details(edit form: EntryForm, wrong: Text?) {
   </div>
 }
 
-view Stretches(edit stretches: List<StretchForm>, wrong: Text?) {
+view Stretches(edit stretches: List<StretchForm>, wrong: FieldId?) {
   fn add_row() {
     @stretches.push(StretchForm {})
-    Window.focus("field-skill-{@stretches.size - 1}")
+    Window.focus(element_id(:skill(@stretches.size - 1)))
   }
 
   <fieldset class="row-fields stretch-fields">
@@ -97,21 +98,21 @@ view Stretches(edit stretches: List<StretchForm>, wrong: Text?) {
       number = index + 1
       <div>
         <SkillField
-          id="field-skill-{index}"
+          id={element_id(:skill(index))}
           aria-label="Skill {number}"
           placeholder="Skill"
-          aria-invalid={wrong == "skill-{index}"}
+          aria-invalid={wrong == :skill(index)}
           name={edit @stretches[index].skill}
         />
         <Field
-          field="from-{index}"
+          field={:skill_from(index)}
           wrong={wrong}
           aria-label="Skill {number} from"
           placeholder="The start"
           text={edit @stretches[index].from}
         />
         <Field
-          field="to-{index}"
+          field={:skill_to(index)}
           wrong={wrong}
           aria-label="Skill {number} to"
           placeholder="The end"

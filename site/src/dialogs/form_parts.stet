@@ -1,7 +1,7 @@
 // What the dialogs' forms have in common.
 import router
 import widgets/dialog
-import /site/src/rules/entry_form { Problem }
+import /site/src/rules/problem { FieldId, Problem }
 import /site/src/state/modal
 
 // The dialog around a form. While the form has changes, only Cancel drops them without asking.
@@ -15,10 +15,23 @@ pub view FormDialog(has_changes: Bool, children: view(), ...dialog.Dialog) {
   <dialog.Dialog on.close={modal.leave(has_changes)} ...>children()</dialog.Dialog>
 }
 
+pub table element_id(field: FieldId) -> HtmlName {
+  :title             => "field-title"
+  :from              => "field-from"
+  :to                => "field-to"
+  :load              => "field-load"
+  :change_month(row) => "field-change-from-{row}"
+  :change_load(row)  => "field-change-load-{row}"
+  :skill(row)        => "field-skill-{row}"
+  :skill_from(row)   => "field-from-{row}"
+  :skill_to(row)     => "field-to-{row}"
+  :length(row)       => "field-length-{row}"
+}
+
 // A text field that a Problem can name. `wrong` is the field that the current one names.
-pub view Field(field: Str, wrong: Text?, edit text: Text, ...input) {
+pub view Field(field: FieldId, wrong: FieldId?, edit text: Text, ...input) {
   <input
-    id="field-{field}"
+    id={element_id(field)}
     autocomplete="off"
     aria-invalid={wrong == field}
     value={edit @text}

@@ -2,13 +2,14 @@
 import icons { Icon }
 import /site/src/icon_button { IconButton }
 import /site/src/rules/entry_form { ChangeForm }
+import /site/src/rules/problem { FieldId }
 import /site/src/rules/share { read_share, usual_week }
-import ./form_parts { Field }
+import ./form_parts { Field, element_id }
 
-pub view StartingShare(edit text: Text, wrong: Text?) {
+pub view StartingShare(edit text: Text, wrong: FieldId?) {
   <div class="half starting-share">
-    <label for="field-load">"% of full time"</label>
-    <ShareField field="load" wrong={wrong} text={edit @text}/>
+    <label for={element_id(:load)}>"% of full time"</label>
+    <ShareField field={:load} wrong={wrong} text={edit @text}/>
   </div>
   <small id="share-hint" class="half">
     "Or type hours a week, such as 20 h or 30 of 37.5 h. "
@@ -16,10 +17,10 @@ pub view StartingShare(edit text: Text, wrong: Text?) {
   </small>
 }
 
-pub view Changes(edit changes: List<ChangeForm>, wrong: Text?) {
+pub view Changes(edit changes: List<ChangeForm>, wrong: FieldId?) {
   fn add_row() {
     @changes.push(ChangeForm {})
-    Window.focus("field-change-from-{@changes.size - 1}")
+    Window.focus(element_id(:change_month(@changes.size - 1)))
   }
 
   <fieldset class="row-fields change-fields">
@@ -30,14 +31,14 @@ pub view Changes(edit changes: List<ChangeForm>, wrong: Text?) {
       <div>
         <span>"From"</span>
         <Field
-          field="change-from-{index}"
+          field={:change_month(index)}
           wrong={wrong}
           aria-label="Change {number} from"
           placeholder="Mar 2020"
           text={edit @changes[index].month}
         />
         <ShareField
-          field="change-load-{index}"
+          field={:change_load(index)}
           wrong={wrong}
           aria-label="Change {number} % of full time"
           unit="%"
@@ -58,12 +59,12 @@ pub view Changes(edit changes: List<ChangeForm>, wrong: Text?) {
 
 // A field for a share, and beside it the percentage that any hours in it will be saved as.
 // `unit` stands there while the field is blank or holds a percentage.
-view ShareField(field: Str, wrong: Text?, edit text: Text, unit: Str = "", ...input) {
+view ShareField(field: FieldId, wrong: FieldId?, edit text: Text, unit: Str = "", ...input) {
   live share = read_share(@text)
 
   <Field field={field} wrong={wrong} text={edit @text} aria-describedby="share-hint" .../>
   <span>
-    <output for="field-{field}">
+    <output for={element_id(field)}>
       if @share is :hours(load) { "{load}%" }
     </output>
     if @text.is_blank() or @share is :percentage(_) { {unit} }

@@ -6,14 +6,14 @@ import widgets/combobox { MultiSelect, Option }
 import widgets/toasts
 import /site/src/icon_button { IconButton }
 import /site/src/rules/calendar { length_text }
-import /site/src/rules/entry_form { Problem }
 import /site/src/rules/posting { Posting }
 import /site/src/rules/posting_form { RequirementForm, form_for, row_for }
 import /site/src/rules/posting_text { Quote, find_requirements }
+import /site/src/rules/problem { FieldId, Problem }
 import /site/src/state/current
 import /site/src/state/modal
 import /site/src/state/saved
-import ./form_parts { Buttons, Field, FormDialog, Warning }
+import ./form_parts { Buttons, Field, FormDialog, Warning, element_id }
 
 pub view PostingDialog(posting: Posting) {
   var form = form_for(posting)
@@ -24,7 +24,7 @@ pub view PostingDialog(posting: Posting) {
 
   fn save() {
     changed = @form.read(posting) catch found {
-      Window.focus("field-{found.field}")
+      Window.focus(element_id(found.field))
       @problem = found
       return
     }
@@ -49,7 +49,7 @@ pub view PostingDialog(posting: Posting) {
       <label>
         "Title"
         <Field
-          field="title"
+          field={:title}
           wrong={@problem?.field}
           text={edit @form.title}
           placeholder="Role and employer"
@@ -122,10 +122,10 @@ view QuotedLine(quote: Quote) {
   </li>
 }
 
-view Requirements(edit rows: List<RequirementForm>, wrong: Text?) {
+view Requirements(edit rows: List<RequirementForm>, wrong: FieldId?) {
   fn add_row() {
     @rows.push(RequirementForm {})
-    Window.focus("field-length-{@rows.size - 1}")
+    Window.focus(element_id(:length(@rows.size - 1)))
   }
 
   <fieldset class="row-fields requirement-fields">
@@ -137,7 +137,7 @@ view Requirements(edit rows: List<RequirementForm>, wrong: Text?) {
       number = index + 1
       <div>
         <Field
-          field="length-{index}"
+          field={:length(index)}
           wrong={wrong}
           aria-label="Length {number}"
           placeholder="3 years"

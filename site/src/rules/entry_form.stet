@@ -2,6 +2,7 @@
 import unicode
 import ./calendar { Month, Span, first_year, last_year, month_text, open_end, read_month }
 import ./entry { Entry, HoursChange, Id, Kind, Load, Stretch, can_change_in, on_leave }
+import ./problem { FieldId, Problem }
 import ./share { most_hours, read_share, says_no_work }
 
 // A blank `from` or `to` stands for the entry's own start or end.
@@ -20,9 +21,6 @@ pub data EntryForm {
   stretches: List<StretchForm> = [StretchForm {}],
   changes: List<ChangeForm> = [],
 }
-
-// `field` names the field to correct, such as "title", or "from-0" for the first stretch's start.
-pub data Problem { field: Text, message: Text }
 
 pub fn form_for(entry: Entry) -> EntryForm {
   EntryForm {
@@ -72,25 +70,25 @@ pub fn EntryForm.read(self, now: Month) -> Entry {
 
   title = unicode.trim(@title)
   if title.is_empty() {
-    fail Problem { field: "title", message: "Give the entry a title." }
+    fail Problem { field: :title, message: "Give the entry a title." }
   }
 
-  span = span_from(month_in("from", @from), month_in("to", @to), now, "")
-  load = load_in("load", @load)
+  span = span_from(month_in(:from, @from), month_in(:to, @to), now, :from, :to)
+  load = load_in(:load, @load)
   changes = real_changes(read_changes(@changes, span), load)
   if load == on_leave and changes.is_empty() {
-    fail Problem { field: "load", message: "An entry can't be all leave." }
+    fail Problem { field: :load, message: "An entry can't be all leave." }
   }
 
   var stretches = List<Stretch>()
   for index, stretch in @stretches {
-    if not stretch.is_blank() { stretches.push(stretch.read(span, now, "-{index}")) }
+    if not stretch.is_blank() { stretches.push(stretch.read(span, now, index)) }
   }
 
   Entry { id: @id, title, place: unicode.trim(@place), kind: @kind, load, span, stretches, changes }
 }
 
-fn load_in(field: Str, typed: Str) -> Load {
+fn load_in(field: FieldId, typed: Str) -> Load {
   message = match read_share(typed) {
     :percentage(load) | :hours(load) => return load
     :too_few_hours =>
@@ -125,7 +123,7 @@ fn read_changes(rows: [ChangeForm], within: Span) -> List<HoursChange> {
   var typed = List<HoursChange>()
   for index, row in rows {
     if row.is_blank() { continue }
-    field = "change-from-{index}"
+    field = FieldId.change_month(index)
     month = month_in(field, row.month)
     if month == open_end {
       fail Problem { field, message: "Write the month that it changed." }
@@ -142,7 +140,7 @@ fn read_changes(rows: [ChangeForm], within: Span) -> List<HoursChange> {
       fail Problem { field, message: "There's already a change in {month_text(month)}." }
     }
 
-    typed.push(HoursChange { month, load: load_in("change-load-{index}", row.load) })
+    typed.push(HoursChange { month, load: load_in(:change_load(index), row.load) })
   }
 
   typed
@@ -175,38 +173,40 @@ fn ChangeForm.is_blank(self) -> Bool { @month.is_blank() and @load.is_blank() }
 
 fn StretchForm.is_blank(self) -> Bool { @skill.is_blank() and @from.is_blank() and @to.is_blank() }
 
-fn StretchForm.read(self, within: Span, now: Month, row: Str) -> Stretch {
+fn StretchForm.read(self, within: Span, now: Month, row: Size) -> Stretch {
   skill = unicode.trim(@skill)
   if skill.is_empty() {
-    fail Problem { field: "skill{row}", message: "Name the skill." }
+    fail Problem { field: :skill(row), message: "Name the skill." }
   }
 
-  first = if @from.is_blank() { within.first } else { month_in("from{row}", @from) }
-  last = if @to.is_blank() { within.last } else { month_in("to{row}", @to) }
+  (from, to) = (FieldId.skill_from(row), FieldId.skill_to(row))
+  first = if @from.is_blank() { within.first } else { month_in(from, @from) }
+  last = if @to.is_blank() { within.last } else { month_in(to, @to) }
   outside = "{skill} has to fall within this entry's dates, {within.text()}."
-  if not within.has(first) { fail Problem { field: "from{row}", message: outside } }
-  if not within.has(last) { fail Problem { field: "to{row}", message: outside } }
-  Stretch { skill, span: span_from(first, last, now, row) }
+  if not within.has(first) { fail Problem { field: from, message: outside } }
+  if not within.has(last) { fail Problem { field: to, message: outside } }
+  Stretch { skill, span: span_from(first, last, now, from, to) }
 }
 
-fn month_in(field: Str, typed: Str) -> Month {
+fn month_in(field: FieldId, typed: Str) -> Month {
   read_month(typed) else fail Problem {
     field,
     message: "Write a month and a year from {first_year} to {last_year}, such as Mar 2019.",
   }
 }
 
-fn span_from(first: Month, last: Month, now: Month, row: Str) -> Span {
+// `from` and `to` are the fields that these months were typed in.
+fn span_from(first: Month, last: Month, now: Month, from: FieldId, to: FieldId) -> Span {
   if first == open_end {
-    fail Problem { field: "from{row}", message: "Write the month that it began." }
+    fail Problem { field: from, message: "Write the month that it began." }
   }
 
   if last < first {
-    fail Problem { field: "to{row}", message: "It can't end before it begins." }
+    fail Problem { field: to, message: "It can't end before it begins." }
   }
 
   if last == open_end and first > now {
-    fail Problem { field: "to{row}", message: "It hasn't begun yet, so write its planned end." }
+    fail Problem { field: to, message: "It hasn't begun yet, so write its planned end." }
   }
 
   Span { first, last }

@@ -2,9 +2,9 @@ import ./samples { Sketch, due_back, entries_from, month, now, span, varied_anal
 
 const form = EntryForm { id: "a", title: " Analyst ", from: "1/2020", to: "dec 2020", load: "60 %" }
 
-fn wrong_field(typed: EntryForm) -> Text {
+fn wrong_field(typed: EntryForm) -> FieldId? {
   _ = typed.read(now) catch problem { return problem.field }
-  "none"
+  none
 }
 
 fn with_skill(skill: Str, from: Str, to: Str) -> EntryForm {
@@ -18,17 +18,17 @@ test "a blank row is skipped, and a blank date is the entry's own" {
 }
 
 test "each mistake names its field" {
-  expect wrong_field(EntryForm { ..form, title: "\u{a0}" }) == "title"
-  expect wrong_field(EntryForm { ..form, from: "2020" }) == "from"
-  expect wrong_field(EntryForm { ..form, from: "present", to: "present" }) == "from"
-  expect wrong_field(EntryForm { ..form, to: "Dec 2019" }) == "to"
-  expect wrong_field(EntryForm { ..form, from: "Apr 2027", to: "present" }) == "to"
-  for load in ["", "0", "101", "37.5"] { expect wrong_field(EntryForm { ..form, load }) == "load" }
+  expect wrong_field(EntryForm { ..form, title: "\u{a0}" }) == :title
+  expect wrong_field(EntryForm { ..form, from: "2020" }) == :from
+  expect wrong_field(EntryForm { ..form, from: "present", to: "present" }) == :from
+  expect wrong_field(EntryForm { ..form, to: "Dec 2019" }) == :to
+  expect wrong_field(EntryForm { ..form, from: "Apr 2027", to: "present" }) == :to
+  for load in ["", "0", "101", "37.5"] { expect wrong_field(EntryForm { ..form, load }) == :load }
 
-  expect wrong_field(with_skill("", "Jun 2020", "")) == "skill-1"
-  expect wrong_field(with_skill("SQL", "Dec 2019", "")) == "from-1"
-  expect wrong_field(with_skill("SQL", "", "present")) == "to-1"
-  expect wrong_field(with_skill("SQL", "Jun 2020", "May 2020")) == "to-1"
+  expect wrong_field(with_skill("", "Jun 2020", "")) == :skill(1)
+  expect wrong_field(with_skill("SQL", "Dec 2019", "")) == :skill_from(1)
+  expect wrong_field(with_skill("SQL", "", "present")) == :skill_to(1)
+  expect wrong_field(with_skill("SQL", "Jun 2020", "May 2020")) == :skill_to(1)
 }
 
 test "saving an untouched form changes nothing" (sketches: List<Sketch>) {
@@ -44,15 +44,15 @@ fn with_change(entry: Entry, from: Str, load: Str) -> EntryForm {
 test "each mistake in a change of hours names its field, even if it would change nothing" {
   for from in ["Dec 2017", "Jan 2018", "Jan 2024", "Jan 2020", "2022", "present", ""] {
     for load in ["0", "60", "80", "100"] {
-      expect wrong_field(with_change(varied_analyst, from, load)) == "change-from-3"
+      expect wrong_field(with_change(varied_analyst, from, load)) == :change_month(3)
     }
   }
 
   for load in ["", "101", "-1", "37.5"] {
-    expect wrong_field(with_change(varied_analyst, "Jan 2022", load)) == "change-load-3"
+    expect wrong_field(with_change(varied_analyst, "Jan 2022", load)) == :change_load(3)
   }
 
-  expect wrong_field(with_change(due_back, "present", "80")) == "change-from-3"
+  expect wrong_field(with_change(due_back, "present", "80")) == :change_month(3)
 }
 
 test "a change can be in an entry's second month, in its last, or far ahead" {
@@ -80,7 +80,7 @@ test "each month gets the share that was typed for it, whatever the rows' order"
   }
 
   if first == 0 and rows.all((_, halves) => halves == 0) {
-    expect wrong_field(typed) == "load"
+    expect wrong_field(typed) == :load
     return
   }
 

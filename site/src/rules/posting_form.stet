@@ -1,8 +1,8 @@
 // A posting as it's typed into its form.
 import unicode
 import ./calendar { length_text }
-import ./entry_form { Problem }
 import ./posting { Length, Posting, Requirement }
+import ./problem { Problem }
 import ./units { count_months, hundredths_asked }
 
 pub data RequirementForm { skills: List<Text> = [], length: Text = "" }
@@ -39,14 +39,14 @@ pub fn PostingForm.read(self, posting: Posting) -> Posting {
 
   title = unicode.trim(@title)
   if title.is_empty() {
-    fail Problem { field: "title", message: "Give the posting a title." }
+    fail Problem { field: :title, message: "Give the posting a title." }
   }
 
   var requirements = List<Requirement>()
   for index, row in @requirements {
     if row.is_blank() { continue }
     months = read_length(row.length) else fail Problem {
-      field: "length-{index}",
+      field: :length(index),
       message: "Write how long it asks for, such as 3 years or 18 months.",
     }
 

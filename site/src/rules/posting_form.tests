@@ -33,11 +33,11 @@ test "a form's blank rows are passed over, and a fault is shown in its own row" 
   form = PostingForm { title: " Analyst ", requirements: [RequirementForm {}, sql] }
   requirements = [Requirement { skills: ["SQL"], months: 18 }]
   expect form.read(clerk) == Posting { ..clerk, title: "Analyst", requirements }
-  expect PostingForm { ..form, title: " " }.read(clerk) fails Problem { field: "title", .. }
+  expect PostingForm { ..form, title: " " }.read(clerk) fails Problem { field: :title, .. }
 
   unfinished = form.requirements + [RequirementForm { skills: ["R"] }]
   expect PostingForm { ..form, requirements: unfinished }.read(clerk) fails Problem {
-    field: "length-2",
+    field: :length(2),
     ..,
   }
 }
