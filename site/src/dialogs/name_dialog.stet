@@ -1,7 +1,6 @@
 // Dialogs that ask for nothing but a name.
 import unicode
 import /site/src/rules/draft { Draft }
-import /site/src/state/current
 import /site/src/state/modal
 import /site/src/state/saved
 import ./form_parts { Buttons, FormDialog }
@@ -12,7 +11,6 @@ pub view DraftNameDialog(draft: Draft) {
   fn save(name: Str) {
     if @is_new {
       modal.save(:add_draft(Draft { ..draft, name }))
-      current.choose_draft(draft.id)
     } else {
       modal.save(:change_draft(draft.id, :rename(name)))
     }
@@ -41,15 +39,10 @@ view NameDialog(heading: Str, hint: Str, initial: Text, on.save: Text) {
 }
 
 pub view SkillNameDialog(skill: Text) {
-  fn save(name: Text) {
-    modal.save(:rename_skill(skill, name))
-    if name != skill and modal.obstacle is none { current.toggle_trace(name) }
-  }
-
   <NameDialog
     heading="Rename {skill}"
     hint="It changes in every entry and posting. Give it another skill's name to merge the two."
     initial={skill}
-    on.save={save(value)}
+    on.save={modal.save(:rename_skill(skill, value))}
   />
 }

@@ -24,3 +24,16 @@ test "a skill stays traced under its new name, or under the same one" {
   tab.click("Save")
   expect tab.texts(css(".trace b")) == [name]
 }
+
+// README.md has this under "Open questions".
+test "a new name that's refused at first can be saved later, and isn't traced then" {
+  tab = open_with([analyst])
+  click_each(tab, ["Trace Python", "Rename Python"])
+  tab.type("Name", "R")
+  other = open_tab("/")
+  click_each(other, ["Skills of Analyst", "Unmark Python"])
+  tab.click("Save")
+  other.click("Undo")
+  tab.click("Save")
+  expect skill_rows(tab) == ["SQL: 4 yr, 4 yr", "R: 1 yr, 1 yr"] and tab.count(css(".trace")) == 0
+}

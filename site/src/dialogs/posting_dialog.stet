@@ -30,7 +30,6 @@ pub view PostingDialog(posting: Posting) {
     }
 
     modal.save(:put_posting(changed))
-    current.choose_posting(posting.id)
   }
 
   fn delete() {

@@ -7,6 +7,7 @@ import /site/src/rules/gaps
 import /site/src/rules/outline as outlines
 import /site/src/rules/posting { Posting }
 import /site/src/rules/skills { skill_totals }
+import /site/src/rules/workbook { Edit }
 import ./dragging
 import ./saved
 import ./today
@@ -65,6 +66,16 @@ pub live traced = @skills.first_where(skill => @chosen_skill == skill)
 
 pub fn toggle_trace(skill: Text) {
   @chosen_skill = if @traced == skill { none } else { skill }
+}
+
+// Picks out the draft, the posting or the renamed skill that a form is saving.
+pub fn turn_to(wanted: Edit) {
+  match wanted {
+    :add_draft(added) => choose_draft(added.id)
+    :put_posting(changed) => choose_posting(changed.id)
+    :rename_skill(_, name) => @chosen_skill = name
+    else => {}
+  }
 }
 
 const color_count = 8

@@ -1,8 +1,7 @@
 import test_tabs { css, open_tab }
 import /site/src/rules/draft { Draft }
 import /site/src/rules/example { example }
-import /site/src/rules/workbook { Edit }
-import /site/src/steps { click_each, store }
+import /site/src/steps { click_each, edited, store, stored }
 
 with test_tabs
 
@@ -39,4 +38,19 @@ test "the example opens on its tailored draft, whatever was showing before" {
   tab = open_tab("/")
   click_each(tab, ["Start your own", "See an example"])
   expect tab.texts(css(".draft-bar [aria-selected=true] b")) == ["Analyst roles"]
+}
+
+// README.md has this under "Open questions".
+test "saving a posting that another tab deleted turns to any that has been added since" {
+  tab = open_tab("/")
+  click_each(tab, ["Posting", "Edit posting"])
+  var workbook = edited(example(), [:remove_posting("tidewater")])
+  for id in ["earlier", "later"] {
+    workbook.apply(:put_posting(Posting { id, title: id }))
+    store(tab, workbook)
+  }
+
+  expect tab.value("Posting to compare with") == "earlier"
+  click_each(tab, ["Save", "Save anyway"])
+  expect tab.value("Posting to compare with") == "later" and stored(tab).postings.size == 3
 }

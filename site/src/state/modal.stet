@@ -7,6 +7,7 @@ import /site/src/rules/entry { Entry, Id }
 import /site/src/rules/entry_form { EntryForm, form_for }
 import /site/src/rules/posting { Posting }
 import /site/src/rules/workbook { Edit, Obstacle, Workbook }
+import ./current
 import ./saved
 
 pub type Modal =
@@ -42,9 +43,18 @@ pub fn close() { @showing = none }
 pub fn add_entry() { open(:entry(EntryForm { id: page.uuid() })) }
 pub fn edit_entry(entry: Entry) { open(:entry(form_for(entry))) }
 
+// Every form saves through this, and has nothing to do afterward.
+pub fn save(wanted: Edit) {
+  save_or_refuse(wanted)
+
+  // This doesn't wait for "Save anyway", and an earlier try's obstacle still counts. README.md
+  // gives what follows from each, under "Open questions".
+  if @obstacle is none { current.turn_to(wanted) }
+}
+
 // Saves a form's edit and closes it. Another tab may have changed the same thing in the meantime,
 // or have left nothing to save it into, even while the question was showing.
-pub action save(wanted: Edit) {
+action save_or_refuse(wanted: Edit) {
   skip if running
 
   would_replace = can_save(wanted) and saved.workbook.has_outdated(wanted, @seen)
