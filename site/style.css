@@ -14,7 +14,7 @@
   --sheet: light-dark(#fffefb, #211f1c);
   --rule: light-dark(#e7e1d4, #36332e);
   --gap-color: light-dark(#c23b2b, #f2806f);
-  --masked-color: light-dark(#94620a, #e8b84f);
+  --caution-color: light-dark(#94620a, #e8b84f);
   --met-color: light-dark(#23744a, #6fcf97);
 }
 

@@ -119,11 +119,12 @@ fn Desk.compare_with(self, tab: BrowserTab) {
   expect tab.texts(css(".overall dd")) == draft.overall(history)
 
   tab.click("Gaps")
-  (gaps, masked) = (draft.idle_runs(history, false), draft.idle_runs(history, true))
+  (gaps, filled_runs) = (draft.idle_runs(history, false), draft.idle_runs(history, true))
   expect listed_runs(tab, ".gaps") == gaps
-  expect listed_runs(tab, ".masks") == masked
-  expect tab.texts(css(".masks :is(b, p)")) == draft.leave_notes(history)
-  expect drawn_gaps(tab) == masked.map(it => "Looks filled: {it}") + gaps.map(it => "Gap: {it}")
+  expect listed_runs(tab, ".filled-runs") == filled_runs
+  expect tab.texts(css(".filled-runs :is(b, p)")) == draft.leave_notes(history)
+  expect drawn_gaps(tab)
+    == filled_runs.map(it => "Looks filled: {it}") + gaps.map(it => "Gap: {it}")
 
   tab.click("Posting")
   expect tab.texts(css(".requirement strong")) == draft.verdicts(history, @posting)

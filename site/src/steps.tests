@@ -103,7 +103,7 @@ pub fn drag(tab: BrowserTab, track: Str, from: Str, to: Str, part: F64 = 0.5) {
   tab.pointer_up()
 }
 
-// What the "A reader sees" lane marks, which is the masked months and then the gaps.
+// What the "A reader sees" lane marks: the months that only look filled, and then the gaps.
 pub fn drawn_gaps(tab: BrowserTab) -> List<Text> {
   count = tab.count(css(".reader [role=img]"))
   List.filled_by(count, index => tab.name_of(css(".reader .track > :nth-child({index + 2})")))

@@ -31,13 +31,13 @@
 .findings strong { color: var(--tone); white-space: nowrap }
 .findings p { color: var(--muted-foreground); font-size: .85rem }
 .gaps { --tone: var(--gap-color) }
-.masks { --tone: var(--masked-color) }
+.filled-runs { --tone: var(--caution-color) }
 .met { --tone: var(--met-color) }
 .short { --tone: var(--gap-color) }
 .requirement { --skill: var(--tone) }
 .requirement svg { color: var(--tone) }
 .findings .credit { color: var(--foreground) }
-.findings .combined { color: var(--masked-color) }
+.findings .combined { color: var(--caution-color) }
 
 .chooser { display: flex; align-items: center; gap: .25rem }
 .chooser select { flex: 1; min-width: 0 }

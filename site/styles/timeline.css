@@ -64,14 +64,14 @@
 .reader .filled { border-radius: 3px; background: color-mix(in srgb, var(--primary-text) 28%, var(--sheet)) }
 .reader .gap { background: var(--gap-color); color: var(--sheet) }
 .reader span { display: block; font-size: .68rem; font-weight: 600; line-height: 1.4rem; text-align: center; white-space: nowrap }
-.reader .masked span { display: none }
+.reader .looks-filled span { display: none }
 
 @container (max-width: 2.1rem) {
   .reader span { display: none }
 }
 
-.masked {
-  background: repeating-linear-gradient(135deg, var(--masked-color) 0 1.5px, var(--sheet) 0 5px);
+.looks-filled {
+  background: repeating-linear-gradient(135deg, var(--caution-color) 0 1.5px, var(--sheet) 0 5px);
 }
 
 .entry { position: relative; border-top: 1px solid var(--rule) }

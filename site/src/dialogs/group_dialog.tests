@@ -3,7 +3,7 @@ import /site/src/steps { click_each, drawn_gaps, make_group, open_with, stored, 
 
 with test_tabs
 
-test "a group masks a gap, takes no dates from a hidden member, and can be taken apart" {
+test "a group covers a gap, takes no dates from a hidden member, and can be taken apart" {
   tab = open_with(temping)
   make_group(tab, "Temping", ["Bakery", "Clinic"])
   expect tab.texts(css(".group > .lane .caption")) == ["Jan 2020 – Dec 2020"]

@@ -10,13 +10,13 @@ pub view GapsPanel() {
   <ul class="findings gaps" tabindex="-1">
     for gap in current.reading.gaps.reversed() key gap.first { <Gap gap={gap}/> }
   </ul>
-  if not current.reading.masked.is_empty() {
+  if not current.reading.only_look_filled.is_empty() {
     <h2>"Months that only look filled"</h2>
     <p class="note">
       "The dates that are written cover these, but no shown entry was worked in them. They add nothing to your totals, and an interviewer may ask."
     </p>
-    <ul class="findings masks">
-      for span in current.reading.masked.reversed() key span.first {
+    <ul class="findings filled-runs">
+      for span in current.reading.only_look_filled.reversed() key span.first {
         <li>
           <Dates span={span}/>
           for entry in on_leave_during(span, current.entries, current.draft) {

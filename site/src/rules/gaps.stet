@@ -1,11 +1,12 @@
-// Finds the gaps in a draft: those that a reader would see, and those that its wording covers.
+// Finds the gaps in a draft: those that a reader would see, and the months that only look filled.
 import ./calendar { Month, Span }
 import ./draft { DateStyle, Draft }
 import ./entry { Entry, on_leave }
+import ./gaps_spec { are_apart, is_away, is_idle, looks_filled, seems_to_fill }
 import ./outline { Item, outline }
 
-// The gaps between these spans, and from the last of them until now. The time before the first
-// isn't a gap, and nor is the month that's still under way.
+// The gaps between the spans that a draft writes, and from the last of them until now. The time
+// before the first isn't a gap, and nor is the month that's still under way.
 fn gaps_in(spans: [Span], now: Month) -> List<Span> {
   claim every month: Month {
     covers(result, month)
@@ -14,22 +15,13 @@ fn gaps_in(spans: [Span], now: Month) -> List<Span> {
 
   claim are_apart(result)
 
-  runs(now, month => is_gap(spans, month))
+  runs(now, month => not covers(spans, month) and spans.any(span => span.first < month))
 }
 
-fn covers(spans: [Span], month: Int) -> Bool { spans.any(span => span.has(month)) }
-
-fn is_gap(spans: [Span], month: Int) -> Bool {
-  not covers(spans, month) and spans.any(span => span.first < month)
-}
+pub fn covers(spans: [Span], month: Int) -> Bool { spans.any(span => span.has(month)) }
 
 fn is_unworked(shown: [Entry], month: Int) -> Bool {
   shown.any(entry => entry.span.first <= month) and not shown.any(entry => entry.uses([], month))
-}
-
-// They're in order, and one long run is never given as two short ones.
-spec fn are_apart(spans: [Span]) -> Bool {
-  every at in 1..spans.size { spans[at - 1].last + 1 < spans[at].first }
 }
 
 // The unbroken runs of months before `now` that pass a test.
@@ -55,37 +47,6 @@ fn runs(now: Month, passes: pure fn(Int) -> Bool) -> List<Span> {
   found
 }
 
-// A finished month in which nothing was worked, though some entry had begun.
-spec fn is_idle(shown: [Entry], month: Int, now: Month) -> Bool {
-  month < now
-    and (every entry in shown { not entry.span.has(month) or entry.load_in(month) == 0 })
-    and any entry in shown { entry.span.first <= month }
-}
-
-spec fn is_away(entry: Entry, month: Int) -> Bool {
-  entry.span.has(month) and entry.load_in(month) == 0
-}
-
-// Whether a month lies between the start of one span and the end of another, as they're written.
-spec fn is_between(from: Span, to: Span, month: Int, style: DateStyle) -> Bool {
-  match style {
-    :months => from.first <= month <= to.last
-    :years => from.first / 12 <= month / 12 <= to.last / 12
-  }
-}
-
-// A month looks filled if it's within an entry's dates as they're written, or between two entries
-// whose group gives only one pair of dates.
-spec fn looks_filled(shown: [Entry], draft: Draft, month: Int) -> Bool {
-  any from in shown {
-    any to in shown {
-      is_between(from.span, to.span, month, draft.date_style)
-        and (from == to
-          or draft.are_grouped(from.id, to.id) and draft.heading_of(from.id)?.lists_dates == false)
-    }
-  }
-}
-
 // The time that a reader takes a heading to fill, going by the dates that are written for it.
 fn apparent_spans(item: Item, style: DateStyle) -> List<Span> {
   claim every entry in item.entries {
@@ -100,14 +61,6 @@ fn apparent_spans(item: Item, style: DateStyle) -> List<Span> {
   lists_dates = item.group is some(group) and group.lists_dates
   spans = if lists_dates { item.entries.map(entry => entry.span) } else { [item.span] }
   if style == :years { spans.map(span => span.whole_years()) } else { spans }
-}
-
-spec fn seems_to_fill(item: Item, style: DateStyle, month: Int) -> Bool {
-  if item.group?.lists_dates == true {
-    any entry in item.entries { is_between(entry.span, entry.span, month, style) }
-  } else {
-    is_between(item.span, item.span, month, style)
-  }
 }
 
 fn written_spans(shown: [Entry], draft: Draft) -> List<Span> {
@@ -170,38 +123,13 @@ proof fn headings_fill_as_their_entries_do(
 pub data Reading {
   // The gaps that a reader sees.
   gaps: List<Span>,
-  // The months that only look filled, because of leave, a group's heading or dates without months.
-  masked: List<Span>,
+  // The idle months that written dates cover, through leave, a heading or dates without months.
+  only_look_filled: List<Span>,
 }
 
 pub fn read(history: [Entry], draft: Draft, now: Month) -> Reading {
-  // A month in which a shown entry ran is never called a gap, even if it was leave. One that was
-  // worked is never said to only look filled.
-  claim every entry in draft.shown(history) {
-    every month: Month {
-      if entry.span.has(month) {
-        not covers(result.gaps, month)
-          and (entry.load_in(month) == 0 or not covers(result.masked, month))
-      }
-    }
-  }
-
-  // Leave that's over never passes for work, unless another shown entry was worked then.
-  claim every month in 0..now {
-    if any entry in draft.shown(history) { is_away(entry, month) } {
-      covers(result.masked, month) or any entry in draft.shown(history) { entry.uses([], month) }
-    }
-  }
-
-  // No grouping or style of dates keeps an idle month from being reported, as one or the other.
-  claim every month in 0..now {
-    if is_gap(draft.shown(history).map(entry => entry.span), month) {
-      covers(result.gaps, month) != covers(result.masked, month)
-    }
-  }
-
-  // Which of the two it is depends on just what a reader can see. No other month is reported, so
-  // none before the first shown entry is, and none that isn't over.
+  // Each idle month is one or the other, going by just what a reader can see. No other month is
+  // reported, so none before the first shown entry is, and none that isn't over.
   claim every month: Month {
     covers(result.gaps, month)
       == (is_idle(draft.shown(history), month, now)
@@ -209,27 +137,19 @@ pub fn read(history: [Entry], draft: Draft, now: Month) -> Reading {
   }
 
   claim every month: Month {
-    covers(result.masked, month)
+    covers(result.only_look_filled, month)
       == (is_idle(draft.shown(history), month, now)
         and looks_filled(draft.shown(history), draft, month))
   }
 
-  // In a draft that writes every entry's own months, nothing but leave only looks filled.
-  claim if draft.date_style == :months and every group in draft.groups { group.lists_dates } {
-    every month: Month {
-      not covers(result.masked, month)
-        or any entry in draft.shown(history) { is_away(entry, month) }
-    }
-  }
-
-  claim are_apart(result.gaps) and are_apart(result.masked)
+  claim are_apart(result.gaps) and are_apart(result.only_look_filled)
 
   shown = draft.shown(history)
   apparent = written_spans(shown, draft)
 
   Reading {
     gaps: gaps_in(apparent, now),
-    masked: runs(now, month => is_unworked(shown, month) and covers(apparent, month)),
+    only_look_filled: runs(now, month => is_unworked(shown, month) and covers(apparent, month)),
   }
 }
 

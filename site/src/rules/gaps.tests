@@ -14,7 +14,7 @@ fn reading_after(changes: [Change]) -> (List<Text>, List<Text>) {
   var draft = Draft { id: "d", name: "Draft" }
   for change in changes { draft.apply(change) }
   reading = read(history, draft, now)
-  (reading.gaps.map(gap => gap.text()), reading.masked.map(gap => gap.text()))
+  (reading.gaps.map(gap => gap.text()), reading.only_look_filled.map(gap => gap.text()))
 }
 
 const summer = "Apr 2020 – Aug 2020"
@@ -30,7 +30,7 @@ test "hiding an entry widens a gap, unless it was the first" {
   expect reading_after([:hide("Archive"), :hide("Saturdays")]).0 == [summer, spring, lately]
 }
 
-test "a group masks the gap inside it, unless it lists its dates" {
+test "a group makes the gap inside it look filled, unless it lists its dates" {
   group = Group { id: "g", title: "Temping", members: ["Bakery", "Clinic"] }
   expect reading_after([:put_group(group)]) == ([spring, lately], [summer])
   expect reading_after([:put_group(Group { ..group, lists_dates: true })]) == reading_after([])
@@ -49,7 +49,7 @@ test "a gap stops at the present, whatever is planned" {
   expect gaps_in([span("Sep 2030")], now).is_empty() and gaps_in([], now).is_empty()
 }
 
-test "each idle month is either a gap or masked, and no working month is" (
+test "each idle month is a gap or only looks filled, and no working month is either" (
   sketches: List<Sketch>,
   grouped: List<u8>,
   date_style: DateStyle,
@@ -64,6 +64,6 @@ test "each idle month is either a gap or masked, and no working month is" (
       and entries.all(
         entry => entry.span.last < at or entry.span.first > at or share(entry, at) == 0
       )
-    expect (reading.gaps + reading.masked).count(gap => gap.has(at)) == Int(is_idle)
+    expect (reading.gaps + reading.only_look_filled).count(gap => gap.has(at)) == Int(is_idle)
   }
 }

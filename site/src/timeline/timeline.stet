@@ -111,8 +111,8 @@ view ReaderLane() {
       if @first is some(first) and first < today.month {
         <Placed span={Span { first, last: today.month - 1 }} class="filled"/>
       }
-      for span in current.reading.masked key span.first {
-        <Idle span={span} what="Looks filled" class="masked"/>
+      for span in current.reading.only_look_filled key span.first {
+        <Idle span={span} what="Looks filled" class="looks-filled"/>
       }
       for gap in current.reading.gaps key gap.first { <Idle span={gap} what="Gap" class="gap"/> }
     </div>
@@ -131,7 +131,7 @@ view Legend() {
   <footer class="legend">
     <ul>
       <li><i class="gap"></i>"Gap"</li>
-      <li><i class="masked"></i>"Only looks filled"</li>
+      <li><i class="looks-filled"></i>"Only looks filled"</li>
       <li><i class="part-time"></i>"Part time"</li>
       <li><i class="leave"></i>"Leave"</li>
       <li><i class="future"></i>"Not counted yet"</li>

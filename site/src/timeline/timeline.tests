@@ -210,7 +210,7 @@ test "a start can be dragged into leave, and the end then stops at the first mon
   click_each(tab, ["Edit Analyst", "Save"])
   expect tab.count(css("dialog")) == 0 and stored(tab).entries == [shortened]
   expect resume_entries(tab)[0] == "Analyst (part-time)"
-  expect runs_under(tab, ".masks") == ["Jul 2020 – Dec 2020", "On leave from Analyst."]
+  expect runs_under(tab, ".filled-runs") == ["Jul 2020 – Dec 2020", "On leave from Analyst."]
 
   drag(tab, entry_track, "Dec 2023", "Aug 2020", part: 0.9)
   expect captions(tab) == ["Jul 2020 – Jan 2021 · varied hours"]
