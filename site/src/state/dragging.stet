@@ -1,14 +1,12 @@
 // A drag on the timeline. Nothing is saved until it's let go, so giving one up costs nothing.
-import page
-import widgets/toasts
-import /site/src/rules/calendar { Span, month_text }
+import /site/src/rules/calendar { Span }
 import /site/src/rules/entry { Entry, Id }
-import /site/src/rules/entry_form { EntryForm }
 import /site/src/rules/reshape { Grip, drawn, reshape_entry, reshape_stretch, trimmed_skills }
 import ./current
 import ./modal
 import ./saved
 import ./today
+import ./trimming
 
 pub type Handle =
   | entry(id: Id, grip: Grip)
@@ -98,7 +96,9 @@ pub fn release(event: PointerEvent) {
   match finished.handle {
     :entry(id, _) if not finished.has_moved => current.toggle_open(id)
     :entry(_, _) | :stretch(_, _, _) => shift(finished.handle, months_moved(finished))
-    :new_entry => if drawn_by(finished) is some(span) { describe_entry(span, finished.has_moved) }
+    :new_entry => if drawn_by(finished) is some(span) {
+      modal.add_drawn_entry(span, has_end: finished.has_moved)
+    }
     :new_stretch(id) => if drawn_by(finished) is some(span) { modal.open(:new_stretch(id, span)) }
   }
 }
@@ -107,42 +107,11 @@ pub fn release(event: PointerEvent) {
 pub fn shift(handle: Handle, months: Int) {
   entry = reshaped(handle, months) else return
   if handle is :entry(id, grip) and saved.workbook.entry(id) is some(before) {
-    trimmed = trimmed_skills(before, grip, months, today.month)
     lost_changes = before.changes.size - entry.changes.size
-    if not trimmed.is_empty() or lost_changes > 0 {
-      report_trimming(trimming_notice(trimmed, lost_changes))
-    }
+    trimming.report(trimmed_skills(before, grip, months, today.month), lost_changes)
   }
 
   saved.apply(:put_entry(entry))
-}
-
-// Only a toast with a button goes when its action restarts, which leaves just the latest showing.
-// The button isn't Undo, since that would take back whatever has been done since.
-action report_trimming(notice: Text) {
-  restart if running
-
-  _ = await toasts.show_with_button(notice, "OK")
-}
-
-fn trimming_notice(skills: [Text], lost_changes: Int) -> Text {
-  var notice = ""
-  if not skills.is_empty() {
-    notice.add("{listed(skills)} lost the months outside the new dates. ")
-  }
-
-  if lost_changes == 1 { notice.add("A change of hours went with the old dates. ") }
-  if lost_changes > 1 {
-    notice.add("{lost_changes} changes of hours went with the old dates. ")
-  }
-
-  what = if skills.is_empty() and lost_changes == 1 { "it" } else { "them" }
-  "{notice}Undo brings {what} back."
-}
-
-fn listed(names: [Text]) -> Text {
-  if names.size < 2 { return names.join("") }
-  "{names[..names.size - 1].join(", ")} and {names[names.size - 1]}"
 }
 
 fn reshaped(handle: Handle, months: Int) -> Entry? {
@@ -170,9 +139,4 @@ fn drawn_by(it: Drag) -> Span? {
     }
     else => none
   }
-}
-
-fn describe_entry(span: Span, has_end: Bool) {
-  to: Text = if has_end { month_text(span.last) } else { "" }
-  modal.open(:entry(EntryForm { id: page.uuid(), from: month_text(span.first), to }))
 }

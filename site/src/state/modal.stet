@@ -1,7 +1,7 @@
 // Which dialog is open.
 import page
 import widgets/dialog
-import /site/src/rules/calendar { Span }
+import /site/src/rules/calendar { Span, month_text }
 import /site/src/rules/draft { Draft, Group }
 import /site/src/rules/entry { Entry, Id }
 import /site/src/rules/entry_form { EntryForm, form_for }
@@ -42,6 +42,11 @@ pub fn close() { @showing = none }
 
 pub fn add_entry() { open(:entry(EntryForm { id: page.uuid() })) }
 pub fn edit_entry(entry: Entry) { open(:entry(form_for(entry))) }
+
+pub fn add_drawn_entry(span: Span, has_end: Bool) {
+  to: Text = if has_end { month_text(span.last) } else { "" }
+  open(:entry(EntryForm { id: page.uuid(), from: month_text(span.first), to }))
+}
 
 // Every form saves through this, and has nothing to do afterward.
 pub fn save(wanted: Edit) {
