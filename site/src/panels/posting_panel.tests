@@ -1,5 +1,5 @@
 import test_tabs { BrowserTab, css, open_tab }
-import /site/src/rules/reshape { with_stretch }
+import /site/src/rules/entry { with_stretch }
 import /site/src/rules/samples { due_back, job, span, still_away, varied_analyst }
 import /site/src/steps { asking_for, open_with, paste_and_find, start_posting }
 

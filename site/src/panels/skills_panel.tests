@@ -1,5 +1,5 @@
 import test_tabs { css, open_tab, wait }
-import /site/src/rules/reshape { with_stretch }
+import /site/src/rules/entry { with_stretch }
 import /site/src/rules/samples { job, side_contract, span, varied_analyst }
 import /site/src/steps {
   click_each, make_group, open_with, paste_and_find, skill_rows, start_posting, temping,

@@ -1,4 +1,4 @@
-import ./reshape { with_stretch }
+import ./entry { with_stretch }
 import ./samples { job, now, span }
 
 test "an empty history gets eight years to draw in" {

@@ -136,6 +136,16 @@ pub fn Entry.mentions(self, skills: [Text]) -> Bool {
   skills.is_empty() or @stretches.any(stretch => skills.has(stretch.skill))
 }
 
+// Marks a skill in as much of a span as falls within the entry.
+pub fn with_stretch(entry: Entry, skill: Text, span: Span) -> Entry {
+  within = span.overlap(entry.span) else return entry
+  Entry { ..entry, stretches: entry.stretches + [Stretch { skill, span: within }] }
+}
+
+pub fn without_stretch(entry: Entry, index: Size) -> Entry {
+  Entry { ..entry, stretches: entry.stretches[..index] + entry.stretches[index + 1..] }
+}
+
 // The title, with the place if there is one.
 pub fn Entry.name(self) -> Text {
   if @place.is_empty() { @title } else { "{@title}, {@place}" }

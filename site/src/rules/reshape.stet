@@ -221,13 +221,3 @@ pub fn drawn(from: Int, to: Int, now: Month, room: Span = whole_calendar) -> Spa
   is_ongoing = room.is_ongoing() and first <= now <= last
   Span { first, last: if is_ongoing { open_end } else { last } }.overlap(room)
 }
-
-// Marks a skill in as much of a span as falls within the entry.
-pub fn with_stretch(entry: Entry, skill: Text, span: Span) -> Entry {
-  within = span.overlap(entry.span) else return entry
-  Entry { ..entry, stretches: entry.stretches + [Stretch { skill, span: within }] }
-}
-
-pub fn without_stretch(entry: Entry, index: Size) -> Entry {
-  Entry { ..entry, stretches: entry.stretches[..index] + entry.stretches[index + 1..] }
-}

@@ -1,4 +1,4 @@
-import ./entry { Load }
+import ./entry { Load, with_stretch }
 import ./samples {
   Early, Sketch, entries_from, hours_from, job, month, now, span, still_away, with_loads,
 }

@@ -2,9 +2,8 @@
 import json { Json }
 import unicode
 import ./draft { Change, Draft }
-import ./entry { Entry, Id, Stretch, skills_in, without_repeats }
+import ./entry { Entry, Id, Stretch, skills_in, with_stretch, without_repeats }
 import ./posting { Posting }
-import ./reshape { with_stretch }
 
 pub type Workbook {
   pub readonly entries: List<Entry>,

@@ -1,7 +1,6 @@
 import test_tabs { BrowserTab, css }
 import /site/src/rules/calendar { Span }
-import /site/src/rules/entry { Entry }
-import /site/src/rules/reshape { with_stretch }
+import /site/src/rules/entry { Entry, with_stretch }
 import /site/src/rules/samples { analyst, hours_from, job, now, span, varied_analyst }
 import /site/src/steps { captions, notices, open_with, skill_rows, stored }
 

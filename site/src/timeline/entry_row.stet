@@ -3,8 +3,7 @@ import icons { Icon }
 import /site/src/icon_button { IconButton }
 import /site/src/rules/axis { Axis, last_drawn }
 import /site/src/rules/calendar { Span }
-import /site/src/rules/entry { Entry, on_leave }
-import /site/src/rules/reshape { without_stretch }
+import /site/src/rules/entry { Entry, on_leave, without_stretch }
 import /site/src/state/current
 import /site/src/state/modal
 import /site/src/state/saved

@@ -1,6 +1,6 @@
 // What tells a tap or a click from a drag.
 import test_tabs { BrowserTab, css, open_tab }
-import /site/src/rules/reshape { with_stretch }
+import /site/src/rules/entry { with_stretch }
 import /site/src/rules/samples { analyst, job, span }
 import /site/src/rules/workbook { Workbook }
 import /site/src/steps { captions, open_with, skill_rows, stored }

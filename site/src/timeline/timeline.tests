@@ -1,5 +1,5 @@
 import test_tabs { BrowserTab, css, open_tab }
-import /site/src/rules/reshape { with_stretch }
+import /site/src/rules/entry { with_stretch }
 import /site/src/rules/samples { due_back, hours_from, job, span, varied_analyst }
 import /site/src/steps {
   captions, click_each, drag, drawn_gaps, entry_track, hold, notices, open_with, point_at, popups,
