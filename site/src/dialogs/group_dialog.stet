@@ -44,7 +44,7 @@ pub view GroupDialog(draft: Draft, initial: Group) {
               checked={@group.members.has(entry.id)}
               on.change={choose(entry.id, checked)}
             />
-            <span>{entry.title} <small>{note_on(entry, draft, initial.id)}</small></span>
+            <span>{entry.title} <small>{member_details(entry, draft, initial.id)}</small></span>
           </label>
         }
       </fieldset>
@@ -61,12 +61,12 @@ pub view GroupDialog(draft: Draft, initial: Group) {
   </FormDialog>
 }
 
-fn note_on(entry: Entry, draft: Draft, group_id: Str) -> Text {
-  var note = entry.span.text()
-  if draft.hides(entry.id) { note.add(" · hidden") }
+fn member_details(entry: Entry, draft: Draft, group_id: Str) -> Text {
+  var details = entry.span.text()
+  if draft.hides(entry.id) { details.add(" · hidden") }
   if draft.group_of(entry.id) is some(index) and draft.groups[index].id != group_id {
-    note.add(" · now in “{draft.groups[index].title}”")
+    details.add(" · now in “{draft.groups[index].title}”")
   }
 
-  note
+  details
 }

@@ -73,8 +73,8 @@ pub fn EntryForm.read(self, now: Month) -> Entry {
     fail Problem { field: :title, message: "Give the entry a title." }
   }
 
-  span = span_from(month_in(:from, @from), month_in(:to, @to), now, :from, :to)
-  load = load_in(:load, @load)
+  span = span_from(month_in_field(:from, @from), month_in_field(:to, @to), now, :from, :to)
+  load = load_in_field(:load, @load)
   changes = real_changes(read_changes(@changes, span), load)
   if load == on_leave and changes.is_empty() {
     fail Problem { field: :load, message: "An entry can't be all leave." }
@@ -88,7 +88,7 @@ pub fn EntryForm.read(self, now: Month) -> Entry {
   Entry { id: @id, title, place: unicode.trim(@place), kind: @kind, load, span, stretches, changes }
 }
 
-fn load_in(field: FieldId, typed: Str) -> Load {
+fn load_in_field(field: FieldId, typed: Str) -> Load {
   message = match read_share(typed) {
     :percentage(load) | :hours(load) => return load
     :too_few_hours =>
@@ -124,7 +124,7 @@ fn read_changes(rows: [ChangeForm], within: Span) -> List<HoursChange> {
   for index, row in rows {
     if row.is_blank() { continue }
     field = FieldId.change_month(index)
-    month = month_in(field, row.month)
+    month = month_in_field(field, row.month)
     if month == open_end {
       fail Problem { field, message: "Write the month that it changed." }
     }
@@ -140,7 +140,7 @@ fn read_changes(rows: [ChangeForm], within: Span) -> List<HoursChange> {
       fail Problem { field, message: "There's already a change in {month_text(month)}." }
     }
 
-    typed.push(HoursChange { month, load: load_in(:change_load(index), row.load) })
+    typed.push(HoursChange { month, load: load_in_field(:change_load(index), row.load) })
   }
 
   typed
@@ -180,15 +180,15 @@ fn StretchForm.read(self, within: Span, now: Month, row: Size) -> Stretch {
   }
 
   (from, to) = (FieldId.skill_from(row), FieldId.skill_to(row))
-  first = if @from.is_blank() { within.first } else { month_in(from, @from) }
-  last = if @to.is_blank() { within.last } else { month_in(to, @to) }
+  first = if @from.is_blank() { within.first } else { month_in_field(from, @from) }
+  last = if @to.is_blank() { within.last } else { month_in_field(to, @to) }
   outside = "{skill} has to fall within this entry's dates, {within.text()}."
   if not within.has(first) { fail Problem { field: from, message: outside } }
   if not within.has(last) { fail Problem { field: to, message: outside } }
   Stretch { skill, span: span_from(first, last, now, from, to) }
 }
 
-fn month_in(field: FieldId, typed: Str) -> Month {
+fn month_in_field(field: FieldId, typed: Str) -> Month {
   read_month(typed) else fail Problem {
     field,
     message: "Write a month and a year from {first_year} to {last_year}, such as Mar 2019.",

@@ -62,7 +62,7 @@ pub fn read_length(typed: Str) -> Length? { length_in(typed.replace("+", " ").wo
 fn length_in(words: [Str]) -> Length? {
   // No way of writing a length asks for less than it says. Each number can add part of a month.
   claim if result is some(months) {
-    hundredths_in(words) is some(asked)
+    total_asked(words) is some(asked)
       and asked <= months * 100 < asked + if words.size == 4 { 200 } else { 100 }
   }
 
@@ -75,7 +75,8 @@ fn length_in(words: [Str]) -> Length? {
   }
 }
 
-spec fn hundredths_in(words: [Str]) -> Int? {
+// What a typed length comes to exactly, in hundredths of a month.
+spec fn total_asked(words: [Str]) -> Int? {
   match words.size {
     1 => hundredths_asked(words[0], "years")
     2 => hundredths_asked(words[0], words[1])

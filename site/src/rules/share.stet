@@ -67,13 +67,13 @@ fn read_hours(typed: Str) -> (Hundredths, Hundredths)? {
   (numbers, unit) = unicode.split_suffix_where(text, unicode.is_letter)
   if unit is not "h" | "hr" | "hrs" | "hour" | "hours" { return none }
   match unicode.words(numbers) {
-    [worked] => (try hundredths_in(worked), usual_week * 100)
-    [worked, "of", week] => (try hundredths_in(worked), try hundredths_in(week))
+    [worked] => (try read_hundredths(worked), usual_week * 100)
+    [worked, "of", week] => (try read_hundredths(worked), try read_hundredths(week))
     else => none
   }
 }
 
-fn hundredths_in(number: Str) -> Hundredths? {
+fn read_hundredths(number: Str) -> Hundredths? {
   // A Decimal would also take a sign, an exponent, and zeros after its two places.
   if not number.bytes.all(byte => byte.is_digit() or byte == '.') { return none }
   if number.cut('.').1 is some(decimals) and decimals.size > 2 { return none }
