@@ -5,8 +5,9 @@ import ./posting_lengths { WrittenLength, lengths_in }
 import ./posting_skills { SkillReader, is_filler }
 import ./posting_words { marks }
 
-// How an item is written. Each layout has a section below, which says how it's told and where its
-// item ends. The ends differ because only a plain list needs something between its items.
+// How an item is written. Each layout has a section below, which says how to tell it, and where its
+// item ends and why. A comma ends a plain item, a marked one needs none, and one whose length comes
+// first can have several in it, so they can't share an end.
 type Layout =
   // "Python 3 years, SQL for 5 years required"
   | plain_list
